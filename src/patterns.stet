@@ -1,0 +1,106 @@
+// Folder and suffix patterns. Each is written as a line of a .gitignore file, and means the same.
+//
+// A path is relative to the project's top, and a folder's path ends in a slash.
+import json { Json }
+import ./names
+
+// A folder here has no slash at its start, and one at its end.
+pub type Pattern =
+  | folder(Text)                           // /build/cache/
+  | folder_named(Text)                     // __pycache__/
+  | suffix(Text)                           // *.swp
+  | suffix_in(folder: Text, suffix: Text)  // /test/**/*.log
+
+pub Pattern is Json
+
+pub Pattern is Shown {
+  fn text(self) -> Text {
+    match self {
+      :folder(folder) => "/{folder}"
+      :folder_named(name) => "{name}"
+      :suffix(suffix) => "*{suffix}"
+      :suffix_in(folder, suffix) => "/{folder}**/*{suffix}"
+    }
+  }
+}
+
+pub fn Pattern.covers(self, path: Str) -> Bool {
+  match self {
+    :folder(folder) => path.starts_with(folder)
+    :folder_named(name) => path.starts_with(name) or path.contains("/{name}")
+    :suffix(suffix) => has_name_ending(path, suffix)
+    :suffix_in(folder, suffix) =>
+      path.strip_prefix(folder) is some(below) and has_name_ending(below, suffix)
+  }
+}
+
+// As in .gitignore, a suffix also matches a folder's name, and so all that's in the folder.
+fn has_name_ending(path: Str, suffix: Str) -> Bool {
+  path.split('/').any(name => name.ends_with(suffix))
+}
+
+pub fn any_covers(patterns: [Pattern], path: Str) -> Bool {
+  patterns.any(pattern => pattern.covers(path))
+}
+
+// Reads a pattern in one of the four forms. Returns none for any other line of a .gitignore file.
+pub fn parse(text: Str) -> Pattern? {
+  if text.strip_prefix("*") is some(suffix) {
+    return if is_plain_name(suffix) { :suffix(suffix) } else { none }
+  }
+
+  if text.cut_text("**/*") is (start, some(suffix)) {
+    return if is_plain_name(suffix) { :suffix_in(try parse_folder(start), suffix) } else { none }
+  }
+
+  if is_plain_name(try text.strip_suffix("/")) {
+    // These would begin a comment or an exception.
+    return if text.starts_with("#") or text.starts_with("!") { none } else { :folder_named(text) }
+  }
+
+  :folder(try parse_folder(text))
+}
+
+fn parse_folder(text: Str) -> Text? {
+  folder = text.trim_prefix("/")
+  if (try folder.strip_suffix("/")).split('/').all(name => is_plain_name(name)) {
+    folder
+  } else {
+    none
+  }
+}
+
+// Whether a name can go in a pattern with no escapes.
+fn is_plain_name(name: Str) -> Bool {
+  if name is "" | "." | ".." or name.ends_with(" ") { return false }
+  for char in name.chars {
+    if char is '*' | '?' | '[' | '\\' | '/' or char.is_unsafe_to_print() { return false }
+  }
+
+  true
+}
+
+// Whether the pattern's text reads back as the same pattern.
+pub fn Pattern.can_be_written(self) -> Bool { parse(@text()) == self }
+
+// Returns the patterns that the folders and suffixes along a path suggest. They all cover it. A
+// pattern that any other path suggests, and that covers this one, is among them.
+pub fn generalize(path: Str) -> List<Pattern> {
+  var found = List<Pattern>(), folders_above = List<Text>(), folder = ""
+  parts = path.split('/').list()
+  for depth, name in parts {
+    if names.suffix_of(name) is some(suffix) {
+      found.push_unique(:suffix(suffix))
+      for above in folders_above { found.push_unique(:suffix_in(above, suffix)) }
+    }
+
+    if depth < parts.size - 1 {
+      folder.add("{name}/")
+      folders_above.push(folder)
+      found.push(:folder(folder))
+      found.push_unique(:folder_named("{name}/"))
+    }
+  }
+
+  found
+}
