@@ -1,0 +1,66 @@
+// Histories for the tests of other modules.
+import ./history { Build, Outcome }
+
+// Reads builds such as "a.c x.swp + test.log = v2": the changes, those made during the build, and
+// the outcome, which is "fails", "stops" or a fingerprint. A "?" stands for unseen changes. A first
+// build that gives "v1" is put in front.
+pub fn builds_of(lines: [Str]) -> List<Build> {
+  [build_of("? = v1")] + lines.map(line => build_of(line))
+}
+
+fn build_of(line: Str) -> Build {
+  (paths, some(ending)) = line.cut('=') else panic("a build needs an outcome")
+  (before, during) = paths.cut('+')
+  Build {
+    started: Moment.epoch(),
+    milliseconds: 1500,
+    changes: words_of(before).filter(word => word != "?"),
+    during: words_of(during else ""),
+    has_unseen_changes: before.contains("?"),
+    outcome: match ending.trim() {
+      "fails" => :failed
+      "stops" => :interrupted
+      else => :succeeded(ending.trim())
+    },
+  }
+}
+
+fn words_of(text: Str) -> List<Text> { text.words().map(word => Text(word)) }
+
+// There are few files and outcomes, so that generated builds often have them in common.
+pub table File | path: Str {
+  source       | "src/a.c"
+  other_source | "src/b.c"
+  swap         | "src/.a.c.swp"
+  other_swap   | "docs/.x.swp"
+  cached       | "cache/01/f.c"
+  log          | "test/out/run.log"
+}
+
+pub type Ending = same | same_again | same_once_more | other | broken | stopped | unseen
+pub data Step { first: File, second: File?, during: File??, ending: Ending, milliseconds: u32 }
+
+pub fn builds_from(steps: [Step]) -> List<Build> {
+  var builds = builds_of([]), version = 1
+  for step in steps {
+    if step.ending is :other { version += 1 }
+    outcome: Outcome = match step.ending {
+      :broken => :failed
+      :stopped => :interrupted
+      else => :succeeded("v{version}")
+    }
+
+    var changes: List<Text> = [step.first.path]
+    if step.second is some(file) { changes.push_unique(file.path) }
+    builds.push(Build {
+      started: Moment.epoch(),
+      milliseconds: step.milliseconds,
+      changes,
+      during: if step.during is some(some(file)) { [file.path] } else { [] },
+      has_unseen_changes: step.ending is :unseen,
+      outcome,
+    })
+  }
+
+  builds
+}
