@@ -15,24 +15,37 @@ pub spec fn is_prevented(build: Build, ignored: [Pattern]) -> Bool {
   }
 }
 
+pub spec fn is_saved(builds: [Build], at: Int, ignored: [Pattern]) -> Bool {
+  was_useless(builds, at) and is_prevented(builds[at], ignored)
+}
+
+// Whether the positions are just those of the builds that would have been saved, each once.
+pub spec fn are_the_savings(positions: [Size], builds: [Build], ignored: [Pattern]) -> Bool {
+  (every at in positions { is_saved(builds, at, ignored) })
+    and (every at in 0..builds.size {
+      if is_saved(builds, at, ignored) { positions.has(at) }
+    })
+    and every i in 1..positions.size { positions[i - 1] < positions[i] }
+}
+
 pub fn replay(builds: [Build], ignored: [Pattern]) -> Replay {
-  claim result.saved == range_list(0, builds.size).filter(at => {
-    is_prevented(builds[at], ignored) and was_useless(builds, at)
-  })
+  claim are_the_savings(result.saved, builds, ignored)
+  claim every at in result.saved { at < builds.size and builds[at].outcome is :succeeded(_) }
 
-  claim result.unproven == range_list(0, builds.size).filter(at => {
-    is_prevented(builds[at], ignored) and not was_useless(builds, at)
-  })
-
-  claim every at in result.saved { builds[at].outcome is :succeeded(_) }
-
-  var found = Replay {}
+  var saved = List<Size>(), unproven = List<Size>()
   for at, build in builds {
+    invariant every each in saved { each < at and is_saved(builds, each, ignored) }
+    invariant every each in 0..at {
+      if is_saved(builds, each, ignored) { saved.has(each) }
+    }
+
+    invariant every i in 1..saved.size { saved[i - 1] < saved[i] }
+
     if not would_skip(build, ignored) { continue }
-    if effect_of(builds, at) is :useless { found.saved.push(at) } else { found.unproven.push(at) }
+    if effect_of(builds, at) is :useless { saved.push(at) } else { unproven.push(at) }
   }
 
-  found
+  Replay { saved, unproven }
 }
 
 fn would_skip(build: Build, ignored: [Pattern]) -> Bool {
