@@ -1,0 +1,66 @@
+// The text that the commands print.
+import printf
+import ./history { Build, effect_of }
+import ./patterns { Pattern }
+import ./replay { replay, time_of }
+
+const paths_shown = 4
+
+pub fn history_report(builds: [Build]) -> Text {
+  if builds.is_empty() { return "No builds are recorded yet.\n" }
+  var text = ""
+  for at in 0..builds.size { text.add("{build_line(builds, at)}\n") }
+  text
+}
+
+pub fn build_line(builds: [Build], at: Size) -> Text {
+  build = builds[at]
+  ending = match (effect_of(builds, at), build.outcome) {
+    (_, :interrupted) => "was interrupted"
+    (_, :failed) => "failed"
+    (:useless, _) => "was useless"
+    (:changed, _) => "changed the result"
+    (:inconclusive, _) => "succeeded"
+  }
+
+  var line = "build {at + 1} {ending} ({duration_text(Duration.from_ms(build.milliseconds))})"
+  if not build.changes.is_empty() { line.add(" after {some_of(build.changes)}") }
+  if build.has_unseen_changes { line.add("; not every change was seen") }
+  if not build.during.is_empty() { line.add("; while it ran: {some_of(build.during)}") }
+  line
+}
+
+pub fn replay_report(builds: [Build], ignored: [Pattern]) -> Text {
+  outcome = replay(builds, ignored)
+  var text = "Would have saved {savings_text(builds, outcome.saved)} of {builds.size} recorded.\n"
+  for at in outcome.saved { text.add("  {build_line(builds, at)}\n") }
+  if not outcome.unproven.is_empty() {
+    text.add("Would also have skipped {count_of(outcome.unproven)} not shown to be useless.\n")
+    for at in outcome.unproven { text.add("  {build_line(builds, at)}\n") }
+  }
+
+  text
+}
+
+fn savings_text(builds: [Build], saved: [Size]) -> Text {
+  "{count_of(saved)} ({duration_text(time_of(builds, saved))})"
+}
+
+fn count_of(positions: [Size]) -> Text { positions.size.with_noun("build", "builds") }
+
+// Lists the first few paths, made safe for a terminal.
+fn some_of(paths: [Text]) -> Text {
+  shown = printf.replace_control_chars(paths.first_items(paths_shown).join(", "))
+  if paths.size > paths_shown { "{shown} and {paths.size - paths_shown} more" } else { shown }
+}
+
+fn duration_text(time: Duration) -> Text {
+  if time < 1m { return "{time}" }
+  rest = time - time.round_down(1m)
+  minutes = time / 1m
+  if minutes < 60 { "{minutes}m{rest}" } else { "{minutes / 60}h{minutes % 60}m{rest}" }
+}
+
+expect duration_text(1.5s) == "1.5s" and duration_text(61.25s) == "1m1.25s"
+expect duration_text(2h + 3s) == "2h0m3s"
+expect some_of(["a\nb", "c", "d", "e", "f"]) == "a\u{fffd}b, c, d, e and 1 more"
