@@ -1,0 +1,65 @@
+// Fingerprints of what a build made. Times aren't part of one, so a file that's written again with
+// the same bytes hasn't changed.
+import codec
+import file_details
+import io
+import sha256 { Sha256 }
+import system
+
+pub data Missing { name: Text }
+
+// Returns a hash of these files, and of everything in these folders.
+pub fn fingerprint(results: [Path]) -> Text {
+  var hash = Sha256.new()
+  for result in results {
+    stat = io.stat(result) else fail Missing { name: "{result.display()}" }
+    add_entry(edit hash, "", result, stat.kind)
+    if stat.kind is :folder {
+      for entry in io.walk(result, _ => true) {
+        add_entry(edit hash, entry.name, entry.path, entry.stat.kind)
+      }
+    }
+  }
+
+  codec.hex(hash.digest())
+}
+
+// Each entry adds a name that ends with a zero and then a hash of a fixed size, so that two
+// different trees can't add the same bytes.
+fn add_entry(edit hash: Sha256, name: Str, path: Path, kind: system.FileKind) {
+  var contents = Sha256.new()
+  contents.add("{kind.name}:")
+  if kind is :link { contents.add(file_details.link_target(path)) }
+  if kind is :file {
+    file = io.open(path)
+    is_executable = (file_details.metadata_of(file).mode & 0o111) != 0
+    contents.add("{is_executable}:")
+    file.read_with(piece => contents.add(piece))
+  }
+
+  hash.add("{name}\u{0}")
+  hash.add(contents.digest())
+}
+
+// Returns the path of a result below the project's top, going by how they're spelled. It's none if
+// the result is elsewhere, and empty if the result is the top or is above it. `top` is absolute.
+pub fn below_top(top: Str, result: Str) -> Text? {
+  top_names = names_along(top)
+  names = names_along(if result.starts_with("/") { result } else { "{top}/{result}" })
+  if top_names.first_items(names.size) == names { return "" }
+  if names.first_items(top_names.size) != top_names { return none }
+  names[top_names.size..].join("/")
+}
+
+fn names_along(path: Str) -> List<Text> {
+  var names = List<Text>()
+  for name in path.split('/') {
+    match name {
+      "" | "." => {}
+      ".." => _ = names.pop()
+      else => names.push(name)
+    }
+  }
+
+  names
+}
