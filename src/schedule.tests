@@ -1,0 +1,43 @@
+fn changes_to(paths: [Text]) -> Changes { Changes { paths: Set.of(paths) } }
+
+// Returns a schedule whose first build is over.
+fn idle(now: MonotonicTime) -> Schedule {
+  var schedule = Schedule.new(200ms, now)
+  expect schedule.due == now and schedule.begin_build().has_unseen
+  schedule.end_build(Changes {}, true, now)
+  expect schedule.due is none
+  schedule
+}
+
+test "a build waits for quiet, but not forever" {
+  start = Clock.monotonic()
+  var schedule = idle(start)
+  for tick in 0..30 {
+    schedule.note(changes_to(["a"]), start + 100ms * tick)
+    expect schedule.due == start + min(100ms * tick + 200ms, 2s)
+  }
+}
+
+test "an interrupted build's changes pass to the next" {
+  now = Clock.monotonic()
+  var schedule = idle(now)
+  for (path, has_finished, expected) in [("a", false, "a"), ("b", true, "a b"), ("c", true, "c")] {
+    schedule.note(changes_to([path]), now)
+    expect schedule.begin_build().paths.keys().join(" ") == expected
+    schedule.end_build(Changes {}, has_finished, now)
+    expect schedule.due is none
+  }
+}
+
+test "echoes slow down until something changes between builds" {
+  now = Clock.monotonic()
+  var schedule = idle(now)
+  for _ in 0..2 {
+    schedule.note(changes_to(["a"]), now)
+    for delay in [200ms, 1s, 4s, 16s, 64s, 256s, 1024s, 1h, 1h] {
+      _ = schedule.begin_build()
+      schedule.end_build(changes_to(["build.log"]), true, now)
+      expect schedule.due == now + delay
+    }
+  }
+}
