@@ -1,17 +1,30 @@
 // hush: a rebuild watcher that learns what to ignore. It works on the current folder.
 import cli
 import io
+import sockets
+import ./builder { Recipe }
 import ./journal { Journal }
 import ./patterns { Pattern }
 import ./reports
+import ./watcher
 
 // Rebuilds the current folder when it changes, and learns which changes to ignore.
 type Action =
+  // run a build at each change, and record it
+  | watch(program: Text, arguments: cli.Rest, WatchOptions)
   | history                     // list the recorded builds
   | replay(patterns: Patterns)  // list the builds that some patterns would have saved
 
 Action is cli.Cli
 
+data WatchOptions {
+  results: List<cli.File>,  // a file or folder that the build makes
+  settle: Settle = 200ms,   // how long to wait for more changes before a build
+} where results.size > 0, "name what the build makes, with --result"
+
+WatchOptions is cli.Cli { results as "-r --result PATH", settle as "--settle DURATION" }
+
+type Settle = Duration where it >= 0s, "can't be negative"
 type Patterns = List<Text> where it.size > 0
 
 data NotAPattern { text: Text }
@@ -26,9 +39,21 @@ fn parse_patterns(texts: [Text]) -> List<Pattern> {
   texts.map(text => patterns.parse(text) else fail NotAPattern { text })
 }
 
+fn watch(recipe: Recipe, options: WatchOptions) {
+  (_, received) =
+    sockets.until_signal([:int, :term, :hup], 10s, () => { watcher.run(recipe, options.settle) })
+
+  if received is some(signal) { Signals.exit_with_signal(signal) }
+}
+
 // Carries out the action, and returns what to print.
 fn perform(action: Action) -> Text {
   match action {
+    :watch(program, arguments, options) => {
+      results = options.results.map(file => file.path())
+      watch(Recipe { program, arguments: arguments.texts(), results }, options)
+      ""
+    }
     :history => reports.history_report(Journal.load().builds)
     :replay(texts) => reports.replay_report(Journal.load().builds, parse_patterns(texts))
   }

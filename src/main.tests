@@ -1,7 +1,13 @@
 // These tests run the real main on a simulated machine.
+import exec { Script }
 import json
-import server/scenarios { CommandResult, run_command, start_command, write_file }
+import sim
+import server/scenarios {
+  CommandResult, HostProcess, remove_file, run_command, start_command, wait, write_file,
+}
 import ./samples { builds_of }
+
+with scenarios
 
 // Runs a test's commands in a project that has this history.
 fn with_history(lines: [Str], scene: fn()) {
@@ -13,7 +19,7 @@ fn expect_output(command: Str, lines: Str) {
   expect run_command(command) == CommandResult { stdout: "{lines}\n" }
 }
 
-test "history lists every build" with scenarios {
+test "history lists every build" {
   with_history(["a.swp = v1", "a.c b.c + a.o = v2", "a.c = fails", "a.c = stops"], () => {
     expect_output(
       "history",
@@ -28,8 +34,7 @@ test "history lists every build" with scenarios {
   })
 }
 
-test "replay lists what would have been saved, and what else would have been skipped"
-    with scenarios {
+test "replay lists what would have been saved, and what else would have been skipped" {
   with_history(["a.swp = v1", "a.swp logs/1 = v1", "a.c = v2", "a.swp = stops"], () => {
     expect_output(
       "replay *.swp /logs/",
@@ -44,7 +49,7 @@ test "replay lists what would have been saved, and what else would have been ski
   })
 }
 
-test "mistakes are reported" with scenarios {
+test "mistakes are reported" {
   with_history([], () => {
     expect run_command("replay a.c").exit_code == 2
     write_file(".hush/history.jsonl", "nonsense\n")
@@ -53,10 +58,115 @@ test "mistakes are reported" with scenarios {
   })
 }
 
-test "a reader that goes away ends the tool with 141" with scenarios {
+test "a reader that goes away ends the tool with 141" {
   with_history([], () => {
     process = start_command("history")
     process.close_output()
     expect process.wait_for_exit(1m) == 141
+  })
+}
+
+const watch_command = "watch --result out make"
+
+// Runs a test's commands beside a watcher whose first build is over. A build takes 2 s. It writes
+// nothing, so the test writes the result.
+fn with_watcher(scene: fn(HostProcess)) {
+  sim.set_max_delay(0ms)  // The tests state how long each build took.
+  scenarios.run(main, autostart: false, files: [("out", "v1"), ("src/a.c", "")], () => {
+    builds_exit_with(0)
+    process = start_command(watch_command)
+    wait(10s)
+    scene(process)
+    process.signal(:term)
+    expect process.wait_for_exit(1m) is not none
+  })
+}
+
+fn builds_exit_with(code: Int) { Exec.register("make", Script { code, steps: [:sleep(2s)] }) }
+
+// Changes these files, and gives a build time to run.
+fn change(paths: Str) {
+  for path in paths.words() { write_file(path, "changed") }
+  wait(10s)
+}
+
+fn last_builds(count: Size) -> List<Text> {
+  run_command("history").stdout.lines().last_items(count).map(line => Text(line))
+}
+
+test "the watcher records what changed, and how each build ended" {
+  with_watcher(_ => {
+    change("src/a.swp")
+    change("src/a.c src/b.c out")
+    builds_exit_with(2)
+    change("src/a.c")
+    builds_exit_with(0)
+    remove_file("out")
+    change("src/b.c")
+    expect_output(
+      "history",
+      """
+        build 1 succeeded (2s); not every change was seen
+        build 2 was useless (2s) after src/a.swp
+        build 3 changed the result (2s) after src/a.c, src/b.c
+        build 4 failed (2s) after src/a.c
+        build 5 failed (2s) after src/b.c
+        """,
+    )
+  })
+}
+
+test "a change in the middle of a build gets a build of its own" {
+  with_watcher(_ => {
+    write_file("src/a.swp", "")
+    wait(1s)
+    change("src/a.c out")
+    expect last_builds(2) == [
+      "build 2 changed the result (2s) after src/a.swp; while it ran: src/a.c",
+      "build 3 was useless (2s) after src/a.c",
+    ]
+  })
+}
+
+test "a signal interrupts the build, and a restart doesn't guess what it missed" {
+  with_watcher(first => {
+    write_file("src/a.c", "")
+    wait(1.2s)
+    first.signal(:int)
+    expect first.wait_for_exit(1m) == 130
+
+    second = start_command(watch_command)
+    wait(10s)
+    expect last_builds(2) == [
+      "build 2 was interrupted (1s) after src/a.c",
+      "build 3 succeeded (2s); not every change was seen",
+    ]
+    second.signal(:kill)
+  })
+}
+
+test "a build that can't start ends a new watcher, but not a running one" {
+  with_watcher(process => {
+    Exec.register("make", Script { runnable: false })
+    change("src/a.c")
+    builds_exit_with(0)
+    change("src/a.swp")
+    expect last_builds(2) == [
+      "build 2 was interrupted (0s) after src/a.c",
+      "build 3 succeeded (2s) after src/a.c, src/a.swp",
+    ]
+
+    process.signal(:kill)
+    Exec.register("make", Script { runnable: false })
+    expect run_command(watch_command)
+      == CommandResult { exit_code: 1, stderr: "hush: can't run make: it isn't a program\n" }
+  })
+}
+
+test "a second watcher, and one that would have nothing to compare, are refused" {
+  with_watcher(_ => {
+    expect run_command(watch_command).stderr == "hush: another hush is watching this folder\n"
+    expect run_command("watch make").exit_code == 2
+    expect run_command("watch --result . make").stderr.contains("a result can't be this folder")
   })
 }

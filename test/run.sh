@@ -1,6 +1,69 @@
 #!/bin/sh
-# Tests the built program, $PROGRAM, with real files. It runs in an empty folder.
+# Tests the built program, $PROGRAM, with real files, processes and signals. It runs in an empty
+# folder.
 set -eu
 
-"$PROGRAM" history | grep -q 'No builds'
-"$PROGRAM" --help | grep -q usage
+# wait_for TEST...: waits up to thirty seconds for the test to pass.
+wait_for() {
+  for _ in $(seq 600); do
+    if "$@"; then return; fi
+    sleep 0.05
+  done
+  echo "still not true: $*"
+  cat ../log
+  exit 1
+}
+
+logged() { grep -q -- "$1" ../log; }
+
+# next_build TEXT: waits for the next build to be recorded as that.
+builds=0
+next_build() {
+  builds=$((builds + 1))
+  wait_for logged "build $builds $1"
+}
+
+mkdir -p project/src
+cd project
+echo one > src/main.txt
+cat > build.sh <<'END'
+case $(cat src/main.txt) in
+  broken) exit 1 ;;
+  killed) kill -KILL $$ ;;
+  slow) sleep 60 & echo $! > ../sleeper; wait ;;
+esac
+mkdir -p out/deep
+cp src/main.txt out/deep/
+END
+
+"$PROGRAM" watch --result out --settle 500ms sh -e build.sh 2> ../log &
+watcher=$!
+trap 'kill $watcher 2> /dev/null || true' EXIT
+next_build succeeded
+
+echo two > src/main.txt
+next_build 'changed the result .* after src/main.txt$'
+mkdir -p cache/01; echo > cache/01/first
+next_build 'was useless .* after cache/, cache/01/, cache/01/first$'
+echo > "$(printf 'cache/01/odd\377\nname')"
+next_build 'was useless'
+
+echo broken > src/main.txt
+next_build failed
+echo killed > src/main.txt
+next_build 'was interrupted'
+echo two > src/main.txt
+next_build 'changed the result'
+
+# A signal stops the build and all that it started.
+echo slow > src/main.txt
+wait_for test -s ../sleeper
+kill -TERM $watcher
+status=0
+wait $watcher || status=$?
+trap - EXIT
+test $status = 143
+next_build 'was interrupted'
+if kill -0 "$(cat ../sleeper)" 2> /dev/null; then echo "the build outlived the watcher"; exit 1; fi
+
+"$PROGRAM" history | sed 's/^/hush: /' | diff - ../log

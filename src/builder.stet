@@ -1,0 +1,84 @@
+// Runs one build, and finds out how it ended and what changed meanwhile.
+import exec
+import io
+import system
+import tasks
+import ./history { Outcome }
+import ./project { Watch }
+import ./results
+import ./schedule { Changes }
+
+pub data Recipe { program: Text, arguments: List<Text>, results: List<Path> }
+pub data Run { outcome: Outcome, took: Duration = 0s, during: Changes = Changes {} }
+pub data CannotRun { program: Text, reason: LogLine }
+
+pub CannotRun is Shown {
+  fn text(self) -> LogLine { "can't run {@program}: {@reason}" }
+}
+
+// How long a build has to clean up, between SIGTERM and SIGKILL.
+const grace = 2s
+
+// If the task is canceled, this stops the build, and returns it as interrupted.
+pub fn run(recipe: Recipe, edit watch: Watch) -> Run {
+  began = Clock.monotonic()
+  child = start(recipe)
+  var during = Changes {}
+  (failure, ending) = tasks.race(
+    () => {
+      collect(edit watch, edit during) catch e { return some(e) }
+      none
+    },
+    () => exec.wait_for_end(child),
+  )
+  took = Clock.monotonic() - began
+  if ending is :timed_out { _ = exec.stop(child, :term, grace) }
+  if failure is some(e) and not tasks.is_canceled() { fail e }
+
+  // The last events of the build may still be in the kernel's queue.
+  tasks.limit_waits(50ms, () => collect(edit watch, edit during)) catch e {
+    if e.reason is not :busy | :canceled { fail e }
+    during.has_unseen = true
+  }
+
+  Run { outcome: outcome_of(ending, recipe.results), took, during }
+}
+
+fn start(recipe: Recipe) -> exec.Child {
+  // Stopping the build stops all that it started, but a compile server may outlive one that ends.
+  options = exec.Start { output: :inherit, error: :inherit, group: :tree_until_exit }
+  match exec.start(exec.any_program(recipe.program, recipe.arguments), options) {
+    :started(child) => child
+    :not_runnable => fail CannotRun { program: recipe.program, reason: "it isn't a program" }
+    :failed(reason) => fail CannotRun { program: recipe.program, reason: "{reason}" }
+  }
+}
+
+fn collect(edit watch: Watch, edit changes: Changes) {
+  while watch.next() is some(more) { changes.add(more) }
+}
+
+fn outcome_of(ending: exec.StopResult, paths: [Path]) -> Outcome {
+  claim if result is :succeeded(_) { ending is :exited(0) }
+
+  :exited(code) = ending else return :interrupted
+
+  // The signal that's stopping the watcher may have reached the build too.
+  if tasks.is_canceled() { return :interrupted }
+  if code != 0 { return :failed }
+
+  fingerprint = results.fingerprint(paths) catch e {
+    match e {
+      results.Missing(missing) => {
+        Log.line("hush: the build didn't make {missing.name}")
+        return :failed
+      }
+      io.Error(error) => {
+        Log.line("hush: can't read the results: {error}")
+        return :interrupted
+      }
+    }
+  }
+
+  :succeeded(fingerprint)
+}

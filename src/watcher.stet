@@ -1,0 +1,86 @@
+// The watcher's loop: wait until a build is due, run it and record it.
+import io
+import tasks
+import ./builder { Recipe }
+import ./history { Build }
+import ./journal { Journal }
+import ./project { Watch }
+import ./reports
+import ./results
+import ./schedule { Schedule }
+
+pub type StartError = already_watching | result_holds_project
+
+pub StartError is Shown {
+  fn text(self) -> LogLine {
+    match self {
+      :already_watching => "another hush is watching this folder"
+      :result_holds_project => "a result can't be this folder, or one above it"
+    }
+  }
+}
+
+type Watcher {
+  recipe: Recipe,
+  journal: Journal,
+  watch: Watch,
+  schedule: Schedule,
+  has_built: Bool = false,
+}
+
+// Watches the current folder until the task is canceled.
+pub fn run(recipe: Recipe, settle: Duration) {
+  top = io.real_path(".")
+  inside = recipe.results.filter_map(path => results.below_top(top, "{path.display()}"))
+  if inside.has("") { fail StartError.result_holds_project }
+
+  io.make_folders(".hush")
+  _lock = io.lock(".hush/lock", 0s) catch io.Error { reason: :busy, .. } {
+    fail StartError.already_watching
+  }
+
+  io.save(".hush/.gitignore", "*\n")
+  var watcher = Watcher {
+    recipe,
+    journal: Journal.load(),
+    watch: Watch.start(inside),
+    schedule: Schedule.new(settle, Clock.monotonic()),
+  }
+
+  while not tasks.is_canceled() { watcher.step() }
+}
+
+fn Watcher.step(edit self) {
+  wait = if @schedule.due is some(due) { due - Clock.monotonic() } else { forever }
+  if wait <= 0s { return @build() }
+
+  // The time limit is in a task of its own, so that it only ever cuts short the wait for events.
+  next = tasks.cancel_when(() => @watch.next(), () => { _ = tasks.sleep(wait) })
+  if next is some(changes) { @schedule.note(changes, Clock.monotonic()) }
+}
+
+fn Watcher.build(edit self) {
+  changes = @schedule.begin_build()
+  started = Clock.now()
+  run = builder.run(@recipe, edit @watch) catch builder.CannotRun(e) {
+    // At first that's a mistake in the command. Later, a checkout may be replacing the script.
+    if not @has_built { fail e }
+    Log.line("hush: {e}")
+    builder.Run { outcome: :interrupted }
+  }
+
+  @has_built = true
+  build = Build {
+    started,
+    milliseconds: run.took.ms(),
+    changes: changes.paths.keys().sorted(),
+    during: run.during.paths.keys().sorted(),
+    has_unseen_changes: changes.has_unseen or run.during.has_unseen,
+    outcome: run.outcome,
+  }
+
+  // A build that a signal has interrupted is recorded too.
+  as_cleanup(() => @journal.add(build))
+  io.print_error("hush: {reports.build_line(@journal.builds, @journal.builds.size - 1)}")
+  @schedule.end_build(run.during, run.outcome is not :interrupted, Clock.monotonic())
+}
