@@ -20,6 +20,7 @@ Action is cli.Cli
 data WatchOptions {
   results: List<cli.File>,  // a file or folder that the build makes
   settle: Settle = 200ms,   // how long to wait for more changes before a build
+  same_build: Bool,         // keep the history, though the command or the results are different
 } where results.size > 0, "name what the build makes, with --result"
 
 WatchOptions is cli.Cli { results as "-r --result PATH", settle as "--settle DURATION" }
@@ -40,8 +41,9 @@ fn parse_patterns(texts: [Text]) -> List<Pattern> {
 }
 
 fn watch(recipe: Recipe, options: WatchOptions) {
-  (_, received) =
-    sockets.until_signal([:int, :term, :hup], 10s, () => { watcher.run(recipe, options.settle) })
+  (_, received) = sockets.until_signal([:int, :term, :hup], 10s, () => {
+    watcher.run(recipe, options.settle, options.same_build)
+  })
 
   if received is some(signal) { Signals.exit_with_signal(signal) }
 }

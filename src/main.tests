@@ -170,3 +170,16 @@ test "a second watcher, and one that would have nothing to compare, are refused"
     expect run_command("watch --result . make").stderr.contains("a result can't be this folder")
   })
 }
+
+test "the history isn't mixed with another build's, unless the user says that it's the same" {
+  with_watcher(first => {
+    first.signal(:kill)
+    expect run_command("{watch_command} docs").stderr.contains("--same-build")
+    expect run_command("watch -r other make").stderr.contains("--same-build")
+
+    second = start_command("watch -r out --same-build make -j4")
+    wait(10s)
+    expect last_builds(1) == ["build 2 succeeded (2s); not every change was seen"]
+    second.signal(:kill)
+  })
+}

@@ -8,6 +8,7 @@ import ./project { Watch }
 import ./reports
 import ./results
 import ./schedule { Schedule }
+import ./setup { Setup }
 
 pub type StartError = already_watching | result_holds_project
 
@@ -28,26 +29,48 @@ type Watcher {
   has_built: Bool = false,
 }
 
-// Watches the current folder until the task is canceled.
-pub fn run(recipe: Recipe, settle: Duration) {
-  top = io.real_path(".")
-  inside = recipe.results.filter_map(path => results.below_top(top, "{path.display()}"))
-  if inside.has("") { fail StartError.result_holds_project }
-
+// Watches the current folder until the task is canceled. With `is_same_build`, the user says that
+// the history still applies, whatever recipe it was recorded with.
+pub fn run(recipe: Recipe, settle: Duration, is_same_build: Bool) {
+  wanted = setup_for(recipe)
   io.make_folders(".hush")
   _lock = io.lock(".hush/lock", 0s) catch io.Error { reason: :busy, .. } {
     fail StartError.already_watching
   }
 
   io.save(".hush/.gitignore", "*\n")
+  journal = Journal.load()
+
+  // Until a build has succeeded, the user may just be correcting the command.
+  has_evidence = journal.builds.any(build => build.outcome is :succeeded(_))
+  setup.record(wanted, must_match: has_evidence and not is_same_build)
+
   var watcher = Watcher {
     recipe,
-    journal: Journal.load(),
-    watch: Watch.start(inside),
+    journal,
+    watch: Watch.start(wanted.results_inside),
     schedule: Schedule.new(settle, Clock.monotonic()),
   }
 
   while not tasks.is_canceled() { watcher.step() }
+}
+
+fn setup_for(recipe: Recipe) -> Setup {
+  top = io.real_path(".")
+  var inside = List<Text>(), outside = List<Text>()
+  for path in recipe.results {
+    match results.below_top(top, path.display()) {
+      some("") => fail StartError.result_holds_project
+      some(below) => inside.push(below)
+      none => outside.push(path.display())
+    }
+  }
+
+  Setup {
+    command: [recipe.program] + recipe.arguments,
+    results_inside: inside,
+    results_outside: outside,
+  }
 }
 
 fn Watcher.step(edit self) {

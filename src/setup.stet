@@ -1,0 +1,31 @@
+// The build that the history is about. A path that's harmless to one build may matter to another.
+import io
+import json { Json }
+
+pub data Setup {
+  command: List<Text>,
+  // The results inside the project, by their paths below its top. They aren't watched.
+  results_inside: List<Text>,
+  results_outside: List<Text>,
+}
+
+pub Setup is Json { is_saved = true }
+
+pub data OtherBuild {}
+
+pub OtherBuild is Shown {
+  fn text(self) -> LogLine {
+    "the history is of another command or other results (see .hush/setup.json). Pass --same-build if it still applies, or remove .hush to start over"
+  }
+}
+
+pub fn load() -> Setup? {
+  saved = io.read(".hush/setup.json") catch io.Error { reason: :missing, .. } { return none }
+  json.decode_saved<Setup>(saved)
+}
+
+// Records the setup. If `must_match`, it fails rather than replace a different one.
+pub fn record(setup: Setup, must_match: Bool) {
+  if must_match and load() is some(earlier) and earlier != setup { fail OtherBuild {} }
+  io.save(".hush/setup.json", "{json.encode(setup)}\n")
+}
