@@ -1,0 +1,74 @@
+// What the history shows about each path, with no guessing.
+import ./history { Build, changed_result, effect_of, was_useless }
+
+// The build changed a result, and nothing but this path changed before it or while it ran.
+pub spec fn changed_result_alone(builds: [Build], at: Int, path: Text) -> Bool {
+  changed_result(builds, at)
+    and (every other in builds[at].changes { other == path })
+    and every other in builds[at].during { other == path }
+}
+
+pub spec fn is_known_to_matter(builds: [Build], path: Text) -> Bool {
+  any at in 0..builds.size { changed_result_alone(builds, at, path) }
+}
+
+pub spec fn led_to_useless_build(builds: [Build], path: Text) -> Bool {
+  any at in 0..builds.size { was_useless(builds, at) and builds[at].changes.has(path) }
+}
+
+// Returns the paths that are known to have changed a result, each with the position of the last
+// build that shows it.
+pub fn important_paths(builds: [Build]) -> Map<Text, Size> {
+  claim every path: Text {
+    if is_known_to_matter(builds, path) { result.has(path) }
+  }
+
+  var found = Map<Text, Size>()
+  for at, build in builds {
+    invariant every earlier in 0..at {
+      every path: Text {
+        if changed_result_alone(builds, earlier, path) { found.has(path) }
+      }
+    }
+
+    if effect_of(builds, at) is not :changed { continue }
+    path = build.changes[0]
+    if build.changes.all(other => other == path) and build.during.all(other => other == path) {
+      found[path] = at
+    }
+  }
+
+  found
+}
+
+// Returns the paths that the build shows to have made no difference.
+//
+// A path that changed during the build before may have been read by that one, and have had its
+// effect there. So it only counts if that build was useless too.
+pub fn paths_cleared_by(builds: [Build], at: Size) -> List<Text> {
+  require at < builds.size
+  claim every path in result { was_useless(builds, at) and builds[at].changes.has(path) }
+
+  if effect_of(builds, at) is not :useless { return [] }
+  if effect_of(builds, at - 1) is :useless { return builds[at].changes }
+  raced = Set.of(builds[at - 1].during)
+  builds[at].changes.filter(path => not raced.has(path))
+}
+
+// Returns the paths that some build has cleared, each with the number of such builds.
+pub fn cleared_paths(builds: [Build]) -> Map<Text, Int> {
+  claim every path, _ in result { led_to_useless_build(builds, path) }
+
+  var found = Map<Text, Int>()
+  for at in 0..builds.size {
+    invariant every path, _ in found { led_to_useless_build(builds, path) }
+
+    for path in paths_cleared_by(builds, at) {
+      invariant every each, _ in found { led_to_useless_build(builds, each) }
+
+      found.increment(path)
+    }
+  }
+
+  found
+}
