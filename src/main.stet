@@ -13,6 +13,7 @@ type Action =
   // run a build at each change, and record it
   | watch(program: Text, arguments: cli.Rest, WatchOptions)
   | history                     // list the recorded builds
+  | paths                       // say which paths matter, and which are harmless
   | replay(patterns: Patterns)  // list the builds that some patterns would have saved
 
 Action is cli.Cli
@@ -57,6 +58,7 @@ fn perform(action: Action) -> Text {
       ""
     }
     :history => reports.history_report(Journal.load().builds)
+    :paths => reports.paths_report(Journal.load().builds)
     :replay(texts) => reports.replay_report(Journal.load().builds, parse_patterns(texts))
   }
 }

@@ -49,6 +49,21 @@ test "replay lists what would have been saved, and what else would have been ski
   })
 }
 
+test "paths gives each path's verdict" {
+  with_history(["x.swp = v1", "a.c = v2", "a.c b.h = v3", "c.c x.swp = v4", "d.c = stops"], () => {
+    expect_output(
+      "paths",
+      """
+        important  a.c (the only change in build 3)
+        suspect    c.c (a likely cause of the change in build 5)
+        alongside  b.h (changed with others that matter, and never cleared)
+        untested   d.c (only in builds that prove nothing)
+        harmless   x.swp (1 useless build)
+        """,
+    )
+  })
+}
+
 test "mistakes are reported" {
   with_history([], () => {
     expect run_command("replay a.c").exit_code == 2

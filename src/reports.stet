@@ -1,5 +1,6 @@
 // The text that the commands print.
 import printf
+import ./evidence { Evidence, Verdict, recorded_paths }
 import ./history { Build, effect_of }
 import ./patterns { Pattern }
 import ./replay { replay, time_of }
@@ -28,6 +29,30 @@ pub fn build_line(builds: [Build], at: Size) -> Text {
   if build.has_unseen_changes { line.add("; not every change was seen") }
   if not build.during.is_empty() { line.add("; while it ran: {some_of(build.during)}") }
   line
+}
+
+// Lists every recorded path, from those that surely matter to the harmless ones.
+pub fn paths_report(builds: [Build]) -> Text {
+  evidence = Evidence.of(builds)
+  var rows = recorded_paths(builds).map(path => {
+    (rank, word, reason) = describe(evidence.verdict_on(path))
+    (rank, "{word.pad_end(9)}  {printf.replace_control_chars(path)} ({reason})\n")
+  })
+
+  if rows.is_empty() { return "No changes are recorded yet.\n" }
+  rows.sort()
+  rows.map(((_, line)) => line).join("")
+}
+
+// Returns a verdict's place in the list, its name and the reason for it.
+fn describe(verdict: Verdict) -> (Int, Text, Text) {
+  match verdict {
+    :important(at) => (0, "important", "the only change in build {at + 1}")
+    :suspect(at) => (1, "suspect", "a likely cause of the change in build {at + 1}")
+    :alongside => (2, "alongside", "changed with others that matter, and never cleared")
+    :untested => (3, "untested", "only in builds that prove nothing")
+    :harmless(count) => (4, "harmless", count.with_noun("useless build", "useless builds"))
+  }
 }
 
 pub fn replay_report(builds: [Build], ignored: [Pattern]) -> Text {

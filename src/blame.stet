@@ -1,0 +1,95 @@
+// Picks the likeliest causes of each changed result. This is a judgment, where facts.stet has
+// what's certain, so later builds can revise it.
+import ./facts
+import ./history { Build, effect_of }
+import ./lookalikes { Kind, Lookalikes, kind_of }
+
+// The build at this position changed a result, most likely because of one of these paths.
+pub data Blame { at: Size, suspects: List<Text> }
+
+pub fn assign(builds: [Build], important: Map<Text, Size>, cleared: Map<Text, Int>) -> List<Blame> {
+  records = Records.of(builds)
+  alike = Lookalikes.of(cleared.keys(), important.keys())
+  var blames = List<Blame>()
+  for at, build in builds {
+    if effect_of(builds, at) is not :changed { continue }
+
+    // Blame a path that's known to matter, or else those with nothing to say for them, or else
+    // those with the worst record.
+    candidates = records.possible_causes(build)
+    var suspects = candidates.filter(path => important.has(path))
+    if suspects.is_empty() {
+      suspects = candidates.filter(path => not cleared.has(path) and not alike.vouch_for(path))
+    }
+
+    if suspects.is_empty() { suspects = records.worst_of(candidates) }
+    blames.push(Blame { at, suspects })
+  }
+
+  blames
+}
+
+// How the builds have gone in which each kind and family of path took part.
+type Records {
+  useless: Map<Kind, Int> = Map(),
+  changed: Map<Kind, Int> = Map(),
+  // The families that have changed while no build was running.
+  edited_between_builds: Set<Kind> = Set(),
+}
+
+fn Records.of(builds: [Build]) -> Records {
+  var records = Records {}, during_last = Set<Text>()
+  for build in builds {
+    for path in build.changes {
+      if not during_last.has(path) { records.edited_between_builds.add(kind_of(path).family()) }
+    }
+
+    // An interrupted build passes its changes on.
+    if build.outcome is not :interrupted { during_last = Set() }
+    during_last.extend(build.during)
+  }
+
+  for at, build in builds {
+    for kind in kinds_among(facts.paths_cleared_by(builds, at)) { records.useless.increment(kind) }
+    if effect_of(builds, at) is :changed {
+      for kind in kinds_among(records.possible_causes(build)) { records.changed.increment(kind) }
+    }
+  }
+
+  records
+}
+
+fn kinds_among(paths: [Text]) -> Set<Kind> {
+  var kinds = Set<Kind>()
+  for path in paths {
+    kind = kind_of(path)
+    kinds.add(kind.family())
+    kinds.add(kind)
+  }
+
+  kinds
+}
+
+// A build may have read what changed while it ran. But files of a sort that only ever changes
+// during builds are taken to be the build's own.
+fn Records.possible_causes(self, build: Build) -> List<Text> {
+  var paths = Set.of(build.changes)
+  paths.extend(build.during.filter(path => @edited_between_builds.has(kind_of(path).family())))
+  paths.keys()
+}
+
+// Returns the paths whose family has changed a result most often, and then whose kind has.
+fn Records.worst_of(self, paths: [Text]) -> List<Text> {
+  worst = paths.map(path => @suspicion(path)).max()
+  paths.filter(path => @suspicion(path) == worst)
+}
+
+fn Records.suspicion(self, path: Str) -> (Int, Int) {
+  kind = kind_of(path)
+  (@changed_per_million(kind.family()), @changed_per_million(kind))
+}
+
+fn Records.changed_per_million(self, kind: Kind) -> Int {
+  changed = @changed.get(kind) else panic("every possible cause has been counted")
+  changed * 1_000_000 / (changed + (@useless.get(kind) else 0))
+}

@@ -1,0 +1,87 @@
+// The verdict on each path.
+import ./blame { Blame }
+import ./facts { is_known_to_matter, led_to_useless_build }
+import ./history { Build, effect_of }
+import ./lookalikes { Lookalikes }
+
+pub type Verdict =
+  | important(at: Size)  // It was the only change when the build at this position changed a result.
+  | suspect(at: Size)    // It's among the likeliest causes of that build's changed result.
+  | harmless(useless_builds: Int)
+  | alongside  // It has changed with suspects or important paths, and no build has cleared it.
+  | untested   // No build that it took part in shows anything.
+
+pub type Evidence {
+  pub readonly blames: List<Blame>,
+  important: Map<Text, Size>,
+  suspects: Map<Text, Size>,
+  cleared: Map<Text, Int>,
+  in_changed_builds: Set<Text>,
+  alike: Lookalikes,
+}
+
+pub fn Evidence.of(builds: [Build]) -> Evidence {
+  claim every path: Text {
+    if result.verdict_on(path) is :harmless(_) {
+      led_to_useless_build(builds, path) and not is_known_to_matter(builds, path)
+    }
+  }
+
+  important = facts.important_paths(builds)
+  cleared = facts.cleared_paths(builds)
+  blames = blame.assign(builds, important, cleared)
+  suspects = suspects_in(blames)
+  Evidence {
+    blames,
+    important,
+    suspects,
+    cleared,
+    in_changed_builds: paths_in_changed_builds(builds),
+    alike: Lookalikes.of(cleared.keys().filter(path => not suspects.has(path)), suspects.keys()),
+  }
+}
+
+fn suspects_in(blames: [Blame]) -> Map<Text, Size> {
+  var suspects = Map<Text, Size>()
+  for each in blames {
+    for path in each.suspects { suspects[path] = each.at }
+  }
+
+  suspects
+}
+
+fn paths_in_changed_builds(builds: [Build]) -> Set<Text> {
+  var paths = Set<Text>()
+  for at, build in builds {
+    if effect_of(builds, at) is :changed { paths.extend(build.changes + build.during) }
+  }
+
+  paths
+}
+
+pub fn Evidence.verdict_on(self, path: Text) -> Verdict {
+  if @important.get(path) is some(at) { return :important(at) }
+  if @suspects.get(path) is some(at) { return :suspect(at) }
+  if @cleared.get(path) is some(count) { return :harmless(count) }
+  if @in_changed_builds.has(path) { :alongside } else { :untested }
+}
+
+// Whether a proposal may cover the path: it's harmless, or it looks like paths that are.
+pub fn Evidence.may_cover(self, path: Text) -> Bool {
+  match @verdict_on(path) {
+    :important(_) | :suspect(_) => false
+    :harmless(_) => true
+    :alongside | :untested => @alike.vouch_for(path)
+  }
+}
+
+// Returns every path that the history mentions.
+pub fn recorded_paths(builds: [Build]) -> Set<Text> {
+  var paths = Set<Text>()
+  for build in builds {
+    paths.extend(build.changes)
+    paths.extend(build.during)
+  }
+
+  paths
+}
