@@ -1,6 +1,6 @@
 import ./samples { Step, builds_from, builds_of }
 
-fn verdicts(lines: [Str]) -> Text {
+fn verdicts(lines: [Text]) -> Text {
   builds = builds_of(lines)
   evidence = Evidence.of(builds)
   recorded_paths(builds)

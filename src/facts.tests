@@ -1,7 +1,7 @@
 import ./samples { builds_of }
 
-fn important(lines: [Str]) -> Text { important_paths(builds_of(lines)).keys().join(" ") }
-fn cleared(lines: [Str]) -> Text { cleared_paths(builds_of(lines)).keys().join(" ") }
+fn important(lines: [Text]) -> Text { important_paths(builds_of(lines)).keys().join(" ") }
+fn cleared(lines: [Text]) -> Text { cleared_paths(builds_of(lines)).keys().join(" ") }
 
 test "a path is important if it changed a result alone" {
   expect important(["a = v2", "b c = v3", "d + e = v4", "f + f = v5", "g ? = v6"]) == "a f"

@@ -1,6 +1,6 @@
 import ./samples { builds_of }
 
-fn effects(lines: [Str]) -> Text {
+fn effects(lines: [Text]) -> Text {
   builds = builds_of(lines)
   List.filled_by(lines.size, at => effect_of(builds, at + 1).name).join(" ")
 }

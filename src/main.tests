@@ -10,7 +10,7 @@ import ./samples { builds_of }
 with scenarios
 
 // Runs a test's commands in a project that has this history.
-fn with_history(lines: [Str], scene: fn()) {
+fn with_history(lines: [Text], scene: fn()) {
   saved = builds_of(lines).map(build => "{json.encode(build)}\n").join("")
   scenarios.run(main, autostart: false, files: [(".hush/history.jsonl", saved)], scene)
 }

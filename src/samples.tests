@@ -4,7 +4,7 @@ import ./history { Build, Outcome }
 // Reads builds such as "a.c x.swp + test.log = v2": the changes, those made during the build, and
 // the outcome, which is "fails", "stops" or a fingerprint. A "?" stands for unseen changes. A first
 // build that gives "v1" is put in front.
-pub fn builds_of(lines: [Str]) -> List<Build> {
+pub fn builds_of(lines: [Text]) -> List<Build> {
   [build_of("? = v1")] + lines.map(line => build_of(line))
 }
 
