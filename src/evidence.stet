@@ -3,6 +3,7 @@ import ./blame { Blame }
 import ./facts { is_known_to_matter, led_to_useless_build }
 import ./history { Build, effect_of }
 import ./lookalikes { Lookalikes }
+import ./patterns { Pattern, any_covers }
 
 pub type Verdict =
   | important(at: Size)  // It was the only change when the build at this position changed a result.
@@ -12,8 +13,8 @@ pub type Verdict =
   | untested   // No build that it took part in shows anything.
 
 pub type Evidence {
-  pub readonly blames: List<Blame>,
-  important: Map<Text, Size>,
+  blames: List<Blame>,
+  pub readonly important: Map<Text, Size>,
   suspects: Map<Text, Size>,
   cleared: Map<Text, Int>,
   in_changed_builds: Set<Text>,
@@ -21,6 +22,10 @@ pub type Evidence {
 }
 
 pub fn Evidence.of(builds: [Build]) -> Evidence {
+  claim every path: Text {
+    if is_known_to_matter(builds, path) { result.important.has(path) }
+  }
+
   claim every path: Text {
     if result.verdict_on(path) is :harmless(_) {
       led_to_useless_build(builds, path) and not is_known_to_matter(builds, path)
@@ -73,6 +78,26 @@ pub fn Evidence.may_cover(self, path: Text) -> Bool {
     :harmless(_) => true
     :alongside | :untested => @alike.vouch_for(path)
   }
+}
+
+// Why a pattern isn't safe. `at` is the position of the build that shows it.
+pub type Objection = covers_important(path: Text, at: Size) | hides_suspects(Blame)
+
+// Returns the reason why the pattern can't be ignored along with those that already are, if any.
+pub fn Evidence.objection_to(self, pattern: Pattern, in_use: [Pattern]) -> Objection? {
+  claim if result is none {
+    every path, _ in @important { not pattern.covers(path) }
+  }
+
+  for path, at in @important {
+    if pattern.covers(path) { return :covers_important(path, at) }
+  }
+
+  hidden = try @blames.first_where(each => {
+    each.suspects.all(path => pattern.covers(path) or any_covers(in_use, path))
+  })
+
+  :hides_suspects(hidden)
 }
 
 // Returns every path that the history mentions.

@@ -1,0 +1,93 @@
+// Turns what the search finds into proposals, each vetted, and with savings that come from a
+// replay.
+import ./evidence { Evidence, recorded_paths }
+import ./facts { is_known_to_matter }
+import ./history { Build }
+import ./patterns { Pattern }
+import ./replay { Replay, are_the_savings, replay }
+import ./search
+
+pub data Proposal {
+  pattern: Pattern,
+  // The positions of the builds that it would have saved by itself.
+  saved: List<Size>,
+  // Those of the builds that it would have helped the other patterns to save.
+  helped: List<Size>,
+  // The paths that it covers only because they look like harmless ones.
+  guesses: List<Text>,
+}
+
+// `total` is a replay of the proposed patterns together with those that were in use.
+pub data Advice { proposals: List<Proposal>, total: Replay }
+
+// How many more useless builds a pattern has to be seen in before it takes effect.
+pub fn trial_length(guesses: [Text]) -> Int {
+  if guesses.is_empty() { 10 } else { 20 }
+}
+
+pub fn advise(builds: [Build], on_disk: [Text], in_use: [Pattern]) -> Advice {
+  claim every proposal in result.proposals {
+    every path: Text {
+      if is_known_to_matter(builds, path) { not proposal.pattern.covers(path) }
+    }
+  }
+
+  claim every proposal in result.proposals {
+    are_the_savings(proposal.saved, builds, [proposal.pattern])
+  }
+
+  claim are_the_savings(
+    result.total.saved,
+    builds,
+    in_use + result.proposals.map(proposal => proposal.pattern),
+  )
+
+  evidence = Evidence.of(builds)
+  known = known_paths(builds, on_disk)
+  chosen = vetted(search.find(builds, evidence, known, in_use), evidence, in_use)
+  total = replay(builds, in_use + chosen)
+  var proposals = List<Proposal>()
+  for pattern in chosen {
+    proposals.push(Proposal {
+      pattern,
+      saved: replay(builds, [pattern]).saved,
+      helped: total.saved.filter(at => covers_just_part(pattern, builds[at])),
+      guesses: guesses_of(pattern, evidence, known),
+    })
+  }
+
+  Advice { proposals, total }
+}
+
+fn vetted(found: [Pattern], evidence: Evidence, in_use: [Pattern]) -> List<Pattern> {
+  claim every pattern in result {
+    every path, _ in evidence.important { not pattern.covers(path) }
+  }
+
+  var kept = List<Pattern>()
+  for pattern in found {
+    if evidence.objection_to(pattern, in_use + kept) is none { kept.push(pattern) }
+  }
+
+  kept
+}
+
+fn covers_just_part(pattern: Pattern, build: Build) -> Bool {
+  0 < build.changes.count(path => pattern.covers(path)) < build.changes.size
+}
+
+pub fn known_paths(builds: [Build], on_disk: [Text]) -> Set<Text> {
+  var known = recorded_paths(builds)
+  known.extend(on_disk)
+  known
+}
+
+// Returns the known paths that the pattern covers, and that haven't been shown to be harmless.
+pub fn guesses_of(pattern: Pattern, evidence: Evidence, known: Set<Text>) -> List<Text> {
+  var guesses = List<Text>()
+  for path in known {
+    if pattern.covers(path) and evidence.verdict_on(path) is not :harmless(_) { guesses.push(path) }
+  }
+
+  guesses.sorted()
+}

@@ -1,0 +1,91 @@
+import glob
+import random
+import ./samples { Step, builds_from, builds_of }
+
+// A plain replay, from the spec's words. It matches paths with the library's .gitignore rules.
+// Returns the skipped builds that repeated a success, and fails the test if it skips a changed
+// result that no other change would have brought about.
+fn model_savings(builds: [Build], ignored: [Pattern]) -> List<Size> {
+  rules = glob.parse_gitignore(ignored.map(pattern => pattern.text()).join("\n"))
+  var saved = List<Size>(), last_finished = builds[0].outcome
+  for at in 1..builds.size {
+    build = builds[at]
+    if build.outcome is :interrupted { continue }
+    is_skipped =
+      not build.has_unseen_changes and build.changes.all(path => rules.ignores(path, false))
+    if is_skipped and build.outcome != last_finished {
+      expect build.during.any(path => not rules.ignores(path, false))
+    }
+
+    if is_skipped and build.outcome is :succeeded(_) and build.outcome == builds[at - 1].outcome {
+      saved.push(at)
+    }
+
+    last_finished = build.outcome
+  }
+
+  saved
+}
+
+fn check_advice(builds: [Build]) -> Advice {
+  advice = advise(builds, [], [])
+  listed = advice.proposals.map(proposal => proposal.pattern)
+  expect advice.total.saved == model_savings(builds, listed)
+  for proposal in advice.proposals {
+    expect proposal.saved == model_savings(builds, [proposal.pattern])
+    expect proposal.saved.size + proposal.helped.size >= search.min_builds
+  }
+
+  // The vetting is a last line of defense, which a sound search never needs.
+  expect listed == search.find(builds, Evidence.of(builds), recorded_paths(builds), [])
+  advice
+}
+
+test "the savings match a plain replay, and no changed result is lost" (steps: List<Step>) {
+  // Repeating the steps gives patterns enough builds to be proposed.
+  _ = check_advice(builds_from(steps + steps + steps))
+}
+
+test "a proposal says what it saves alone, what it helps to save and what it guesses" {
+  builds = builds_of(["t/1 = v1", "t/2 a.log = v1", "t/3 a.log = v1", "a.log = v1", "a.c = v2"])
+  expect advise(builds, ["a.c", "t/old"], []).proposals == [
+    Proposal { pattern: :suffix(".log"), saved: [4], helped: [2, 3], guesses: [] },
+    Proposal { pattern: :folder("t/"), saved: [1], helped: [2, 3], guesses: ["t/old"] },
+  ]
+}
+
+test "failed and interrupted builds lead to no proposal" {
+  ending = each("fails", "stops")
+  builds = builds_of(["a.c = fails"] + List.filled_by(20, n => "cache/{n} = {ending}"))
+  expect advise(builds, [], []).proposals.is_empty()
+}
+
+test "the vetting drops a pattern that covers an important path, or the last suspect" {
+  evidence = Evidence.of(builds_of(["a.c = v2", "b.h b.y = v3"]))
+  found: List<Pattern> = [:suffix(".c"), :suffix(".h"), :suffix(".y"), :suffix(".swp")]
+  expect vetted(found, evidence, []) == [:suffix(".h"), :suffix(".swp")]
+}
+
+// Every save comes with a swap file and a cache entry with a new name, so no source ever changes
+// alone, and a fifth of the saves make no difference.
+test "the noise is found in a busy project, and the sources are spared" {
+  var rng = random.new(each(1..6)), lines = List<Text>(), version = 1
+  for n in 0..400 {
+    (folder, name) = (["lexer", "parser", "types", "codegen"][rng.below(4)], "f{rng.below(8)}.c")
+    (swap, cached) = ("src/{folder}/.{name}.swp", ".cache/{rng.below(99)}/{n}.idx")
+    roll = rng.below(10)
+    if roll < 4 { version += 1 }
+    changes = match roll {
+      0..=4 => "src/{folder}/{name} {swap} {cached}"
+      5 | 6 => swap
+      7 => cached
+      else => "test/run-{n}.log test/last.xml"
+    }
+
+    lines.push("{changes} = v{version}")
+  }
+
+  advice = check_advice(builds_of(lines))
+  expect advice.proposals.map(proposal => proposal.pattern.text()).sorted()
+    == ["*.swp", "/.cache/", "/test/"]
+}
