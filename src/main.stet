@@ -5,13 +5,17 @@ import sockets
 import ./builder { Recipe }
 import ./journal { Journal }
 import ./patterns { Pattern }
+import ./project
+import ./proposals
 import ./reports
+import ./setup
 import ./watcher
 
 // Rebuilds the current folder when it changes, and learns which changes to ignore.
 type Action =
   // run a build at each change, and record it
   | watch(program: Text, arguments: cli.Rest, WatchOptions)
+  | suggest                     // propose patterns to ignore
   | history                     // list the recorded builds
   | paths                       // say which paths matter, and which are harmless
   | replay(patterns: Patterns)  // list the builds that some patterns would have saved
@@ -49,6 +53,16 @@ fn watch(recipe: Recipe, options: WatchOptions) {
   if received is some(signal) { Signals.exit_with_signal(signal) }
 }
 
+fn suggest() -> Text {
+  builds = Journal.load().builds
+  reports.advice_report(builds, proposals.advise(builds, files_on_disk(), []))
+}
+
+// With no setup, nothing has been watched here, so this may not be a project at all.
+fn files_on_disk() -> List<Text> {
+  if setup.load() is some(saved) { project.files(saved.results_inside) } else { [] }
+}
+
 // Carries out the action, and returns what to print.
 fn perform(action: Action) -> Text {
   match action {
@@ -57,6 +71,7 @@ fn perform(action: Action) -> Text {
       watch(Recipe { program, arguments: arguments.texts(), results }, options)
       ""
     }
+    :suggest => suggest()
     :history => reports.history_report(Journal.load().builds)
     :paths => reports.paths_report(Journal.load().builds)
     :replay(texts) => reports.replay_report(Journal.load().builds, parse_patterns(texts))

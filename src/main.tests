@@ -42,7 +42,7 @@ test "replay lists what would have been saved, and what else would have been ski
         Would have saved 2 builds (3s) of 5 recorded.
           build 2 was useless (1.5s) after a.swp
           build 3 was useless (1.5s) after a.swp, logs/1
-        Would also have skipped 1 build not shown to be useless.
+        Would also have skipped 1 build not shown to be useless: #5
           build 5 was interrupted (1.5s) after a.swp
         """,
     )
@@ -196,5 +196,44 @@ test "the history isn't mixed with another build's, unless the user says that it
     wait(10s)
     expect last_builds(1) == ["build 2 succeeded (2s); not every change was seen"]
     second.signal(:kill)
+  })
+}
+
+test "suggest proposes patterns from what was watched and what's on the disk" {
+  with_watcher(_ => {
+    expect_output(
+      "suggest",
+      "Nothing to propose: no safe pattern would have saved 3 more of the 1 build recorded.",
+    )
+    for paths in [
+      "src/1.swp",
+      "src/2.swp",
+      "src/3.swp a.log",
+      "a.log",
+      "a.log",
+      "src/b.c src/4.swp out",
+    ] {
+      change(paths)
+    }
+
+    expect_output(
+      "suggest",
+      """
+        *.log
+          would have saved 2 builds (4s): #5, #6
+          would have helped other patterns save 1 build (2s): #4
+          trial: 10 more useless builds
+        *.swp
+          would have saved 2 builds (4s): #2, #3
+          would have helped other patterns save 1 build (2s): #4
+          also covers, only because they look harmless: src/4.swp
+          trial: 20 more useless builds
+
+        Together they would have saved 5 builds (10s) of 7 recorded.
+        """,
+    )
+
+    write_file("docs/changes.log", "")
+    expect not run_command("suggest").stdout.contains("*.log")
   })
 }

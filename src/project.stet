@@ -26,3 +26,20 @@ pub fn Watch.next(edit self) -> Changes? {
 
   changes
 }
+
+// Returns the path of each file that a watch would cover. A folder that can't be read stands for
+// whatever is in it.
+pub fn files(results: [Text]) -> List<Text> {
+  left_out = Set.of(results + [Text(journal.folder_name)])
+  var found = List<Text>()
+  entries = io.walk(
+    ".",
+    folder => not left_out.has(folder),
+    on_failure: (folder, _) => found.push("{folder}/"),
+  )
+  for entry in entries {
+    if entry.stat.kind is not :folder and not left_out.has(entry.name) { found.push(entry.name) }
+  }
+
+  found
+}

@@ -3,9 +3,11 @@ import printf
 import ./evidence { Evidence, Verdict, recorded_paths }
 import ./history { Build, effect_of }
 import ./patterns { Pattern }
+import ./proposals { Advice, Proposal, trial_length }
 import ./replay { replay, time_of }
+import ./search
 
-const paths_shown = 4
+const items_shown = 6
 
 pub fn history_report(builds: [Build]) -> Text {
   if builds.is_empty() { return "No builds are recorded yet.\n" }
@@ -60,12 +62,50 @@ pub fn replay_report(builds: [Build], ignored: [Pattern]) -> Text {
   var text = "Would have saved {savings_text(builds, outcome.saved)} of {builds.size} recorded.\n"
   for at in outcome.saved { text.add("  {build_line(builds, at)}\n") }
   if not outcome.unproven.is_empty() {
-    text.add("Would also have skipped {count_of(outcome.unproven)} not shown to be useless.\n")
+    text.add(unproven_text(outcome.unproven))
     for at in outcome.unproven { text.add("  {build_line(builds, at)}\n") }
   }
 
   text
 }
+
+pub fn advice_report(builds: [Build], advice: Advice) -> Text {
+  if advice.proposals.is_empty() {
+    return "Nothing to propose: no safe pattern would have saved {search.min_builds} more of the {builds.size.with_noun("build", "builds")} recorded.\n"
+  }
+
+  text = advice.proposals.map(proposal => proposal_text(builds, proposal)).join("")
+  text
+    + "\nTogether they would have saved {savings_text(builds, advice.total.saved)} of {builds.size} recorded.\n"
+    + if advice.total.unproven.is_empty() { "" } else { unproven_text(advice.total.unproven) }
+}
+
+fn proposal_text(builds: [Build], proposal: Proposal) -> Text {
+  var text = "{proposal.pattern}\n"
+  if not proposal.saved.is_empty() {
+    text.add(
+      "  would have saved {savings_text(builds, proposal.saved)}: {numbers_of(proposal.saved)}\n"
+    )
+  }
+
+  if not proposal.helped.is_empty() {
+    text.add(
+      "  would have helped other patterns save {savings_text(builds, proposal.helped)}: {numbers_of(proposal.helped)}\n"
+    )
+  }
+
+  if not proposal.guesses.is_empty() {
+    text.add("  also covers, only because they look harmless: {some_of(proposal.guesses)}\n")
+  }
+
+  text + "  trial: {trial_length(proposal.guesses)} more useless builds\n"
+}
+
+fn unproven_text(skipped: [Size]) -> Text {
+  "Would also have skipped {count_of(skipped)} not shown to be useless: {numbers_of(skipped)}\n"
+}
+
+fn numbers_of(positions: [Size]) -> Text { some_of(positions.map(at => "#{at + 1}")) }
 
 fn savings_text(builds: [Build], saved: [Size]) -> Text {
   "{count_of(saved)} ({duration_text(time_of(builds, saved))})"
@@ -73,10 +113,10 @@ fn savings_text(builds: [Build], saved: [Size]) -> Text {
 
 fn count_of(positions: [Size]) -> Text { positions.size.with_noun("build", "builds") }
 
-// Lists the first few paths, made safe for a terminal.
-fn some_of(paths: [Text]) -> Text {
-  shown = printf.replace_control_chars(paths.first_items(paths_shown).join(", "))
-  if paths.size > paths_shown { "{shown} and {paths.size - paths_shown} more" } else { shown }
+// Lists the first few items, made safe for a terminal.
+fn some_of(items: [Text]) -> Text {
+  shown = printf.replace_control_chars(items.first_items(items_shown).join(", "))
+  if items.size > items_shown { "{shown} and {items.size - items_shown} more" } else { shown }
 }
 
 fn duration_text(time: Duration) -> Text {
@@ -88,4 +128,4 @@ fn duration_text(time: Duration) -> Text {
 
 expect duration_text(1.5s) == "1.5s" and duration_text(61.25s) == "1m1.25s"
 expect duration_text(2h + 3s) == "2h0m3s"
-expect some_of(["a\nb", "c", "d", "e", "f"]) == "a\u{fffd}b, c, d, e and 1 more"
+expect some_of(["a\nb", "c", "d", "e", "f", "g", "h"]) == "a\u{fffd}b, c, d, e, f, g and 1 more"
