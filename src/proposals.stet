@@ -66,7 +66,7 @@ fn vetted(found: [Pattern], evidence: Evidence, in_use: [Pattern]) -> List<Patte
 
   var kept = List<Pattern>()
   for pattern in found {
-    if evidence.objection_to(pattern, in_use + kept) is none { kept.push(pattern) }
+    if evidence.objection_to(pattern, in_use + copy kept) is none { kept.push(pattern) }
   }
 
   kept

@@ -1,0 +1,121 @@
+// Trials of the patterns that the user has chosen. How one stands is never saved, but worked out
+// from the history, so a pattern that has passed still answers to later evidence.
+import io
+import json { Json }
+import ./evidence { Evidence, Objection }
+import ./facts { is_known_to_matter }
+import ./history { Build, effect_of, was_useless }
+import ./patterns { Pattern }
+
+pub type Length = Int where it >= 1, "has to be at least 1"
+
+pub data Trial {
+  pattern: Pattern,
+  // How many builds had been recorded when it began.
+  began_at: Size,
+  // How many useless builds it has to take part in.
+  length: Length,
+}
+
+pub Trial is Json { is_saved = true }
+
+pub type Standing = on_trial(seen: Int) | passed | refuted(Objection)
+
+spec fn counts_for(trial: Trial, builds: [Build], at: Int) -> Bool {
+  at >= trial.began_at
+    and was_useless(builds, at)
+    and any path in builds[at].changes { trial.pattern.covers(path) }
+}
+
+pub spec fn may_be_ignored(trial: Trial, builds: [Build]) -> Bool {
+  range_list(0, builds.size).count(at => counts_for(trial, builds, at)) >= trial.length
+    and every path: Text {
+      if is_known_to_matter(builds, path) { not trial.pattern.covers(path) }
+    }
+}
+
+fn Trial.progress(self, builds: [Build]) -> Int {
+  claim result == range_list(0, builds.size).count(at => counts_for(self, builds, at))
+
+  var seen = 0
+  for at, build in builds {
+    if at >= @began_at
+        and effect_of(builds, at) is :useless
+        and build.changes.any(path => @pattern.covers(path)) {
+      seen += 1
+    }
+  }
+
+  seen
+}
+
+// Returns how each trial stands. Where two patterns are only unsafe together, the later is refuted.
+pub fn standings(trials: [Trial], builds: [Build]) -> List<Standing> {
+  claim result.size == trials.size
+  claim every i in 0..trials.size {
+    if result[i] is :passed { may_be_ignored(trials[i], builds) }
+  }
+
+  if trials.is_empty() { return [] }
+  evidence = Evidence.of(builds)
+  var found = List<Standing>(), in_use = List<Pattern>()
+  for trial in trials {
+    if evidence.objection_to(trial.pattern, in_use) is some(objection) {
+      found.push(:refuted(objection))
+    } else {
+      in_use.push(trial.pattern)
+      seen = trial.progress(builds)
+      found.push(if seen >= trial.length { :passed } else { :on_trial(seen) })
+    }
+  }
+
+  found
+}
+
+// Returns the patterns that have passed their trials.
+pub fn in_effect(trials: [Trial], builds: [Build]) -> List<Pattern> {
+  claim every pattern in result {
+    any trial in trials { trial.pattern == pattern and may_be_ignored(trial, builds) }
+  }
+
+  var passed = List<Pattern>()
+  for i, standing in standings(trials, builds) {
+    if standing is :passed { passed.push(trials[i].pattern) }
+  }
+
+  passed
+}
+
+// Returns the patterns that have passed or still may.
+pub fn in_use(trials: [Trial], builds: [Build]) -> List<Pattern> {
+  var alive = List<Pattern>()
+  for i, standing in standings(trials, builds) {
+    if standing is not :refuted(_) { alive.push(trials[i].pattern) }
+  }
+
+  alive
+}
+
+pub data Unreadable { reason: Text }
+
+pub Unreadable is Shown {
+  fn text(self) -> LogLine { ".hush/trials.json is damaged: {@reason}" }
+}
+
+pub fn load() -> List<Trial> {
+  decode(io.read(".hush/trials.json") catch io.Error { reason: :missing, .. } { return [] })
+}
+
+// Changes the saved trials, while other runs wait. If `change` fails, they stay as they were.
+pub fn update<E>(change: readonly fn(edit List<Trial>) fails E) {
+  io.make_folders(".hush")
+  io.update(".hush/trials.json", saved => {
+    var trials = if saved is some(bytes) { decode(bytes) } else { List<Trial>() }
+    change(edit trials)
+    "{json.encode(trials)}\n".into_bytes()
+  })
+}
+
+fn decode(saved: [u8]) -> List<Trial> {
+  json.decode_saved<List<Trial>>(saved) catch e { fail Unreadable { reason: "{e}" } }
+}
