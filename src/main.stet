@@ -3,24 +3,27 @@ import cli
 import io
 import sockets
 import ./builder { Recipe }
+import ./commands
 import ./journal { Journal }
 import ./patterns { Pattern }
-import ./project
-import ./proposals
 import ./reports
-import ./setup
+import ./trials
 import ./watcher
 
 // Rebuilds the current folder when it changes, and learns which changes to ignore.
 type Action =
   // run a build at each change, and record it
   | watch(program: Text, arguments: cli.Rest, WatchOptions)
-  | suggest                     // propose patterns to ignore
-  | history                     // list the recorded builds
-  | paths                       // say which paths matter, and which are harmless
+  | suggest  // propose patterns to ignore
+  | start_trials(patterns: Patterns, TrialOptions)  // start a trial of some patterns
+  | drop(patterns: Patterns)  // end their trials, and stop ignoring them
+  | status  // say how each trial stands
+  | ignored  // print the patterns that are in effect, for another tool
+  | history  // list the recorded builds
+  | paths  // say which paths matter, and which are harmless
   | replay(patterns: Patterns)  // list the builds that some patterns would have saved
 
-Action is cli.Cli
+Action is cli.Cli { start_trials as "try" }
 
 data WatchOptions {
   results: List<cli.File>,  // a file or folder that the build makes
@@ -29,6 +32,12 @@ data WatchOptions {
 } where results.size > 0, "name what the build makes, with --result"
 
 WatchOptions is cli.Cli { results as "-r --result PATH", settle as "--settle DURATION" }
+
+data TrialOptions {
+  builds: trials.Length?,  // how many useless builds each has to take part in
+}
+
+TrialOptions is cli.Cli { builds as "--builds N" }
 
 type Settle = Duration where it >= 0s, "can't be negative"
 type Patterns = List<Text> where it.size > 0
@@ -53,16 +62,6 @@ fn watch(recipe: Recipe, options: WatchOptions) {
   if received is some(signal) { Signals.exit_with_signal(signal) }
 }
 
-fn suggest() -> Text {
-  builds = Journal.load().builds
-  reports.advice_report(builds, proposals.advise(builds, files_on_disk(), []))
-}
-
-// With no setup, nothing has been watched here, so this may not be a project at all.
-fn files_on_disk() -> List<Text> {
-  if setup.load() is some(saved) { project.files(saved.results_inside) } else { [] }
-}
-
 // Carries out the action, and returns what to print.
 fn perform(action: Action) -> Text {
   match action {
@@ -71,7 +70,12 @@ fn perform(action: Action) -> Text {
       watch(Recipe { program, arguments: arguments.texts(), results }, options)
       ""
     }
-    :suggest => suggest()
+    :suggest => commands.suggest()
+    :start_trials(texts, options) => commands.start_trials(parse_patterns(texts), options.builds)
+    :drop(texts) => commands.drop_trials(parse_patterns(texts))
+    :status => reports.status_report(trials.load(), Journal.load().builds)
+    :ignored =>
+      trials.in_effect(trials.load(), Journal.load().builds).map(pattern => "{pattern}\n").join("")
     :history => reports.history_report(Journal.load().builds)
     :paths => reports.paths_report(Journal.load().builds)
     :replay(texts) => reports.replay_report(Journal.load().builds, parse_patterns(texts))

@@ -3,7 +3,8 @@ import exec { Script }
 import json
 import sim
 import server/scenarios {
-  CommandResult, HostProcess, remove_file, run_command, start_command, wait, write_file,
+  CommandResult, HostProcess, check_all_or_nothing, check_concurrent, remove_file, run_command,
+  start_command, wait, write_file,
 }
 import ./samples { builds_of }
 
@@ -62,6 +63,54 @@ test "paths gives each path's verdict" {
         """,
     )
   })
+}
+
+test "trials are started, shown and dropped" {
+  with_history(["a.swp = v1", "a.c = v2", "a.c a.log = v3"], () => {
+    expect_output(
+      "try *.swp *.log",
+      "*.swp is on trial: 0 of 10 useless builds\n*.log is on trial: 0 of 20 useless builds",
+    )
+    expect_output("drop *.log *.swp", "*.log is dropped\n*.swp is dropped")
+    expect_output("try --builds 2 /t/", "/t/ is on trial: 0 of 2 useless builds")
+    expect_output("status", "/t/ is on trial: 0 of 2 useless builds")
+    expect run_command("ignored") == CommandResult {}
+
+    expect run_command("try /t/").exit_code == 1 and run_command("drop *.swp").exit_code == 1
+    expect run_command("try --builds 0 *.swp").exit_code == 2
+  })
+}
+
+test "one unsafe pattern keeps all of the trials from starting" {
+  with_history(["a.c = v2"], () => {
+    expect run_command("try *.swp *.c") == CommandResult {
+      exit_code: 1,
+      stderr: "hush: \"*.c\" isn't safe: it covers a.c, which changed the result of build 2\n",
+    }
+
+    expect_output("status", "No patterns are being tried.")
+  })
+}
+
+table Concurrent | arguments: Str {
+  try_swap       | "try *.swp"
+  try_both       | "try *.log *.swp"
+  drop           | "drop /t/"
+  status         | "status"
+}
+
+test "two commands at once act as if one ran after the other" (
+  first: Concurrent,
+  second: Concurrent,
+) {
+  with_history([], () => {
+    expect run_command("try /t/").exit_code == 0
+    check_concurrent(first.arguments, second.arguments, reads: ["status"])
+  })
+}
+
+test "whatever fails, the trials are the old ones or the new ones" {
+  with_history([], () => check_all_or_nothing("try *.swp *.log", reads: ["status"]))
 }
 
 test "mistakes are reported" {
@@ -230,6 +279,7 @@ test "suggest proposes patterns from what was watched and what's on the disk" {
           trial: 20 more useless builds
 
         Together they would have saved 5 builds (10s) of 7 recorded.
+        To start their trials: hush try -- '*.log' '*.swp'
         """,
     )
 

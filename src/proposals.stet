@@ -6,6 +6,7 @@ import ./history { Build }
 import ./patterns { Pattern }
 import ./replay { Replay, are_the_savings, replay }
 import ./search
+import ./trials { Length }
 
 pub data Proposal {
   pattern: Pattern,
@@ -21,7 +22,7 @@ pub data Proposal {
 pub data Advice { proposals: List<Proposal>, total: Replay }
 
 // How many more useless builds a pattern has to be seen in before it takes effect.
-pub fn trial_length(guesses: [Text]) -> Int {
+pub fn trial_length(guesses: [Text]) -> Length {
   if guesses.is_empty() { 10 } else { 20 }
 }
 

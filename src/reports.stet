@@ -1,11 +1,12 @@
 // The text that the commands print.
 import printf
-import ./evidence { Evidence, Verdict, recorded_paths }
+import ./evidence { Evidence, Objection, Verdict, recorded_paths }
 import ./history { Build, effect_of }
 import ./patterns { Pattern }
 import ./proposals { Advice, Proposal, trial_length }
 import ./replay { replay, time_of }
 import ./search
+import ./trials { Standing, Trial, standings }
 
 const items_shown = 6
 
@@ -69,15 +70,25 @@ pub fn replay_report(builds: [Build], ignored: [Pattern]) -> Text {
   text
 }
 
-pub fn advice_report(builds: [Build], advice: Advice) -> Text {
+pub fn advice_report(builds: [Build], advice: Advice, in_use: [Pattern]) -> Text {
   if advice.proposals.is_empty() {
     return "Nothing to propose: no safe pattern would have saved {search.min_builds} more of the {builds.size.with_noun("build", "builds")} recorded.\n"
   }
 
-  text = advice.proposals.map(proposal => proposal_text(builds, proposal)).join("")
-  text
-    + "\nTogether they would have saved {savings_text(builds, advice.total.saved)} of {builds.size} recorded.\n"
-    + if advice.total.unproven.is_empty() { "" } else { unproven_text(advice.total.unproven) }
+  var text = advice.proposals.map(proposal => proposal_text(builds, proposal)).join("")
+  text.add("\nTogether")
+  if not in_use.is_empty() { text.add(" with {quoted(in_use)},") }
+  text.add(
+    " they would have saved {savings_text(builds, advice.total.saved)} of {builds.size} recorded.\n"
+  )
+  if not advice.total.unproven.is_empty() { text.add(unproven_text(advice.total.unproven)) }
+  listed = advice.proposals.map(proposal => proposal.pattern)
+  text + "To start their trials: hush try -- {quoted(listed)}\n"
+}
+
+// Quotes the patterns for a shell.
+fn quoted(patterns: [Pattern]) -> Text {
+  patterns.map(pattern => "'" + pattern.text().replace("'", `'\''`) + "'").join(" ")
 }
 
 fn proposal_text(builds: [Build], proposal: Proposal) -> Text {
@@ -99,6 +110,30 @@ fn proposal_text(builds: [Build], proposal: Proposal) -> Text {
   }
 
   text + "  trial: {trial_length(proposal.guesses)} more useless builds\n"
+}
+
+pub fn status_report(trials: [Trial], builds: [Build]) -> Text {
+  if trials.is_empty() { return "No patterns are being tried.\n" }
+  var text = ""
+  for i, standing in standings(trials, builds) { text.add("{trial_line(trials[i], standing)}\n") }
+  text
+}
+
+pub fn trial_line(trial: Trial, standing: Standing) -> Text {
+  match standing {
+    :on_trial(seen) => "{trial.pattern} is on trial: {seen} of {trial.length} useless builds"
+    :passed => "{trial.pattern} has passed its trial, and is ignored"
+    :refuted(objection) =>
+      "{trial.pattern} isn't safe, and isn't ignored: {objection_text(objection)}"
+  }
+}
+
+pub fn objection_text(objection: Objection) -> Text {
+  match objection {
+    :covers_important(path, at) =>
+      "it covers {some_of([path])}, which changed the result of build {at + 1}"
+    :hides_suspects(blame) => "it would hide every likely cause of the change in build {blame.at + 1}: {some_of(blame.suspects)}"
+  }
 }
 
 fn unproven_text(skipped: [Size]) -> Text {
@@ -126,6 +161,7 @@ fn duration_text(time: Duration) -> Text {
   if minutes < 60 { "{minutes}m{rest}" } else { "{minutes / 60}h{minutes % 60}m{rest}" }
 }
 
+expect quoted([:suffix(".o"), :folder("it's/")]) == `'*.o' '/it'\''s/'`
 expect duration_text(1.5s) == "1.5s" and duration_text(61.25s) == "1m1.25s"
 expect duration_text(2h + 3s) == "2h0m3s"
 expect some_of(["a\nb", "c", "d", "e", "f", "g", "h"]) == "a\u{fffd}b, c, d, e, f, g and 1 more"
