@@ -287,3 +287,42 @@ test "suggest proposes patterns from what was watched and what's on the disk" {
     expect not run_command("suggest").stdout.contains("*.log")
   })
 }
+
+// Takes /cache/ through a trial, which builds 2 and 3 complete.
+fn pass_trial() {
+  expect run_command("try --builds 2 /cache/").exit_code == 0
+  change("cache/1")
+  expect run_command("ignored").stdout == ""
+  change("cache/2")
+  expect last_builds(1) == ["build 3 was useless (2s) after cache/2"]
+  expect_output("ignored", "/cache/")
+}
+
+test "a pattern is ignored from when it passes its trial until it's dropped" {
+  with_watcher(_ => {
+    pass_trial()
+    change("cache/3")
+    expect last_builds(1) == ["build 3 was useless (2s) after cache/2"]
+
+    expect run_command("drop /cache/").exit_code == 0
+    wait(10s)
+    expect last_builds(1) == ["build 4 was useless (2s) after cache/3"]
+  })
+}
+
+test "a pattern that turns out to hide a change stops being ignored" {
+  with_watcher(process => {
+    pass_trial()
+    change("src/a.swp")
+    change("cache/settings.h")
+    change("src/a.swp out")
+    expect process.stderr().contains("no longer ignoring /cache/")
+    expect_output(
+      "status",
+      "/cache/ isn't safe, and isn't ignored: it would hide every likely cause of the change in build 5: cache/settings.h",
+    )
+
+    change("cache/3")
+    expect last_builds(1) == ["build 6 was useless (2s) after cache/3"]
+  })
+}

@@ -5,11 +5,11 @@ import system
 import ./journal
 import ./schedule { Changes }
 
-pub type Watch { tree: TreeWatch }
+pub type Watch { tree: TreeWatch, have_trials_changed: Bool = false }
 
-// Watches everything but the results and hush's own folder.
+// Watches everything but the results.
 pub fn Watch.start(results: [Text]) -> Watch {
-  left_out = results.map(result => "/{result}") + ["/{journal.folder_name}"]
+  left_out = results.map(result => "/{result}")
   Watch { tree: file_watch.watch_tree(".", left_out.map(path => path[..])) }
 }
 
@@ -21,14 +21,21 @@ pub fn Watch.next(edit self) -> Changes? {
     if event.kind is :events_lost { changes.has_unseen = true }
     if event.name.is_empty() { continue }
     path = system.decode_file_name(event.name)
-    changes.paths.add(if event.is_folder { "{path}/" } else { path })
+    if path.cut('/').0 == journal.folder_name {
+      if path.ends_with("/trials.json") { @have_trials_changed = true }
+    } else {
+      changes.paths.add(if event.is_folder { "{path}/" } else { path })
+    }
   }
 
   changes
 }
 
-// Returns the path of each file that a watch would cover. A folder that can't be read stands for
-// whatever is in it.
+// Whether the saved trials have changed since the last time that this was asked.
+pub fn Watch.take_trials_change(edit self) -> Bool { replace(edit @have_trials_changed, false) }
+
+// Returns the path of each file, apart from the results and hush's own. A folder that can't be read
+// stands for whatever is in it.
 pub fn files(results: [Text]) -> List<Text> {
   left_out = Set.of(results + [Text(journal.folder_name)])
   var found = List<Text>()

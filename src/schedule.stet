@@ -1,9 +1,20 @@
 // Decides when to build, and which changes each build answers for.
+import ./patterns { Pattern, any_covers }
 
 // Some changes to the project. `has_unseen` says that there may have been others.
 pub data Changes { paths: Set<Text> = Set(), has_unseen: Bool = false }
 
-pub fn Changes.is_empty(self) -> Bool { @paths.is_empty() and not @has_unseen }
+spec fn Changes.are_all_ignored(self, ignored: [Pattern]) -> Bool {
+  not @has_unseen and every path in @paths {
+    any pattern in ignored { pattern.covers(path) }
+  }
+}
+
+fn Changes.need_build(self, ignored: [Pattern]) -> Bool {
+  claim result == not @are_all_ignored(ignored)
+
+  @has_unseen or @paths.any(path => not any_covers(ignored, path))
+}
 
 pub fn Changes.add(edit self, more: Changes) {
   @paths.add_all(more.paths)
@@ -18,7 +29,9 @@ const longest_echo_delay = 1h
 pub type Schedule {
   // How long the folder has to be quiet before a build.
   settle: Duration,
-  // What has changed since the last build began.
+  pub readonly ignored: List<Pattern> = [],
+  // What has changed since the last build began. Ignored changes are kept too, so that they can be
+  // blamed if the next build's result differs.
   pub readonly waiting: Changes,
   // What led to builds that were interrupted, which the next build answers for too.
   unfinished: Changes = Changes {},
@@ -28,6 +41,8 @@ pub type Schedule {
   // How long to wait before building changes that were made during a build.
   echo_delay: Duration = 0s,
 }
+  // No change that isn't ignored is left without a build that's due.
+  claim @due is not none or @waiting.are_all_ignored(@ignored)
 
 // Nobody was watching until now, so a build is due at once.
 pub fn Schedule.new(settle: Duration, now: MonotonicTime) -> Schedule {
@@ -36,11 +51,19 @@ pub fn Schedule.new(settle: Duration, now: MonotonicTime) -> Schedule {
 
 // Takes in changes that were made while no build was running.
 pub fn Schedule.note(edit self, changes: Changes, now: MonotonicTime) {
+  claim every path in changes.paths { @waiting.paths.has(path) }
+
   @waiting.add(changes)
-  if changes.is_empty() { return }
+  if not changes.need_build(@ignored) { return }
   first = @first_change else now
   @first_change = first
   @due = min(now + @settle, first + @settle * longest_settling)
+}
+
+// Changes that were being ignored, and no longer are, get their build.
+pub fn Schedule.ignore(edit self, take patterns: List<Pattern>, now: MonotonicTime) {
+  @ignored = patterns
+  if @due is none and @waiting.need_build(@ignored) { (@due, @first_change) = (now, now) }
 }
 
 // Returns the changes that the build answers for.
@@ -60,7 +83,9 @@ pub fn Schedule.begin_build(edit self) -> Changes {
 }
 
 pub fn Schedule.end_build(edit self, during: Changes, has_finished: Bool, now: MonotonicTime) {
+  claim every path in during.paths { @waiting.paths.has(path) }
+
   if has_finished { @unfinished = Changes {} }
   @waiting.add(during)
-  if not during.is_empty() { @due = now + max(@settle, @echo_delay) }
+  if during.need_build(@ignored) { @due = now + max(@settle, @echo_delay) }
 }

@@ -41,3 +41,19 @@ test "echoes slow down until something changes between builds" {
     }
   }
 }
+
+test "an ignored change starts no build, but is part of the next" {
+  now = Clock.monotonic()
+  var schedule = idle(now)
+  schedule.ignore([:suffix(".log")], now)
+  schedule.note(changes_to(["a.log"]), now)
+  expect schedule.due is none
+
+  schedule.note(changes_to(["a.c"]), now)
+  expect schedule.begin_build() == changes_to(["a.log", "a.c"])
+  schedule.end_build(changes_to(["b.log"]), true, now)
+  expect schedule.due is none
+
+  schedule.ignore([], now)
+  expect schedule.due == now
+}

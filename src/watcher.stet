@@ -9,6 +9,7 @@ import ./reports
 import ./results
 import ./schedule { Schedule }
 import ./setup { Setup }
+import ./trials
 
 pub type StartError = already_watching | result_holds_project
 
@@ -74,6 +75,7 @@ fn setup_for(recipe: Recipe) -> Setup {
 }
 
 fn Watcher.step(edit self) {
+  if @watch.take_trials_change() { @review_trials() }
   wait = if @schedule.due is some(due) { due - Clock.monotonic() } else { forever }
   if wait <= 0s { return @build() }
 
@@ -105,5 +107,22 @@ fn Watcher.build(edit self) {
   // A build that a signal has interrupted is recorded too.
   as_cleanup(() => @journal.add(build))
   io.print_error("hush: {reports.build_line(@journal.builds, @journal.builds.size - 1)}")
+  if tasks.is_canceled() { return }
+
+  @review_trials()
   @schedule.end_build(run.during, run.outcome is not :interrupted, Clock.monotonic())
+}
+
+// Puts into effect the patterns that have passed their trials, and only those.
+fn Watcher.review_trials(edit self) {
+  passed = trials.in_effect(trials.load(), @journal.builds)
+  for pattern in passed {
+    if not @schedule.ignored.has(pattern) { io.print_error("hush: ignoring {pattern}") }
+  }
+
+  for pattern in @schedule.ignored {
+    if not passed.has(pattern) { io.print_error("hush: no longer ignoring {pattern}") }
+  }
+
+  @schedule.ignore(passed, Clock.monotonic())
 }

@@ -48,6 +48,24 @@ next_build 'was useless .* after cache/, cache/01/, cache/01/first$'
 echo > "$(printf 'cache/01/odd\377\nname')"
 next_build 'was useless'
 
+# Learn a pattern, try it, and see it take effect.
+echo > cache/01/third
+next_build 'was useless'
+echo > cache/01/fourth
+next_build 'was useless'
+"$PROGRAM" suggest > ../advice
+test "$(head -n 1 ../advice)" = /cache/
+grep -q 'would have saved 4 builds .*: #3, #4, #5, #6$' ../advice
+"$PROGRAM" replay /cache/ | grep -q 'Would have saved 4 builds'
+"$PROGRAM" try --builds 1 /cache/ > /dev/null
+echo > cache/01/fifth
+next_build 'was useless'
+wait_for logged 'ignoring /cache/'
+echo > cache/01/sixth
+sleep 1
+echo three > src/main.txt
+next_build 'changed the result .* after cache/01/sixth, src/main.txt$'
+
 echo broken > src/main.txt
 next_build failed
 echo killed > src/main.txt
@@ -66,4 +84,5 @@ test $status = 143
 next_build 'was interrupted'
 if kill -0 "$(cat ../sleeper)" 2> /dev/null; then echo "the build outlived the watcher"; exit 1; fi
 
-"$PROGRAM" history | sed 's/^/hush: /' | diff - ../log
+"$PROGRAM" history > ../history
+sed -n 's/^hush: build/build/p' ../log | diff - ../history
