@@ -60,7 +60,7 @@ fn describe(verdict: Verdict) -> (Int, Text, Text) {
 
 pub fn replay_report(builds: [Build], ignored: [Pattern]) -> Text {
   outcome = replay(builds, ignored)
-  var text = "Would have saved {savings_text(builds, outcome.saved)} of {builds.size} recorded.\n"
+  var text = "Would have saved {savings_text(builds, outcome.saved)} of {builds.size.with_commas()} recorded.\n"
   for at in outcome.saved { text.add("  {build_line(builds, at)}\n") }
   if not outcome.unproven.is_empty() {
     text.add(unproven_text(outcome.unproven))
@@ -79,7 +79,7 @@ pub fn advice_report(builds: [Build], advice: Advice, in_use: [Pattern]) -> Text
   text.add("\nTogether")
   if not in_use.is_empty() { text.add(" with {quoted(in_use)},") }
   text.add(
-    " they would have saved {savings_text(builds, advice.total.saved)} of {builds.size} recorded.\n"
+    " they would have saved {savings_text(builds, advice.total.saved)} of {builds.size.with_commas()} recorded.\n"
   )
   if not advice.total.unproven.is_empty() { text.add(unproven_text(advice.total.unproven)) }
   listed = advice.proposals.map(proposal => proposal.pattern)
@@ -151,7 +151,11 @@ fn count_of(positions: [Size]) -> Text { positions.size.with_noun("build", "buil
 // Lists the first few items, made safe for a terminal.
 fn some_of(items: [Text]) -> Text {
   shown = printf.replace_control_chars(items.first_items(items_shown).join(", "))
-  if items.size > items_shown { "{shown} and {items.size - items_shown} more" } else { shown }
+  if items.size > items_shown {
+    "{shown} and {(items.size - items_shown).with_commas()} more"
+  } else {
+    shown
+  }
 }
 
 fn duration_text(time: Duration) -> Text {

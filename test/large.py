@@ -1,0 +1,88 @@
+#!/usr/bin/env python3
+# Runs each command of the built program, $PROGRAM, on years of history and a large tree, and checks
+# the savings against a replay of its own. It runs in an empty folder.
+import json
+import os
+import random
+import re
+import subprocess
+import time
+
+BUILDS = 50_000
+FOLDERS = 500
+FILES_PER_FOLDER = 40
+
+
+def hush(*arguments):
+    began = time.monotonic()
+    output = subprocess.run(
+        [os.environ["PROGRAM"], *arguments], check=True, stdout=subprocess.PIPE, text=True
+    ).stdout
+    print(f"{arguments[0]}: {time.monotonic() - began:.1f} s")
+    return output
+
+
+rng = random.Random(1)
+folders = ["src/" + "".join(rng.choices("ghklmnprstuv", k=8)) for _ in range(FOLDERS)]
+sources = [f"{folder}/f{n}.c" for folder in folders for n in range(FILES_PER_FOLDER)]
+for folder in folders + [".hush"]:
+    os.makedirs(folder)
+for source in sources:
+    open(source, "w").close()
+
+builds = []
+version = 0
+for n in range(BUILDS):
+    source = rng.choice(sources)
+    swap = source + ".swp"
+    cached = [f".cache/{rng.randrange(256):02x}/{n}-{i}.idx" for i in range(4)]
+    roll = rng.randrange(1000)
+    if roll == 0:
+        changes, version = rng.sample(sources, 2000), version + 1  # a checkout
+    elif roll < 400:
+        changes, version = [source, swap] + cached, version + 1
+    elif roll < 450:
+        changes = [source, swap]  # an edit to a comment
+    else:
+        changes = rng.choice([[swap], cached, [f"test/run-{n}.log", "test/last.xml"]])
+
+    outcome = {"succeeded": str(version)}
+    if 0 < roll < 20:
+        outcome = "failed"
+    elif builds and builds[-1]["outcome"] == "failed":
+        changes = [source, swap]
+    builds.append({
+        "started": "2027-01-01T00:00:00Z",
+        "milliseconds": rng.randrange(60_000),
+        "changes": changes,
+        "outcome": outcome,
+    })
+
+with open(".hush/history.jsonl", "w") as file:
+    file.writelines(json.dumps(build) + "\n" for build in builds)
+with open(".hush/setup.json", "w") as file:
+    json.dump({"command": ["make"], "results_inside": ["out"], "results_outside": []}, file)
+
+saved = [
+    at + 1
+    for at, build in enumerate(builds)
+    if at > 0
+    and build["outcome"] != "failed"
+    and build["outcome"] == builds[at - 1]["outcome"]
+    and all(re.search(r"\.swp$|^\.cache/|^test/", path) for path in build["changes"])
+]
+
+advice = hush("suggest")
+proposed = advice.split("\n\n")[0].splitlines()
+patterns = sorted(line for line in proposed if not line.startswith(" "))
+assert patterns == ["*.swp", "/.cache/", "/test/"], advice
+assert f"Together they would have saved {len(saved):,} builds" in advice, advice
+
+replayed = re.findall(r"build (\d+) was useless", hush("replay", *patterns))
+assert [int(number) for number in replayed] == saved
+
+assert len(hush("history").splitlines()) == BUILDS
+assert len(hush("paths").splitlines()) == len({path for b in builds for path in b["changes"]})
+hush("try", *patterns)
+assert hush("status").count("is on trial") == 3
+assert hush("suggest").startswith("Nothing to propose")
