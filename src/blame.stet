@@ -8,7 +8,7 @@ import ./lookalikes { Kind, Lookalikes, kind_of }
 pub data Blame { at: Size, suspects: List<Text> }
 
 pub fn assign(builds: [Build], important: Map<Text, Size>, cleared: Map<Text, Int>) -> List<Blame> {
-  records = Records.of(builds)
+  records = Records.of(builds, important.keys())
   alike = Lookalikes.of(cleared.keys(), important.keys())
   var blames = List<Blame>()
   for at, build in builds {
@@ -33,22 +33,12 @@ pub fn assign(builds: [Build], important: Map<Text, Size>, cleared: Map<Text, In
 type Records {
   useless: Map<Kind, Int> = Map(),
   changed: Map<Kind, Int> = Map(),
-  // The families that have changed while no build was running.
-  edited_between_builds: Set<Kind> = Set(),
+  // The families that may be a build's input even when they change while it runs.
+  inputs: Set<Kind>,
 }
 
-fn Records.of(builds: [Build]) -> Records {
-  var records = Records {}, during_last = Set<Text>()
-  for build in builds {
-    for path in build.changes {
-      if not during_last.has(path) { records.edited_between_builds.add(kind_of(path).family()) }
-    }
-
-    // An interrupted build passes its changes on.
-    if build.outcome is not :interrupted { during_last = Set() }
-    during_last.extend(build.during)
-  }
-
+fn Records.of(builds: [Build], important: [Text]) -> Records {
+  var records = Records { inputs: mostly_edited_between(builds).union(kinds_among(important)) }
   for at, build in builds {
     for kind in kinds_among(facts.paths_cleared_by(builds, at)) { records.useless.increment(kind) }
     if effect_of(builds, at) is :changed {
@@ -70,11 +60,28 @@ fn kinds_among(paths: [Text]) -> Set<Kind> {
   kinds
 }
 
-// A build may have read what changed while it ran. But files of a sort that only ever changes
-// during builds are taken to be the build's own.
+// Returns the kinds and families that have changed between builds at least as often as during them.
+fn mostly_edited_between(builds: [Build]) -> Set<Kind> {
+  var lead = Map<Kind, Int>(), during_last = Set<Text>()
+  for build in builds {
+    between = build.changes.filter(path => not during_last.has(path))
+    for kind in kinds_among(between) { lead.increment(kind) }
+    for kind in kinds_among(build.during) { lead.get_or_insert(kind, 0) -= 1 }
+
+    // An interrupted build passes its changes on.
+    if build.outcome is not :interrupted { during_last = Set() }
+    during_last.extend(build.during)
+  }
+
+  lead.retain((_, count) => count >= 0)
+  Set.of(lead.keys())
+}
+
+// A build may have read what changed while it ran. But only the likely inputs count, or the files
+// that it writes would take the blame from whatever set it off.
 fn Records.possible_causes(self, build: Build) -> List<Text> {
   var paths = Set.of(build.changes)
-  paths.extend(build.during.filter(path => @edited_between_builds.has(kind_of(path).family())))
+  paths.extend(build.during.filter(path => @inputs.has(kind_of(path).family())))
   paths.keys()
 }
 

@@ -49,6 +49,16 @@ test "an edit during a build gets the blame, and the build's own files don't" {
     == "a.c:suspect b.c:suspect b.o:alongside x.swp:harmless"
 }
 
+test "a build's own files don't take the blame because they once changed between builds" {
+  expect verdicts(["a.o b.h = v2", "a.c = v2", "a.c + a.o = v3", "a.o = v3", "a.c + a.o = v4"])
+    == "a.c:suspect a.o:suspect b.h:suspect"
+}
+
+test "sources get the blame even if they're mostly edited during builds" {
+  racing: List<Text> = ["x.swp + a.c = v3", "a.c = v3", "x.swp + a.c = v4", "a.c = v4"]
+  expect verdicts(["b.c = v2", "x.swp = v2"] + racing) == "a.c:suspect b.c:important x.swp:harmless"
+}
+
 test "failed and interrupted builds leave a path untested" {
   expect verdicts(["a = stops", "a b = v1", "c = fails", "d = fails"])
     == "a:untested b:untested c:important d:untested"
