@@ -1,17 +1,33 @@
 // Picks the likeliest causes of each changed result. This is a judgment, where facts.stet has
 // what's certain, so later builds can revise it.
 import ./facts
-import ./history { Build, effect_of }
+import ./history { Build, changed_result, effect_of }
 import ./lookalikes { Kind, Lookalikes, kind_of }
 
 // The build at this position changed a result, most likely because of one of these paths.
 pub data Blame { at: Size, suspects: List<Text> }
 
+pub spec fn Blame.fits(self, build: Build) -> Bool {
+  every path in @suspects { build.changes.has(path) or build.during.has(path) }
+}
+
+pub spec fn is_blamed(blames: [Blame], builds: [Build], at: Int) -> Bool {
+  any blame in blames { blame.fits(builds[at]) }
+}
+
 pub fn assign(builds: [Build], important: Map<Text, Size>, cleared: Map<Text, Int>) -> List<Blame> {
+  claim every at in 0..builds.size {
+    if changed_result(builds, at) { is_blamed(result, builds, at) }
+  }
+
   records = Records.of(builds, important.keys())
   alike = Lookalikes.of(cleared.keys(), important.keys())
   var blames = List<Blame>()
   for at, build in builds {
+    invariant every earlier in 0..at {
+      if changed_result(builds, earlier) { is_blamed(blames, builds, earlier) }
+    }
+
     if effect_of(builds, at) is not :changed { continue }
 
     // Blame a path that's known to matter, or else those with nothing to say for them, or else
@@ -80,6 +96,8 @@ fn mostly_edited_between(builds: [Build]) -> Set<Kind> {
 // A build may have read what changed while it ran. But only the likely inputs count, or the files
 // that it writes would take the blame from whatever set it off.
 fn Records.possible_causes(self, build: Build) -> List<Text> {
+  claim every path in result { build.changes.has(path) or build.during.has(path) }
+
   var paths = Set.of(build.changes)
   paths.extend(build.during.filter(path => @inputs.has(kind_of(path).family())))
   paths.keys()
@@ -87,6 +105,8 @@ fn Records.possible_causes(self, build: Build) -> List<Text> {
 
 // Returns the paths whose family has changed a result most often, and then whose kind has.
 fn Records.worst_of(self, paths: [Text]) -> List<Text> {
+  claim every path in result { paths.has(path) }
+
   worst = paths.map(path => @suspicion(path)).max()
   paths.filter(path => @suspicion(path) == worst)
 }

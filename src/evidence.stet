@@ -1,7 +1,7 @@
 // The verdict on each path.
-import ./blame { Blame }
+import ./blame { Blame, is_blamed }
 import ./facts { is_known_to_matter, led_to_useless_build }
-import ./history { Build, effect_of }
+import ./history { Build, changed_result, effect_of }
 import ./lookalikes { Lookalikes }
 import ./patterns { Pattern, any_covers }
 
@@ -13,7 +13,7 @@ pub type Verdict =
   | untested   // No build that it took part in shows anything.
 
 pub type Evidence {
-  blames: List<Blame>,
+  pub readonly blames: List<Blame>,
   pub readonly important: Map<Text, Size>,
   suspects: Map<Text, Size>,
   cleared: Map<Text, Int>,
@@ -22,6 +22,10 @@ pub type Evidence {
 }
 
 pub fn Evidence.of(builds: [Build]) -> Evidence {
+  claim every at in 0..builds.size {
+    if changed_result(builds, at) { is_blamed(result.blames, builds, at) }
+  }
+
   claim every path: Text {
     if is_known_to_matter(builds, path) { result.important.has(path) }
   }
@@ -80,11 +84,22 @@ pub fn Evidence.may_cover(self, path: Text) -> Bool {
   }
 }
 
+pub spec fn escapes(path: Text, ignored: [Pattern]) -> Bool {
+  every pattern in ignored { not pattern.covers(path) }
+}
+
+pub spec fn leaves_a_suspect(ignored: [Pattern], blames: [Blame]) -> Bool {
+  every each in blames {
+    any path in each.suspects { escapes(path, ignored) }
+  }
+}
+
 // Why a pattern isn't safe. `at` is the position of the build that shows it.
 pub type Objection = covers_important(path: Text, at: Size) | hides_suspects(Blame)
 
 // Returns the reason why the pattern can't be ignored along with those that already are, if any.
 pub fn Evidence.objection_to(self, pattern: Pattern, in_use: [Pattern]) -> Objection? {
+  claim if result is none { leaves_a_suspect(in_use + [pattern], @blames) }
   claim if result is none {
     every path, _ in @important { not pattern.covers(path) }
   }

@@ -1,8 +1,8 @@
 // Turns what the search finds into proposals, each vetted, and with savings that come from a
 // replay.
-import ./evidence { Evidence, recorded_paths }
+import ./evidence { Evidence, escapes, leaves_a_suspect, recorded_paths }
 import ./facts { is_known_to_matter }
-import ./history { Build }
+import ./history { Build, changed_result }
 import ./patterns { Pattern }
 import ./replay { Replay, are_the_savings, replay }
 import ./search
@@ -26,6 +26,16 @@ pub fn trial_length(guesses: [Text]) -> Length {
   if guesses.is_empty() { 10 } else { 20 }
 }
 
+// Each time that a result changed, something changed that these patterns wouldn't have hidden.
+spec fn loses_no_change(ignored: [Pattern], builds: [Build]) -> Bool {
+  every at in 0..builds.size {
+    if changed_result(builds, at) {
+      (any path in builds[at].changes { escapes(path, ignored) })
+        or any path in builds[at].during { escapes(path, ignored) }
+    }
+  }
+}
+
 pub fn advise(builds: [Build], on_disk: [Text], in_use: [Pattern]) -> Advice {
   claim every proposal in result.proposals {
     every path: Text {
@@ -42,13 +52,18 @@ pub fn advise(builds: [Build], on_disk: [Text], in_use: [Pattern]) -> Advice {
     builds,
     in_use + result.proposals.map(proposal => proposal.pattern),
   )
+  claim if result.proposals.size > 0 {
+    loses_no_change(in_use + result.proposals.map(proposal => proposal.pattern), builds)
+  }
 
   evidence = Evidence.of(builds)
   known = known_paths(builds, on_disk)
   chosen = vetted(search.find(builds, evidence, known, in_use), evidence, in_use)
   total = replay(builds, in_use + chosen)
   var proposals = List<Proposal>()
-  for pattern in chosen {
+  for done, pattern in chosen {
+    invariant proposals.map(proposal => proposal.pattern) == chosen[..done]
+
     proposals.push(Proposal {
       pattern,
       saved: replay(builds, [pattern]).saved,
@@ -65,8 +80,12 @@ fn vetted(found: [Pattern], evidence: Evidence, in_use: [Pattern]) -> List<Patte
     every path, _ in evidence.important { not pattern.covers(path) }
   }
 
+  claim result.is_empty() or leaves_a_suspect(in_use + result, evidence.blames)
+
   var kept = List<Pattern>()
   for pattern in found {
+    invariant kept.is_empty() or leaves_a_suspect(in_use + kept, evidence.blames)
+
     if evidence.objection_to(pattern, in_use + copy kept) is none { kept.push(pattern) }
   }
 
