@@ -53,7 +53,12 @@ pub fn start_trials(patterns: [Pattern], length: Length?) -> Text {
     }
   })
 
-  wanted.map(trial => "{reports.trial_line(trial, :on_trial(0))}\n").join("")
+  wanted
+    .map(trial => {
+      guesses = guesses_of(trial.pattern, evidence, known)
+      reports.new_trial_text(trial, guesses.filter(path => not evidence.may_cover(path)))
+    })
+    .join("")
 }
 
 pub fn drop_trials(patterns: [Pattern]) -> Text {

@@ -69,7 +69,11 @@ test "trials are started, shown and dropped" {
   with_history(["a.swp = v1", "a.c = v2", "a.c a.log = v3"], () => {
     expect_output(
       "try *.swp *.log",
-      "*.swp is on trial: 0 of 10 useless builds\n*.log is on trial: 0 of 20 useless builds",
+      """
+        *.swp is on trial: 0 of 10 useless builds
+        *.log is on trial: 0 of 20 useless builds
+          careful: it covers paths that may matter: a.log
+        """,
     )
     expect_output("drop *.log *.swp", "*.log is dropped\n*.swp is dropped")
     expect_output("try --builds 2 /t/", "/t/ is on trial: 0 of 2 useless builds")

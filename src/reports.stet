@@ -119,7 +119,17 @@ pub fn status_report(trials: [Trial], builds: [Build]) -> Text {
   text
 }
 
-pub fn trial_line(trial: Trial, standing: Standing) -> Text {
+// `doubtful` has the paths that the pattern covers, and that a proposal couldn't.
+pub fn new_trial_text(trial: Trial, doubtful: [Text]) -> Text {
+  text = "{trial_line(trial, :on_trial(0))}\n"
+  if doubtful.is_empty() {
+    text
+  } else {
+    "{text}  careful: it covers paths that may matter: {some_of(doubtful)}\n"
+  }
+}
+
+fn trial_line(trial: Trial, standing: Standing) -> Text {
   match standing {
     :on_trial(seen) => "{trial.pattern} is on trial: {seen} of {trial.length} useless builds"
     :passed => "{trial.pattern} has passed its trial, and is ignored"
