@@ -29,16 +29,28 @@ pub fn fingerprint(results: [Path]) -> Text {
 fn add_entry(edit hash: Sha256, name: Str, path: Path, kind: system.FileKind) {
   var contents = Sha256.new()
   contents.add("{kind.name}:")
-  if kind is :link { contents.add(file_details.link_target(path)) }
-  if kind is :file {
-    file = io.open(path)
-    is_executable = (file_details.metadata_of(file).mode & 0o111) != 0
-    contents.add("{is_executable}:")
-    file.read_with(piece => contents.add(piece))
+  if kind is :file { add_file(edit contents, path) }
+  if kind is :link {
+    contents.add(file_details.link_target(path))
+    contents.add([0])
+    if leads_to_file(path.any_links()) { add_file(edit contents, path.any_links()) }
   }
 
   hash.add("{name}\u{0}")
   hash.add(contents.digest())
+}
+
+fn add_file(edit hash: Sha256, path: Path) {
+  file = io.open(path)
+  is_executable = (file_details.metadata_of(file).mode & 0o111) != 0
+  hash.add("{is_executable}:")
+  file.read_with(piece => hash.add(piece))
+}
+
+// A result is often a link to a file among the build's intermediates. One that goes round in a
+// circle or leads out of the project, as to a system library, counts only by its text.
+fn leads_to_file(link: Path) -> Bool {
+  (io.stat(link)?.kind == :file) catch io.Error { reason: :denied | :invalid, .. } { false }
 }
 
 // Returns the path of a result below the project's top, going by how they're spelled. It's none if

@@ -34,6 +34,16 @@ test "any difference in a result changes the fingerprint, and writing it again d
   expect fingerprint(["out", "report"]) != before
 }
 
+test "a link counts by the file that it leads to" {
+  io.make_folders("out")
+  file_details.make_symlink("../app", "out/app")
+  dangling = fingerprint(["out"])
+  io.save("app", "one")
+  first = fingerprint(["out"])
+  io.save("app", "two")
+  expect Set.of([dangling, first, fingerprint(["out"])]).size == 3
+}
+
 test "a missing result has no fingerprint" { expect fingerprint(["out"]) fails Missing { .. } }
 
 test "a result is found below the top however it's spelled" {

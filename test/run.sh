@@ -34,9 +34,11 @@ case $(cat src/main.txt) in
 esac
 mkdir -p out/deep
 cp src/main.txt out/deep/
+test -L out/circle || { ln -s circle out/circle; ln -s /dev/zero out/outside; }
+echo report > ../report
 END
 
-"$PROGRAM" watch --result out --settle 500ms sh -e build.sh 2> ../log &
+"$PROGRAM" watch --result out --result ../report --settle 500ms sh -e build.sh 2> ../log &
 watcher=$!
 trap 'kill $watcher 2> /dev/null || true' EXIT
 next_build succeeded
