@@ -40,7 +40,7 @@ END
 
 "$PROGRAM" watch --result out --result ../report --settle 500ms sh -e build.sh 2> ../log &
 watcher=$!
-trap 'kill $watcher 2> /dev/null || true' EXIT
+trap 'kill -KILL $watcher 2> /dev/null || true' EXIT
 next_build succeeded
 
 echo two > src/main.txt
@@ -67,6 +67,13 @@ echo > cache/01/sixth
 sleep 1
 echo three > src/main.txt
 next_build 'changed the result .* after cache/01/sixth, src/main.txt$'
+
+# If the kernel's queue overflows, the build runs though all that was seen is ignored, and it
+# proves nothing.
+kill -STOP $watcher
+for _ in $(seq "$(cat /proc/sys/fs/inotify/max_queued_events)"); do : > cache/a; : > cache/b; done
+kill -CONT $watcher
+next_build 'succeeded .* not every change was seen'
 
 echo broken > src/main.txt
 next_build failed
