@@ -120,6 +120,11 @@ test "whatever fails, the trials are the old ones or the new ones" {
 test "mistakes are reported" {
   with_history([], () => {
     expect run_command("replay a.c").exit_code == 2
+    write_file(".hush/setup.json", "nonsense")
+    expect run_command("suggest").stderr.contains(".hush/setup.json is damaged")
+    write_file(".hush/trials.json", "nonsense")
+    expect run_command("try *.swp").exit_code == 1
+    expect run_command("status").stderr.contains(".hush/trials.json is damaged")
     write_file(".hush/history.jsonl", "nonsense\n")
     expect run_command("history")
       == CommandResult { exit_code: 1, stderr: "hush: line 1 of .hush/history.jsonl is damaged\n" }

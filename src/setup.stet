@@ -11,21 +11,24 @@ pub data Setup {
 
 pub Setup is Json { is_saved = true }
 
-pub data OtherBuild {}
+pub type SetupError = damaged | other_build
 
-pub OtherBuild is Shown {
+pub SetupError is Shown {
   fn text(self) -> LogLine {
-    "the history is of another command or other results (see .hush/setup.json). Pass --same-build if it still applies, or remove .hush to start over"
+    match self {
+      :damaged => ".hush/setup.json is damaged. Pass --same-build to hush watch to write it again"
+      :other_build => "the history is of another command or other results (see .hush/setup.json). Pass --same-build if it still applies, or remove .hush to start over"
+    }
   }
 }
 
 pub fn load() -> Setup? {
   saved = io.read(".hush/setup.json") catch io.Error { reason: :missing, .. } { return none }
-  json.decode_saved<Setup>(saved)
+  json.decode_saved<Setup>(saved) catch _ { fail SetupError.damaged }
 }
 
 // Records the setup. If `must_match`, it fails rather than replace a different one.
 pub fn record(setup: Setup, must_match: Bool) {
-  if must_match and load() is some(earlier) and earlier != setup { fail OtherBuild {} }
+  if must_match and load() is some(earlier) and earlier != setup { fail SetupError.other_build }
   io.save(".hush/setup.json", "{json.encode(setup)}\n")
 }
