@@ -33,6 +33,11 @@ fn check_advice(builds: [Build]) -> Advice {
   expect advice.total.saved == model_savings(builds, listed)
   for proposal in advice.proposals {
     expect proposal.saved == model_savings(builds, [proposal.pattern])
+    rule = glob.parse_gitignore(proposal.pattern.text())
+    expect proposal.helped == advice.total.saved.filter(at => {
+      not proposal.saved.has(at) and builds[at].changes.any(path => rule.ignores(path, false))
+    })
+
     expect proposal.saved.size + proposal.helped.size >= search.min_builds
   }
 
