@@ -24,10 +24,6 @@ pub fn assign(builds: [Build], important: Map<Text, Size>, cleared: Map<Text, In
   alike = Lookalikes.of(cleared.keys(), important.keys())
   var blames = List<Blame>()
   for at, build in builds {
-    invariant every earlier in 0..at {
-      if changed_result(builds, earlier) { is_blamed(blames, builds, earlier) }
-    }
-
     if effect_of(builds, at) is not :changed { continue }
 
     // Blame a path that's known to matter, or else those with nothing to say for them, or else

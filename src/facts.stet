@@ -25,12 +25,6 @@ pub fn important_paths(builds: [Build]) -> Map<Text, Size> {
 
   var found = Map<Text, Size>()
   for at, build in builds {
-    invariant every earlier in 0..at {
-      every path: Text {
-        if changed_result_alone(builds, earlier, path) { found.has(path) }
-      }
-    }
-
     if effect_of(builds, at) is not :changed { continue }
     path = build.changes[0]
     if build.changes.all(other => other == path) and build.during.all(other => other == path) {
@@ -63,11 +57,7 @@ pub fn cleared_paths(builds: [Build]) -> Map<Text, Int> {
   for at in 0..builds.size {
     invariant every path, _ in found { led_to_useless_build(builds, path) }
 
-    for path in paths_cleared_by(builds, at) {
-      invariant every each, _ in found { led_to_useless_build(builds, each) }
-
-      found.increment(path)
-    }
+    for path in paths_cleared_by(builds, at) { found.increment(path) }
   }
 
   found

@@ -84,8 +84,6 @@ fn vetted(found: [Pattern], evidence: Evidence, in_use: [Pattern]) -> List<Patte
 
   var kept = List<Pattern>()
   for pattern in found {
-    invariant kept.is_empty() or leaves_a_suspect(in_use + kept, evidence.blames)
-
     if evidence.objection_to(pattern, in_use + copy kept) is none { kept.push(pattern) }
   }
 

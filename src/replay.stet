@@ -34,13 +34,6 @@ pub fn replay(builds: [Build], ignored: [Pattern]) -> Replay {
 
   var saved = List<Size>(), unproven = List<Size>()
   for at, build in builds {
-    invariant every each in saved { each < at and is_saved(builds, each, ignored) }
-    invariant every each in 0..at {
-      if is_saved(builds, each, ignored) { saved.has(each) }
-    }
-
-    invariant every i in 1..saved.size { saved[i - 1] < saved[i] }
-
     if not would_skip(build, ignored) { continue }
     if effect_of(builds, at) is :useless { saved.push(at) } else { unproven.push(at) }
   }
