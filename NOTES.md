@@ -7,9 +7,39 @@
 
 ## Rules that must always hold
 1. No pattern that's proposed to me, or that's in effect, covers a path known to have changed a result.
-2. A failed or interrupted build never makes a path look harmless, never counts as a saving, and never advances a trial.
+2. A failed or interrupted build is never my evidence that a path is harmless, never counts as a saving, and never advances a trial.
 3. The savings that I'm told are exactly those of a replay of the recorded history.
 4. A path that only ever changed alongside important ones is never called harmless.
 5. No build is skipped for a pattern until it has passed its trial.
 6. Every change that I haven't chosen to ignore gets built, even one that I make in the middle of a build.
 7. A crash or a power cut loses no build that was reported as recorded.
+
+## Other rules
+### Watching
+- Everything below the current folder is watched, .git included, apart from the results and .hush. Links aren't followed.
+- A build starts once the folder has been quiet for `--settle` (200 ms), or after ten times that if it never is.
+- A change during a build doesn't stop it, and gets a build afterward. If builds keep setting each other off, they wait 1 s, 4 s, 16 s and so on up to an hour, until something changes between builds.
+- The first build after a start, and one for which the kernel lost events, is only something to compare the next with.
+- Only one watcher runs in a folder. Once a build has succeeded, another command or other results are refused, unless `--same-build` is given.
+- SIGINT, SIGTERM and SIGHUP stop the build and all that it started, with 2 s to clean up. A build that ends by itself may leave a server running. It gets no input.
+
+### Outcomes
+- Results are compared by names, contents and whether they're executable, and not by times. A link counts by its text, and by its file if that's in the project. What the build prints isn't a result.
+- A build that exits with 0 and leaves a named result missing has failed.
+- A build is interrupted if it's killed, can't start or has results that can't be read. It isn't tried again until the next change, and its changes pass to that build. If a watcher's first build can't start, the watcher exits.
+- A failure after a failure proves nothing.
+- A path that changed during a build is only cleared by the next one if both were useless. So object files that only real builds write are never proposed. Name them as results, or try a pattern of your own.
+
+### Verdicts and proposals
+- The suspects for a changed result are its important paths. With none, they're those that are neither cleared nor look harmless. With none of those, they're those whose suffix has most often come with a changed result.
+- A path that changed while that build ran can be a suspect too, if its suffix has an important path, or changes between builds at least as often as during them.
+- A path looks harmless if three harmless paths share its folder and suffix, or if its suffix is harmless in three folders, and none of that group is important or a suspect. Folders whose names have a digit or are all hexadecimal count as the same.
+- At most ten patterns are proposed at once, and each has to be needed for three saved builds. Single files aren't proposed, and nor is a name that would need escapes.
+
+### Trials
+- A trial lasts 10 useless builds, or 20 if the pattern covers any path that hasn't been shown to be harmless.
+- The user may try any pattern, unless it covers an important path, or would with the earlier ones cover all the suspects for a changed result. The same test withdraws a pattern later, for as long as it holds.
+- When a pattern is dropped, the changes that it was holding back are built.
+
+### Exit codes
+- A mistake in the command line or in a pattern exits with 2, and any other failure with 1. A damaged file in .hush is reported, and never replaced unasked, except for a history's torn last line.
