@@ -107,6 +107,7 @@ test "two commands at once act as if one ran after the other" (
   first: Concurrent,
   second: Concurrent,
 ) {
+  set_time_limit(120s)
   with_history([], () => {
     expect run_command("try /t/").exit_code == 0
     check_concurrent(first.arguments, second.arguments, reads: ["status"])
