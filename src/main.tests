@@ -96,6 +96,118 @@ test "one unsafe pattern keeps all of the trials from starting" {
   })
 }
 
+// The build generates src/parser.c from the grammar. Only the last edit to the grammar matters.
+const grammar_edits: List<Text> = [
+  "? + src/parser.c = v1",
+  "src/parser.c = v1",
+  "src/main.c = v2",
+  "src/main.c = v3",
+  "src/main.c = v4",
+  "grammar/lang.y + src/parser.c = v4",
+  "src/parser.c = v4",
+  "grammar/lang.y + src/parser.c = v4",
+  "src/parser.c = v4",
+  "grammar/lang.y + src/parser.c = v4",
+  "src/parser.c = v4",
+  "grammar/lang.y + src/parser.c = v5",
+  "src/parser.c = v5",
+]
+
+test "a grammar that changed the result is a suspect, beside the file that's generated from it" {
+  with_history(grammar_edits, () => {
+    expect_output(
+      "paths",
+      """
+        important  src/main.c (the only change in build 5)
+        suspect    grammar/lang.y (a likely cause of the change in build 12)
+        suspect    src/parser.c (a likely cause of the change in build 12)
+        """,
+    )
+    expect_output(
+      "suggest",
+      "Nothing to propose: no safe pattern would have saved 3 more of the 13 builds recorded.",
+    )
+  })
+}
+
+test "a pattern that hides the grammar is withdrawn, though its trial is over" {
+  with_history(grammar_edits, () => {
+    write_file(".hush/trials.json", `[{"pattern":{"folder":"grammar/"},"began_at":5,"length":3}]`)
+    expect_output(
+      "status",
+      "/grammar/ isn't safe, and isn't ignored: it would hide every likely cause of the change in build 12: grammar/lang.y",
+    )
+    expect run_command("ignored") == CommandResult {}
+  })
+}
+
+test "a pattern that hides the grammar is refused" {
+  lines: List<Text> = ["src/main.c = v2", "grammar/lang.y + src/parser.c = v3", "src/parser.c = v3"]
+  with_history(lines, () => {
+    expect run_command("try *.y") == CommandResult {
+      exit_code: 1,
+      stderr: "hush: \"*.y\" isn't safe: it would hide every likely cause of the change in build 3: grammar/lang.y\n",
+    }
+  })
+}
+
+test "one edit to a generated file doesn't get the grammar proposed" {
+  lines: List<Text> = [
+    "src/main.c = v2",
+    "src/main.c = v3",
+    "src/parser.c + src/parser.c = v3",
+    "src/parser.c = v3",
+    "grammar/lang.y = v3",
+    "grammar/lang.y = v3",
+    "grammar/lang.y = v3",
+    "grammar/lang.y + src/parser.c = v4",
+    "src/parser.c = v4",
+  ]
+  with_history(lines, () => {
+    expect_output(
+      "suggest",
+      "Nothing to propose: no safe pattern would have saved 3 more of the 10 builds recorded.",
+    )
+  })
+}
+
+// A swap file sets off a build that changes the result, and this source is edited while it runs.
+fn edit_during_build(source: Str) -> List<Text> {
+  ["src/main.c = v2"]
+    + List.filled(3, "src/.main.c.swp = v2")
+    + ["src/.main.c.swp + {source} = v3", "{source} = v3"]
+}
+
+test "a hand-edited source that changes during a build takes the blame from a swap file" {
+  with_history(edit_during_build("src/main.c"), () => {
+    expect_output(
+      "suggest",
+      """
+        *.swp
+          would have saved 3 builds (4.5s): #3, #4, #5
+          trial: 10 more useless builds
+
+        Together they would have saved 3 builds (4.5s) of 7 recorded.
+        Would also have skipped 1 build not shown to be useless: #6
+        To start their trials: hush try -- '*.swp'
+        """,
+    )
+  })
+}
+
+test "a source that has only changed during a build shares the blame with a swap file" {
+  with_history(edit_during_build("src/util.c"), () => {
+    expect_output(
+      "paths",
+      """
+        important  src/main.c (the only change in build 2)
+        suspect    src/.main.c.swp (a likely cause of the change in build 6)
+        suspect    src/util.c (a likely cause of the change in build 6)
+        """,
+    )
+  })
+}
+
 table Concurrent | arguments: Str {
   try_swap       | "try *.swp"
   try_both       | "try *.log *.swp"

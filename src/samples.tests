@@ -3,9 +3,11 @@ import ./history { Build, Outcome }
 
 // Reads builds such as "a.c x.swp + test.log = v2": the changes, those made during the build, and
 // the outcome, which is "fails", "stops" or a fingerprint. A "?" stands for unseen changes. A first
-// build that gives "v1" is put in front.
+// build that gives "v1" is put in front, unless the first line begins with "?".
 pub fn builds_of(lines: [Text]) -> List<Build> {
-  [build_of("? = v1")] + lines.map(line => build_of(line))
+  builds = lines.map(line => build_of(line))
+  if lines.first() is some(line) and line.starts_with("?") { return builds }
+  [build_of("? = v1")] + builds
 }
 
 fn build_of(line: Str) -> Build {
