@@ -1,6 +1,6 @@
 // The verdict on each path.
 import ./blame { Blame, is_blamed }
-import ./facts { is_known_to_matter, led_to_useless_build }
+import ./facts { is_hand_edited, is_known_to_matter, led_to_useless_build }
 import ./history { Build, changed_result, effect_of }
 import ./lookalikes { Lookalikes }
 import ./patterns { Pattern, any_covers }
@@ -86,6 +86,18 @@ pub fn Evidence.may_cover(self, path: Text) -> Bool {
 
 pub spec fn escapes(path: Text, ignored: [Pattern]) -> Bool {
   every pattern in ignored { not pattern.covers(path) }
+}
+
+// Each build that changed a result would still have run, or else an edit that was made while it ran
+// would have set off another. What a build writes itself is no help, as a skipped one writes
+// nothing.
+pub spec fn loses_no_change(ignored: [Pattern], builds: [Build]) -> Bool {
+  every at in 0..builds.size {
+    if changed_result(builds, at) {
+      (any path in builds[at].changes { escapes(path, ignored) })
+        or any path in builds[at].during { is_hand_edited(builds, path) and escapes(path, ignored) }
+    }
+  }
 }
 
 pub spec fn leaves_a_suspect(ignored: [Pattern], blames: [Blame]) -> Bool {

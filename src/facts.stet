@@ -16,6 +16,23 @@ pub spec fn led_to_useless_build(builds: [Build], path: Text) -> Bool {
   any at in 0..builds.size { was_useless(builds, at) and builds[at].changes.has(path) }
 }
 
+// A build also answers for what changed during the one before it, and for what led to that one if
+// it was interrupted. Those aren't new changes.
+spec fn changed_just_before(builds: [Build], at: Int, path: Text) -> Bool {
+  0 <= at < builds.size
+    and builds[at].changes.has(path)
+    and if at > 0 {
+      not builds[at - 1].during.has(path)
+        and not (builds[at - 1].outcome is :interrupted and builds[at - 1].changes.has(path))
+    }
+}
+
+// The path has changed between builds at least as often as during them.
+pub spec fn is_hand_edited(builds: [Build], path: Text) -> Bool {
+  range_list(0, builds.size).count(at => changed_just_before(builds, at, path))
+    >= builds.count(build => build.during.has(path))
+}
+
 // Returns the paths that are known to have changed a result, each with the position of the last
 // build that shows it.
 pub fn important_paths(builds: [Build]) -> Map<Text, Size> {

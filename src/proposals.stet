@@ -1,8 +1,8 @@
 // Turns what the search finds into proposals, each vetted, and with savings that come from a
 // replay.
-import ./evidence { Evidence, escapes, leaves_a_suspect, recorded_paths }
+import ./evidence { Evidence, leaves_a_suspect, loses_no_change, recorded_paths }
 import ./facts { is_known_to_matter }
-import ./history { Build, changed_result }
+import ./history { Build }
 import ./patterns { Pattern }
 import ./replay { Replay, are_the_savings, replay }
 import ./search
@@ -24,16 +24,6 @@ pub data Advice { proposals: List<Proposal>, total: Replay }
 // How many more useless builds a pattern has to be seen in before it takes effect.
 pub fn trial_length(guesses: [Text]) -> Length {
   if guesses.is_empty() { 10 } else { 20 }
-}
-
-// Each time that a result changed, something changed that these patterns wouldn't have hidden.
-spec fn loses_no_change(ignored: [Pattern], builds: [Build]) -> Bool {
-  every at in 0..builds.size {
-    if changed_result(builds, at) {
-      (any path in builds[at].changes { escapes(path, ignored) })
-        or any path in builds[at].during { escapes(path, ignored) }
-    }
-  }
 }
 
 pub fn advise(builds: [Build], on_disk: [Text], in_use: [Pattern]) -> Advice {

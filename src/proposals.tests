@@ -1,10 +1,11 @@
 import glob
 import random
-import ./samples { Step, builds_from, builds_of }
+import ./patterns { generalize }
+import ./samples { File, Step, builds_from, builds_of, model_is_hand_edited, watched_builds_from }
 
 // A plain replay, from the spec's words. It matches paths with the library's .gitignore rules.
 // Returns the skipped builds that repeated a success, and fails the test if it skips a changed
-// result that no other change would have brought about.
+// result that no edit by hand would have brought about.
 fn model_savings(builds: [Build], ignored: [Pattern]) -> List<Size> {
   rules = glob.parse_gitignore(ignored.map(pattern => pattern.text()).join("\n"))
   var saved = List<Size>(), last_finished = builds[0].outcome
@@ -14,7 +15,9 @@ fn model_savings(builds: [Build], ignored: [Pattern]) -> List<Size> {
     is_skipped =
       not build.has_unseen_changes and build.changes.all(path => rules.ignores(path, false))
     if is_skipped and build.outcome != last_finished {
-      expect build.during.any(path => not rules.ignores(path, false))
+      expect build.during.any(path => {
+        model_is_hand_edited(builds, path) and not rules.ignores(path, false)
+      })
     }
 
     if is_skipped and build.outcome is :succeeded(_) and build.outcome == builds[at - 1].outcome {
@@ -49,6 +52,23 @@ fn check_advice(builds: [Build]) -> Advice {
 test "the savings match a plain replay, and no changed result is lost" (steps: List<Step>) {
   // Repeating the steps gives patterns enough builds to be proposed.
   _ = check_advice(builds_from(steps + steps + steps))
+  _ = check_advice(watched_builds_from(steps + steps + steps))
+}
+
+test "whatever is tried, the patterns in use and those proposed lose no changed result" (
+  steps: List<Step>,
+  seed: u8,
+) {
+  builds = watched_builds_from(steps)
+  var wanted = File.all.flat_map(file => generalize(file.path)), rng = random.new(seed)
+  rng.shuffle(edit wanted)
+  tried = wanted.map(pattern => trials.Trial { pattern, began_at: 0, length: 1 })
+  _ = model_savings(builds, trials.in_effect(tried, builds))
+
+  in_use = trials.in_use(tried[..each(3, tried.size)], builds)
+  advice = advise(builds, [], in_use)
+  listed = in_use + advice.proposals.map(proposal => proposal.pattern)
+  expect advice.total.saved == model_savings(builds, listed)
 }
 
 test "a proposal says what it saves alone, what it helps to save and what it guesses" {

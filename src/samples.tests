@@ -66,3 +66,30 @@ pub fn builds_from(steps: [Step]) -> List<Build> {
 
   builds
 }
+
+// Returns the builds as a watcher records them: each also answers for what changed during the one
+// before it, and for the changes of one that was interrupted.
+pub fn watched_builds_from(steps: [Step]) -> List<Build> {
+  var builds = builds_from(steps), unanswered = Set<Text>()
+  for edit build in builds {
+    unanswered.extend(build.changes)
+    build.changes = unanswered.keys().sorted()
+    if build.outcome is not :interrupted { unanswered = Set() }
+    unanswered.extend(build.during)
+  }
+
+  builds
+}
+
+// A plain count, from the ticket's words, that follows one path through the history.
+pub fn model_is_hand_edited(builds: [Build], path: Text) -> Bool {
+  var between = 0, during = 0, is_counted = false
+  for build in builds {
+    is_answered_for = build.changes.has(path)
+    if is_answered_for and not is_counted { between += 1 }
+    is_counted = is_answered_for and build.outcome is :interrupted
+    if build.during.has(path) { (during, is_counted) = (during + 1, true) }
+  }
+
+  between >= during
+}

@@ -2,7 +2,7 @@
 // from the history, so a pattern that has passed still answers to later evidence.
 import io
 import json { Json }
-import ./evidence { Evidence, Objection }
+import ./evidence { Evidence, Objection, loses_no_change }
 import ./facts { is_known_to_matter }
 import ./history { Build, effect_of, was_useless }
 import ./patterns { Pattern }
@@ -77,6 +77,8 @@ pub fn in_effect(trials: [Trial], builds: [Build]) -> List<Pattern> {
   claim every pattern in result {
     any trial in trials { trial.pattern == pattern and may_be_ignored(trial, builds) }
   }
+
+  claim loses_no_change(result, builds)
 
   var passed = List<Pattern>()
   for i, standing in standings(trials, builds) {
