@@ -1,18 +1,23 @@
 // Picks the likeliest causes of each changed result. This is a judgment, where facts.stet has
 // what's certain, so later builds can revise it.
-import ./facts
+import ./facts { is_hand_edited }
 import ./history { Build, changed_result, effect_of }
 import ./lookalikes { Kind, Lookalikes, kind_of }
 
-// The build at this position changed a result, most likely because of one of these paths.
+// The build at this position changed a result, most likely because of one of these paths, so they
+// mustn't all be ignored. A build has a Blame for its firm suspects, and then another for its
+// likeliest causes, if those differ.
 pub data Blame { at: Size, suspects: List<Text> }
 
-pub spec fn Blame.fits(self, build: Build) -> Bool {
-  every path in @suspects { build.changes.has(path) or build.during.has(path) }
+// The path is among those that set the build off, or it's hand-edited and changed while that ran.
+pub spec fn is_firm(builds: [Build], at: Int, path: Text) -> Bool {
+  builds[at].changes.has(path) or (builds[at].during.has(path) and is_hand_edited(builds, path))
 }
 
 pub spec fn is_blamed(blames: [Blame], builds: [Build], at: Int) -> Bool {
-  any blame in blames { blame.fits(builds[at]) }
+  any blame in blames {
+    every path in blame.suspects { is_firm(builds, at, path) }
+  }
 }
 
 pub fn assign(builds: [Build], important: Map<Text, Size>, cleared: Map<Text, Int>) -> List<Blame> {
@@ -22,20 +27,27 @@ pub fn assign(builds: [Build], important: Map<Text, Size>, cleared: Map<Text, In
 
   records = Records.of(builds, important.keys())
   alike = Lookalikes.of(cleared.keys(), important.keys())
+  generated = facts.mostly_changed_during_builds(builds)
   var blames = List<Blame>()
   for at, build in builds {
-    if effect_of(builds, at) is not :changed { continue }
-
-    // Blame a path that's known to matter, or else those with nothing to say for them, or else
-    // those with the worst record.
-    candidates = records.possible_causes(build)
-    var suspects = candidates.filter(path => important.has(path))
-    if suspects.is_empty() {
-      suspects = candidates.filter(path => not cleared.has(path) and not alike.vouch_for(path))
+    invariant every done in 0..at {
+      if changed_result(builds, done) { is_blamed(blames, builds, done) }
     }
 
-    if suspects.is_empty() { suspects = records.worst_of(candidates) }
-    blames.push(Blame { at, suspects })
+    if effect_of(builds, at) is not :changed { continue }
+
+    suspects = records.likeliest_of(records.possible_causes(build), important, cleared, alike)
+    triggers = Set.of(build.changes)
+    var firm = suspects.filter(path => triggers.has(path) or not generated.has(path))
+
+    // The build may have written all of those itself, because of something that set it off.
+    if firm.is_empty() {
+      firm = records.likeliest_of(triggers.keys(), important, cleared, alike)
+    }
+
+    prove every path in firm { is_firm(builds, at, path) }
+    blames.push(Blame { at, suspects: firm })
+    if suspects != firm { blames.push(Blame { at, suspects }) }
   }
 
   blames
@@ -97,6 +109,23 @@ fn Records.possible_causes(self, build: Build) -> List<Text> {
   var paths = Set.of(build.changes)
   paths.extend(build.during.filter(path => @inputs.has(kind_of(path).family())))
   paths.keys()
+}
+
+// Returns the paths that are known to matter, or else those with nothing to say for them, or else
+// those with the worst record.
+fn Records.likeliest_of(
+  self,
+  paths: [Text],
+  important: Map<Text, Size>,
+  cleared: Map<Text, Int>,
+  alike: Lookalikes,
+) -> List<Text> {
+  claim every path in result { paths.has(path) }
+
+  known = paths.filter(path => important.has(path))
+  if not known.is_empty() { return known }
+  uncleared = paths.filter(path => not cleared.has(path) and not alike.vouch_for(path))
+  if uncleared.is_empty() { @worst_of(paths) } else { uncleared }
 }
 
 // Returns the paths whose family has changed a result most often, and then whose kind has.

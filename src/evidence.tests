@@ -45,7 +45,11 @@ test "a new name in a cache doesn't take the blame from a source that had a usel
 }
 
 test "an edit during a build gets the blame, and the build's own files don't" {
-  expect verdicts(["x.swp = v1", "x.swp + a.c = v2", "a.c = v2", "b.c + b.o = v3", "b.o = v3"])
+  lines: List<Text> = ["x.swp = v1", "x.swp + a.c = v2", "a.c = v2", "b.c + b.o = v3", "b.o = v3"]
+  expect verdicts(lines) == "a.c:suspect b.c:suspect b.o:alongside x.swp:suspect"
+
+  // A later edit shows that a.c is hand-edited, so the swap file needn't share the blame.
+  expect verdicts(lines + ["a.c b.c = v4"])
     == "a.c:suspect b.c:suspect b.o:alongside x.swp:harmless"
 }
 
@@ -56,7 +60,36 @@ test "a build's own files don't take the blame because they once changed between
 
 test "sources get the blame even if they're mostly edited during builds" {
   racing: List<Text> = ["x.swp + a.c = v3", "a.c = v3", "x.swp + a.c = v4", "a.c = v4"]
-  expect verdicts(["b.c = v2", "x.swp = v2"] + racing) == "a.c:suspect b.c:important x.swp:harmless"
+  expect verdicts(["b.c = v2", "x.swp = v2"] + racing) == "a.c:suspect b.c:important x.swp:suspect"
+}
+
+test "with no firm suspect, just the likeliest of the changes that set the build off are added" {
+  // p.c is important, so it's the only suspect at first, but builds write it more often.
+  start: List<Text> = ["p.c + p.c = v2", "p.c = v2", "g.y x.swp = v2", "x.swp = v2"]
+  expect verdicts(start + ["g.y h.h x.swp + p.c = v3"])
+    == "g.y:harmless h.h:suspect p.c:important x.swp:harmless"
+  expect verdicts(start + ["g.y x.swp + p.c = v3"]) == "g.y:suspect p.c:important x.swp:harmless"
+}
+
+// Says why the last of the patterns is refused, when the others are in use.
+fn refusal(lines: [Text], suffixes: [Text]) -> Objection? {
+  all = suffixes.map(suffix => Pattern.suffix(suffix))
+  Evidence.of(builds_of(lines)).objection_to(all[all.size - 1], all[..all.size - 1])
+}
+
+fn hiding(at: Size, suspects: List<Text>) -> Objection { :hides_suspects(Blame { at, suspects }) }
+
+test "patterns can't hide all the firm suspects between them" {
+  lines: List<Text> = ["src/main.c = v2", "g.y h.l + gen/p.c = v3"]
+  expect refusal(lines, [".y"]) is none
+  expect refusal(lines, [".y", ".l"]) == hiding(2, ["g.y", "h.l"])
+}
+
+test "nor can they hide all the likeliest causes, where those aren't firm" {
+  // One edit to a .h file makes the generated p.h a possible cause, and g.y has been cleared.
+  lines: List<Text> = ["a.h g.y = v1", "g.y + p.h = v2"]
+  expect refusal(lines, [".y"]) == hiding(2, ["g.y"])
+  expect refusal(lines, [".h"]) == hiding(2, ["p.h"])
 }
 
 test "failed and interrupted builds leave a path untested" {

@@ -27,10 +27,17 @@ spec fn changed_just_before(builds: [Build], at: Int, path: Text) -> Bool {
     }
 }
 
-// The path has changed between builds at least as often as during them.
+// How often the path changed between builds, before the one at `end`.
+spec fn times_between(builds: [Build], end: Int, path: Text) -> Int {
+  range_list(0, end).count(at => changed_just_before(builds, at, path))
+}
+
+spec fn times_during(builds: [Build], path: Text) -> Int {
+  builds.count(build => build.during.has(path))
+}
+
 pub spec fn is_hand_edited(builds: [Build], path: Text) -> Bool {
-  range_list(0, builds.size).count(at => changed_just_before(builds, at, path))
-    >= builds.count(build => build.during.has(path))
+  times_between(builds, builds.size, path) >= times_during(builds, path)
 }
 
 // Returns the paths that are known to have changed a result, each with the position of the last
@@ -78,4 +85,54 @@ pub fn cleared_paths(builds: [Build]) -> Map<Text, Int> {
   }
 
   found
+}
+
+// Returns the paths that aren't hand-edited. Builds probably write them.
+pub fn mostly_changed_during_builds(builds: [Build]) -> Set<Text> {
+  claim every path: Text { result.has(path) == not is_hand_edited(builds, path) }
+
+  // Only the paths that have changed during a build are counted, as there are far fewer of them.
+  var during = Map<Text, Int>(), between = Map<Text, Int>()
+  for at, build in builds {
+    invariant every path: Text {
+      (during.get(path) else 0) == times_during(builds[..at], path)
+    }
+
+    for path in Set.of(build.during) { during.increment(path) }
+  }
+
+  for at, build in builds {
+    invariant every path, _ in during {
+      (between.get(path) else 0) == times_between(builds, at, path)
+    }
+
+    if not build.changes.any(path => during.has(path)) { continue }
+    fresh = changes_just_before(builds, at)
+    for path in fresh {
+      invariant every other, _ in during {
+        (between.get(other) else 0)
+          == times_between(builds, at, other)
+            + if fresh.has(other) and not _rest.has(other) { 1 } else { 0 }
+      }
+
+      if during.has(path) { between.increment(path) }
+    }
+  }
+
+  during.retain((path, count) => count > (between.get(path) else 0))
+  Set.of(during.keys())
+}
+
+fn changes_just_before(builds: [Build], at: Size) -> Set<Text> {
+  require at < builds.size
+  claim every path: Text { result.has(path) == changed_just_before(builds, at, path) }
+
+  var passed_on = Set<Text>()
+  if at > 0 {
+    before = builds[at - 1]
+    passed_on.extend(before.during)
+    if before.outcome is :interrupted { passed_on.extend(before.changes) }
+  }
+
+  Set.of(builds[at].changes).difference(passed_on)
 }

@@ -448,3 +448,24 @@ test "a pattern that turns out to hide a change stops being ignored" {
     expect last_builds(1) == ["build 6 was useless (2s) after cache/3"]
   })
 }
+
+// Edits the grammar, and writes the parser as its build would.
+fn edit_grammar() {
+  write_file("grammar/lang.y", "changed")
+  wait(1s)
+  change("src/parser.c")
+}
+
+test "the watcher keeps building a grammar that changed the result during its trial" {
+  with_watcher(_ => {
+    change("src/a.c out")
+    expect run_command("try --builds 2 /grammar/").exit_code == 0
+    edit_grammar()
+    write_file("out", "v3")
+    for _ in 0..3 { edit_grammar() }
+    expect last_builds(2) == [
+      "build 9 was useless (2s) after grammar/lang.y; while it ran: src/parser.c",
+      "build 10 was useless (2s) after src/parser.c",
+    ]
+  })
+}

@@ -49,6 +49,14 @@ fn Trial.progress(self, builds: [Build]) -> Int {
   seen
 }
 
+spec fn none_is_refuted(patterns: [Pattern], trials: [Trial], standings: [Standing]) -> Bool {
+  every pattern in patterns {
+    any i in 0..min(trials.size, standings.size) {
+      trials[i].pattern == pattern and standings[i] is not :refuted(_)
+    }
+  }
+}
+
 // Returns how each trial stands. Where two patterns are only unsafe together, the later is refuted.
 pub fn standings(trials: [Trial], builds: [Build]) -> List<Standing> {
   claim result.size == trials.size
@@ -56,10 +64,20 @@ pub fn standings(trials: [Trial], builds: [Build]) -> List<Standing> {
     if result[i] is :passed { may_be_ignored(trials[i], builds) }
   }
 
+  claim every ignored: List<Pattern> {
+    if none_is_refuted(ignored, trials, result) { loses_no_change(ignored, builds) }
+  }
+
+  prove loses_no_change(List<Pattern>(), builds)
   if trials.is_empty() { return [] }
   evidence = Evidence.of(builds)
   var found = List<Standing>(), in_use = List<Pattern>()
-  for trial in trials {
+  for done, trial in trials {
+    invariant loses_no_change(in_use, builds)
+    invariant found.size == done and every i in 0..done {
+      if found[i] is not :refuted(_) { in_use.has(trials[i].pattern) }
+    }
+
     if evidence.objection_to(trial.pattern, in_use) is some(objection) {
       found.push(:refuted(objection))
     } else {
@@ -82,6 +100,8 @@ pub fn in_effect(trials: [Trial], builds: [Build]) -> List<Pattern> {
 
   var passed = List<Pattern>()
   for i, standing in standings(trials, builds) {
+    invariant none_is_refuted(passed, trials, standings(trials, builds))
+
     if standing is :passed { passed.push(trials[i].pattern) }
   }
 
@@ -90,8 +110,12 @@ pub fn in_effect(trials: [Trial], builds: [Build]) -> List<Pattern> {
 
 // Returns the patterns that have passed or still may.
 pub fn in_use(trials: [Trial], builds: [Build]) -> List<Pattern> {
+  claim loses_no_change(result, builds)
+
   var alive = List<Pattern>()
   for i, standing in standings(trials, builds) {
+    invariant none_is_refuted(alive, trials, standings(trials, builds))
+
     if standing is not :refuted(_) { alive.push(trials[i].pattern) }
   }
 
