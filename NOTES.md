@@ -1,9 +1,9 @@
 # Notes
 
 ## Open questions
-- **What is "known to have changed a result"?** Taken to be: nothing else changed before or during a build whose result differed. Where several paths changed, the likeliest causes are kept out of proposals too, but that's a judgment, and later builds can revise it.
-- **Is a failure a result?** Taken to be so: breaking the build and mending it both count as changing the result. So one flaky build can mark an innocent path as important for as long as the history is kept. Should the user be able to strike a build from the record?
-- **What is a trial?** Taken to be a number of builds, and not a length of time. The user starts it, builds still run during it, and a pattern that passes takes effect by itself.
+- **Which changes "set a build off"?** Taken to be all that `hush history` lists after "after". That includes ignored changes, an interrupted build's, and what changed during the build before. So a generated file is firm for the build that follows its writing.
+- **Does "what's refused today stays refused" apply to one pattern, or to a list?** Taken to be a list. A pattern that was only unsafe together with an earlier one resumes its trial if that one is withdrawn.
+- **Should the user be able to strike a build from the record?** One flaky build can mark an innocent path as important for as long as the history is kept.
 
 ## Rules that must always hold
 1. No pattern that's proposed to me, or that's in effect, covers a path known to have changed a result.
@@ -13,6 +13,7 @@
 5. No build is skipped for a pattern until it has passed its trial.
 6. Every change that I haven't chosen to ignore gets built, even one that I make in the middle of a build.
 7. A crash or a power cut loses no build that was reported as recorded.
+8. The patterns that are proposed or in effect would never have skipped a build that changed a result, unless they leave uncovered a hand-edited path that changed while it ran.
 
 ## Other rules
 ### Watching
@@ -27,18 +28,21 @@
 - Results are compared by names, contents and whether they're executable, and not by times. A link counts by its text, and by its file if that's in the project. What the build prints isn't a result.
 - A build that exits with 0 and leaves a named result missing has failed.
 - A build is interrupted if it's killed, can't start or has results that can't be read. It isn't tried again until the next change, and its changes pass to that build. If a watcher's first build can't start, the watcher exits.
-- A failure after a failure proves nothing.
+- Breaking the build and mending it both change the result. A failure after a failure proves nothing.
 - A path that changed during a build is only cleared by the next one if both were useless. So object files that only real builds write are never proposed. Name them as results, or try a pattern of your own.
 
 ### Verdicts and proposals
-- The suspects for a changed result are its important paths. With none, they're those that are neither cleared nor look harmless. With none of those, they're those whose suffix has most often come with a changed result.
+- A path is known to have changed a result if nothing else changed before or during a build whose result differed.
+- The likeliest causes of a changed result are its suspects. They're its important paths. With none, they're those that are neither cleared nor look harmless. With none of those, they're those whose suffix has most often come with a changed result.
 - A path that changed while that build ran can be a suspect too, if its suffix has an important path, or changes between builds at least as often as during them.
+- If none of those suspects is firm, the changes that set the build off are ranked by themselves in the same order, and the likeliest are added.
+- In telling whether a path is hand-edited, failed and interrupted builds count too. A path that's already waiting for a build isn't counted as changing between builds again, since the history can't show that it did.
 - A path looks harmless if three harmless paths share its folder and suffix, or if its suffix is harmless in three folders, and none of that group is important or a suspect. Folders whose names have a digit or are all hexadecimal count as the same.
 - At most ten patterns are proposed at once, and each has to be needed for three saved builds. Single files aren't proposed, and nor is a name that would need escapes.
 
 ### Trials
 - A trial lasts 10 useless builds, or 20 if the pattern covers any path that hasn't been shown to be harmless.
-- The user may try any pattern, unless it covers an important path, or would with the earlier ones cover all the suspects for a changed result. The same test withdraws a pattern later, for as long as it holds.
+- The user may try any pattern, unless it covers an important path, or would with the earlier ones cover all the firm suspects for a changed result, or all the suspects that it had before any were added. The message lists the firm ones if they're all covered, and otherwise those others. The same test withdraws a pattern later, for as long as it holds.
 - When a pattern is dropped, the changes that it was holding back are built.
 
 ### Exit codes
