@@ -14,9 +14,19 @@ pub spec fn is_firm(builds: [Build], at: Int, path: Text) -> Bool {
   builds[at].changes.has(path) or (builds[at].during.has(path) and is_hand_edited(builds, path))
 }
 
+// The build has a Blame with some suspects, all of them firm.
 pub spec fn is_blamed(blames: [Blame], builds: [Build], at: Int) -> Bool {
   any blame in blames {
-    every path in blame.suspects { is_firm(builds, at, path) }
+    blame.at == at
+      and blame.suspects.size > 0
+      and every path in blame.suspects { is_firm(builds, at, path) }
+  }
+}
+
+// The build did change a result, and each suspect changed before it or while it ran.
+pub spec fn is_grounded(blame: Blame, builds: [Build]) -> Bool {
+  changed_result(builds, blame.at) and every path in blame.suspects {
+    builds[blame.at].changes.has(path) or builds[blame.at].during.has(path)
   }
 }
 
@@ -24,6 +34,8 @@ pub fn assign(builds: [Build], important: Map<Text, Size>, cleared: Map<Text, In
   claim every at in 0..builds.size {
     if changed_result(builds, at) { is_blamed(result, builds, at) }
   }
+
+  claim every blame in result { is_grounded(blame, builds) }
 
   records = Records.of(builds, important.keys())
   alike = Lookalikes.of(cleared.keys(), important.keys())
@@ -33,6 +45,8 @@ pub fn assign(builds: [Build], important: Map<Text, Size>, cleared: Map<Text, In
     invariant every done in 0..at {
       if changed_result(builds, done) { is_blamed(blames, builds, done) }
     }
+
+    invariant every blame in blames { is_grounded(blame, builds) }
 
     if effect_of(builds, at) is not :changed { continue }
 
@@ -121,6 +135,7 @@ fn Records.likeliest_of(
   alike: Lookalikes,
 ) -> List<Text> {
   claim every path in result { paths.has(path) }
+  claim result.is_empty() == paths.is_empty()
 
   known = paths.filter(path => important.has(path))
   if not known.is_empty() { return known }
@@ -131,6 +146,7 @@ fn Records.likeliest_of(
 // Returns the paths whose family has changed a result most often, and then whose kind has.
 fn Records.worst_of(self, paths: [Text]) -> List<Text> {
   claim every path in result { paths.has(path) }
+  claim result.is_empty() == paths.is_empty()
 
   worst = paths.map(path => @suspicion(path)).max()
   paths.filter(path => @suspicion(path) == worst)

@@ -1,5 +1,5 @@
 // The verdict on each path.
-import ./blame { Blame, is_blamed }
+import ./blame { Blame, is_blamed, is_grounded }
 import ./facts { is_hand_edited, is_known_to_matter, led_to_useless_build }
 import ./history { Build, changed_result, effect_of }
 import ./lookalikes { Lookalikes }
@@ -21,13 +21,30 @@ pub type Evidence {
   alike: Lookalikes,
 }
 
+// The user is told that the path is important or a suspect.
+pub spec fn Evidence.accuses(self, path: Text) -> Bool {
+  @verdict_on(path) is :important(_) | :suspect(_)
+}
+
+pub spec fn is_recorded(builds: [Build], path: Text) -> Bool {
+  any build in builds { build.changes.has(path) or build.during.has(path) }
+}
+
 pub fn Evidence.of(builds: [Build]) -> Evidence {
   claim every at in 0..builds.size {
     if changed_result(builds, at) { is_blamed(result.blames, builds, at) }
   }
 
+  claim every each in result.blames {
+    every path in each.suspects { result.accuses(path) }
+  }
+
   claim every path: Text {
-    if is_known_to_matter(builds, path) { result.important.has(path) }
+    if result.accuses(path) { is_recorded(builds, path) }
+  }
+
+  claim every path: Text {
+    result.important.has(path) == is_known_to_matter(builds, path)
   }
 
   claim every path: Text {
@@ -51,6 +68,10 @@ pub fn Evidence.of(builds: [Build]) -> Evidence {
 }
 
 fn suspects_in(blames: [Blame]) -> Map<Text, Size> {
+  claim every path: Text {
+    result.has(path) == any each in blames { each.suspects.has(path) }
+  }
+
   var suspects = Map<Text, Size>()
   for each in blames {
     for path in each.suspects { suspects[path] = each.at }
@@ -129,6 +150,8 @@ pub fn Evidence.objection_to(self, pattern: Pattern, in_use: [Pattern]) -> Objec
 
 // Returns every path that the history mentions.
 pub fn recorded_paths(builds: [Build]) -> Set<Text> {
+  claim every path: Text { result.has(path) == is_recorded(builds, path) }
+
   var paths = Set<Text>()
   for build in builds {
     paths.extend(build.changes)

@@ -43,9 +43,7 @@ pub spec fn is_hand_edited(builds: [Build], path: Text) -> Bool {
 // Returns the paths that are known to have changed a result, each with the position of the last
 // build that shows it.
 pub fn important_paths(builds: [Build]) -> Map<Text, Size> {
-  claim every path: Text {
-    if is_known_to_matter(builds, path) { result.has(path) }
-  }
+  claim every path: Text { result.has(path) == is_known_to_matter(builds, path) }
 
   var found = Map<Text, Size>()
   for at, build in builds {

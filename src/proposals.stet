@@ -1,6 +1,6 @@
 // Turns what the search finds into proposals, each vetted, and with savings that come from a
 // replay.
-import ./evidence { Evidence, leaves_a_suspect, loses_no_change, recorded_paths }
+import ./evidence { Evidence, is_recorded, leaves_a_suspect, loses_no_change, recorded_paths }
 import ./facts { is_known_to_matter }
 import ./history { Build }
 import ./patterns { Pattern }
@@ -33,6 +33,22 @@ pub fn advise(builds: [Build], on_disk: [Text], in_use: [Pattern]) -> Advice {
     }
   }
 
+  // No proposal covers a suspect. This is what keeps a project safe if no path ever changes alone.
+  claim every proposal in result.proposals {
+    every path: Text {
+      if Evidence.of(builds).accuses(path) { not proposal.pattern.covers(path) }
+    }
+  }
+
+  // Nor does one cover another path that's recorded or on the disk, unless that looks harmless.
+  claim every proposal in result.proposals {
+    every path: Text {
+      if (is_recorded(builds, path) or on_disk.has(path)) and proposal.pattern.covers(path) {
+        Evidence.of(builds).may_cover(path)
+      }
+    }
+  }
+
   claim every proposal in result.proposals {
     are_the_savings(proposal.saved, builds, [proposal.pattern])
   }
@@ -48,7 +64,7 @@ pub fn advise(builds: [Build], on_disk: [Text], in_use: [Pattern]) -> Advice {
 
   evidence = Evidence.of(builds)
   known = known_paths(builds, on_disk)
-  chosen = vetted(search.find(builds, evidence, known, in_use), evidence, in_use)
+  chosen = vetted(search.find(builds, evidence, known, in_use), evidence, known, in_use)
   total = replay(builds, in_use + chosen)
   var proposals = List<Proposal>()
   for done, pattern in chosen {
@@ -65,7 +81,18 @@ pub fn advise(builds: [Build], on_disk: [Text], in_use: [Pattern]) -> Advice {
   Advice { proposals, total }
 }
 
-fn vetted(found: [Pattern], evidence: Evidence, in_use: [Pattern]) -> List<Pattern> {
+fn vetted(
+  found: [Pattern],
+  evidence: Evidence,
+  known: Set<Text>,
+  in_use: [Pattern],
+) -> List<Pattern> {
+  claim every pattern in result {
+    every path in known {
+      if pattern.covers(path) { evidence.may_cover(path) }
+    }
+  }
+
   claim every pattern in result {
     every path, _ in evidence.important { not pattern.covers(path) }
   }
@@ -74,6 +101,7 @@ fn vetted(found: [Pattern], evidence: Evidence, in_use: [Pattern]) -> List<Patte
 
   var kept = List<Pattern>()
   for pattern in found {
+    if known.any(path => pattern.covers(path) and not evidence.may_cover(path)) { continue }
     if evidence.objection_to(pattern, in_use + copy kept) is none { kept.push(pattern) }
   }
 
@@ -85,6 +113,10 @@ fn covers_just_part(pattern: Pattern, build: Build) -> Bool {
 }
 
 pub fn known_paths(builds: [Build], on_disk: [Text]) -> Set<Text> {
+  claim every path: Text {
+    result.has(path) == (is_recorded(builds, path) or on_disk.has(path))
+  }
+
   var known = recorded_paths(builds)
   known.extend(on_disk)
   known

@@ -88,7 +88,15 @@ test "failed and interrupted builds lead to no proposal" {
 test "the vetting drops a pattern that covers an important path, or the last suspect" {
   evidence = Evidence.of(builds_of(["a.c = v2", "b.h b.y = v3"]))
   found: List<Pattern> = [:suffix(".c"), :suffix(".h"), :suffix(".y"), :suffix(".swp")]
-  expect vetted(found, evidence, []) == [:suffix(".h"), :suffix(".swp")]
+  expect vetted(found, evidence, Set(), []) == [:suffix(".h"), :suffix(".swp")]
+}
+
+test "the vetting drops a pattern that covers any suspect, or a path with nothing to say for it" {
+  // As with vim, no source ever changes alone.
+  builds = builds_of(["x.swp = v1", "b.h b.y x.swp = v2", "a.txt = stops"])
+  found = [".h", ".y", ".txt", ".md", ".swp"].map(suffix => Pattern.suffix(suffix))
+  known = known_paths(builds, ["README.md"])
+  expect vetted(found, Evidence.of(builds), known, []) == [:suffix(".swp")]
 }
 
 // Every save comes with a swap file and a cache entry with a new name, so no source ever changes
