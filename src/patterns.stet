@@ -1,6 +1,8 @@
 // Folder and suffix patterns. Each is written as a line of a .gitignore file, and means the same.
 //
 // A path is relative to the project's top, and a folder's path ends in a slash.
+part proofs/patterns
+
 import json { Json }
 import ./names
 
@@ -24,7 +26,51 @@ pub Pattern is Shown {
   }
 }
 
+// Each folder ends with a slash, and a folder's name has no other.
+pub spec fn Pattern.is_well_formed(self) -> Bool {
+  match self {
+    :folder(folder) | :suffix_in(folder, _) => folder.ends_with("/")
+    :folder_named(name) => name.ends_with("/") and not without_slash(name).has('/')
+    :suffix(_) => true
+  }
+}
+
+spec fn without_slash(folder: [u8]) -> [u8] { folder[..max(folder.size - 1, 0)] }
+
+// What a pattern means, as .gitignore's manual has it: by whole names, where `covers` searches
+// text. All the names along a path but the last are folders, and a folder's own path ends with an
+// empty name.
+pub spec fn Pattern.matches(self, path: [u8]) -> Bool {
+  names = path.parts('/')
+  match self {
+    :folder(folder) => is_inside(names, names_in(folder))
+    :folder_named(name) => any at in 0..names.size - 1 { names[at] + ['/'] == name.bytes }
+    :suffix(suffix) => any name in names { name.ends_with(suffix) }
+    :suffix_in(folder, suffix) => is_inside(names, names_in(folder))
+      and any at in names_in(folder).size..names.size { names[at].ends_with(suffix) }
+  }
+}
+
+spec fn names_in(folder: [u8]) -> List<List<u8>> { without_slash(folder).parts('/') }
+
+spec fn is_inside(names: [List<u8>], folders: [List<u8>]) -> Bool {
+  folders.size < names.size and names[..folders.size] == folders
+}
+
+// The watcher gets one event for a folder that's moved or removed, which stands for all that it
+// held. So ignoring that event mustn't hide a path that isn't ignored.
+pub proof fn a_folder_is_covered_whole(pattern: Pattern, folder: Text, below: [u8]) {
+  require pattern.is_well_formed(), folder.ends_with("/")
+  claim if pattern.matches(folder) { pattern.matches(folder.bytes + below) }
+
+  parts_join(folder.bytes[..folder.size - 1], '/', [])
+  parts_join(folder.bytes[..folder.size - 1], '/', below)
+  prove folder.bytes == folder.bytes[..folder.size - 1] + ['/']
+}
+
 pub fn Pattern.covers(self, path: Str) -> Bool {
+  claim if @is_well_formed() { result == @matches(path) } by { text_and_names_agree(self, path) }
+
   match self {
     :folder(folder) => path.starts_with(folder)
     :folder_named(name) => path.starts_with(name) or path.contains("/{name}")
@@ -45,6 +91,11 @@ pub fn any_covers(patterns: [Pattern], path: Str) -> Bool {
 
 // Reads a pattern in one of the four forms. Returns none for any other line of a .gitignore file.
 pub fn parse(text: Str) -> Pattern? {
+  claim if result is some(pattern) { pattern.is_well_formed() }
+
+  // The pattern is the one that was typed. A folder's first slash may have been left out.
+  claim if result is some(pattern) { pattern.text() == text or pattern.text() == "/{text}" }
+
   if text.strip_prefix("*") is some(suffix) {
     return if is_plain_name(suffix) { :suffix(suffix) } else { none }
   }
@@ -72,16 +123,22 @@ fn parse_folder(text: Str) -> Text? {
 
 // Whether a name can go in a pattern with no escapes.
 fn is_plain_name(name: Str) -> Bool {
-  if name is "" | "." | ".." or name.ends_with(" ") { return false }
+  claim if result { not name.bytes.has('/') }
+
+  if name is "" | "." | ".." or name.ends_with(" ") or name.has('/') { return false }
   for char in name.chars {
-    if char is '*' | '?' | '[' | '\\' | '/' or char.is_unsafe_to_print() { return false }
+    if char is '*' | '?' | '[' | '\\' or char.is_unsafe_to_print() { return false }
   }
 
   true
 }
 
 // Whether the pattern's text reads back as the same pattern.
-pub fn Pattern.can_be_written(self) -> Bool { parse(@text()) == self }
+pub fn Pattern.can_be_written(self) -> Bool {
+  claim if result { @is_well_formed() }
+
+  parse(@text()) == self
+}
 
 // Returns the patterns that the folders and suffixes along a path suggest. They all cover it. A
 // pattern that any other path suggests, and that covers this one, is among them.
