@@ -244,6 +244,18 @@ test "mistakes are reported" {
   })
 }
 
+// To hush, the first of these would cover src2/a.c and the next two every path. To the tool that
+// reads `hush ignored`, they'd all mean something else.
+test "a saved pattern that couldn't have been typed is reported as damage" {
+  pattern = each(`{"folder":"src"}`, `{"folder":""}`, `{"suffix":""}`, `{"suffix":".[ch]"}`)
+  with_history(["src2/a.c = v1"], () => {
+    write_file(".hush/trials.json", `[{"pattern":` + pattern + `,"began_at":0,"length":1}]`)
+    result = run_command("ignored")
+    expect result.exit_code == 1 and result.stdout == ""
+    expect result.stderr.contains(".hush/trials.json is damaged")
+  })
+}
+
 test "a reader that goes away ends the tool with 141" {
   with_history([], () => {
     process = start_command("history")

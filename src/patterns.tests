@@ -40,6 +40,16 @@ test "each form is read and written" {
   expect parse(text)?.text() == text
 }
 
+test "whatever is accepted can be saved and read back" {
+  pieces = ["", "/", "a", "b/", "*", "**/*", ".", "#", " "]
+  var texts: List<Text> = [""]
+  for _ in 0..4 {
+    texts = texts.flat_map(text => pieces.map(piece => text + piece))
+  }
+
+  for pattern in texts.filter_map(text => parse(text)) { expect pattern.can_be_written() }
+}
+
 test "other lines are refused" {
   expect parse(each("", "/", "*", "a.c", "/a/../", "//", "*.[ch]", "a*/", "!a/", "**/*.c")) is none
 }

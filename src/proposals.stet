@@ -27,6 +27,9 @@ pub fn trial_length(guesses: [Text]) -> Length {
 }
 
 pub fn advise(builds: [Build], on_disk: [Text], in_use: [Pattern]) -> Advice {
+  // So below, `covers` means what it does in a .gitignore file.
+  claim every proposal in result.proposals { proposal.pattern.is_well_formed() }
+
   claim every proposal in result.proposals {
     every path: Text {
       if is_known_to_matter(builds, path) { not proposal.pattern.covers(path) }
@@ -87,6 +90,7 @@ fn vetted(
   known: Set<Text>,
   in_use: [Pattern],
 ) -> List<Pattern> {
+  claim every pattern in result { pattern.is_well_formed() }
   claim every pattern in result {
     every path in known {
       if pattern.covers(path) { evidence.may_cover(path) }
@@ -101,6 +105,7 @@ fn vetted(
 
   var kept = List<Pattern>()
   for pattern in found {
+    if not pattern.can_be_written() { continue }
     if known.any(path => pattern.covers(path) and not evidence.may_cover(path)) { continue }
     if evidence.objection_to(pattern, in_use + copy kept) is none { kept.push(pattern) }
   }

@@ -129,6 +129,10 @@ pub Unreadable is Shown {
 }
 
 pub fn load() -> List<Trial> {
+  claim if succeeds {
+    every trial in result { trial.pattern.is_well_formed() }
+  }
+
   decode(io.read(".hush/trials.json") catch io.Error { reason: :missing, .. } { return [] })
 }
 
@@ -143,5 +147,10 @@ pub fn update<E>(change: readonly fn(edit List<Trial>) fails E) {
 }
 
 fn decode(saved: [u8]) -> List<Trial> {
-  json.decode_saved<List<Trial>>(saved) catch e { fail Unreadable { reason: "{e}" } }
+  trials = json.decode_saved<List<Trial>>(saved) catch e { fail Unreadable { reason: "{e}" } }
+  if trials.first_where(trial => not trial.pattern.can_be_written()) is some(trial) {
+    fail Unreadable { reason: "{trial.pattern} isn't a pattern" }
+  }
+
+  trials
 }
