@@ -34,6 +34,7 @@
 ### Verdicts and proposals
 - A path is known to have changed a result if nothing else changed before or during a build whose result differed.
 - The likeliest causes of a changed result are its suspects. They're its important paths. With none, they're those that are neither cleared nor look harmless. With none of those, they're those whose suffix has most often come with a changed result.
+- In choosing suspects, any useless build clears a path, even one that an important path also led to. That alone doesn't make the path harmless.
 - A path that changed while that build ran can be a suspect too, if its suffix has an important path, or changes between builds at least as often as during them.
 - If none of those suspects is firm, the changes that set the build off are ranked by themselves in the same order, and the likeliest are added.
 - In telling whether a path is hand-edited, failed and interrupted builds count too. A path that's already waiting for a build isn't counted as changing between builds again, since the history can't show that it did.

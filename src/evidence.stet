@@ -1,6 +1,6 @@
 // The verdict on each path.
 import ./blame { Blame, is_blamed, is_grounded }
-import ./facts { is_hand_edited, is_known_to_matter, led_to_useless_build }
+import ./facts { is_hand_edited, is_known_to_matter, led_to_useless_build, was_useless_apart }
 import ./history { Build, changed_result, effect_of }
 import ./lookalikes { Lookalikes }
 import ./patterns { Pattern, any_covers }
@@ -9,14 +9,16 @@ pub type Verdict =
   | important(at: Size)  // It was the only change when the build at this position changed a result.
   | suspect(at: Size)    // It's among the likeliest causes of that build's changed result.
   | harmless(useless_builds: Int)
-  | alongside  // It has changed with suspects or important paths, and no build has cleared it.
-  | untested   // No build that it took part in shows anything.
+  // It has changed with suspects or important paths, and no build has shown it harmless.
+  | alongside
+  | untested  // No build that it took part in shows anything.
 
 pub type Evidence {
   pub readonly blames: List<Blame>,
   pub readonly important: Map<Text, Size>,
   suspects: Map<Text, Size>,
   cleared: Map<Text, Int>,
+  cleared_apart: Set<Text>,
   in_changed_builds: Set<Text>,
   alike: Lookalikes,
 }
@@ -53,8 +55,14 @@ pub fn Evidence.of(builds: [Build]) -> Evidence {
     }
   }
 
+  // A path that has only changed alongside important ones is never called harmless.
+  claim every path: Text {
+    if result.verdict_on(path) is :harmless(_) { was_useless_apart(builds, path) }
+  }
+
   important = facts.important_paths(builds)
   cleared = facts.cleared_paths(builds)
+  cleared_apart = facts.cleared_apart(builds, important)
   blames = blame.assign(builds, important, cleared)
   suspects = suspects_in(blames)
   Evidence {
@@ -62,8 +70,12 @@ pub fn Evidence.of(builds: [Build]) -> Evidence {
     important,
     suspects,
     cleared,
+    cleared_apart,
     in_changed_builds: paths_in_changed_builds(builds),
-    alike: Lookalikes.of(cleared.keys().filter(path => not suspects.has(path)), suspects.keys()),
+    alike: Lookalikes.of(
+      cleared_apart.keys().filter(path => not suspects.has(path)),
+      suspects.keys(),
+    ),
   }
 }
 
@@ -92,7 +104,10 @@ fn paths_in_changed_builds(builds: [Build]) -> Set<Text> {
 pub fn Evidence.verdict_on(self, path: Text) -> Verdict {
   if @important.get(path) is some(at) { return :important(at) }
   if @suspects.get(path) is some(at) { return :suspect(at) }
-  if @cleared.get(path) is some(count) { return :harmless(count) }
+  if @cleared.get(path) is some(count) {
+    return if @cleared_apart.has(path) { :harmless(count) } else { :alongside }
+  }
+
   if @in_changed_builds.has(path) { :alongside } else { :untested }
 }
 

@@ -25,6 +25,18 @@ test "changing alongside an important path neither clears a path nor blames it" 
     == "a.c:important b.h:alongside x.swp:harmless"
 }
 
+test "nor does a useless build clear a path that has only changed alongside an important one" {
+  expect verdicts(["a.c = v2", "a.c b.h = v2"]) == "a.c:important b.h:alongside"
+  expect verdicts(["a.c b.h = v1", "a.c = v2"]) == "a.c:important b.h:alongside"
+  expect verdicts(["a.c = v2", "a.c b.h = v2", "b.h = stops"]) == "a.c:important b.h:alongside"
+  expect verdicts(["a.c = v2", "a.c b.h = v2", "b.h = v2"]) == "a.c:important b.h:harmless"
+}
+
+test "paths that have only changed alongside an important one don't vouch for each other" {
+  evidence = Evidence.of(builds_of(["a.c = v2", "a.c x.h y.h z.h = v2"]))
+  expect not evidence.may_cover(each("x.h", "other.h"))
+}
+
 test "a useless edit doesn't clear a path that has mattered" {
   expect verdicts(["a.c = v1", "a.c = v2", "a.c = v2"]) == "a.c:important"
 }

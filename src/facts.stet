@@ -16,6 +16,15 @@ pub spec fn led_to_useless_build(builds: [Build], path: Text) -> Bool {
   any at in 0..builds.size { was_useless(builds, at) and builds[at].changes.has(path) }
 }
 
+// The path led to a useless build in which none of the changes is known to matter.
+pub spec fn was_useless_apart(builds: [Build], path: Text) -> Bool {
+  any at in 0..builds.size {
+    was_useless(builds, at)
+      and builds[at].changes.has(path)
+      and every other in builds[at].changes { not is_known_to_matter(builds, other) }
+  }
+}
+
 // A build also answers for what changed during the one before it, and for what led to that one if
 // it was interrupted. Those aren't new changes.
 spec fn changed_just_before(builds: [Build], at: Int, path: Text) -> Bool {
@@ -80,6 +89,22 @@ pub fn cleared_paths(builds: [Build]) -> Map<Text, Int> {
     invariant every path, _ in found { led_to_useless_build(builds, path) }
 
     for path in paths_cleared_by(builds, at) { found.increment(path) }
+  }
+
+  found
+}
+
+// Returns the paths that some build has cleared with no important path among its changes.
+pub fn cleared_apart(builds: [Build], important: Map<Text, Size>) -> Set<Text> {
+  proved require every path: Text { important.has(path) == is_known_to_matter(builds, path) }
+  claim every path in result { was_useless_apart(builds, path) }
+
+  var found = Set<Text>()
+  for at, build in builds {
+    invariant every path in found { was_useless_apart(builds, path) }
+
+    if build.changes.any(path => important.has(path)) { continue }
+    found.extend(paths_cleared_by(builds, at))
   }
 
   found

@@ -38,6 +38,10 @@ test "a path that only changed alongside an important one is covered only if it 
   expect found(noise + ["a.c lib/4.tmp = v3"]) == "/lib/"
 }
 
+test "a header isn't covered because it was once touched along with an important source" {
+  expect found(thrice("lib/N.tmp") + ["a.c = v2", "a.c lib/b.h = v2"]) == "*.tmp"
+}
+
 test "paths that only change together are found together" {
   expect found(thrice("cache/N a.log")) == "/cache/ *.log"
 }
