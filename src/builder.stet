@@ -4,7 +4,7 @@ import io
 import system
 import tasks
 import ./history { Outcome }
-import ./project { Watch }
+import ./project { Watch, has_all_seen }
 import ./results
 import ./schedule { Changes }
 
@@ -21,6 +21,11 @@ const grace = 2s
 
 // If the task is canceled, this stops the build, and returns it as interrupted.
 pub fn run(recipe: Recipe, edit watch: Watch) -> Run {
+  // No change that's seen while the build runs is lost.
+  claim if succeeds { has_all_seen(result.during) }
+
+  claim if fails CannotRun { Watch.next never called }
+
   began = Clock.monotonic()
   child = start(recipe)
   var during = Changes {}
@@ -55,6 +60,9 @@ fn start(recipe: Recipe) -> exec.Child {
 }
 
 fn collect(edit watch: Watch, edit changes: Changes) {
+  claim changes.include(old changes)
+  claim has_all_seen(changes)
+
   while watch.next() is some(more) { changes.add(more) }
 }
 

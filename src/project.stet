@@ -2,6 +2,7 @@
 import file_watch { TreeWatch }
 import io
 import system
+import unix
 import ./journal
 import ./schedule { Changes }
 
@@ -13,10 +14,34 @@ pub fn Watch.start(results: [Text]) -> Watch {
   Watch { tree: file_watch.watch_tree(".", left_out.map(path => path[..])) }
 }
 
+// The changes have the path that the event names, unless it's one of hush's own files.
+spec fn tells_of(changes: Changes, event: unix.Change) -> Bool {
+  path = system.escaped_name(event.name)
+  (if event.kind is :events_lost { changes.has_unseen })
+    and (event.name.is_empty()
+      or path == ".hush".bytes
+      or path.starts_with(".hush/")
+      or any listed in changes.paths {
+        listed.bytes == if event.is_folder { path + ['/'] } else { path }
+      })
+}
+
 // Waits for some changes. Returns none, and loses nothing, if the wait is canceled or times out.
 pub fn Watch.next(edit self) -> Changes? {
+  claim TreeWatch.next.calls.size == 1
+  claim if succeeds {
+    every TreeWatch.next(_) returned batch {
+      if batch is some(events) {
+        result is some(changes) and every event in events { tells_of(changes, event) }
+      }
+    }
+  }
+
+  events = try @tree.next()
   var changes = Changes {}
-  for event in try @tree.next() {
+  for done, event in events {
+    invariant every earlier in events[..done] { tells_of(changes, earlier) }
+
     if event.kind is :watch_ended { fail io.error(".", :missing) }
     if event.kind is :events_lost { changes.has_unseen = true }
     if event.name.is_empty() { continue }
@@ -29,6 +54,13 @@ pub fn Watch.next(edit self) -> Changes? {
   }
 
   changes
+}
+
+// The changes include all that the watch has returned so far.
+pub spec fn has_all_seen(changes: Changes) -> Bool {
+  every Watch.next(_) returned next {
+    if next is some(seen) { changes.include(seen) }
+  }
 }
 
 // Whether the saved trials have changed since the last time that this was asked.

@@ -4,10 +4,15 @@ import ./patterns { Pattern, any_covers }
 // Some changes to the project. `has_unseen` says that there may have been others.
 pub data Changes { paths: Set<Text> = Set(), has_unseen: Bool = false }
 
-spec fn Changes.are_all_ignored(self, ignored: [Pattern]) -> Bool {
+pub spec fn Changes.are_all_ignored(self, ignored: [Pattern]) -> Bool {
   not @has_unseen and every path in @paths {
     any pattern in ignored { pattern.covers(path) }
   }
+}
+
+// All that's in `others` is in these too.
+pub spec fn Changes.include(self, others: Changes) -> Bool {
+  (every path in others.paths { @paths.has(path) }) and if others.has_unseen { @has_unseen }
 }
 
 fn Changes.need_build(self, ignored: [Pattern]) -> Bool {
@@ -17,6 +22,8 @@ fn Changes.need_build(self, ignored: [Pattern]) -> Bool {
 }
 
 pub fn Changes.add(edit self, more: Changes) {
+  claim @include(old self) and @include(more)
+
   @paths.add_all(more.paths)
   @has_unseen = @has_unseen or more.has_unseen
 }
@@ -34,7 +41,7 @@ pub type Schedule {
   // blamed if the next build's result differs.
   pub readonly waiting: Changes,
   // What led to builds that were interrupted, which the next build answers for too.
-  unfinished: Changes = Changes {},
+  pub readonly unfinished: Changes = Changes {},
   pub readonly due: MonotonicTime?,
   // When the first change came, of those that came since the last build ended.
   first_change: MonotonicTime? = none,
@@ -43,15 +50,27 @@ pub type Schedule {
 }
   // No change that isn't ignored is left without a build that's due.
   claim @due is not none or @waiting.are_all_ignored(@ignored)
+  claim @echo_delay <= longest_echo_delay
 
 // Nobody was watching until now, so a build is due at once.
 pub fn Schedule.new(settle: Duration, now: MonotonicTime) -> Schedule {
+  claim result.due == now and result.waiting.has_unseen and result.ignored.is_empty()
+
   Schedule { settle, waiting: Changes { has_unseen: true }, due: now, first_change: now }
 }
 
 // Takes in changes that were made while no build was running.
 pub fn Schedule.note(edit self, changes: Changes, now: MonotonicTime) {
-  claim every path in changes.paths { @waiting.paths.has(path) }
+  claim @waiting.include(old @waiting) and @waiting.include(changes)
+  claim @ignored == old @ignored and identical(@unfinished, old @unfinished)
+
+  // However many changes follow the first, its build is put off for at most ten settling times.
+  claim if old @first_change is some(first) { @first_change == first }
+  claim if not changes.are_all_ignored(@ignored) {
+    @due is some(due) and due <= (old @first_change else now) + @settle * 10
+  } else {
+    @due == old @due
+  }
 
   @waiting.add(changes)
   if not changes.need_build(@ignored) { return }
@@ -62,6 +81,10 @@ pub fn Schedule.note(edit self, changes: Changes, now: MonotonicTime) {
 
 // Changes that were being ignored, and no longer are, get their build.
 pub fn Schedule.ignore(edit self, take patterns: List<Pattern>, now: MonotonicTime) {
+  claim @ignored == old patterns
+  claim identical(@waiting, old @waiting) and identical(@unfinished, old @unfinished)
+  claim @due == old @due or (old @due is none and @due == now)
+
   @ignored = patterns
   if @due is none and @waiting.need_build(@ignored) { (@due, @first_change) = (now, now) }
 }
@@ -71,6 +94,9 @@ pub fn Schedule.ignore(edit self, take patterns: List<Pattern>, now: MonotonicTi
 // A build that writes in the project sets off another, and so on without end. Its writes can't be
 // told from a person's, so they're never dropped. But each such echo waits longer than the last.
 pub fn Schedule.begin_build(edit self) -> Changes {
+  claim result.include(old @waiting) and result.include(old @unfinished)
+  claim identical(@unfinished, result) and @ignored == old @ignored
+
   @echo_delay = if @first_change is none {
     (@echo_delay * 4).clamp(first_echo_delay, longest_echo_delay)
   } else {
@@ -83,7 +109,14 @@ pub fn Schedule.begin_build(edit self) -> Changes {
 }
 
 pub fn Schedule.end_build(edit self, during: Changes, has_finished: Bool, now: MonotonicTime) {
-  claim every path in during.paths { @waiting.paths.has(path) }
+  claim @waiting.include(old @waiting) and @waiting.include(during)
+  claim has_finished or identical(@unfinished, old @unfinished)
+  claim @ignored == old @ignored
+
+  // Even among echoes, a change that's made during a build waits for at most an hour.
+  claim if not during.are_all_ignored(@ignored) {
+    @due is some(due) and due <= now + max(@settle, 1h)
+  }
 
   if has_finished { @unfinished = Changes {} }
   @waiting.add(during)
