@@ -44,6 +44,7 @@ pub fn Journal.load() -> Journal {
 // The build is on the disk when this returns.
 pub fn Journal.add(edit self, take build: Build) {
   claim if succeeds { io.Appender.sync returned _ }
+  claim @builds == if succeeds { old @builds + [old build] } else { old @builds }
 
   var file = io.open_appender(".hush/history.jsonl")
   if file.size != @file_size { fail JournalError.replaced }

@@ -2,14 +2,15 @@
 import io
 import tasks
 import ./builder { Recipe }
+import ./evidence { loses_no_change }
 import ./history { Build }
 import ./journal { Journal }
-import ./project { Watch }
+import ./project { Watch, has_all_seen }
 import ./reports
 import ./results
-import ./schedule { Schedule }
+import ./schedule { Changes, Schedule }
 import ./setup { Setup }
-import ./trials
+import ./trials { may_be_ignored }
 
 pub type StartError = already_watching | result_holds_project
 
@@ -30,9 +31,32 @@ type Watcher {
   has_built: Bool = false,
 }
 
+// Each pattern that's ignored has passed its trial, as the trials were when they were last read,
+// and is safe by the whole history, including the latest build.
+spec fn Watcher.follows_trials(self) -> Bool {
+  last trials.load() returned saved
+    and loses_no_change(@schedule.ignored, @journal.builds)
+    and every pattern in @schedule.ignored {
+      any trial in saved {
+        trial.pattern == pattern and may_be_ignored(trial, @journal.builds)
+      }
+    }
+}
+
+// The build's record lists these changes.
+spec fn answers_for(build: Build, changes: Changes) -> Bool {
+  (every path in changes.paths { build.changes.has(path) })
+    and if changes.has_unseen { build.has_unseen_changes }
+}
+
 // Watches the current folder until the task is canceled. With `is_same_build`, the user says that
 // the history still applies, whatever recipe it was recorded with.
 pub fn run(recipe: Recipe, settle: Duration, is_same_build: Bool) {
+  // No build is skipped for a pattern until it has passed its trial, or once it's been refuted.
+  claim before Watcher.step(watcher) {
+    watcher.schedule.ignored.is_empty() or watcher.follows_trials()
+  }
+
   wanted = setup_for(recipe)
   io.make_folders(".hush")
   _lock = io.lock(".hush/lock", 0s) catch io.Error { reason: :busy, .. } {
@@ -53,7 +77,11 @@ pub fn run(recipe: Recipe, settle: Duration, is_same_build: Bool) {
     schedule: Schedule.new(settle, Clock.monotonic()),
   }
 
-  while not tasks.is_canceled() { watcher.step() }
+  while not tasks.is_canceled() {
+    invariant watcher.schedule.ignored.is_empty() or watcher.follows_trials()
+
+    if watcher.step() is :stopped { break }
+  }
 }
 
 fn setup_for(recipe: Recipe) -> Setup {
@@ -74,17 +102,53 @@ fn setup_for(recipe: Recipe) -> Setup {
   }
 }
 
-fn Watcher.step(edit self) {
+type Progress = going_on | stopped
+
+// Runs the build that's due, or else waits for changes.
+fn Watcher.step(edit self) -> Progress {
+  claim if succeeds and result is :going_on {
+    if trials.load called {
+      @follows_trials()
+    } else {
+      @schedule.ignored == old @schedule.ignored and @journal.builds == old @journal.builds
+    }
+  }
+
+  // Each change that's seen, even in the middle of a build, is left waiting for the next. So a
+  // build is due unless it's ignored, as Schedule claims.
+  claim if succeeds and result is :going_on { has_all_seen(@schedule.waiting) }
+
+  // A change only stops waiting when a build begins, and is recorded as answering for it.
+  claim if succeeds {
+    if builder.run called {
+      @journal.builds.size == old @journal.builds.size + 1
+        and answers_for(@journal.builds[@journal.builds.size - 1], old @schedule.waiting)
+    } else {
+      @schedule.waiting.include(old @schedule.waiting)
+    }
+  }
+
+  // It never waits past the time when a build is due.
+  claim before Watcher.wait_for_changes(watcher, wait) {
+    if watcher.schedule.due is some(due) {
+      last Clock.monotonic() returned now and now < due and wait <= due - now
+    }
+  }
+
   if @watch.take_trials_change() { @review_trials() }
   wait = if @schedule.due is some(due) { due - Clock.monotonic() } else { forever }
   if wait <= 0s { return @build() }
+  @wait_for_changes(wait)
+  :going_on
+}
 
+fn Watcher.wait_for_changes(edit self, wait: Duration) {
   // The time limit is in a task of its own, so that it only ever cuts short the wait for events.
   next = tasks.cancel_when(() => @watch.next(), () => { _ = tasks.sleep(wait) })
   if next is some(changes) { @schedule.note(changes, Clock.monotonic()) }
 }
 
-fn Watcher.build(edit self) {
+fn Watcher.build(edit self) -> Progress {
   changes = @schedule.begin_build()
   started = Clock.now()
   run = builder.run(@recipe, edit @watch) catch builder.CannotRun(e) {
@@ -107,10 +171,11 @@ fn Watcher.build(edit self) {
   // A build that a signal has interrupted is recorded too.
   as_cleanup(() => @journal.add(build))
   io.print_error("hush: {reports.build_line(@journal.builds, @journal.builds.size - 1)}")
-  if tasks.is_canceled() { return }
+  if tasks.is_canceled() { return :stopped }
 
   @review_trials()
   @schedule.end_build(run.during, run.outcome is not :interrupted, Clock.monotonic())
+  :going_on
 }
 
 // Puts into effect the patterns that have passed their trials, and only those.
