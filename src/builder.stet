@@ -26,6 +26,13 @@ pub fn run(recipe: Recipe, edit watch: Watch) -> Run {
 
   claim if fails CannotRun { Watch.next never called }
 
+  // A build only counts as having succeeded if it exited with 0, and its results were read.
+  claim if succeeds and result.outcome is :succeeded(fingerprint) {
+    exec.wait_for_end returned :exited(0)
+      and last results.fingerprint returned found
+      and found == fingerprint
+  }
+
   began = Clock.monotonic()
   child = start(recipe)
   var during = Changes {}

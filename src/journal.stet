@@ -44,6 +44,17 @@ pub fn Journal.load() -> Journal {
 // The build is on the disk when this returns.
 pub fn Journal.add(edit self, take build: Build) {
   claim if succeeds { io.Appender.sync returned _ }
+
+  // What's synced is the build's line, after every whole record that was there. Nothing follows it.
+  claim before io.Appender.sync(file) {
+    file.size == old @end + file.added.size and any json.encode<Build>(encoded) returned line {
+      encoded == old build and file.added == line.bytes + ['\n']
+    }
+  }
+
+  claim before io.Appender.add(_, _) { not io.Appender.sync called }
+  claim before io.Appender.cut_to(_, size) { size == old @end and not io.Appender.add called }
+  claim if succeeds { last io.Appender.sync(file) returned _ and @end == file.size }
   claim @builds == if succeeds { old @builds + [old build] } else { old @builds }
 
   var file = io.open_appender(".hush/history.jsonl")

@@ -3,8 +3,8 @@ import exec { Script }
 import json
 import sim
 import server/scenarios {
-  CommandResult, HostProcess, check_all_or_nothing, check_concurrent, remove_file, run_command,
-  start_command, wait, write_file,
+  CommandResult, HostProcess, check_all_or_nothing, check_concurrent, main_host, power_loss,
+  remove_file, run_command, start_command, wait, write_file,
 }
 import ./samples { builds_of }
 
@@ -340,6 +340,42 @@ test "a signal interrupts the build, and a restart doesn't guess what it missed"
       "build 3 succeeded (2s); not every change was seen",
     ]
     second.signal(:kill)
+  })
+}
+
+test "whatever fails, the history has each build that the watcher reported" {
+  set_time_limit(120s)
+  with_watcher(first => {
+    simulate(() => {
+      change("src/a.swp")
+      change("src/a.c")
+    })
+
+    power_loss()
+    reported =
+      first.stderr().lines().filter_map(line => Text(try line.strip_prefix("hush: build ")))
+    recorded = run_command("history").stdout.lines().map(line => Text(line.trim_prefix("build ")))
+    expect reported.size > 0 and reported.all(line => recorded.has(line))
+
+    // The next watcher carries on from there.
+    builds_exit_with(0)
+    second = start_command(watch_command)
+    wait(10s)
+    expect last_builds(1) == ["build {recorded.size + 1} succeeded (2s); not every change was seen"]
+    second.signal(:kill)
+  })
+}
+
+test "a build whose results can't be read proves nothing, and nor does the next" {
+  with_watcher(_ => {
+    main_host().edit_disk((edit disk) => disk.denied = ["out"])
+    change("src/a.swp")
+    main_host().edit_disk((edit disk) => disk.denied = [])
+    change("src/b.swp")
+    expect last_builds(2) == [
+      "build 2 was interrupted (2s) after src/a.swp",
+      "build 3 succeeded (2s) after src/a.swp, src/b.swp",
+    ]
   })
 }
 

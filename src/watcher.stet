@@ -149,6 +149,27 @@ fn Watcher.wait_for_changes(edit self, wait: Duration) {
 }
 
 fn Watcher.build(edit self) -> Progress {
+  // The record says how the build really ended, and has all that was seen to change while it ran.
+  claim before Journal.add(_, build) {
+    if last builder.run returned run {
+      build.outcome == run.outcome
+        and (every path in run.during.paths { build.during.has(path) })
+        and if run.during.has_unseen { build.has_unseen_changes }
+    } else {
+      build.outcome is :interrupted
+    }
+  }
+
+  // A build is only reported once it's on the disk.
+  claim before io.print_error(_) { Journal.add returned _ }
+
+  // An interrupted build's changes pass to the next.
+  claim before Journal.add(_, build) { answers_for(build, old @schedule.unfinished) }
+  claim if succeeds and @journal.builds.last() is some(build) and build.outcome is :interrupted {
+    @schedule.unfinished.include(old @schedule.waiting)
+      and @schedule.unfinished.include(old @schedule.unfinished)
+  }
+
   changes = @schedule.begin_build()
   started = Clock.now()
   run = builder.run(@recipe, edit @watch) catch builder.CannotRun(e) {
