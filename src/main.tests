@@ -4,8 +4,9 @@ import json
 import sim
 import server/scenarios {
   CommandResult, HostProcess, check_all_or_nothing, check_concurrent, main_host, power_loss,
-  remove_file, run_command, start_command, wait, write_file,
+  read_file, remove_file, run_command, start_command, wait, write_file,
 }
+import ./history { Build }
 import ./samples { builds_of }
 
 with scenarios
@@ -515,5 +516,109 @@ test "the watcher keeps building a grammar that changed the result during its tr
       "build 9 was useless (2s) after grammar/lang.y; while it ran: src/parser.c",
       "build 10 was useless (2s) after src/parser.c",
     ]
+  })
+}
+
+table Area | folder: Str {
+  cache    | "cache/"
+  logs     | "logs/"
+  source   | "src/"
+}
+
+type Move =
+  | touch(Area)
+  | touch_and_change_result(Area)
+  | start_trial(Area)  // It lasts for two useless builds.
+  | drop(Area)
+  | break_builds(Bool)
+  | pause_briefly  // A build that's due hasn't begun yet.
+  | let_build_begin
+  | let_builds_end
+
+type Moves = List<Move> where it.size <= 14
+
+// What the user has done, and so may expect. It reads only the saved history, and matches paths by
+// itself.
+type User {
+  touched: List<(Area, Text, Moment)> = [],
+  // How many builds had been recorded when each trial began.
+  trials: Map<Area, Size> = Map(),
+}
+
+fn saved_builds() -> List<Build> {
+  saved = read_file(".hush/history.jsonl") else panic("the first build is over")
+  saved.lines().map(line => json.decode_saved<Build>(line))
+}
+
+fn User.make(edit self, move: Move) {
+  match move {
+    :touch(area) | :touch_and_change_result(area) => {
+      path = "{area.folder}{@touched.size}"
+      @touched.push((area, path, Clock.now()))
+      write_file(path, "")
+      if move is :touch_and_change_result(_) { write_file("out", path) }
+    }
+    :start_trial(area) => {
+      began_at = saved_builds().size
+      if run_command("try --builds 2 /{area.folder}").exit_code == 0 { @trials[area] = began_at }
+    }
+    :drop(area) => {
+      was_tried = @trials.swap_remove(area) is not none
+      expect (run_command("drop /{area.folder}").exit_code == 0) == was_tried
+    }
+    :break_builds(is_broken) => builds_exit_with(if is_broken { 1 } else { 0 })
+    :pause_briefly => wait(110ms)
+    :let_build_begin => wait(1.13s)
+    :let_builds_end => {
+      wait(2h)  // This outlasts the longest delay between echoes.
+      @check_nothing_is_lost()
+    }
+  }
+}
+
+fn User.check_nothing_is_lost(self) {
+  builds = saved_builds()
+  for (area, path, time) in @touched {
+    is_built = builds.any(build => build.started >= time and build.changes.has(path))
+    expect is_built or @may_ignore(area, builds)
+  }
+}
+
+// The area's trial is over, and no result has changed after changes to that area alone.
+fn User.may_ignore(self, area: Area, builds: [Build]) -> Bool {
+  began_at = @trials.get(area) else return false
+  var useless = 0
+  for at in 1..builds.size {
+    build = builds[at]
+    inside = build.changes.count(path => path.starts_with(area.folder))
+    if build.outcome != builds[at - 1].outcome {
+      if inside == build.changes.size and build.during.is_empty() { return false }
+    } else if at >= began_at and build.outcome is :succeeded(_) and inside > 0 {
+      useless += 1
+    }
+  }
+
+  useless >= 2
+}
+
+test "whenever it's made, a change is built unless its pattern has passed a trial" (moves: Moves) {
+  set_time_limit(120s)
+  with_watcher(_ => {
+    // Few drawn moves would finish a trial, so /cache/ starts with none to two builds of its own.
+    var user = User {}
+    user.make(:start_trial(:cache))
+    for _ in 0..each(0..3) {
+      user.make(:touch(:cache))
+      wait(10s)
+    }
+
+    for move in moves { user.make(move) }
+    user.make(:let_builds_end)
+
+    // Whatever has happened, the watcher still goes by how the trials stand now.
+    for area in Area.all {
+      user.make(:touch(area))
+      user.make(:let_builds_end)
+    }
   })
 }
