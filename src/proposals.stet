@@ -56,6 +56,16 @@ pub fn advise(builds: [Build], on_disk: [Text], in_use: [Pattern]) -> Advice {
     are_the_savings(proposal.saved, builds, [proposal.pattern])
   }
 
+  // A pattern helps to save those of the list's savings whose changes it covers only some of.
+  claim every proposal in result.proposals {
+    every at: Size {
+      proposal.helped.has(at)
+        == (result.total.saved.has(at)
+          and (any path in builds[at].changes { proposal.pattern.covers(path) })
+          and any path in builds[at].changes { not proposal.pattern.covers(path) })
+    }
+  }
+
   claim are_the_savings(
     result.total.saved,
     builds,
@@ -114,7 +124,8 @@ fn vetted(
 }
 
 fn covers_just_part(pattern: Pattern, build: Build) -> Bool {
-  0 < build.changes.count(path => pattern.covers(path)) < build.changes.size
+  build.changes.any(path => pattern.covers(path))
+    and not build.changes.all(path => pattern.covers(path))
 }
 
 pub fn known_paths(builds: [Build], on_disk: [Text]) -> Set<Text> {

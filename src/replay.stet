@@ -32,6 +32,12 @@ pub fn replay(builds: [Build], ignored: [Pattern]) -> Replay {
   claim are_the_savings(result.saved, builds, ignored)
   claim every at in result.saved { at < builds.size and builds[at].outcome is :succeeded(_) }
 
+  // The user is warned of every other build that would have been skipped.
+  claim every at: Size {
+    result.unproven.has(at)
+      == (at < builds.size and is_prevented(builds[at], ignored) and not was_useless(builds, at))
+  }
+
   var saved = List<Size>(), unproven = List<Size>()
   for at, build in builds {
     if not would_skip(build, ignored) { continue }
@@ -49,9 +55,29 @@ fn would_skip(build: Build, ignored: [Pattern]) -> Bool {
     and build.changes.all(path => any_covers(ignored, path))
 }
 
+spec fn milliseconds_of(builds: [Build], positions: [Size]) -> Int {
+  positions.sum(at => builds.get(at)?.milliseconds else 0)
+}
+
+const a_thousand_years = 1000 * 366 * 24 * 3_600_000
+
 // Returns how long those builds took in all.
 pub fn time_of(builds: [Build], positions: [Size]) -> Duration {
+  require every at in positions { at < builds.size }
+
+  // A Duration stops counting at some point, which is after more than a thousand years.
+  claim if milliseconds_of(builds, positions) <= a_thousand_years {
+    result.micros() == 1000 * milliseconds_of(builds, positions)
+  }
+
   var total = 0s
-  for at in positions { total += Duration.from_ms(builds[at].milliseconds) }
+  for done, at in positions {
+    invariant if milliseconds_of(builds, positions[..done]) <= a_thousand_years {
+      total.micros() == 1000 * milliseconds_of(builds, positions[..done])
+    }
+
+    total += Duration.from_ms(builds[at].milliseconds)
+  }
+
   total
 }

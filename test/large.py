@@ -76,7 +76,11 @@ advice = hush("suggest")
 proposed = advice.split("\n\n")[0].splitlines()
 patterns = sorted(line for line in proposed if not line.startswith(" "))
 assert patterns == ["*.swp", "/.cache/", "/test/"], advice
-assert f"Together they would have saved {len(saved):,} builds" in advice, advice
+total = re.search(r"Together they would have saved (\S+) builds \((\d+)h(\d+)m([\d.]+)(m?s)\)", advice)
+count, hours, minutes, rest, unit = total.groups()
+milliseconds = (int(hours) * 60 + int(minutes)) * 60_000 + round(float(rest) * (1000 if unit == "s" else 1))
+assert count == f"{len(saved):,}", advice
+assert milliseconds == sum(builds[number - 1]["milliseconds"] for number in saved), advice
 
 replayed = re.findall(r"build (\d+) was useless", hush("replay", *patterns))
 assert [int(number) for number in replayed] == saved
