@@ -23,9 +23,10 @@ pub spec fn is_blamed(blames: [Blame], builds: [Build], at: Int) -> Bool {
   }
 }
 
-// The build did change a result, and each suspect changed before it or while it ran.
+// The build did change a result, and there are suspects, which each changed before it or while it
+// ran.
 pub spec fn is_grounded(blame: Blame, builds: [Build]) -> Bool {
-  changed_result(builds, blame.at) and every path in blame.suspects {
+  changed_result(builds, blame.at) and blame.suspects.size > 0 and every path in blame.suspects {
     builds[blame.at].changes.has(path) or builds[blame.at].during.has(path)
   }
 }
@@ -119,6 +120,7 @@ fn mostly_edited_between(builds: [Build]) -> Set<Kind> {
 // that it writes would take the blame from whatever set it off.
 fn Records.possible_causes(self, build: Build) -> List<Text> {
   claim every path in result { build.changes.has(path) or build.during.has(path) }
+  claim every path in build.changes { result.has(path) }
 
   var paths = Set.of(build.changes)
   paths.extend(build.during.filter(path => @inputs.has(kind_of(path).family())))

@@ -37,6 +37,7 @@ pub fn Evidence.of(builds: [Build]) -> Evidence {
     if changed_result(builds, at) { is_blamed(result.blames, builds, at) }
   }
 
+  claim every each in result.blames { is_grounded(each, builds) }
   claim every each in result.blames {
     every path in each.suspects { result.accuses(path) }
   }
@@ -150,6 +151,12 @@ pub fn Evidence.objection_to(self, pattern: Pattern, in_use: [Pattern]) -> Objec
   claim if result is none { leaves_a_suspect(in_use + [pattern], @blames) }
   claim if result is none {
     every path, _ in @important { not pattern.covers(path) }
+  }
+
+  // Nothing else is refused.
+  claim if result is not none {
+    not leaves_a_suspect(in_use + [pattern], @blames)
+      or any path, _ in @important { pattern.covers(path) }
   }
 
   for path, at in @important {

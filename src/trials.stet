@@ -2,7 +2,7 @@
 // from the history, so a pattern that has passed still answers to later evidence.
 import io
 import json { Json }
-import ./evidence { Evidence, Objection, loses_no_change }
+import ./evidence { Evidence, Objection, leaves_a_suspect, loses_no_change }
 import ./facts { is_known_to_matter }
 import ./history { Build, effect_of, was_useless }
 import ./patterns { Pattern }
@@ -68,12 +68,27 @@ pub fn standings(trials: [Trial], builds: [Build]) -> List<Standing> {
     if none_is_refuted(ignored, trials, result) { loses_no_change(ignored, builds) }
   }
 
+  // Between them, those that aren't refuted never hide all of a build's suspects.
+  claim every ignored: List<Pattern> {
+    if ignored.size > 0 and none_is_refuted(ignored, trials, result) {
+      leaves_a_suspect(ignored, Evidence.of(builds).blames)
+    }
+  }
+
+  // A trial isn't kept going once it has had its builds.
+  claim every i in 0..trials.size {
+    if result[i] is :on_trial(seen) {
+      seen < trials[i].length
+        and seen == range_list(0, builds.size).count(at => counts_for(trials[i], builds, at))
+    }
+  }
+
   prove loses_no_change(List<Pattern>(), builds)
   if trials.is_empty() { return [] }
   evidence = Evidence.of(builds)
   var found = List<Standing>(), in_use = List<Pattern>()
   for done, trial in trials {
-    invariant loses_no_change(in_use, builds)
+    invariant loses_no_change(in_use, builds) and leaves_a_suspect(in_use, evidence.blames)
     invariant found.size == done and every i in 0..done {
       if found[i] is not :refuted(_) { in_use.has(trials[i].pattern) }
     }
@@ -97,6 +112,7 @@ pub fn in_effect(trials: [Trial], builds: [Build]) -> List<Pattern> {
   }
 
   claim loses_no_change(result, builds)
+  claim result.is_empty() or leaves_a_suspect(result, Evidence.of(builds).blames)
 
   var passed = List<Pattern>()
   for i, standing in standings(trials, builds) {
