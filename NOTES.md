@@ -1,6 +1,8 @@
 # Notes
 
 ## Open questions
+- **Should rule 8 follow a change through the builds that would have been skipped?** Today each build is judged alone, so the rule can fail where a skipped build wrote the file that set off the next (README.md has the case). To mend that, a path that isn't hand-edited and was passed on from the build before would stop being firm, and the blame would go back to what set that one off. That changes the agreed rule for firm suspects, and would suspect more innocent paths, so it's left for the owner.
+- **Does rule 4 cover a useless build?** Taken to, as that's safer: a path that has only changed along with important ones isn't harmless, even if one of those builds changed nothing. Suspects don't count as important here.
 - **Which changes "set a build off"?** Taken to be all that `hush history` lists after "after". That includes ignored changes, an interrupted build's, and what changed during the build before. So a generated file is firm for the build that follows its writing.
 - **Does "what's refused today stays refused" apply to one pattern, or to a list?** Taken to be a list. A pattern that was only unsafe together with an earlier one resumes its trial if that one is withdrawn.
 - **Should the user be able to strike a build from the record?** One flaky build can mark an innocent path as important for as long as the history is kept.

@@ -125,9 +125,10 @@ pub spec fn escapes(path: Text, ignored: [Pattern]) -> Bool {
   every pattern in ignored { not pattern.covers(path) }
 }
 
-// Each build that changed a result would still have run, or else an edit that was made while it ran
-// would have set off another. What a build writes itself is no help, as a skipped one writes
-// nothing.
+// Each build that changed a result has a recorded change that isn't ignored, or else an edit that
+// was made while it ran would have set off another. What a build writes itself is no help, as a
+// skipped one writes nothing.
+// - It judges each build alone. What the build before wrote counts, even if that would be skipped.
 pub spec fn loses_no_change(ignored: [Pattern], builds: [Build]) -> Bool {
   every at in 0..builds.size {
     if changed_result(builds, at) {

@@ -131,6 +131,28 @@ test "a grammar that changed the result is a suspect, beside the file that's gen
   })
 }
 
+// This records a known limit, which README.md gives and NOTES.md asks about. Without build 12,
+// nothing would have written the parser and set off build 13.
+test "each build is judged alone, so a file that a skipped build wrote still counts as a change" {
+  saved_twice: List<Text> = [
+    "grammar/lang.y + grammar/lang.y src/parser.c = v4",
+    "grammar/lang.y src/parser.c + src/parser.c = v5",
+  ]
+  with_history(grammar_edits[..11] + saved_twice, () => {
+    expect_output(
+      "suggest",
+      """
+        /grammar/
+          would have saved 4 builds (6s): #6, #8, #10, #12
+          trial: 10 more useless builds
+
+        Together they would have saved 4 builds (6s) of 13 recorded.
+        To start their trials: hush try -- '/grammar/'
+        """,
+    )
+  })
+}
+
 test "a pattern that hides the grammar is withdrawn, though its trial is over" {
   with_history(grammar_edits, () => {
     write_file(".hush/trials.json", `[{"pattern":{"folder":"grammar/"},"began_at":5,"length":3}]`)
