@@ -97,6 +97,19 @@ test "one unsafe pattern keeps all of the trials from starting" {
   })
 }
 
+test "patterns that are only unsafe together are refused, in one command or in two" {
+  with_history(["a.h b.y = v2"], () => {
+    refusal = CommandResult {
+      exit_code: 1,
+      stderr: "hush: \"*.y\" isn't safe: it would hide every likely cause of the change in build 2: a.h, b.y\n",
+    }
+
+    expect run_command("try *.h *.y") == refusal
+    expect run_command("try *.h").exit_code == 0
+    expect run_command("try *.y") == refusal
+  })
+}
+
 // The build generates src/parser.c from the grammar. Only the last edit to the grammar matters.
 const grammar_edits: List<Text> = [
   "? + src/parser.c = v1",
@@ -349,6 +362,19 @@ test "a change in the middle of a build gets a build of its own" {
   })
 }
 
+test "a path that's only named like a result or like .hush, or is beside one, is watched" {
+  with_watcher(first => {
+    first.signal(:kill)
+    write_file("gen/app", "v1")
+    second = start_command("watch -r out -r gen/app --same-build make")
+    wait(10s)
+    path = each("src/out", "out2", "gen/input", "gen/app.c", ".hushed", "src/.hush")
+    change("{path} gen/app")
+    expect last_builds(1) == ["build 3 changed the result (2s) after {path}"]
+    second.signal(:kill)
+  })
+}
+
 test "a signal interrupts the build, and a restart doesn't guess what it missed" {
   with_watcher(first => {
     write_file("src/a.c", "")
@@ -500,6 +526,18 @@ test "a pattern is ignored from when it passes its trial until it's dropped" {
     expect run_command("drop /cache/").exit_code == 0
     wait(10s)
     expect last_builds(1) == ["build 4 was useless (2s) after cache/3"]
+  })
+}
+
+test "a pattern that's dropped in the middle of a build holds back none of its changes" {
+  with_watcher(_ => {
+    pass_trial()
+    write_file("src/a.c", "changed")
+    wait(1s)
+    write_file("cache/3", "")
+    expect run_command("drop /cache/").exit_code == 0
+    wait(10s)
+    expect last_builds(1) == ["build 5 was useless (2s) after cache/3"]
   })
 }
 
