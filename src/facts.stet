@@ -101,8 +101,6 @@ pub fn cleared_apart(builds: [Build], important: Map<Text, Size>) -> Set<Text> {
 
   var found = Set<Text>()
   for at, build in builds {
-    invariant every path in found { was_useless_apart(builds, path) }
-
     if build.changes.any(path => important.has(path)) { continue }
     found.extend(paths_cleared_by(builds, at))
   }

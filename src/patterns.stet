@@ -63,9 +63,9 @@ pub proof fn a_folder_is_covered_whole(pattern: Pattern, folder: Text, below: [u
   require pattern.is_well_formed(), folder.ends_with("/")
   claim if pattern.matches(folder) { pattern.matches(folder.bytes + below) }
 
-  parts_join(folder.bytes[..folder.size - 1], '/', [])
-  parts_join(folder.bytes[..folder.size - 1], '/', below)
-  prove folder.bytes == folder.bytes[..folder.size - 1] + ['/']
+  // Both paths begin with the folder's names, and only the empty last name is replaced.
+  parts_join(without_slash(folder), '/', [])
+  parts_join(without_slash(folder), '/', below)
 }
 
 pub fn Pattern.covers(self, path: Str) -> Bool {

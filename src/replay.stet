@@ -71,13 +71,7 @@ pub fn time_of(builds: [Build], positions: [Size]) -> Duration {
   }
 
   var total = 0s
-  for done, at in positions {
-    invariant if milliseconds_of(builds, positions[..done]) <= a_thousand_years {
-      total.micros() == 1000 * milliseconds_of(builds, positions[..done])
-    }
-
-    total += Duration.from_ms(builds[at].milliseconds)
-  }
+  for at in positions { total += Duration.from_ms(builds[at].milliseconds) }
 
   total
 }

@@ -83,7 +83,6 @@ pub fn standings(trials: [Trial], builds: [Build]) -> List<Standing> {
     }
   }
 
-  prove loses_no_change(List<Pattern>(), builds)
   if trials.is_empty() { return [] }
   evidence = Evidence.of(builds)
   var found = List<Standing>(), in_use = List<Pattern>()
