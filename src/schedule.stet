@@ -65,11 +65,13 @@ pub fn Schedule.note(edit self, changes: Changes, now: MonotonicTime) {
   claim @ignored == old @ignored and identical(@unfinished, old @unfinished)
 
   // However many changes follow the first, its build is put off for at most ten settling times.
-  claim if old @first_change is some(first) { @first_change == first }
-  claim if not changes.are_all_ignored(@ignored) {
-    @due is some(due) and due <= (old @first_change else now) + @settle * 10
+  claim if changes.are_all_ignored(@ignored) {
+    @due == old @due and @first_change == old @first_change
   } else {
-    @due == old @due
+    @first_change is some(first)
+      and first == (old @first_change else now)
+      and @due is some(due)
+      and due <= first + @settle * 10
   }
 
   @waiting.add(changes)
