@@ -52,11 +52,6 @@ spec fn answers_for(build: Build, changes: Changes) -> Bool {
 // Watches the current folder until the task is canceled. With `is_same_build`, the user says that
 // the history still applies, whatever recipe it was recorded with.
 pub fn run(recipe: Recipe, settle: Duration, is_same_build: Bool) {
-  // No build is skipped for a pattern until it has passed its trial, or once it's been refuted.
-  claim before Watcher.step(watcher) {
-    watcher.schedule.ignored.is_empty() or watcher.follows_trials()
-  }
-
   wanted = setup_for(recipe)
   io.make_folders(".hush")
   _lock = io.lock(".hush/lock", 0s) catch io.Error { reason: :busy, .. } {
@@ -77,11 +72,7 @@ pub fn run(recipe: Recipe, settle: Duration, is_same_build: Bool) {
     schedule: Schedule.new(settle, Clock.monotonic()),
   }
 
-  while not tasks.is_canceled() {
-    invariant watcher.schedule.ignored.is_empty() or watcher.follows_trials()
-
-    if watcher.step() is :stopped { break }
-  }
+  watcher.keep_watching()
 }
 
 fn setup_for(recipe: Recipe) -> Setup {
@@ -99,6 +90,21 @@ fn setup_for(recipe: Recipe) -> Setup {
     command: [recipe.program] + recipe.arguments,
     results_inside: inside,
     results_outside: outside,
+  }
+}
+
+fn Watcher.keep_watching(edit self) {
+  proved require @schedule.ignored.is_empty()
+
+  // No build is skipped for a pattern until it has passed its trial, or once it's been refuted.
+  claim before Watcher.step(watcher) {
+    watcher.schedule.ignored.is_empty() or watcher.follows_trials()
+  }
+
+  while not tasks.is_canceled() {
+    invariant @schedule.ignored.is_empty() or @follows_trials()
+
+    if @step() is :stopped { return }
   }
 }
 
