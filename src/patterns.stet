@@ -63,8 +63,10 @@ pub proof fn a_folder_is_covered_whole(pattern: Pattern, folder: Text, below: [u
   require pattern.is_well_formed(), folder.ends_with("/")
   claim if pattern.matches(folder) { pattern.matches(folder.bytes + below) }
 
-  // Both paths begin with the folder's names, and only the empty last name is replaced.
+  // The folder's path is its names and then an empty one.
   parts_join(without_slash(folder), '/', [])
+
+  // The path below it has the same names, and then others in place of that.
   parts_join(without_slash(folder), '/', below)
 }
 

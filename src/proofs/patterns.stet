@@ -39,6 +39,8 @@ proof fn named_by_text(path: [u8], name: [u8]) {
     == (path.starts_with(name + ['/']) or path.contains(['/'] + name + ['/']))
 
   if has_folder_named(path, name) { text_has_the_name(path, name) }
+
+  // The other way round: text between two slashes is one of the path's folders.
   prove every at in 0..=path.size {
     if appears_at(path, ['/'] + name + ['/'], at) { has_folder_named(path, name) }
   }
