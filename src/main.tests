@@ -682,3 +682,45 @@ test "whenever it's made, a change is built unless its pattern has passed a tria
     }
   })
 }
+
+type Ending = useless | changed | failed | interrupted
+
+// Copies what the watcher prints to a file in the project, as tee would, and ends each build so.
+fn keep_log(process: HostProcess, path: Str, ending: Ending, time: Duration) {
+  var copied = ""
+  for _ in 0..time / 20ms {
+    if process.stderr() != copied {
+      copied = process.stderr()
+      write_file(path, copied)
+      if ending is :changed { write_file("out", copied) }
+    }
+
+    wait(20ms)
+  }
+}
+
+test "wherever its output is kept, and however builds end, a watcher that's left alone calms down" {
+  set_time_limit(120s)
+  with_watcher(process => {
+    ending = each(Ending.all)
+    if ending is :failed { builds_exit_with(1) }
+    if ending is :interrupted { main_host().edit_disk((edit disk) => disk.denied = ["out"]) }
+    keep_log(process, each("nohup.out", "logs/watch"), ending, 25s)
+
+    // After the first build, the log's creation sets off one. Its echoes wait 200 ms, 1 s and 4 s.
+    expect saved_builds().size == 5
+  })
+}
+
+test "an edit just after a build isn't taken for its echo" {
+  with_watcher(process => {
+    for number in 2..8 {
+      write_file("src/a.c", "changed")
+      deadline = Clock.now() + 2.5s
+      while not process.stderr().contains("build {number} was useless") {
+        expect Clock.now() < deadline
+        wait(20ms)
+      }
+    }
+  })
+}
