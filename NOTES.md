@@ -21,7 +21,7 @@
 ### Watching
 - Everything below the current folder is watched, .git included, apart from the results and .hush. Links aren't followed.
 - A build starts once the folder has been quiet for `--settle` (200 ms), or after ten times that if it never is.
-- A change during a build doesn't stop it, and gets a build afterward. If builds keep setting each other off, they wait 1 s, 4 s, 16 s and so on up to an hour, until something changes between builds.
+- A change during a build doesn't stop it, and gets a build afterward. If builds keep setting each other off, they wait 1 s, 4 s, 16 s and so on up to an hour, until something changes between builds. hush's own report of a build counts among its echoes, if that's redirected or piped to a file in the project.
 - The first build after a start, and one for which the kernel lost events, is only something to compare the next with.
 - Only one watcher runs in a folder. Once a build has succeeded, another command or other results are refused, unless `--same-build` is given.
 - SIGINT, SIGTERM and SIGHUP stop the build and all that it started, with 2 s to clean up. A build that ends by itself may leave a server running. It gets no input.

@@ -38,7 +38,7 @@ pub fn run(recipe: Recipe, edit watch: Watch) -> Run {
   var during = Changes {}
   (failure, ending) = tasks.race(
     () => {
-      collect(edit watch, edit during) catch e { return some(e) }
+      watch.collect(edit during) catch e { return some(e) }
       none
     },
     () => exec.wait_for_end(child),
@@ -48,11 +48,7 @@ pub fn run(recipe: Recipe, edit watch: Watch) -> Run {
   if failure is some(e) and not tasks.is_canceled() { fail e }
 
   // The last events of the build may still be in the kernel's queue.
-  tasks.limit_waits(50ms, () => collect(edit watch, edit during)) catch e {
-    if e.reason is not :busy | :canceled { fail e }
-    during.has_unseen = true
-  }
-
+  watch.collect_briefly(edit during)
   Run { outcome: outcome_of(ending, recipe.results), took, during }
 }
 
@@ -64,13 +60,6 @@ fn start(recipe: Recipe) -> exec.Child {
     :not_runnable => fail CannotRun { program: recipe.program, reason: "it isn't a program" }
     :failed(reason) => fail CannotRun { program: recipe.program, reason: "{reason}" }
   }
-}
-
-fn collect(edit watch: Watch, edit changes: Changes) {
-  claim changes.include(old changes)
-  claim has_all_seen(changes)
-
-  while watch.next() is some(more) { changes.add(more) }
 }
 
 fn outcome_of(ending: exec.StopResult, paths: [Path]) -> Outcome {

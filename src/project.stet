@@ -2,6 +2,7 @@
 import file_watch { TreeWatch }
 import io
 import system
+import tasks
 import unix
 import ./journal
 import ./schedule { Changes }
@@ -63,6 +64,25 @@ pub spec fn has_all_seen(changes: Changes) -> Bool {
   }
 }
 
+// Adds each change until the task is canceled.
+pub fn Watch.collect(edit self, edit changes: Changes) {
+  claim changes.include(old changes)
+  claim has_all_seen(changes)
+
+  while @next() is some(more) { changes.add(more) }
+}
+
+// Adds the changes that have just been made, or are about to be.
+pub fn Watch.collect_briefly(edit self, edit changes: Changes) {
+  claim changes.include(old changes)
+  claim has_all_seen(changes)
+
+  tasks.limit_waits(50ms, () => @collect(edit changes)) catch e {
+    if e.reason is not :busy | :canceled { fail e }
+    changes.has_unseen = true
+  }
+}
+
 // Whether the saved trials have changed since the last time that this was asked.
 pub fn Watch.take_trials_change(edit self) -> Bool { replace(edit @have_trials_changed, false) }
 
@@ -81,4 +101,18 @@ pub fn files(results: [Text]) -> List<Text> {
   }
 
   found
+}
+
+// Whether the path names a file that can be read, and has this text near its end.
+pub fn has_near_end(path: Str, text: Str) -> Bool {
+  tail = {
+    file = io.Folder.open_to_read(".").open(path)
+    size = file.size()
+    from = max(size - 65_536, 0)
+    file.read_exact(from, size - from)
+  } catch _ {
+    none
+  }
+
+  tail is some(bytes) and bytes.contains(text)
 }

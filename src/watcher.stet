@@ -201,8 +201,27 @@ fn Watcher.build(edit self) -> Progress {
   if tasks.is_canceled() { return :stopped }
 
   @review_trials()
-  @schedule.end_build(run.during, run.outcome is not :interrupted, Clock.monotonic())
+  @end_build(run)
   :going_on
+}
+
+// If hush's output is kept in the project, its report of a build is a change too. That's one of the
+// build's echoes. As a change between builds, it would keep them going at full speed.
+fn Watcher.end_build(edit self, take run: builder.Run) {
+  claim if succeeds {
+    has_all_seen(@schedule.waiting) and @schedule.waiting.include(old run.during)
+  }
+
+  var late = Changes {}
+  @watch.collect_briefly(edit late)
+  report = "hush: build {@journal.builds.size} "
+  if late.paths.all(path => project.has_near_end(path, report)) {
+    run.during.add(replace(edit late, Changes {}))
+  }
+
+  now = Clock.monotonic()
+  @schedule.end_build(run.during, run.outcome is not :interrupted, now)
+  @schedule.note(late, now)
 }
 
 // Puts into effect the patterns that have passed their trials, and only those.
