@@ -1,5 +1,6 @@
 // These tests run the real main on a simulated machine.
 import exec { Script }
+import file_details
 import json
 import sim
 import server/scenarios {
@@ -372,6 +373,34 @@ test "a path that's only named like a result or like .hush, or is beside one, is
     change("{path} gen/app")
     expect last_builds(1) == ["build 3 changed the result (2s) after {path}"]
     second.signal(:kill)
+  })
+}
+
+// Runs a test's commands from a shell that came to the project, /here, through a link.
+fn through_link(scene: fn()) {
+  sim.set_max_delay(0ms)
+  scenarios.run(main, autostart: false, settings: ["PWD=/link"], () => {
+    main_host().run_function(() => file_details.make_symlink("/here", "/link"))
+    builds_exit_with(0)
+    scene()
+  })
+}
+
+test "a result that's named by $PWD isn't watched, though that has a link in it" {
+  through_link(() => {
+    process = start_command("watch -r /link/out make")
+    wait(1s)
+    change("out")
+    expect_output("history", "build 1 succeeded (2s); not every change was seen")
+    process.signal(:kill)
+  })
+}
+
+test "a link to the project can't be a result" {
+  through_link(() => {
+    process = start_command("watch -r /link make")
+    expect process.wait_for_exit(1m) == 1
+    expect process.stderr().contains("a result can't be this folder")
   })
 }
 
