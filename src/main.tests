@@ -376,19 +376,24 @@ test "a path that's only named like a result or like .hush, or is beside one, is
   })
 }
 
-// Runs a test's commands from a shell that came to the project, /here, through a link.
-fn through_link(scene: fn()) {
+// Runs a test's commands with this $PWD. The project is /here, and /link leads to it.
+fn with_links(pwd: Str, scene: fn()) {
   sim.set_max_delay(0ms)
-  scenarios.run(main, autostart: false, settings: ["PWD=/link"], () => {
-    main_host().run_function(() => file_details.make_symlink("/here", "/link"))
+  scenarios.run(main, autostart: false, settings: ["PWD={pwd}"], () => {
+    main_host().run_function(() => {
+      file_details.make_symlink("/here", "/link")
+      file_details.make_symlink(".", "self")
+    })
+
     builds_exit_with(0)
     scene()
   })
 }
 
-test "a result that's named by $PWD isn't watched, though that has a link in it" {
-  through_link(() => {
-    process = start_command("watch -r /link/out make")
+test "a result isn't watched, though it's named by a $PWD that has a link in it" {
+  with_links(each("/link", "/link/"), () => {
+    if each(false, true) { write_file("out", "v1") }
+    process = start_command("watch -r {each("/link/out", "/link/./out", "/here/out", "out")} make")
     wait(1s)
     change("out")
     expect_output("history", "build 1 succeeded (2s); not every change was seen")
@@ -396,9 +401,21 @@ test "a result that's named by $PWD isn't watched, though that has a link in it"
   })
 }
 
-test "a link to the project can't be a result" {
-  through_link(() => {
-    process = start_command("watch -r /link make")
+// A program that starts hush in another folder may leave $PWD as it was.
+test "a $PWD that isn't the project keeps nothing from being watched" {
+  with_links("/other", () => {
+    write_file("/other/out", "v1")
+    process = start_command("watch -r /other/out make")
+    wait(10s)
+    change("out")
+    expect last_builds(1) == ["build 2 was useless (2s) after out"]
+    process.signal(:kill)
+  })
+}
+
+test "a link to the project can't be a result, however it's reached" {
+  with_links(each("/here", "/link"), () => {
+    process = start_command("watch -r {each("/link", "../link/", "self", "self/self")} make")
     expect process.wait_for_exit(1m) == 1
     expect process.stderr().contains("a result can't be this folder")
   })
