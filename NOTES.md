@@ -19,7 +19,7 @@
 
 ## Other rules
 ### Watching
-- Everything below the current folder is watched, .git included, apart from the results and .hush. Links aren't followed.
+- Everything below the current folder is watched, .git included, apart from the results and .hush. Links aren't followed. So a result that's named through one is still watched where it really is, unless the link is part of `$PWD`.
 - A build starts once the folder has been quiet for `--settle` (200 ms), or after ten times that if it never is.
 - A change during a build doesn't stop it, and gets a build afterward. If builds keep setting each other off, they wait 1 s, 4 s, 16 s and so on up to an hour, until something changes between builds. hush's own report of a build counts among its echoes, if that's redirected or piped to a file in the project.
 - The first build after a start, and one for which the kernel lost events, is only something to compare the next with.

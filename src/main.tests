@@ -403,7 +403,7 @@ test "a result isn't watched, though it's named by a $PWD that has a link in it"
 
 // A program that starts hush in another folder may leave $PWD as it was.
 test "a $PWD that isn't the project keeps nothing from being watched" {
-  with_links("/other", () => {
+  with_links(each("/other", ""), () => {
     write_file("/other/out", "v1")
     process = start_command("watch -r /other/out make")
     wait(10s)

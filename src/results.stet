@@ -53,9 +53,29 @@ fn leads_to_file(link: Path) -> Bool {
   (io.stat(link)?.kind == :file) catch io.Error { reason: :denied | :invalid, .. } { false }
 }
 
-// Returns the path of a result below the project's top, going by how they're spelled. It's none if
-// the result is elsewhere, and empty if the result is the top or is above it. `top` is absolute.
-pub fn below_top(top: Str, result: Str) -> Text? {
+// Returns the path of a result below the project's top. It's none if the result is elsewhere, and
+// empty if the result is the top or is above it, or leads there.
+//
+// Links inside the project aren't followed, since the build may not have made them yet, and the
+// answer has to be the same each time.
+pub fn place_in_project(result: Path) -> Text? {
+  top = io.real_path(".")
+  spelled = result.display()
+
+  // If it can't be resolved, the first build makes it, or else says what's wrong with it.
+  real = io.real_path(result) catch _ { spelled }
+  if below_top(top, real) == "" { return "" }
+  if below_top(top, spelled) is some(below) { return below }
+
+  // A shell's name for the top has the links by which it came there.
+  shell_top = try Env.get("PWD")
+  if not (shell_top.starts_with("/") and spelled.starts_with("/")) { return none }
+  below = try below_top(shell_top, spelled)
+  if not below.is_empty() and io.is_same_file("{shell_top}", ".") { below } else { none }
+}
+
+// Does the same, going only by how they're spelled. `top` is absolute.
+fn below_top(top: Str, result: Str) -> Text? {
   top_names = names_along(top)
   names = names_along(if result.starts_with("/") { result } else { "{top}/{result}" })
   if top_names.first_items(names.size) == names { return "" }

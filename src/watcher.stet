@@ -76,10 +76,9 @@ pub fn run(recipe: Recipe, settle: Duration, is_same_build: Bool) {
 }
 
 fn setup_for(recipe: Recipe) -> Setup {
-  top = io.real_path(".")
   var inside = List<Text>(), outside = List<Text>()
   for path in recipe.results {
-    match results.below_top(top, path.display()) {
+    match results.place_in_project(path) {
       some("") => fail StartError.result_holds_project
       some(below) => inside.push(below)
       none => outside.push(path.display())
