@@ -553,6 +553,30 @@ test "suggest proposes patterns from what was watched and what's on the disk" {
   })
 }
 
+// Saves the file as sed -i and many editors do, with a temporary file that's gone a moment later.
+fn save_by_way_of(temporary: Str, path: Str) {
+  write_file(temporary, "changed")
+  write_file(path, "changed")
+  remove_file(temporary)
+}
+
+test "an editor's temporary files don't take the blame from the source that it saved" {
+  with_watcher(_ => {
+    for _ in 0..3 { change("src/a.c") }
+    for version in 2..5 {
+      save_by_way_of("src/sed{version}", "src/a.c")
+      write_file("out", "v{version}")
+      wait(10s)
+    }
+
+    expect_output(
+      "suggest",
+      "Nothing to propose: no safe pattern would have saved 3 more of the 7 builds recorded.",
+    )
+    expect run_command("try *.c").stderr.ends_with("the change in build 5: src/a.c\n")
+  })
+}
+
 // Takes /cache/ through a trial, which builds 2 and 3 complete.
 fn pass_trial() {
   expect run_command("try --builds 2 /cache/").exit_code == 0
