@@ -3,6 +3,7 @@ import exec { Script }
 import file_details
 import json
 import sim
+import system
 import server/scenarios {
   CommandResult, HostProcess, check_all_or_nothing, check_concurrent, main_host, power_loss,
   read_file, remove_file, run_command, start_command, wait, write_file,
@@ -791,6 +792,58 @@ test "an edit just after a build isn't taken for its echo" {
         expect Clock.now() < deadline
         wait(20ms)
       }
+    }
+  })
+}
+
+table Source | path: Str {
+  code       | "src/a.c"
+  grammar    | "src/lang.y"
+  recipe     | "Makefile"
+}
+
+type Way = in_place | new_temporary | same_temporary | backup | temporary_folder | removal
+data Save { source: Source, way: Way, changes_result: Bool }
+type Saves = List<Save> where it.size <= 8
+
+fn Save.make(self, number: Int) {
+  path = @source.path
+  match @way {
+    :in_place => write_file(path, "changed")
+    :new_temporary => save_by_way_of("{path}.tmp{number}", path)
+    :same_temporary => save_by_way_of("src/4913", path)
+    :backup => {
+      main_host().run_function(() => io.rename(system.any_path(path), "backup~"))
+      write_file(path, "changed")
+      remove_file("backup~")
+    }
+    :temporary_folder => {
+      write_file("work/copy", "changed")
+      wait(10ms)
+      write_file(path, "changed")
+      main_host().run_function(() => io.remove_tree("work"))
+    }
+    :removal => {
+      save_by_way_of("{path}.tmp{number}", path)
+      remove_file(path)
+    }
+  }
+
+  if @changes_result { write_file("out", "v{number + 2}") }
+  wait(10s)
+  if @way is :removal { change(path) }
+}
+
+test "however it's saved, a source whose edit changed the result is held to matter" (saves: Saves) {
+  set_time_limit(120s)
+  with_watcher(_ => {
+    for source in Source.all { change(source.path) }
+    for number, save in saves { save.make(number) }
+    verdicts = run_command("paths").stdout
+    for save in saves.filter(each => each.changes_result) {
+      path = save.source.path
+      expect verdicts.contains("important  {path} (") or verdicts.contains("suspect    {path} (")
+      expect run_command("try *{path.last_bytes(2)}").stderr.contains("isn't safe")
     }
   })
 }
