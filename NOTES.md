@@ -39,6 +39,7 @@
 - In choosing suspects, any useless build clears a path, even one that an important path also led to. That alone doesn't make the path harmless.
 - A path that changed while that build ran can be a suspect too, if its suffix has an important path, or changes between builds at least as often as during them.
 - If none of those suspects is firm, the changes that set the build off are ranked by themselves in the same order, and the likeliest are added.
+- A path is temporary if it appeared and was gone again between the start of one build and the end of the next, like sed's or vim's. Suspects are also chosen as if those hadn't changed, and patterns can't hide all of these either.
 - In telling whether a path is hand-edited, failed and interrupted builds count too. A path that's already waiting for a build isn't counted as changing between builds again, since the history can't show that it did.
 - A path looks harmless if three harmless paths share its folder and suffix, or if its suffix is harmless in three folders, and none of that group is important or a suspect. Folders whose names have a digit or are all hexadecimal count as the same.
 - At most ten patterns are proposed at once, and each has to be needed for three saved builds. Single files aren't proposed, and nor is a name that would need escapes.

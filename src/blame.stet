@@ -6,7 +6,7 @@ import ./lookalikes { Kind, Lookalikes, kind_of }
 
 // The build at this position changed a result, most likely because of one of these paths, so they
 // mustn't all be ignored. A build has a Blame for its firm suspects, and then another for its
-// likeliest causes, if those differ.
+// likeliest causes, if those differ. If it had temporary files, it has the same again without them.
 pub data Blame { at: Size, suspects: List<Text> }
 
 // The path is among those that set the build off, or it's hand-edited and changed while that ran.
@@ -31,41 +31,99 @@ pub spec fn is_grounded(blame: Blame, builds: [Build]) -> Bool {
   }
 }
 
+// Unless only temporary files set the build off, it has a Blame with none of them.
+pub spec fn blames_a_lasting_path(blames: [Blame], builds: [Build], at: Int) -> Bool {
+  if any path in builds[at].changes { not builds[at].temporary.has(path) } {
+    any blame in blames {
+      blame.at == at and every path in blame.suspects { not builds[at].temporary.has(path) }
+    }
+  }
+}
+
 pub fn assign(builds: [Build], important: Map<Text, Size>, cleared: Map<Text, Int>) -> List<Blame> {
   claim every at in 0..builds.size {
-    if changed_result(builds, at) { is_blamed(result, builds, at) }
+    if changed_result(builds, at) {
+      is_blamed(result, builds, at) and blames_a_lasting_path(result, builds, at)
+    }
   }
 
   claim every blame in result { is_grounded(blame, builds) }
 
-  records = Records.of(builds, important.keys())
-  alike = Lookalikes.of(cleared.keys(), important.keys())
-  generated = facts.mostly_changed_during_builds(builds)
+  judge = Judge {
+    records: Records.of(builds, important.keys()),
+    important,
+    cleared,
+    alike: Lookalikes.of(cleared.keys(), important.keys()),
+    generated: facts.mostly_changed_during_builds(builds),
+  }
+
   var blames = List<Blame>()
   for at, build in builds {
     invariant every done in 0..at {
-      if changed_result(builds, done) { is_blamed(blames, builds, done) }
+      if changed_result(builds, done) {
+        is_blamed(blames, builds, done) and blames_a_lasting_path(blames, builds, done)
+      }
     }
 
     invariant every blame in blames { is_grounded(blame, builds) }
 
     if effect_of(builds, at) is not :changed { continue }
+    blames.append(judge.blame(builds, at, Set()))
 
-    suspects = records.likeliest_of(records.possible_causes(build), important, cleared, alike)
-    triggers = Set.of(build.changes)
-    var firm = suspects.filter(path => triggers.has(path) or not generated.has(path))
-
-    // The build may have written all of those itself, because of something that set it off.
-    if firm.is_empty() {
-      firm = records.likeliest_of(triggers.keys(), important, cleared, alike)
+    // A temporary file's name is often new, so it looks likelier than the source that it stood in
+    // for. It stays a suspect, since a file that's renamed over and then removed looks temporary
+    // too.
+    temporary = Set.of(build.temporary)
+    if not temporary.is_empty() and build.changes.any(path => not temporary.has(path)) {
+      blames.append(judge.blame(builds, at, temporary))
     }
-
-    prove every path in firm { is_firm(builds, at, path) }
-    blames.push(Blame { at, suspects: firm })
-    if suspects != firm { blames.push(Blame { at, suspects }) }
   }
 
   blames
+}
+
+// What the whole history says, for weighing the changes of one build.
+type Judge {
+  records: Records,
+  important: read Map<Text, Size>,
+  cleared: read Map<Text, Int>,
+  alike: Lookalikes,
+  generated: Set<Text>,  // the paths that aren't hand-edited
+}
+
+// Returns the Blames for a changed result, as if the paths that are `left_out` hadn't changed.
+fn Judge.blame(self, builds: [Build], at: Size, left_out: Set<Text>) -> List<Blame> {
+  proved require changed_result(builds, at)
+  proved require any path in builds[at].changes { not left_out.has(path) }
+  proved require every path: Text { @generated.has(path) == not is_hand_edited(builds, path) }
+  claim is_blamed(result, builds, at)
+  claim every blame in result {
+    is_grounded(blame, builds) and every path in blame.suspects { not left_out.has(path) }
+  }
+
+  build = builds[at]
+  suspects = @likeliest_of(@records.possible_causes(build).filter(path => not left_out.has(path)))
+  triggers = Set.of(build.changes).difference(left_out)
+  var firm = suspects.filter(path => triggers.has(path) or not @generated.has(path))
+
+  // The build may have written all of those itself, because of something that set it off.
+  if firm.is_empty() { firm = @likeliest_of(triggers.keys()) }
+
+  var blames: List<Blame> = [Blame { at, suspects: firm }]
+  if suspects != firm { blames.push(Blame { at, suspects }) }
+  blames
+}
+
+// Returns the paths that are known to matter, or else those with nothing to say for them, or else
+// those with the worst record.
+fn Judge.likeliest_of(self, paths: [Text]) -> List<Text> {
+  claim every path in result { paths.has(path) }
+  claim result.is_empty() == paths.is_empty()
+
+  known = paths.filter(path => @important.has(path))
+  if not known.is_empty() { return known }
+  uncleared = paths.filter(path => not @cleared.has(path) and not @alike.vouch_for(path))
+  if uncleared.is_empty() { @records.worst_of(paths) } else { uncleared }
 }
 
 // How the builds have gone in which each kind and family of path took part.
@@ -125,24 +183,6 @@ fn Records.possible_causes(self, build: Build) -> List<Text> {
   var paths = Set.of(build.changes)
   paths.extend(build.during.filter(path => @inputs.has(kind_of(path).family())))
   paths.keys()
-}
-
-// Returns the paths that are known to matter, or else those with nothing to say for them, or else
-// those with the worst record.
-fn Records.likeliest_of(
-  self,
-  paths: [Text],
-  important: Map<Text, Size>,
-  cleared: Map<Text, Int>,
-  alike: Lookalikes,
-) -> List<Text> {
-  claim every path in result { paths.has(path) }
-  claim result.is_empty() == paths.is_empty()
-
-  known = paths.filter(path => important.has(path))
-  if not known.is_empty() { return known }
-  uncleared = paths.filter(path => not cleared.has(path) and not alike.vouch_for(path))
-  if uncleared.is_empty() { @worst_of(paths) } else { uncleared }
 }
 
 // Returns the paths whose family has changed a result most often, and then whose kind has.

@@ -1,5 +1,5 @@
 // The verdict on each path.
-import ./blame { Blame, is_blamed, is_grounded }
+import ./blame { Blame, blames_a_lasting_path, is_blamed, is_grounded }
 import ./facts { is_hand_edited, is_known_to_matter, led_to_useless_build, was_useless_apart }
 import ./history { Build, changed_result, effect_of }
 import ./lookalikes { Lookalikes }
@@ -34,7 +34,9 @@ pub spec fn is_recorded(builds: [Build], path: Text) -> Bool {
 
 pub fn Evidence.of(builds: [Build]) -> Evidence {
   claim every at in 0..builds.size {
-    if changed_result(builds, at) { is_blamed(result.blames, builds, at) }
+    if changed_result(builds, at) {
+      is_blamed(result.blames, builds, at) and blames_a_lasting_path(result.blames, builds, at)
+    }
   }
 
   claim every each in result.blames { is_grounded(each, builds) }

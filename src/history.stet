@@ -14,6 +14,8 @@ pub data Build {
   changes: List<Text>,
   // The paths that changed while it ran. It may have written them, read them, or neither.
   during: List<Text> = [],
+  // Those of both that appeared and were gone again, as an editor's temporary files are.
+  temporary: List<Text> = [],
   // Whether other paths may have changed too, as when the watcher has only just started.
   has_unseen_changes: Bool = false,
   outcome: Outcome,

@@ -50,7 +50,14 @@ pub fn Watch.next(edit self) -> Changes? {
     if path.cut('/').0 == journal.folder_name {
       if path.ends_with("/trials.json") { @have_trials_changed = true }
     } else {
-      changes.paths.add(if event.is_folder { "{path}/" } else { path })
+      listed = if event.is_folder { "{path}/" } else { path }
+      is_first = changes.paths.add(listed)
+      if is_first and event.kind is :created | :moved_here { changes.appeared.add(listed) }
+      if event.kind is :removed | :moved_away {
+        changes.gone.add(listed)
+      } else {
+        changes.gone.swap_remove(listed)
+      }
     }
   }
 

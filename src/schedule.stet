@@ -2,7 +2,13 @@
 import ./patterns { Pattern, any_covers }
 
 // Some changes to the project. `has_unseen` says that there may have been others.
-pub data Changes { paths: Set<Text> = Set(), has_unseen: Bool = false }
+pub data Changes {
+  paths: Set<Text> = Set(),
+  has_unseen: Bool = false,
+  // The paths that appeared with their first change, and those that went with their latest.
+  appeared: Set<Text> = Set(),
+  gone: Set<Text> = Set(),
+}
 
 pub spec fn Changes.are_all_ignored(self, ignored: [Pattern]) -> Bool {
   not @has_unseen and every path in @paths {
@@ -24,8 +30,18 @@ fn Changes.need_build(self, ignored: [Pattern]) -> Bool {
 pub fn Changes.add(edit self, more: Changes) {
   claim @include(old self) and @include(more)
 
+  @appeared.add_all(more.appeared.filter(path => not @paths.has(path)))
+  for path in more.paths { @gone.swap_remove(path) }
+  @gone.add_all(more.gone)
   @paths.add_all(more.paths)
   @has_unseen = @has_unseen or more.has_unseen
+}
+
+// Returns the paths that came and went, in these changes and the ones that followed them.
+pub fn Changes.temporary_with(self, later: Changes) -> List<Text> {
+  var all = copy self
+  all.add(later)
+  all.appeared.intersection(all.gone).keys().sorted()
 }
 
 // A folder that's never quiet still gets built, after this many settling times.

@@ -57,3 +57,16 @@ test "an ignored change starts no build, but is part of the next" {
   schedule.ignore([], now)
   expect schedule.due == now
 }
+
+table Event | changes: Changes {
+  create    | Changes { paths: Set.of(["a"]), appeared: Set.of(["a"]) }
+  write     | Changes { paths: Set.of(["a"]) }
+  remove    | Changes { paths: Set.of(["a"]), gone: Set.of(["a"]) }
+}
+
+test "a path is temporary if it first appeared, and last went" (events: List<Event>, last: Event) {
+  var changes = Changes {}
+  for event in events { changes.add(event.changes) }
+  is_temporary = events.first() == :create and last == :remove
+  expect changes.temporary_with(last.changes).has("a") == is_temporary
+}

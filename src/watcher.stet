@@ -165,6 +165,13 @@ fn Watcher.build(edit self) -> Progress {
     }
   }
 
+  // It answers for what was waiting, and leaves waiting all that it sees.
+  claim if succeeds and result is :going_on { has_all_seen(@schedule.waiting) }
+  claim if succeeds {
+    @journal.builds.size == old @journal.builds.size + 1
+      and answers_for(@journal.builds[@journal.builds.size - 1], old @schedule.waiting)
+  }
+
   // A build is only reported once it's on the disk.
   claim before io.print_error(_) { Journal.add returned _ }
 
@@ -185,14 +192,7 @@ fn Watcher.build(edit self) -> Progress {
   }
 
   @has_built = true
-  build = Build {
-    started,
-    milliseconds: run.took.ms(),
-    changes: changes.paths.keys().sorted(),
-    during: run.during.paths.keys().sorted(),
-    has_unseen_changes: changes.has_unseen or run.during.has_unseen,
-    outcome: run.outcome,
-  }
+  build = record_of(started, changes, run)
 
   // A build that a signal has interrupted is recorded too.
   as_cleanup(() => @journal.add(build))
@@ -200,8 +200,25 @@ fn Watcher.build(edit self) -> Progress {
   if tasks.is_canceled() { return :stopped }
 
   @review_trials()
+  prove has_all_seen(run.during)
   @end_build(run)
   :going_on
+}
+
+fn record_of(started: Moment, changes: Changes, run: builder.Run) -> Build {
+  claim answers_for(result, changes) and result.outcome == run.outcome
+  claim every path in run.during.paths { result.during.has(path) }
+  claim if run.during.has_unseen { result.has_unseen_changes }
+
+  Build {
+    started,
+    milliseconds: run.took.ms(),
+    changes: changes.paths.keys().sorted(),
+    during: run.during.paths.keys().sorted(),
+    temporary: changes.temporary_with(run.during),
+    has_unseen_changes: changes.has_unseen or run.during.has_unseen,
+    outcome: run.outcome,
+  }
 }
 
 // If hush's output is kept in the project, its report of a build is a change too. That's one of the

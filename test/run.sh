@@ -75,6 +75,18 @@ for _ in $(seq "$(cat /proc/sys/fs/inotify/max_queued_events)"); do : > cache/a;
 kill -CONT $watcher
 next_build 'succeeded .* not every change was seen'
 
+# The temporary files of real tools are told from what they leave behind.
+sed -i s/three/four/ src/main.txt
+next_build 'changed the result .* after src/main.txt, src/sed'
+tail -n 1 .hush/history.jsonl | grep -q '"temporary":\["src/sed[^"]*"\]'
+python3 -c '
+import os
+os.rename("src/main.txt", "src/main.txt~")
+with open("src/main.txt", "w") as file: file.write("five")
+os.remove("src/main.txt~")'
+next_build 'changed the result'
+tail -n 1 .hush/history.jsonl | grep -q '"temporary":\["src/main.txt~"\]'
+
 echo broken > src/main.txt
 next_build failed
 echo killed > src/main.txt
