@@ -146,9 +146,8 @@ test "a grammar that changed the result is a suspect, beside the file that's gen
   })
 }
 
-// This records a known limit, which README.md gives and NOTES.md asks about. Without build 12,
-// nothing would have written the parser and set off build 13.
-test "each build is judged alone, so a file that a skipped build wrote still counts as a change" {
+// Without build 12, nothing would have written the parser and set off build 13.
+test "a grammar that's saved again during its build isn't proposed" {
   saved_twice: List<Text> = [
     "grammar/lang.y + grammar/lang.y src/parser.c = v4",
     "grammar/lang.y src/parser.c + src/parser.c = v5",
@@ -156,15 +155,25 @@ test "each build is judged alone, so a file that a skipped build wrote still cou
   with_history(grammar_edits[..11] + saved_twice, () => {
     expect_output(
       "suggest",
-      """
-        /grammar/
-          would have saved 4 builds (6s): #6, #8, #10, #12
-          trial: 10 more useless builds
+      "Nothing to propose: no safe pattern would have saved 3 more of the 13 builds recorded.",
+    )
+  })
+}
 
-        Together they would have saved 4 builds (6s) of 13 recorded.
-        To start their trials: hush try -- '/grammar/'
+test "a grammar whose edits only reach the result in the next build is a suspect" {
+  lines = [1, 2, 3].flat_map(n => {
+    List<Text>() + ["grammar/lang.y + src/parser.c = v{n}", "src/parser.c = v{n + 1}"]
+  })
+
+  with_history(lines, () => {
+    expect_output(
+      "paths",
+      """
+        important  src/parser.c (the only change in build 7)
+        suspect    grammar/lang.y (a likely cause of the change in build 7)
         """,
     )
+    expect run_command("try /grammar/").stderr.ends_with("the change in build 3: grammar/lang.y\n")
   })
 }
 
