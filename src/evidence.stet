@@ -1,6 +1,6 @@
 // The verdict on each path.
 import ./blame { Blame, blames_a_lasting_path, is_blamed, is_grounded }
-import ./facts { is_hand_edited, is_known_to_matter, led_to_useless_build, was_useless_apart }
+import ./facts { is_echo, is_hand_edited, is_known_to_matter, led_to_useless_build, was_useless_apart }
 import ./history { Build, changed_result, effect_of }
 import ./lookalikes { Lookalikes }
 import ./patterns { Pattern, any_covers }
@@ -127,16 +127,24 @@ pub spec fn escapes(path: Text, ignored: [Pattern]) -> Bool {
   every pattern in ignored { not pattern.covers(path) }
 }
 
-// Each build that changed a result has a recorded change that isn't ignored, or else an edit that
-// was made while it ran would have set off another. What a build writes itself is no help, as a
-// skipped one writes nothing.
-// - It judges each build alone. What the build before wrote counts, even if that would be skipped.
+// The build would still have been set off by a change that isn't ignored, or else an edit that was
+// made while it ran would have set off another. A skipped build writes nothing, so an echo only
+// counts if the build before would have run.
+pub spec fn would_run(ignored: [Pattern], builds: [Build], at: Int) -> Bool {
+  require 0 <= at < builds.size
+
+  builds[at].has_unseen_changes
+    or builds[at].changes.is_empty()
+    or (any path in builds[at].during { is_hand_edited(builds, path) and escapes(path, ignored) })
+    or (any path in builds[at].changes { escapes(path, ignored) and not is_echo(builds, at, path) })
+    or (at > 0
+      and (any path in builds[at].changes { escapes(path, ignored) })
+      and would_run(ignored, builds, at - 1))
+}
+
 pub spec fn loses_no_change(ignored: [Pattern], builds: [Build]) -> Bool {
   every at in 0..builds.size {
-    if changed_result(builds, at) {
-      (any path in builds[at].changes { escapes(path, ignored) })
-        or any path in builds[at].during { is_hand_edited(builds, path) and escapes(path, ignored) }
-    }
+    if changed_result(builds, at) { would_run(ignored, builds, at) }
   }
 }
 

@@ -49,6 +49,13 @@ pub spec fn is_hand_edited(builds: [Build], path: Text) -> Bool {
   times_between(builds, builds.size, path) >= times_during(builds, path)
 }
 
+// The build before passed this change on, and it isn't hand-edited, so that build may have made it.
+pub spec fn is_echo(builds: [Build], at: Int, path: Text) -> Bool {
+  builds[at].changes.has(path)
+    and not changed_just_before(builds, at, path)
+    and not is_hand_edited(builds, path)
+}
+
 // Returns the paths that are known to have changed a result, each with the position of the last
 // build that shows it.
 pub fn important_paths(builds: [Build]) -> Map<Text, Size> {

@@ -8,18 +8,23 @@ import ./samples { File, Step, builds_from, builds_of, model_is_hand_edited, wat
 // result that no edit by hand would have brought about.
 fn model_savings(builds: [Build], ignored: [Pattern]) -> List<Size> {
   rules = glob.parse_gitignore(ignored.map(pattern => pattern.text()).join("\n"))
-  var saved = List<Size>(), last_finished = builds[0].outcome
+  var saved = List<Size>(), last_finished = builds[0].outcome, never_written = List<Text>()
   for at in 1..builds.size {
     build = builds[at]
-    if build.outcome is :interrupted { continue }
-    is_skipped =
-      not build.has_unseen_changes and build.changes.all(path => rules.ignores(path, false))
-    if is_skipped and build.outcome != last_finished {
-      expect build.during.any(path => {
+    noticed = build.changes.filter(path => not rules.ignores(path, false))
+    runs = build.has_unseen_changes
+      or noticed.any(path => not never_written.has(path))
+      or build.during.any(path => {
         model_is_hand_edited(builds, path) and not rules.ignores(path, false)
       })
-    }
 
+    generated = build.during.filter(path => not model_is_hand_edited(builds, path))
+    never_written.retain(path => build.outcome is :interrupted and build.changes.has(path))
+    never_written = if runs { [] } else { never_written + generated }
+    if build.outcome is :interrupted { continue }
+
+    expect runs or build.outcome == last_finished
+    is_skipped = not build.has_unseen_changes and noticed.is_empty()
     if is_skipped and build.outcome is :succeeded(_) and build.outcome == builds[at - 1].outcome {
       saved.push(at)
     }
