@@ -1,9 +1,9 @@
 # Notes
 
 ## Open questions
-- **Should rule 8 follow a change through the builds that would have been skipped?** Today each build is judged alone, so the rule can fail where a skipped build wrote the file that set off the next (README.md has the case). To mend that, a path that isn't hand-edited and was passed on from the build before would stop being firm, and the blame would go back to what set that one off. That changes the agreed rule for firm suspects, and would suspect more innocent paths, so it's left for the owner.
+- **Is rule 8 worth the swap files that it suspects?** Taken to be, as it has to hold. A source that's saved during a useless build looks just like a file that the build wrote, so what set that build off is a suspect until the source counts as hand-edited. The alternative is to judge each build alone, which can get a grammar ignored.
 - **Does rule 4 cover a useless build?** Taken to, as that's safer: a path that has only changed along with important ones isn't harmless, even if one of those builds changed nothing. Suspects don't count as important here.
-- **Which changes "set a build off"?** Taken to be all that `hush history` lists after "after". That includes ignored changes, an interrupted build's, and what changed during the build before. So a generated file is firm for the build that follows its writing.
+- **Which changes "set a build off"?** Taken to be all that `hush history` lists after "after". That includes ignored changes, an interrupted build's, and what changed during the build before. So a generated file is firm for the build that follows its writing, though it's an echo there.
 - **Does "what's refused today stays refused" apply to one pattern, or to a list?** Taken to be a list. A pattern that was only unsafe together with an earlier one resumes its trial if that one is withdrawn.
 - **Should the user be able to strike a build from the record?** One flaky build can mark an innocent path as important for as long as the history is kept.
 
@@ -39,6 +39,7 @@
 - In choosing suspects, any useless build clears a path, even one that an important path also led to. That alone doesn't make the path harmless.
 - A path that changed while that build ran can be a suspect too, if its suffix has an important path, or changes between builds at least as often as during them.
 - If none of those suspects is firm, the changes that set the build off are ranked by themselves in the same order, and the likeliest are added.
+- If only some of a build's firm suspects are echoes, patterns can't hide all the others. If they all are, the suspects that are added are the earlier build's changes, apart from its temporary files and its own echoes. If that leaves none, its echoes are added and the search goes on. It stops at a build that changed a result, or whose changes weren't all seen.
 - A path is temporary if it appeared and was gone again between the start of one build and the end of the next, like sed's or vim's. Suspects are also chosen as if those hadn't changed, and patterns can't hide all of these either.
 - In telling whether a path is hand-edited, failed and interrupted builds count too. A path that's already waiting for a build isn't counted as changing between builds again, since the history can't show that it did.
 - A path looks harmless if three harmless paths share its folder and suffix, or if its suffix is harmless in three folders, and none of that group is important or a suspect. Folders whose names have a digit or are all hexadecimal count as the same.
@@ -46,7 +47,7 @@
 
 ### Trials
 - A trial lasts 10 useless builds, or 20 if the pattern covers any path that hasn't been shown to be harmless.
-- The user may try any pattern, unless it covers an important path, or would with the earlier ones cover all the firm suspects for a changed result, or all the suspects that it had before any were added. The message lists the firm ones if they're all covered, and otherwise those others. The same test withdraws a pattern later, for as long as it holds.
+- The user may try any pattern, unless it covers an important path, or would with the earlier ones cover all the firm suspects for a changed result, or all the suspects that it had before any were added, or all of a group that was added for temporary files or echoes. The message lists the first of those groups that's covered. The same test withdraws a pattern later, for as long as it holds.
 - When a pattern is dropped, the changes that it was holding back are built.
 
 ### Exit codes

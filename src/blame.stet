@@ -1,12 +1,15 @@
 // Picks the likeliest causes of each changed result. This is a judgment, where facts.stet has
 // what's certain, so later builds can revise it.
-import ./facts { is_hand_edited }
-import ./history { Build, changed_result, effect_of }
+part proofs/blame
+
+import ./facts { is_echo, is_hand_edited }
+import ./history { Build, changed_result, effect_of, has_unknown_cause }
 import ./lookalikes { Kind, Lookalikes, kind_of }
 
 // The build at this position changed a result, most likely because of one of these paths, so they
 // mustn't all be ignored. A build has a Blame for its firm suspects, and then another for its
 // likeliest causes, if those differ. If it had temporary files, it has the same again without them.
+// And if some firm suspects are echoes, it has those that trace them back.
 pub data Blame { at: Size, suspects: List<Text> }
 
 // The path is among those that set the build off, or it's hand-edited and changed while that ran.
@@ -23,11 +26,45 @@ pub spec fn is_blamed(blames: [Blame], builds: [Build], at: Int) -> Bool {
   }
 }
 
-// The build did change a result, and there are suspects, which each changed before it or while it
-// ran.
+// The build did change a result, and there are suspects. They each changed before it or while it
+// ran, or else they set off an earlier build, and no result has changed from that one to this.
 pub spec fn is_grounded(blame: Blame, builds: [Build]) -> Bool {
-  changed_result(builds, blame.at) and blame.suspects.size > 0 and every path in blame.suspects {
-    builds[blame.at].changes.has(path) or builds[blame.at].during.has(path)
+  changed_result(builds, blame.at) and blame.suspects.size > 0 and any from in 0..=blame.at {
+    (every between in from..blame.at { not changed_result(builds, between) })
+      and every path in blame.suspects {
+        builds[from].changes.has(path) or (from == blame.at and builds[from].during.has(path))
+      }
+  }
+}
+
+// Some Blame's suspects all set the build off.
+spec fn is_link(blames: [Blame], builds: [Build], at: Int) -> Bool {
+  any blame in blames {
+    every path in blame.suspects { builds[at].changes.has(path) }
+  }
+}
+
+// Nothing could prevent the build, or else some Blame's suspects are all firm for it and not
+// echoes.
+spec fn is_origin(blames: [Blame], builds: [Build], at: Int) -> Bool {
+  has_unknown_cause(builds[at]) or any blame in blames {
+    every path in blame.suspects { is_firm(builds, at, path) and not is_echo(builds, at, path) }
+  }
+}
+
+// The Blames lead back from the build, through each one before it, to an origin.
+pub spec fn is_traced(blames: [Blame], builds: [Build], at: Int) -> Bool {
+  0 <= at < builds.size and any first in 0..=at {
+    is_origin(blames, builds, first)
+      and every next in first + 1..=at { is_link(blames, builds, next) }
+  }
+}
+
+// The same, though they may stop at an earlier changed result, which is traced in its turn.
+spec fn is_traced_a_stage(blames: [Blame], builds: [Build], at: Int) -> Bool {
+  0 <= at < builds.size and any first in 0..=at {
+    (is_origin(blames, builds, first) or (first < at and changed_result(builds, first)))
+      and every next in first + 1..=at { is_link(blames, builds, next) }
   }
 }
 
@@ -48,6 +85,11 @@ pub fn assign(builds: [Build], important: Map<Text, Size>, cleared: Map<Text, In
   }
 
   claim every blame in result { is_grounded(blame, builds) }
+  claim every at in 0..builds.size {
+    if changed_result(builds, at) { is_traced(result, builds, at) }
+  } by {
+    stages_join(result, builds, builds.size)
+  }
 
   judge = Judge {
     records: Records.of(builds, important.keys()),
@@ -66,9 +108,14 @@ pub fn assign(builds: [Build], important: Map<Text, Size>, cleared: Map<Text, In
     }
 
     invariant every blame in blames { is_grounded(blame, builds) }
+    invariant every done in 0..at {
+      if changed_result(builds, done) { is_traced_a_stage(blames, builds, done) }
+    }
 
     if effect_of(builds, at) is not :changed { continue }
-    blames.append(judge.blame(builds, at, Set()))
+    spec earlier = blames
+    found = judge.blame(builds, at, Set())
+    blames.extend(found)
 
     // A temporary file's name is often new, so it looks likelier than the source that it stood in
     // for. It stays a suspect, since a file that's renamed over and then removed looks temporary
@@ -76,6 +123,13 @@ pub fn assign(builds: [Build], important: Map<Text, Size>, cleared: Map<Text, In
     temporary = Set.of(build.temporary)
     if not temporary.is_empty() and build.changes.any(path => not temporary.has(path)) {
       blames.append(judge.blame(builds, at, temporary))
+    }
+
+    proof more_blames_keep_a_stage(found, blames, builds, at)
+    prove every done in 0..at {
+      if changed_result(builds, done) { is_traced_a_stage(blames, builds, done) }
+    } by {
+      more_blames_keep_a_stage(earlier, blames, builds, done)
     }
   }
 
@@ -97,9 +151,12 @@ fn Judge.blame(self, builds: [Build], at: Size, left_out: Set<Text>) -> List<Bla
   proved require any path in builds[at].changes { not left_out.has(path) }
   proved require every path: Text { @generated.has(path) == not is_hand_edited(builds, path) }
   claim is_blamed(result, builds, at)
-  claim every blame in result {
-    is_grounded(blame, builds) and every path in blame.suspects { not left_out.has(path) }
+  claim any blame in result {
+    blame.at == at and every path in blame.suspects { not left_out.has(path) }
   }
+
+  claim every blame in result { is_grounded(blame, builds) }
+  claim is_traced_a_stage(result, builds, at)
 
   build = builds[at]
   suspects = @likeliest_of(@records.possible_causes(build).filter(path => not left_out.has(path)))
@@ -111,7 +168,64 @@ fn Judge.blame(self, builds: [Build], at: Size, left_out: Set<Text>) -> List<Bla
 
   var blames: List<Blame> = [Blame { at, suspects: firm }]
   if suspects != firm { blames.push(Blame { at, suspects }) }
+  blames + @trace_back(builds, at, firm)
+}
+
+// An echo might never have been written if the build before had been skipped. So this returns
+// Blames that go back from the firm suspects, one build at a time, to some changes that aren't
+// echoes.
+fn Judge.trace_back(self, builds: [Build], at: Size, firm: [Text]) -> List<Blame> {
+  proved require changed_result(builds, at) and firm.size > 0
+  proved require every path in firm { is_firm(builds, at, path) }
+  proved require every path: Text { @generated.has(path) == not is_hand_edited(builds, path) }
+  claim every blame in result { is_grounded(blame, builds) }
+  claim is_traced_a_stage([Blame { at, suspects: firm }] + result, builds, at)
+
+  own = @without_echoes(builds, at, firm)
+  if own == firm { return [] }
+  if not own.is_empty() { return [Blame { at, suspects: own }] }
+
+  var blames = List<Blame>()
+  for from in reverse 0..at {
+    invariant every between in from..at { not changed_result(builds, between) }
+    invariant every next in from..at { is_link(blames, builds, next) }
+    invariant every blame in blames { is_grounded(blame, builds) }
+    invariant from > 0
+
+    // Such a build runs whatever is ignored, or has suspects of its own.
+    build = builds[from]
+    if build.has_unseen_changes or build.changes.is_empty() { break }
+    if effect_of(builds, from) is :changed { break }
+
+    causes = lasting_changes(build)
+    origins = @without_echoes(builds, from, causes)
+    if not origins.is_empty() { return blames + [Blame { at, suspects: origins }] }
+    blames.push(Blame { at, suspects: causes })
+  }
+
   blames
+}
+
+fn Judge.without_echoes(self, builds: [Build], at: Size, paths: [Text]) -> List<Text> {
+  require at < builds.size
+  proved require every path: Text { @generated.has(path) == not is_hand_edited(builds, path) }
+  proved require every path in paths { is_firm(builds, at, path) }
+  claim every path: Text {
+    result.has(path) == (paths.has(path) and not is_echo(builds, at, path))
+  }
+
+  fresh = facts.changes_just_before(builds, at)
+  paths.filter(path => fresh.has(path) or not @generated.has(path))
+}
+
+// Returns the build's changes apart from temporary files, unless there's nothing else.
+fn lasting_changes(build: Build) -> List<Text> {
+  claim every path in result { build.changes.has(path) }
+  claim result.is_empty() == build.changes.is_empty()
+
+  temporary = Set.of(build.temporary)
+  lasting = build.changes.filter(path => not temporary.has(path))
+  if lasting.is_empty() { build.changes } else { lasting }
 }
 
 // Returns the paths that are known to matter, or else those with nothing to say for them, or else

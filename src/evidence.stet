@@ -1,7 +1,11 @@
 // The verdict on each path.
-import ./blame { Blame, blames_a_lasting_path, is_blamed, is_grounded }
-import ./facts { is_echo, is_hand_edited, is_known_to_matter, led_to_useless_build, was_useless_apart }
-import ./history { Build, changed_result, effect_of }
+part proofs/evidence
+
+import ./blame { Blame, blames_a_lasting_path, is_blamed, is_grounded, is_traced }
+import ./facts {
+  is_echo, is_hand_edited, is_known_to_matter, led_to_useless_build, was_useless_apart,
+}
+import ./history { Build, changed_result, effect_of, has_unknown_cause }
 import ./lookalikes { Lookalikes }
 import ./patterns { Pattern, any_covers }
 
@@ -37,6 +41,10 @@ pub fn Evidence.of(builds: [Build]) -> Evidence {
     if changed_result(builds, at) {
       is_blamed(result.blames, builds, at) and blames_a_lasting_path(result.blames, builds, at)
     }
+  }
+
+  claim every at in 0..builds.size {
+    if changed_result(builds, at) { is_traced(result.blames, builds, at) }
   }
 
   claim every each in result.blames { is_grounded(each, builds) }
@@ -127,19 +135,23 @@ pub spec fn escapes(path: Text, ignored: [Pattern]) -> Bool {
   every pattern in ignored { not pattern.covers(path) }
 }
 
-// The build would still have been set off by a change that isn't ignored, or else an edit that was
-// made while it ran would have set off another. A skipped build writes nothing, so an echo only
-// counts if the build before would have run.
-pub spec fn would_run(ignored: [Pattern], builds: [Build], at: Int) -> Bool {
-  require 0 <= at < builds.size
-
-  builds[at].has_unseen_changes
-    or builds[at].changes.is_empty()
-    or (any path in builds[at].during { is_hand_edited(builds, path) and escapes(path, ignored) })
+// Whatever became of the builds before it, this one would have been set off, or else an edit that
+// was made while it ran would have set off another. An echo is no help, as a skipped build writes
+// nothing.
+spec fn runs_anyway(ignored: [Pattern], builds: [Build], at: Int) -> Bool {
+  has_unknown_cause(builds[at])
     or (any path in builds[at].changes { escapes(path, ignored) and not is_echo(builds, at, path) })
-    or (at > 0
-      and (any path in builds[at].changes { escapes(path, ignored) })
-      and would_run(ignored, builds, at - 1))
+    or any path in builds[at].during { is_hand_edited(builds, path) and escapes(path, ignored) }
+}
+
+// The build runs anyway, or ends a row of builds that begins with one that does, and in which each
+// of the others has a change that isn't ignored.
+spec fn would_run(ignored: [Pattern], builds: [Build], at: Int) -> Bool {
+  0 <= at < builds.size and any first in 0..=at {
+    runs_anyway(ignored, builds, first) and every next in first + 1..=at {
+      any path in builds[next].changes { escapes(path, ignored) }
+    }
+  }
 }
 
 pub spec fn loses_no_change(ignored: [Pattern], builds: [Build]) -> Bool {

@@ -83,6 +83,26 @@ test "with no firm suspect, just the likeliest of the changes that set the build
   expect verdicts(start + ["g.y x.swp + p.c = v3"]) == "g.y:suspect p.c:important x.swp:harmless"
 }
 
+test "an echo's blame goes back through each build that passed it on" {
+  expect verdicts(["g.y + g.i = v1", "g.i + p.c = v1", "p.c = v2"])
+    == "g.i:suspect g.y:suspect p.c:important"
+  expect verdicts(["g.y + p.c = v1", "p.c = stops", "p.c x.swp = v2", "x.swp = v2"])
+    == "g.y:suspect p.c:suspect x.swp:harmless"
+}
+
+test "it stops at a build that has suspects of its own, or would have run anyway" {
+  expect verdicts(["x.swp = v1", "g.y x.swp + p.c = v2", "p.c = v3"])
+    == "g.y:suspect p.c:important x.swp:harmless"
+  expect verdicts(["x.swp = v1", "? x.swp + p.c = v1", "p.c = v2"])
+    == "p.c:important x.swp:harmless"
+}
+
+test "a hand-edited source that's saved during a useless build is no echo" {
+  lines: List<Text> = ["x.swp + a.c = v1", "a.c = v2"]
+  expect verdicts(lines) == "a.c:important x.swp:suspect"
+  expect verdicts(lines + ["a.c = v3"]) == "a.c:important x.swp:harmless"
+}
+
 // Says why the last of the patterns is refused, when the others are in use.
 fn refusal(lines: [Text], suffixes: [Text]) -> Objection? {
   all = suffixes.map(suffix => Pattern.suffix(suffix))
@@ -102,6 +122,10 @@ test "nor can they hide all the likeliest causes, where those aren't firm" {
   lines: List<Text> = ["a.h g.y = v1", "g.y + p.h = v2"]
   expect refusal(lines, [".y"]) == hiding(2, ["g.y"])
   expect refusal(lines, [".h"]) == hiding(2, ["p.h"])
+}
+
+test "nor can they leave only echoes, though those are firm" {
+  expect refusal(["x.swp + p.c = v1", "a.h p.c = v2"], [".h"]) == hiding(2, ["a.h"])
 }
 
 test "failed and interrupted builds leave a path untested" {

@@ -151,7 +151,8 @@ pub fn mostly_changed_during_builds(builds: [Build]) -> Set<Text> {
   Set.of(during.keys())
 }
 
-fn changes_just_before(builds: [Build], at: Size) -> Set<Text> {
+// Returns the build's changes that the one before it didn't pass on.
+pub fn changes_just_before(builds: [Build], at: Size) -> Set<Text> {
   require at < builds.size
   claim every path: Text { result.has(path) == changed_just_before(builds, at, path) }
 

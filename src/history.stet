@@ -23,6 +23,11 @@ pub data Build {
 
 pub Build is Json { is_saved = true }
 
+// It isn't known what set the build off, so no pattern would have prevented it.
+pub spec fn has_unknown_cause(build: Build) -> Bool {
+  build.has_unseen_changes or build.changes.is_empty()
+}
+
 pub type Effect =
   | useless  // It gave the same results as the build before it.
   | changed  // It gave other results, or it broke or mended the build.

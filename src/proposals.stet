@@ -1,6 +1,9 @@
 // Turns what the search finds into proposals, each vetted, and with savings that come from a
 // replay.
-import ./evidence { Evidence, is_recorded, leaves_a_suspect, loses_no_change, recorded_paths }
+import ./evidence {
+  Evidence, a_suspect_sets_off_each_change, is_recorded, leaves_a_suspect, loses_no_change,
+  recorded_paths,
+}
 import ./facts { is_known_to_matter }
 import ./history { Build }
 import ./patterns { Pattern }
@@ -78,6 +81,7 @@ pub fn advise(builds: [Build], on_disk: [Text], in_use: [Pattern]) -> Advice {
   evidence = Evidence.of(builds)
   known = known_paths(builds, on_disk)
   chosen = vetted(search.find(builds, evidence, known, in_use), evidence, known, in_use)
+  proof a_suspect_sets_off_each_change(in_use + chosen, evidence.blames, builds)
   total = replay(builds, in_use + chosen)
   var proposals = List<Proposal>()
   for done, pattern in chosen {

@@ -2,7 +2,10 @@
 // from the history, so a pattern that has passed still answers to later evidence.
 import io
 import json { Json }
-import ./evidence { Evidence, Objection, leaves_a_suspect, loses_no_change }
+import ./evidence {
+  Evidence, Objection, a_suspect_sets_off_each_change, every_build_runs_if_nothing_is_ignored,
+  leaves_a_suspect, loses_no_change,
+}
 import ./facts { is_known_to_matter }
 import ./history { Build, effect_of, was_useless }
 import ./patterns { Pattern }
@@ -83,11 +86,20 @@ pub fn standings(trials: [Trial], builds: [Build]) -> List<Standing> {
     }
   }
 
-  if trials.is_empty() { return [] }
+  if trials.is_empty() {
+    prove every ignored: List<Pattern> {
+      if ignored.is_empty() { loses_no_change(ignored, builds) }
+    } by {
+      every_build_runs_if_nothing_is_ignored(ignored, builds, builds.size)
+    }
+
+    return []
+  }
+
   evidence = Evidence.of(builds)
   var found = List<Standing>(), in_use = List<Pattern>()
   for done, trial in trials {
-    invariant loses_no_change(in_use, builds) and leaves_a_suspect(in_use, evidence.blames)
+    invariant leaves_a_suspect(in_use, evidence.blames)
     invariant found.size == done and every i in 0..done {
       if found[i] is not :refuted(_) { in_use.has(trials[i].pattern) }
     }
@@ -99,6 +111,13 @@ pub fn standings(trials: [Trial], builds: [Build]) -> List<Standing> {
       seen = trial.progress(builds)
       found.push(if seen >= trial.length { :passed } else { :on_trial(seen) })
     }
+  }
+
+  prove every ignored: List<Pattern> {
+    if none_is_refuted(ignored, trials, found) { loses_no_change(ignored, builds) }
+  } by {
+    prove leaves_a_suspect(ignored, evidence.blames)
+    a_suspect_sets_off_each_change(ignored, evidence.blames, builds)
   }
 
   found
