@@ -5,7 +5,11 @@
 - **Does rule 4 cover a useless build?** Taken to, as that's safer: a path that has only changed along with important ones isn't harmless, even if one of those builds changed nothing. Suspects don't count as important here.
 - **Which changes "set a build off"?** Taken to be all that `hush history` lists after "after". That includes ignored changes, an interrupted build's, and what changed during the build before. So a generated file is firm for the build that follows its writing, though it's an echo there.
 - **Does "what's refused today stays refused" apply to one pattern, or to a list?** Taken to be a list. A pattern that was only unsafe together with an earlier one resumes its trial if that one is withdrawn.
-- **Should the user be able to strike a build from the record?** One flaky build can mark an innocent path as important for as long as the history is kept.
+- **Should the user be able to strike a build from the record?** One flaky build, or a compiler that's killed for lack of memory, can mark an innocent path as important for as long as the history is kept.
+- **Should links among the results be followed further?** A link to a folder, or to a file outside the project, counts only by its text. If the real output is behind one, every build looks useless and `/src/` is proposed. Following them would take in links like `out/source -> ..`, and need leave to read anywhere.
+- **Should an edit that's saved during an echo wait as echoes do?** Today it does, for up to an hour, unless something then changes between builds. The alternative is to build at once for a hand-edited path.
+- **Should an interrupted build be tried again?** Today its changes wait for the next change that isn't ignored. Trying again would keep rule 6 better, but could repeat a build that someone killed on purpose.
+- **Should ignored changes sometimes be built alone?** Today a pattern that hides a real cause stays in effect if an important source takes the blame each time. Building them alone now and then would find that out, and cost some of the savings.
 
 ## Rules that must always hold
 1. No pattern that's proposed to me, or that's in effect, covers a path known to have changed a result.
@@ -27,7 +31,7 @@
 - SIGINT, SIGTERM and SIGHUP stop the build and all that it started, with 2 s to clean up. A build that ends by itself may leave a server running. It gets no input.
 
 ### Outcomes
-- Results are compared by names, contents and whether they're executable, and not by times. A link counts by its text, and by its file if that's in the project. What the build prints isn't a result.
+- Results are compared by names, contents and whether they're executable, and not by times. A link inside a result counts by its text, and by its file if that's in the project. What the build prints isn't a result.
 - A build that exits with 0 and leaves a named result missing has failed.
 - A build is interrupted if it's killed, can't start or has results that can't be read. It isn't tried again until the next change, and its changes pass to that build. If a watcher's first build can't start, the watcher exits.
 - Breaking the build and mending it both change the result. A failure after a failure proves nothing.
