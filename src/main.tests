@@ -805,6 +805,44 @@ test "an edit just after a build isn't taken for its echo" {
   })
 }
 
+// Changes these files while the next build runs, and returns a tenth of a second after the watcher
+// has finished with it. The build has to begin after this delay, give or take the disk's own time.
+fn expect_build(delay: Duration, during: Str = "") {
+  due = Clock.now() + delay
+  wait(delay + 1s)
+  for path in during.words() { write_file(path, "changed") }
+  wait(1.1s)
+  build = saved_builds().last() else panic("the first build is over")
+  expect due - 20ms <= build.started <= due + 20ms
+  wait(build.started + 2.2s - Clock.now())
+}
+
+// Saves these files, and expects a build once the folder has settled.
+fn expect_build_of(saved: Str, during: Str = "") {
+  for path in saved.words() { write_file(path, "changed") }
+  expect_build(200ms, during)
+}
+
+// The last build's changes have to wait this long from its end.
+fn expect_build_after(delay: Duration, during: Str = "") { expect_build(delay - 100ms, during) }
+
+test "saves that each come during the last one's build don't wait as echoes" {
+  with_watcher(_ => {
+    expect_build_of("src/a.c", during: "src/a.c")
+    for _ in 0..4 { expect_build_after(200ms, during: "src/a.c") }
+    expect_build_after(200ms)
+  })
+}
+
+test "a source that's saved during a log's fourth echo doesn't wait for the fifth" {
+  with_watcher(_ => {
+    expect_build_of("src/a.c", during: "build.log")
+    for delay in [200ms, 1s, 4s] { expect_build_after(delay, during: "build.log") }
+    expect_build_after(16s, during: "build.log src/a.c")
+    for delay in [200ms, 200ms, 1s, 4s] { expect_build_after(delay, during: "build.log") }
+  })
+}
+
 table Source | path: Str {
   code       | "src/a.c"
   grammar    | "src/lang.y"
