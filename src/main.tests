@@ -843,6 +843,111 @@ test "a source that's saved during a log's fourth echo doesn't wait for the fift
   })
 }
 
+table Written | path: Str {
+  code        | "src/a.c"
+  other_code  | "src/b.c"
+  log         | "build.log"
+  ignored     | "cache/1"
+}
+
+// Some builds in a row, during each of which the same files change. `saved` changes before them.
+data Stretch { saved: Written?, during: Written, also_during: Written?, builds: Repeats }
+type Repeats = Int where 1 <= it <= 12
+type Stretches = List<Stretch> where it.size <= 5
+
+// How long the next build has to wait, worked out from what the user did and not from the history.
+type Pace {
+  between: Map<Written, Int> = Map(),
+  during: Map<Written, Int> = Map(),
+  waiting: Set<Written> = Set(),
+  echoes: Int = 0,  // how many builds in a row nothing but echoes have set off
+}
+
+fn Pace.is_prompt(self, file: Written) -> Bool {
+  file is not :ignored and (@during.get(file) else 0) <= 10 * (@between.get(file) else 0)
+}
+
+fn Pace.expect_next_build(edit self, saved: Written?, during: Set<Written>) {
+  paths = during.map(file => file.path).join(" ")
+  if saved is some(file) {
+    if not @waiting.has(file) { @between.increment(file) }
+    @echoes = 0
+    expect_build_of(file.path, paths)
+  } else if @waiting.any(file => @is_prompt(file)) {
+    @echoes = 0
+    expect_build_after(200ms, paths)
+  } else {
+    expect_build_after([200ms, 1s, 4s, 16s, 64s, 256s, 1024s].get(@echoes) else 1h, paths)
+    @echoes += 1
+  }
+
+  for file in during { @during.increment(file) }
+  @waiting = during
+}
+
+test "each build waits the settling time if a change is prompt, and else as an echo" (
+  stretches: Stretches,
+) {
+  set_time_limit(120s)
+  with_watcher(_ => {
+    pass_trial()
+    var pace = Pace {}
+    for stretch in stretches {
+      during = Set.of([stretch.during, stretch.also_during else stretch.during])
+      var saved = stretch.saved
+      for _ in 0..stretch.builds {
+        if saved == :ignored {
+          write_file("cache/1", "changed")
+          saved = none
+        }
+
+        // Something that isn't ignored has to set the build off.
+        if saved is none and pace.waiting.all(file => file is :ignored) { saved = :code }
+        pace.expect_next_build(saved.take(), during)
+      }
+    }
+  })
+}
+
+test "one save between builds allows ten during them, and the eleventh waits as an echo" {
+  with_watcher(_ => {
+    expect_build_of("src/a.c", during: "src/a.c")
+    for delay in List.filled(10, 200ms) + [200ms, 1s, 4s] {
+      expect_build_after(delay, during: "src/a.c")
+    }
+  })
+}
+
+test "a save that a pattern held back doesn't wait for an echo once the pattern is dropped" {
+  with_watcher(_ => {
+    pass_trial()
+    expect_build_of("src/a.c", during: "build.log")
+    for delay in [200ms, 1s, 4s] { expect_build_after(delay, during: "build.log") }
+    expect_build_after(16s, during: "build.log cache/1")
+    expect run_command("drop /cache/").exit_code == 0
+    expect_build(0s)
+  })
+}
+
+// The report of a quiet build looks, in the history, like a save of the log between builds.
+test "a build that prints only now and then doesn't make hush's own log prompt" {
+  with_watcher(process => {
+    write_file("src/a.c", "changed")
+    for number, delay in [200ms, 200ms, 1s, 4s, 16s, 64s] {
+      wait(delay + 1s)
+      if number % 2 == 1 { write_file("hush.log", "{process.stderr()}compiling\n") }
+      expect saved_builds().size == number + 1
+      deadline = Clock.now() + 1.2s
+      while not process.stderr().contains("build {number + 2} was useless") {
+        expect Clock.now() < deadline
+        wait(20ms)
+      }
+
+      write_file("hush.log", process.stderr())
+    }
+  })
+}
+
 table Source | path: Str {
   code       | "src/a.c"
   grammar    | "src/lang.y"
