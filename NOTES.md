@@ -1,13 +1,13 @@
 # Notes
 
 ## Open questions
+- **Can a file that holds hush's own report be prompt?** Taken to be never, even if the build prints to it too. The history shows each report as a change between builds, so a build that prints only now and then would keep its log prompt for ever, against rule 10.
 - **Is rule 8 worth the swap files that it suspects?** Taken to be, as it has to hold. A source that's saved during a useless build looks just like a file that the build wrote, so what set that build off is a suspect until the source counts as hand-edited. The alternative is to judge each build alone, which can get a grammar ignored.
 - **Does rule 4 cover a useless build?** Taken to, as that's safer: a path that has only changed along with important ones isn't harmless, even if one of those builds changed nothing. Suspects don't count as important here.
 - **Which changes "set a build off"?** Taken to be all that `hush history` lists after "after". That includes ignored changes, an interrupted build's, and what changed during the build before. So a generated file is firm for the build that follows its writing, though it's an echo there.
 - **Does "what's refused today stays refused" apply to one pattern, or to a list?** Taken to be a list. A pattern that was only unsafe together with an earlier one resumes its trial if that one is withdrawn.
 - **Should the user be able to strike a build from the record?** One flaky build, or a compiler that's killed for lack of memory, can mark an innocent path as important for as long as the history is kept.
 - **Should links among the results be followed further?** A link to a folder, or to a file outside the project, counts only by its text. If the real output is behind one, every build looks useless and `/src/` is proposed. Following them would take in links like `out/source -> ..`, and need leave to read anywhere.
-- **Should an edit that's saved during an echo wait as echoes do?** Today it does, for up to an hour, unless something then changes between builds. The alternative is to build at once for a hand-edited path.
 - **Should an interrupted build be tried again?** Today its changes wait for the next change that isn't ignored. Trying again would keep rule 6 better, but could repeat a build that someone killed on purpose.
 - **Should ignored changes sometimes be built alone?** Today a pattern that hides a real cause stays in effect if an important source takes the blame each time. Building them alone now and then would find that out, and cost some of the savings.
 
@@ -20,12 +20,14 @@
 6. Every change that I haven't chosen to ignore gets built, even one that I make in the middle of a build.
 7. A crash or a power cut loses no build that was reported as recorded.
 8. The patterns that are proposed or in effect would never have skipped a build that changed a result, unless they leave uncovered a hand-edited path that changed while it ran.
+9. A prompt change never waits as an echo.
+10. Left alone, a build that writes in the project while it runs always slows down in the end.
 
 ## Other rules
 ### Watching
 - Everything below the current folder is watched, .git included, apart from the results and .hush. Links aren't followed. So a result that's named through one is still watched where it really is, unless the link is part of `$PWD`.
 - A build starts once the folder has been quiet for `--settle` (200 ms), or after ten times that if it never is.
-- A change during a build doesn't stop it, and gets a build afterward. If builds keep setting each other off, they wait 1 s, 4 s, 16 s and so on up to an hour, until something changes between builds. hush's own report of a build counts among its echoes, if that's redirected or piped to a file in the project.
+- A change during a build doesn't stop it, and gets a build afterward. hush's own report of a build counts among its echoes, if that's redirected or piped to a file in the project.
 - The first build after a start, and one for which the kernel lost events, is only something to compare the next with.
 - Only one watcher runs in a folder. Once a build has succeeded, another command or other results are refused, unless `--same-build` is given.
 - SIGINT, SIGTERM and SIGHUP stop the build and all that it started, with 2 s to clean up. A build that ends by itself may leave a server running. It gets no input.
@@ -45,14 +47,14 @@
 - If none of those suspects is firm, the changes that set the build off are ranked by themselves in the same order, and the likeliest are added.
 - If only some of a build's firm suspects are echoes, patterns can't hide all the others. If they all are, the suspects that are added are the earlier build's changes, apart from its temporary files and its own echoes. If that leaves none, its echoes are added and the search goes on. It stops at a build that changed a result, or whose changes weren't all seen.
 - A path is temporary if it appeared and was gone again between the start of one build and the end of the next, like sed's or vim's. Suspects are also chosen as if those hadn't changed, and patterns can't hide all of these either.
-- In telling whether a path is hand-edited, failed and interrupted builds count too. A path that's already waiting for a build isn't counted as changing between builds again, since the history can't show that it did.
+- In telling whether a path is hand-edited or prompt, failed and interrupted builds count too. A path that's already waiting for a build isn't counted as changing between builds again, since the history can't show that it did.
 - A path looks harmless if three harmless paths share its folder and suffix, or if its suffix is harmless in three folders, and none of that group is important or a suspect. Folders whose names have a digit or are all hexadecimal count as the same.
 - At most ten patterns are proposed at once, and each has to be needed for three saved builds. Single files aren't proposed, and nor is a name that would need escapes.
 
 ### Trials
 - A trial lasts 10 useless builds, or 20 if the pattern covers any path that hasn't been shown to be harmless.
 - The user may try any pattern, unless it covers an important path, or would with the earlier ones cover all the firm suspects for a changed result, or all the suspects that it had before any were added, or all of a group that was added for temporary files or echoes. The message lists the first of those groups that's covered. The same test withdraws a pattern later, for as long as it holds.
-- When a pattern is dropped, the changes that it was holding back are built.
+- When a pattern is dropped, the changes that it was holding back are built. If echoes are waiting, that's along with them, unless one of those changes is now prompt.
 
 ### Exit codes
 - A mistake in the command line or in a pattern exits with 2, and any other failure with 1. A damaged file in .hush is reported, and never replaced unasked, except for a history's torn last line.

@@ -49,6 +49,11 @@ pub spec fn is_hand_edited(builds: [Build], path: Text) -> Bool {
   times_between(builds, builds.size, path) >= times_during(builds, path)
 }
 
+// A change to the path during a build is prompt, unless it's ignored or is hush's own report.
+pub spec fn may_be_prompt(builds: [Build], path: Text) -> Bool {
+  times_during(builds, path) <= 10 * times_between(builds, builds.size, path)
+}
+
 // The build before passed this change on, and it isn't hand-edited, so that build may have made it.
 pub spec fn is_echo(builds: [Build], at: Int, path: Text) -> Bool {
   builds[at].changes.has(path)
@@ -119,6 +124,29 @@ pub fn cleared_apart(builds: [Build], important: Map<Text, Size>) -> Set<Text> {
 pub fn mostly_changed_during_builds(builds: [Build]) -> Set<Text> {
   claim every path: Text { result.has(path) == not is_hand_edited(builds, path) }
 
+  changed_more_during_builds(builds, 1)
+}
+
+// One save between builds allows this many during them.
+const prompt_changes_per_save = 10
+
+// Returns those of the paths whose changes may be prompt.
+pub fn prompt_among(paths: Set<Text>, builds: [Build]) -> Set<Text> {
+  claim every path: Text {
+    result.has(path) == (paths.has(path) and may_be_prompt(builds, path))
+  }
+
+  if paths.is_empty() { return Set() }
+  paths.difference(changed_more_during_builds(builds, prompt_changes_per_save))
+}
+
+// Returns the paths that have changed during builds over `factor` times as often as between them.
+fn changed_more_during_builds(builds: [Build], factor: Size) -> Set<Text> {
+  claim every path: Text {
+    result.has(path)
+      == (times_during(builds, path) > factor * times_between(builds, builds.size, path))
+  }
+
   // Only the paths that have changed during a build are counted, as there are far fewer of them.
   var during = Map<Text, Int>(), between = Map<Text, Int>()
   for at, build in builds {
@@ -147,7 +175,7 @@ pub fn mostly_changed_during_builds(builds: [Build]) -> Set<Text> {
     }
   }
 
-  during.retain((path, count) => count > (between.get(path) else 0))
+  during.retain((path, count) => count > factor * (between.get(path) else 0))
   Set.of(during.keys())
 }
 

@@ -38,6 +38,19 @@ test "a restart passes no changes on, so the next one is new" {
   expect generated(["x + a = stops", "? = stops", "a ? = v1"]) == ""
 }
 
+fn prompt(lines: [Text]) -> Text {
+  builds = builds_of(lines)
+  prompt_among(Set.of(builds[builds.size - 1].during), builds).keys().join(" ")
+}
+
+test "each change to a path between builds allows it ten during them, and none allows none" {
+  expect prompt(["a.c + a.c b.c = v1"]) == "a.c"
+  expect prompt(List.filled(10, "a + a = v1")) == "a"
+    and prompt(List.filled(11, "a + a = v1")) == ""
+  expect prompt(["a = fails"] + List.filled(20, "a + a = v1")) == "a"
+  expect prompt(["a = stops"] + List.filled(11, "a + a = v1")) == ""
+}
+
 test "the hand-edited paths match a plain count" (steps: List<Step>, file: File) {
   builds = watched_builds_from(steps)
   expect mostly_changed_during_builds(builds).has(file.path)

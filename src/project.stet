@@ -110,8 +110,12 @@ pub fn files(results: [Text]) -> List<Text> {
   found
 }
 
-// Whether the path names a file that can be read, and has this text near its end.
-pub fn has_near_end(path: Str, text: Str) -> Bool {
+// Returns the paths that name a file that can be read, and has this text near its end.
+pub fn having_near_end(paths: Set<Text>, text: Str) -> Set<Text> {
+  paths.filter(path => has_near_end(path, text))
+}
+
+fn has_near_end(path: Str, text: Str) -> Bool {
   tail = {
     file = io.Folder.open_to_read(".").open(path)
     size = file.size()

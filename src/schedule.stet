@@ -10,10 +10,20 @@ pub data Changes {
   gone: Set<Text> = Set(),
 }
 
-pub spec fn Changes.are_all_ignored(self, ignored: [Pattern]) -> Bool {
-  not @has_unseen and every path in @paths {
+spec fn are_all_covered(paths: Set<Text>, ignored: [Pattern]) -> Bool {
+  every path in paths {
     any pattern in ignored { pattern.covers(path) }
   }
+}
+
+fn is_any_uncovered(paths: Set<Text>, ignored: [Pattern]) -> Bool {
+  claim result == not are_all_covered(paths, ignored)
+
+  paths.any(path => not any_covers(ignored, path))
+}
+
+pub spec fn Changes.are_all_ignored(self, ignored: [Pattern]) -> Bool {
+  not @has_unseen and are_all_covered(@paths, ignored)
 }
 
 // All that's in `others` is in these too.
@@ -24,7 +34,7 @@ pub spec fn Changes.include(self, others: Changes) -> Bool {
 fn Changes.need_build(self, ignored: [Pattern]) -> Bool {
   claim result == not @are_all_ignored(ignored)
 
-  @has_unseen or @paths.any(path => not any_covers(ignored, path))
+  @has_unseen or is_any_uncovered(@paths, ignored)
 }
 
 pub fn Changes.add(edit self, more: Changes) {
@@ -58,8 +68,11 @@ pub type Schedule {
   pub readonly waiting: Changes,
   // What led to builds that were interrupted, which the next build answers for too.
   pub readonly unfinished: Changes = Changes {},
+  // The paths that changed during the last build and are prompt, or will be once they aren't
+  // ignored.
+  pub readonly prompt: Set<Text> = Set(),
   pub readonly due: MonotonicTime?,
-  // When the first change came, of those that came since the last build ended.
+  // When the first change came, of those that came since the last build ended or are prompt.
   first_change: MonotonicTime? = none,
   // How long to wait before building changes that were made during a build.
   echo_delay: Duration = 0s,
@@ -67,6 +80,12 @@ pub type Schedule {
   // No change that isn't ignored is left without a build that's due.
   claim @due is not none or @waiting.are_all_ignored(@ignored)
   claim @echo_delay <= longest_echo_delay
+
+  // A prompt change never waits as an echo, but only for the folder to settle.
+  claim @first_change is not none or are_all_covered(@prompt, @ignored)
+  claim if @first_change is some(first) {
+    @due is some(due) and due <= first + max(@settle * 10, 0s)
+  }
 
 // Nobody was watching until now, so a build is due at once.
 pub fn Schedule.new(settle: Duration, now: MonotonicTime) -> Schedule {
@@ -79,6 +98,7 @@ pub fn Schedule.new(settle: Duration, now: MonotonicTime) -> Schedule {
 pub fn Schedule.note(edit self, changes: Changes, now: MonotonicTime) {
   claim @waiting.include(old @waiting) and @waiting.include(changes)
   claim @ignored == old @ignored and identical(@unfinished, old @unfinished)
+  claim identical(@prompt, old @prompt)
 
   // However many changes follow the first, its build is put off for at most ten settling times.
   claim if changes.are_all_ignored(@ignored) {
@@ -101,10 +121,15 @@ pub fn Schedule.note(edit self, changes: Changes, now: MonotonicTime) {
 pub fn Schedule.ignore(edit self, take patterns: List<Pattern>, now: MonotonicTime) {
   claim @ignored == old patterns
   claim identical(@waiting, old @waiting) and identical(@unfinished, old @unfinished)
-  claim @due == old @due or (old @due is none and @due == now)
+  claim identical(@prompt, old @prompt)
+  claim @due == old @due
+    or ((old @due is none or not are_all_covered(@prompt, @ignored)) and @due == now)
 
   @ignored = patterns
-  if @due is none and @waiting.need_build(@ignored) { (@due, @first_change) = (now, now) }
+  if (@due is none and @waiting.need_build(@ignored))
+      or (@first_change is none and is_any_uncovered(@prompt, @ignored)) {
+    (@due, @first_change) = (now, now)
+  }
 }
 
 // Returns the changes that the build answers for.
@@ -115,6 +140,13 @@ pub fn Schedule.begin_build(edit self) -> Changes {
   claim result.include(old @waiting) and result.include(old @unfinished)
   claim identical(@unfinished, result) and @ignored == old @ignored
 
+  // The waits grow until they're an hour long, and start again after any change that isn't an echo.
+  claim if old @first_change is none {
+    @echo_delay >= min(max(old @echo_delay * 4, 1s), 1h)
+  } else {
+    @echo_delay == 0s
+  }
+
   @echo_delay = if @first_change is none {
     (@echo_delay * 4).clamp(first_echo_delay, longest_echo_delay)
   } else {
@@ -122,14 +154,29 @@ pub fn Schedule.begin_build(edit self) -> Changes {
   }
 
   (@due, @first_change) = (none, none)
+  @prompt = Set()
   @unfinished.add(replace(edit @waiting, Changes {}))
   @unfinished
 }
 
-pub fn Schedule.end_build(edit self, during: Changes, has_finished: Bool, now: MonotonicTime) {
+// `prompt` has those of the changed paths that are prompt unless they're ignored.
+pub fn Schedule.end_build(
+  edit self,
+  during: Changes,
+  prompt: Set<Text>,
+  has_finished: Bool,
+  now: MonotonicTime,
+) {
   claim @waiting.include(old @waiting) and @waiting.include(during)
   claim has_finished or identical(@unfinished, old @unfinished)
-  claim @ignored == old @ignored
+  claim @ignored == old @ignored and identical(@prompt, prompt)
+
+  // A prompt change waits for the settling time. With none, the changes wait as echoes.
+  claim if not are_all_covered(prompt, @ignored) {
+    @due == now + @settle and @first_change == now
+  } else if not during.are_all_ignored(@ignored) {
+    @due is some(due) and due >= now + old @echo_delay and @first_change is none
+  }
 
   // Even among echoes, a change that's made during a build waits for at most an hour.
   claim if not during.are_all_ignored(@ignored) {
@@ -138,5 +185,10 @@ pub fn Schedule.end_build(edit self, during: Changes, has_finished: Bool, now: M
 
   if has_finished { @unfinished = Changes {} }
   @waiting.add(during)
-  if during.need_build(@ignored) { @due = now + max(@settle, @echo_delay) }
+  @prompt = prompt
+  if is_any_uncovered(prompt, @ignored) {
+    (@due, @first_change) = (now + @settle, now)
+  } else if during.need_build(@ignored) {
+    (@due, @first_change) = (now + max(@settle, @echo_delay), none)
+  }
 }

@@ -4,7 +4,7 @@ fn changes_to(paths: [Text]) -> Changes { Changes { paths: Set.of(paths) } }
 fn idle(now: MonotonicTime) -> Schedule {
   var schedule = Schedule.new(200ms, now)
   expect schedule.due == now and schedule.begin_build().has_unseen
-  schedule.end_build(Changes {}, true, now)
+  schedule.end_build(Changes {}, Set(), true, now)
   expect schedule.due is none
   schedule
 }
@@ -24,7 +24,7 @@ test "an interrupted build's changes pass to the next" {
   for (path, has_finished, expected) in [("a", false, "a"), ("b", true, "a b"), ("c", true, "c")] {
     schedule.note(changes_to([path]), now)
     expect schedule.begin_build().paths.keys().join(" ") == expected
-    schedule.end_build(Changes {}, has_finished, now)
+    schedule.end_build(Changes {}, Set(), has_finished, now)
     expect schedule.due is none
   }
 }
@@ -36,7 +36,7 @@ test "echoes slow down until something changes between builds" {
     schedule.note(changes_to(["a"]), now)
     for delay in [200ms, 1s, 4s, 16s, 64s, 256s, 1024s, 1h, 1h] {
       _ = schedule.begin_build()
-      schedule.end_build(changes_to(["build.log"]), true, now)
+      schedule.end_build(changes_to(["build.log"]), Set(), true, now)
       expect schedule.due == now + delay
     }
   }
@@ -51,7 +51,7 @@ test "an ignored change starts no build, but is part of the next" {
 
   schedule.note(changes_to(["a.c"]), now)
   expect schedule.begin_build() == changes_to(["a.log", "a.c"])
-  schedule.end_build(changes_to(["b.log"]), true, now)
+  schedule.end_build(changes_to(["b.log"]), Set(), true, now)
   expect schedule.due is none
 
   schedule.ignore([], now)

@@ -3,6 +3,7 @@ import io
 import tasks
 import ./builder { Recipe }
 import ./evidence { loses_no_change }
+import ./facts { may_be_prompt }
 import ./history { Build }
 import ./journal { Journal }
 import ./project { Watch, has_all_seen }
@@ -222,21 +223,30 @@ fn record_of(started: Moment, changes: Changes, run: builder.Run) -> Build {
 }
 
 // If hush's output is kept in the project, its report of a build is a change too. That's one of the
-// build's echoes. As a change between builds, it would keep them going at full speed.
+// build's echoes. As a change between builds, it would keep them going at full speed. It's
+// never prompt either, since the history shows each report as a change between builds.
 fn Watcher.end_build(edit self, take run: builder.Run) {
   claim if succeeds {
     has_all_seen(@schedule.waiting) and @schedule.waiting.include(old run.during)
   }
 
-  var late = Changes {}
-  @watch.collect_briefly(edit late)
-  report = "hush: build {@journal.builds.size} "
-  if late.paths.all(path => project.has_near_end(path, report)) {
-    run.during.add(replace(edit late, Changes {}))
+  // The prompt changes are just those that the count allows, apart from files that hold the report.
+  claim if succeeds {
+    last project.having_near_end(_, _) returned logs and every path: Text {
+      @schedule.prompt.has(path)
+        == ((old run.during.paths).has(path)
+          and may_be_prompt(@journal.builds, path)
+          and not logs.has(path))
+    }
   }
 
+  var late = Changes {}
+  @watch.collect_briefly(edit late)
+  logs = project.having_near_end(late.paths, "hush: build {@journal.builds.size} ")
   now = Clock.monotonic()
-  @schedule.end_build(run.during, run.outcome is not :interrupted, now)
+  prompt = facts.prompt_among(run.during.paths.difference(logs), @journal.builds)
+  if logs.has_all(late.paths) { run.during.add(replace(edit late, Changes {})) }
+  @schedule.end_build(run.during, prompt, run.outcome is not :interrupted, now)
   @schedule.note(late, now)
 }
 
