@@ -766,12 +766,14 @@ test "whenever it's made, a change is built unless its pattern has passed a tria
 type Ending = useless | changed | failed | interrupted
 
 // Copies what the watcher prints to a file in the project, as tee would, and ends each build so.
-fn keep_log(process: HostProcess, path: Str, ending: Ending, time: Duration) {
+// The files in `also` get something else at the same moment.
+fn keep_log(process: HostProcess, path: Str, ending: Ending, time: Duration, also: Str = "") {
   var copied = ""
   for _ in 0..time / 20ms {
     if process.stderr() != copied {
       copied = process.stderr()
       write_file(path, copied)
+      for other in also.words() { write_file(other, "changed") }
       if ending is :changed { write_file("out", copied) }
     }
 
@@ -789,6 +791,14 @@ test "wherever its output is kept, and however builds end, a watcher that's left
 
     // After the first build, the log's creation sets off one. Its echoes wait 200 ms, 1 s and 4 s.
     expect saved_builds().size == 5
+  })
+}
+
+test "a server's log that's ignored doesn't make hush's own log keep it building" {
+  with_watcher(process => {
+    pass_trial()
+    keep_log(process, "hush.log", :useless, 25s, also: "cache/server.log")
+    expect saved_builds().size == 3 + 4
   })
 }
 
