@@ -802,6 +802,16 @@ test "a server's log that's ignored doesn't make hush's own log keep it building
   })
 }
 
+test "whatever changes along with hush's report, builds slow down unless it needs one itself" {
+  set_time_limit(120s)
+  with_watcher(process => {
+    pass_trial()
+    also = each("", "cache/a", "cache/a cache/new/b", "server.log", "cache/a server.log")
+    keep_log(process, "hush.log", :useless, 25s, also)
+    expect saved_builds().size == 3 + if also.contains("server.log") { 10 } else { 4 }
+  })
+}
+
 test "an edit just after a build isn't taken for its echo" {
   with_watcher(process => {
     for number in 2..8 {
