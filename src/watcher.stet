@@ -12,6 +12,7 @@ import ./results
 import ./schedule { Changes, Schedule }
 import ./setup { Setup }
 import ./trials { may_be_ignored }
+import ./patterns
 
 pub type StartError = already_watching | result_holds_project
 
@@ -224,7 +225,8 @@ fn record_of(started: Moment, changes: Changes, run: builder.Run) -> Build {
 
 // If hush's output is kept in the project, its report of a build is a change too. That's one of the
 // build's echoes. As a change between builds, it would keep them going at full speed. It's
-// never prompt either, since the history shows each report as a change between builds.
+// never prompt either, since the history shows each report as a change between builds. Ignored
+// changes that come along with it make no difference.
 fn Watcher.end_build(edit self, take run: builder.Run) {
   claim if succeeds {
     has_all_seen(@schedule.waiting) and @schedule.waiting.include(old run.during)
@@ -245,7 +247,10 @@ fn Watcher.end_build(edit self, take run: builder.Run) {
   logs = project.having_near_end(late.paths, "hush: build {@journal.builds.size} ")
   now = Clock.monotonic()
   prompt = facts.prompt_among(run.during.paths.difference(logs), @journal.builds)
-  if logs.has_all(late.paths) { run.during.add(replace(edit late, Changes {})) }
+  if late.paths.all(path => logs.has(path) or patterns.any_covers(@schedule.ignored, path)) {
+    run.during.add(replace(edit late, Changes {}))
+  }
+
   @schedule.end_build(run.during, prompt, run.outcome is not :interrupted, now)
   @schedule.note(late, now)
 }
