@@ -431,6 +431,56 @@ test "a link to the project can't be a result, however it's reached" {
   })
 }
 
+fn make_links(links: [(Str, Str)]) {
+  main_host().run_function(
+    () => for (name, target) in links {
+      file_details.make_symlink(system.any_path(target), system.any_path(name))
+    }
+  )
+}
+
+// Returns all that the watcher has printed, apart from its reports of builds.
+fn warnings(process: HostProcess) -> List<Text> {
+  process.stderr()
+    .lines()
+    .filter(line => not line.starts_with("hush: build "))
+    .map(line => Text(line))
+}
+
+fn warning_of(links: Str) -> Text {
+  "hush: changes behind the link {links} go unnoticed. If they matter, name it with --result"
+}
+
+test "a link that hides the real output is reported once, and the builds are still useless" {
+  with_links("/here", () => {
+    (target, output) = each(("../../o", "/o/a"), ("../o", "o/a"), ("/elsewhere/a", "/elsewhere/a"))
+    for path in ["out/other", output] { write_file(path, "v1") }
+    make_links([("out/bin", target)])
+    process = start_command(watch_command)
+    wait(10s)
+    change("src/a.c {output}")
+    expect warnings(process) == [warning_of("out/bin")]
+    expect last_builds(1)[0].starts_with("build 2 was useless")
+    process.signal(:kill)
+  })
+}
+
+test "each warning names the first new link, and counts the other new ones" {
+  with_links("/here", () => {
+    write_file("out/b/file", "v1")
+    make_links([("out/b/c", "/o"), ("out/b-c", "/o"), ("out/z", "/o")])
+    process = start_command("watch -r {each("out", "./out/", "/here/out")} -r out/b make")
+    wait(10s)
+    make_links([("out/y", "/o"), ("out/a\n", "/o")])
+    change("src/a.c")
+    make_links([("out/x", "/o")])
+    change("src/a.c")
+    expect warnings(process)
+      == ["out/b-c and 2 more", "out/a\u{fffd} and 1 more", "out/x"].map(links => warning_of(links))
+    process.signal(:kill)
+  })
+}
+
 test "a signal interrupts the build, and a restart doesn't guess what it missed" {
   with_watcher(first => {
     write_file("src/a.c", "")
