@@ -1,13 +1,14 @@
 # Notes
 
 ## Open questions
+- **Should a link in a result outside the project, to a file inside it, be reported?** It counts only by its text, so changes behind it go unnoticed. But it isn't blind by README.md's rule, so nothing is printed. Naming it with `--result` works.
+- **May hush read outside the project, just to see where a link leads?** Taken to be no. So a link that leaves the project, and comes back through another link out there that isn't part of `$PWD` or of a result's name, is blind and counts only by its text. Asking the system would print its "Limits" line whenever the link didn't come back.
 - **Can a file that holds hush's own report be prompt?** Taken to be never, even if the build prints to it too. The history shows each report as a change between builds, so a build that prints only now and then would keep its log prompt for ever, against rule 10.
 - **Is rule 8 worth the swap files that it suspects?** Taken to be, as it has to hold. A source that's saved during a useless build looks just like a file that the build wrote, so what set that build off is a suspect until the source counts as hand-edited. The alternative is to judge each build alone, which can get a grammar ignored.
 - **Does rule 4 cover a useless build?** Taken to, as that's safer: a path that has only changed along with important ones isn't harmless, even if one of those builds changed nothing. Suspects don't count as important here.
 - **Which changes "set a build off"?** Taken to be all that `hush history` lists after "after". That includes ignored changes, an interrupted build's, and what changed during the build before. So a generated file is firm for the build that follows its writing, though it's an echo there.
 - **Does "what's refused today stays refused" apply to one pattern, or to a list?** Taken to be a list. A pattern that was only unsafe together with an earlier one resumes its trial if that one is withdrawn.
 - **Should the user be able to strike a build from the record?** One flaky build, or a compiler that's killed for lack of memory, can mark an innocent path as important for as long as the history is kept.
-- **Should links among the results be followed further?** A link to a folder, or to a file outside the project, counts only by its text. If the real output is behind one, every build looks useless and `/src/` is proposed. Following them would take in links like `out/source -> ..`, and need leave to read anywhere.
 - **Should an interrupted build be tried again?** Today its changes wait for the next change that isn't ignored. Trying again would keep rule 6 better, but could repeat a build that someone killed on purpose.
 - **Should ignored changes sometimes be built alone?** Today a pattern that hides a real cause stays in effect if an important source takes the blame each time. Building them alone now and then would find that out, and cost some of the savings.
 
@@ -33,7 +34,9 @@
 - SIGINT, SIGTERM and SIGHUP stop the build and all that it started, with 2 s to clean up. A build that ends by itself may leave a server running. It gets no input.
 
 ### Outcomes
-- Results are compared by names, contents and whether they're executable, and not by times. A link inside a result counts by its text, and by its file if that's in the project. What the build prints isn't a result.
+- Results are compared by names, contents and whether they're executable, and not by times. A link inside a result counts by its text, and by its file if both are in the project. What the build prints isn't a result.
+- A link that goes round in a circle, or leads to nothing inside the project, isn't blind. One that leads out of the project is, whether or not anything is there.
+- Blind links are only looked for when all the results are read, so not after a failed build. The warning comes just before that build's report. It gives a link's path below the project's top, or else below the result as it was typed.
 - A build that exits with 0 and leaves a named result missing has failed.
 - A build is interrupted if it's killed, can't start or has results that can't be read. It isn't tried again until the next change, and its changes pass to that build. If a watcher's first build can't start, the watcher exits.
 - Breaking the build and mending it both change the result. A failure after a failure proves nothing.

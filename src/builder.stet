@@ -9,7 +9,14 @@ import ./results
 import ./schedule { Changes }
 
 pub data Recipe { program: Text, arguments: List<Text>, results: List<Path> }
-pub data Run { outcome: Outcome, took: Duration = 0s, during: Changes = Changes {} }
+
+pub data Run {
+  outcome: Outcome,
+  took: Duration = 0s,
+  during: Changes = Changes {},
+  blind_links: List<Text> = [],
+}
+
 pub data CannotRun { program: Text, reason: LogLine }
 
 pub CannotRun is Shown {
@@ -29,8 +36,8 @@ pub fn run(recipe: Recipe, edit watch: Watch) -> Run {
   // A build only counts as having succeeded if it exited with 0, and its results were read.
   claim if succeeds and result.outcome is :succeeded(fingerprint) {
     exec.wait_for_end returned :exited(0)
-      and last results.fingerprint returned found
-      and found == fingerprint
+      and last results.read_all returned found
+      and found.fingerprint == fingerprint
   }
 
   began = Clock.monotonic()
@@ -49,7 +56,8 @@ pub fn run(recipe: Recipe, edit watch: Watch) -> Run {
 
   // The last events of the build may still be in the kernel's queue.
   watch.collect_briefly(edit during)
-  Run { outcome: outcome_of(ending, recipe.results), took, during }
+  (outcome, blind_links) = outcome_of(ending, recipe.results)
+  Run { outcome, took, during, blind_links }
 }
 
 fn start(recipe: Recipe) -> exec.Child {
@@ -62,27 +70,28 @@ fn start(recipe: Recipe) -> exec.Child {
   }
 }
 
-fn outcome_of(ending: exec.StopResult, paths: [Path]) -> Outcome {
-  claim if result is :succeeded(_) { ending is :exited(0) }
+// Also returns the blind links, if the results were read.
+fn outcome_of(ending: exec.StopResult, paths: [Path]) -> (Outcome, List<Text>) {
+  claim if result.0 is :succeeded(_) { ending is :exited(0) }
 
-  :exited(code) = ending else return :interrupted
+  :exited(code) = ending else return (:interrupted, [])
 
   // The signal that's stopping the watcher may have reached the build too.
-  if tasks.is_canceled() { return :interrupted }
-  if code != 0 { return :failed }
+  if tasks.is_canceled() { return (:interrupted, []) }
+  if code != 0 { return (:failed, []) }
 
-  fingerprint = results.fingerprint(paths) catch e {
+  reading = results.read_all(paths) catch e {
     match e {
       results.Missing(missing) => {
         Log.line("hush: the build didn't make {missing.name}")
-        return :failed
+        return (:failed, [])
       }
       io.Error(error) => {
         Log.line("hush: can't read the results: {error}")
-        return :interrupted
+        return (:interrupted, [])
       }
     }
   }
 
-  :succeeded(fingerprint)
+  (:succeeded(reading.fingerprint), reading.blind_links)
 }

@@ -1,5 +1,6 @@
 // The text that the commands print.
 import printf
+import system
 import ./evidence { Evidence, Objection, Verdict, recorded_paths }
 import ./history { Build, effect_of }
 import ./patterns { Pattern }
@@ -32,6 +33,13 @@ pub fn build_line(builds: [Build], at: Size) -> Text {
   if build.has_unseen_changes { line.add("; not every change was seen") }
   if not build.during.is_empty() { line.add("; while it ran: {some_of(build.during)}") }
   line
+}
+
+// Names the first link in byte order, and counts the others. It's none if there are no links.
+pub fn blind_links_line(links: [Text]) -> Text? {
+  first = printf.replace_control_chars(try links.min_by(link => system.raw_name_bytes(link)))
+  others = if links.size > 1 { " and {links.size - 1} more" } else { "" }
+  "changes behind the link {first}{others} go unnoticed. If they matter, name it with --result"
 }
 
 // Lists every recorded path, from those that surely matter to the harmless ones.

@@ -5,39 +5,61 @@ import file_details
 import io
 import sha256 { Sha256 }
 import system
+import ./links { Places }
 
 pub data Missing { name: Text }
 
-// Returns a hash of these files, and of everything in these folders.
-pub fn fingerprint(results: [Path]) -> Text {
-  var hash = Sha256.new()
-  for result in results {
-    stat = io.stat(result) else fail Missing { name: "{result.display()}" }
-    add_entry(edit hash, "", result, stat.kind)
-    if stat.kind is :folder {
-      for entry in io.walk(result, _ => true) {
-        add_entry(edit hash, entry.name, entry.path, entry.stat.kind)
+pub data Reading {
+  fingerprint: Text,
+  // The links behind which a change makes no difference to the fingerprint.
+  blind_links: List<Text>,
+}
+
+// Hashes these files, and everything in these folders.
+pub fn read_all(results: [Path]) -> Reading {
+  kinds = results.map(result => io.stat(result)?.kind else fail Missing { name: result.display() })
+  places = Places.of(results)
+
+  // These are kept by their real locations, since two results may hold the same link.
+  var hash = Sha256.new(), blind_links = Map<Text, Text>()
+  for at, result in results {
+    add_entry(edit hash, "", contents_of(result, kinds[at]))
+    if kinds[at] is not :folder { continue }
+    real = links.real_location(result)
+    shown = place_in_project(result) else result.display().trim_suffix("/")
+    for entry in io.walk(result, _ => true) {
+      var contents = contents_of(entry.path, entry.stat.kind)
+      if entry.stat.kind is :link {
+        location = "{real}/{entry.name}"
+        target = file_details.link_target(entry.path)
+        contents.add(target)
+        contents.add([0])
+        match places.judge(location, system.decode_file_name(target)) {
+          :to_file(path) => add_file(edit contents, path)
+          :blind => _ = blind_links.get_or_insert(location, "{shown}/{entry.name}")
+          :other => {}
+        }
       }
+
+      add_entry(edit hash, entry.name, contents)
     }
   }
 
-  codec.hex(hash.digest())
+  Reading { fingerprint: codec.hex(hash.digest()), blind_links: blind_links.values() }
 }
 
 // Each entry adds a name that ends with a zero and then a hash of a fixed size, so that two
 // different trees can't add the same bytes.
-fn add_entry(edit hash: Sha256, name: Str, path: Path, kind: system.FileKind) {
+fn add_entry(edit hash: Sha256, name: Str, contents: Sha256) {
+  hash.add("{name}\u{0}")
+  hash.add(contents.digest())
+}
+
+fn contents_of(path: Path, kind: system.FileKind) -> Sha256 {
   var contents = Sha256.new()
   contents.add("{kind.name}:")
   if kind is :file { add_file(edit contents, path) }
-  if kind is :link {
-    contents.add(file_details.link_target(path))
-    contents.add([0])
-    if leads_to_file(path.any_links()) { add_file(edit contents, path.any_links()) }
-  }
-
-  hash.add("{name}\u{0}")
-  hash.add(contents.digest())
+  contents
 }
 
 fn add_file(edit hash: Sha256, path: Path) {
@@ -45,12 +67,6 @@ fn add_file(edit hash: Sha256, path: Path) {
   is_executable = (file_details.metadata_of(file).mode & 0o111) != 0
   hash.add("{is_executable}:")
   file.read_with(piece => hash.add(piece))
-}
-
-// A result is often a link to a file among the build's intermediates. One that goes round in a
-// circle or leads out of the project, as to a system library, counts only by its text.
-fn leads_to_file(link: Path) -> Bool {
-  (io.stat(link)?.kind == :file) catch io.Error { reason: :denied | :invalid, .. } { false }
 }
 
 // Returns the path of a result below the project's top. It's none if the result is elsewhere, and

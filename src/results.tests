@@ -3,6 +3,8 @@ import system { FakeDisk }
 
 with Fs, Disk, FileInfo, FileControl = FakeDisk.new(), Random = FakeRandom.new()
 
+fn fingerprint(results: [Path]) -> Text { read_all(results).fingerprint }
+
 type Edit = contents | name | boundary | addition | removal | mode | link | single_file
 
 test "any difference in a result changes the fingerprint, and writing it again doesn't" {
@@ -42,6 +44,16 @@ test "a link counts by the file that it leads to" {
   first = fingerprint(["out"])
   io.save("app", "two")
   expect Set.of([dangling, first, fingerprint(["out"])]).size == 3
+}
+
+test "a link to nothing in the project isn't blind, and counts only by its text" {
+  io.make_folders("out")
+  io.save("app", "one")
+  target = each("link", "../missing/../app", "../app/", "../app/../app", `..\app`)
+  file_details.make_symlink(system.any_path(target), "out/link")
+  before = read_all(["out"])
+  io.save("app", "two")
+  expect before.blind_links.is_empty() and read_all(["out"]) == before
 }
 
 test "a missing result has no fingerprint" { expect fingerprint(["out"]) fails Missing { .. } }

@@ -31,6 +31,8 @@ type Watcher {
   watch: Watch,
   schedule: Schedule,
   has_built: Bool = false,
+  // The blind links that this run has named or counted.
+  reported_links: Set<Text> = Set(),
 }
 
 // Each pattern that's ignored has passed its trial, as the trials were when they were last read,
@@ -198,6 +200,7 @@ fn Watcher.build(edit self) -> Progress {
 
   // A build that a signal has interrupted is recorded too.
   as_cleanup(() => @journal.add(build))
+  @report_blind_links(run.blind_links)
   io.print_error("hush: {reports.build_line(@journal.builds, @journal.builds.size - 1)}")
   if tasks.is_canceled() { return :stopped }
 
@@ -205,6 +208,12 @@ fn Watcher.build(edit self) -> Progress {
   prove has_all_seen(run.during)
   @end_build(run)
   :going_on
+}
+
+fn Watcher.report_blind_links(edit self, links: [Text]) {
+  unreported = links.filter(link => not @reported_links.has(link))
+  if reports.blind_links_line(unreported) is some(line) { io.print_error("hush: {line}") }
+  @reported_links.extend(unreported)
 }
 
 fn record_of(started: Moment, changes: Changes, run: builder.Run) -> Build {
