@@ -303,6 +303,35 @@ test "a saved pattern that couldn't have been typed is reported as damage" {
   })
 }
 
+// The project is in app/, and the test's commands run in the folder above it.
+fn in_wrong_folder(scene: fn()) {
+  setup = `{"command": ["make"], "results_inside": ["out"], "results_outside": []}`
+  scenarios.run(
+    main,
+    autostart: false,
+    files: [("a.c", ""), ("app/.hush/setup.json", setup)],
+    scene,
+  )
+}
+
+test "a trial doesn't start in a folder with no .hush" {
+  in_wrong_folder(() => {
+    expect run_command("try *.c") == CommandResult {
+      exit_code: 1,
+      stderr: "hush: there's no .hush here. Run this in the folder where `hush watch` runs\n",
+    }
+
+    expect read_file(".hush/trials.json") is none
+  })
+}
+
+test "a trial starts in a folder whose .hush has no history yet" {
+  in_wrong_folder(() => {
+    write_file(".hush/setup.json", read_file("app/.hush/setup.json") else panic("it's there"))
+    expect_output("try *.swp", "*.swp is on trial: 0 of 10 useless builds")
+  })
+}
+
 test "a reader that goes away ends the tool with 141" {
   with_history([], () => {
     process = start_command("history")
