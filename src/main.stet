@@ -10,6 +10,10 @@ import ./reports
 import ./trials
 import ./watcher
 
+// Only `hush watch` ever creates .hush. The other commands only read, or update a file in a folder
+// that's already there.
+claim never uses files except [files.read, io.update, watcher.run]
+
 // Rebuilds the current folder when it changes, and learns which changes to ignore.
 type Action =
   // run a build at each change, and record it
@@ -64,6 +68,8 @@ fn watch(recipe: Recipe, options: WatchOptions) {
 
 // Carries out the action, and returns what to print.
 fn perform(action: Action) -> Text {
+  claim if action is not :watch(_, _, _) { watcher.run never called }
+
   match action {
     :watch(program, arguments, options) => {
       results = options.results.map(file => file.path())

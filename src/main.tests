@@ -325,6 +325,36 @@ test "a trial doesn't start in a folder with no .hush" {
   })
 }
 
+// Returns a command line for each command that the help lists, apart from watch.
+fn other_commands(pattern: Str) -> List<Text> {
+  listed = run_command("--help").stdout.lines()[2..].map(line => line.trim().cut_text("  ").0)
+  listed
+    .filter(usage => not usage.starts_with("watch ") and not usage.starts_with("-"))
+    .map(usage => usage.replace("PATTERNS...", pattern))
+}
+
+test "with no .hush, every command but watch says where to run it, and creates nothing" {
+  in_wrong_folder(() => {
+    if each(false, true) { write_file(".hush", "This is a file.") }
+    before = main_host().run_function(() => io.list_names("."))
+    commands = other_commands(each("*.c", "*.swp /cache/"))
+    expect commands.size == 8
+    for command in commands {
+      result = run_command(command)
+      expect result.exit_code == 1 and result.stdout == "" and result.stderr.contains("hush watch")
+      expect run_command("{command} --help").exit_code == 0
+      expect run_command("{command} --nonsense").exit_code == 2
+    }
+
+    for command in other_commands("*.c a*b").filter(line => line.contains("a*b")) {
+      result = run_command(command)
+      expect result.exit_code == 2 and result.stdout == "" and result.stderr.contains("pattern")
+    }
+
+    expect main_host().run_function(() => io.list_names(".")) == before
+  })
+}
+
 test "a trial starts in a folder whose .hush has no history yet" {
   in_wrong_folder(() => {
     write_file(".hush/setup.json", read_file("app/.hush/setup.json") else panic("it's there"))
