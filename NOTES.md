@@ -23,6 +23,7 @@
 8. The patterns that are proposed or in effect would never have skipped a build that changed a result, unless they leave uncovered a hand-edited path that changed while it ran.
 9. A prompt change never waits as an echo.
 10. Left alone, a build that writes in the project while it runs always slows down in the end.
+11. Only `hush watch` ever creates .hush.
 
 ## Other rules
 ### Watching
@@ -60,4 +61,4 @@
 - When a pattern is dropped, the changes that it was holding back are built. If echoes are waiting, that's along with them, unless one of those changes is now prompt.
 
 ### Exit codes
-- A mistake in the command line or in a pattern exits with 2, and any other failure with 1. A damaged file in .hush is reported, and never replaced unasked, except for a history's torn last line.
+- A mistake in the command line or in a pattern exits with 2, and any other failure with 1. Such a mistake is reported even in a folder with no .hush, and a .hush that isn't a folder counts as none. A damaged file in .hush is reported, and never replaced unasked, except for a history's torn last line.

@@ -54,8 +54,20 @@ NotAPattern is Shown {
   }
 }
 
-fn parse_patterns(texts: [Text]) -> List<Pattern> {
-  texts.map(text => patterns.parse(text) else fail NotAPattern { text })
+data WrongFolder {}
+
+WrongFolder is Shown {
+  fn text(self) -> LogLine {
+    "there's no .hush here. Run this in the folder where `hush watch` runs"
+  }
+}
+
+fn Action.parse_patterns(self) -> List<Pattern> {
+  match self {
+    :start_trials(texts, _) | :drop(texts) | :replay(texts) =>
+      texts.map(text => patterns.parse(text) else fail NotAPattern { text })
+    :watch(_, _, _) | :suggest | :status | :ignored | :history | :paths => []
+  }
 }
 
 fn watch(recipe: Recipe, options: WatchOptions) {
@@ -70,6 +82,10 @@ fn watch(recipe: Recipe, options: WatchOptions) {
 fn perform(action: Action) -> Text {
   claim if action is not :watch(_, _, _) { watcher.run never called }
 
+  // A mistake in a pattern is the same mistake in any folder, so it's reported first.
+  named = action.parse_patterns()
+  if action is not :watch(_, _, _) and io.stat(".hush")?.kind != :folder { fail WrongFolder {} }
+
   match action {
     :watch(program, arguments, options) => {
       results = options.results.map(file => file.path())
@@ -77,14 +93,14 @@ fn perform(action: Action) -> Text {
       ""
     }
     :suggest => commands.suggest()
-    :start_trials(texts, options) => commands.start_trials(parse_patterns(texts), options.builds)
-    :drop(texts) => commands.drop_trials(parse_patterns(texts))
+    :start_trials(_, options) => commands.start_trials(named, options.builds)
+    :drop(_) => commands.drop_trials(named)
     :status => reports.status_report(trials.load(), Journal.load().builds)
     :ignored =>
       trials.in_effect(trials.load(), Journal.load().builds).map(pattern => "{pattern}\n").join("")
     :history => reports.history_report(Journal.load().builds)
     :paths => reports.paths_report(Journal.load().builds)
-    :replay(texts) => reports.replay_report(Journal.load().builds, parse_patterns(texts))
+    :replay(_) => reports.replay_report(Journal.load().builds, named)
   }
 }
 

@@ -172,7 +172,6 @@ pub fn load() -> List<Trial> {
 
 // Changes the saved trials, while other runs wait. If `change` fails, they stay as they were.
 pub fn update<E>(change: readonly fn(edit List<Trial>) fails E) {
-  io.make_folders(".hush")
   io.update(".hush/trials.json", saved => {
     var trials = if saved is some(bytes) { decode(bytes) } else { List<Trial>() }
     change(edit trials)

@@ -1,3 +1,5 @@
+import clock { FakeRandom }
+import system { FakeDisk }
 import ./samples { builds_of }
 
 const cache = Trial { pattern: :folder("cache/"), began_at: 2, length: 2 }
@@ -28,4 +30,11 @@ test "two patterns can't hide a changed result between them" {
   builds = builds_of(["a.x b.y = v1", "a.x b.y = v2"])
   both = [".x", ".y"].map(suffix => Trial { pattern: :suffix(suffix), began_at: 0, length: 1 })
   expect in_effect(both, builds) == [:suffix(".x")] and in_use(both, builds) == [:suffix(".x")]
+}
+
+// It may be removed just after a command has found it.
+test "saving the trials doesn't create .hush"
+    with Fs, Disk, FileInfo, FileControl = FakeDisk.new(), Random = FakeRandom.new() {
+  expect update(saved => saved.push(cache)) fails io.Error { reason: :missing, .. }
+  expect not io.exists(".hush")
 }
