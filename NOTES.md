@@ -4,13 +4,7 @@
 - **Should a link in a result outside the project, to a file inside it, be reported?** It counts only by its text, so changes behind it go unnoticed. But it isn't blind by README.md's rule, so nothing is printed. Naming it with `--result` works.
 - **May hush read outside the project, just to see where a link leads?** Taken to be no. So a link that leaves the project, and comes back through another link out there that isn't part of `$PWD` or of a result's name, is blind and counts only by its text. Asking the system would print its "Limits" line whenever the link didn't come back.
 - **Can a file that holds hush's own report be prompt?** Taken to be never, even if the build prints to it too. The history shows each report as a change between builds, so a build that prints only now and then would keep its log prompt for ever, against rule 10.
-- **Is rule 8 worth the swap files that it suspects?** Taken to be, as it has to hold. A source that's saved during a useless build looks just like a file that the build wrote, so what set that build off is a suspect until the source counts as hand-edited. The alternative is to judge each build alone, which can get a grammar ignored.
-- **Does rule 4 cover a useless build?** Taken to, as that's safer: a path that has only changed along with important ones isn't harmless, even if one of those builds changed nothing. Suspects don't count as important here.
-- **Which changes "set a build off"?** Taken to be all that `hush history` lists after "after". That includes ignored changes, an interrupted build's, and what changed during the build before. So a generated file is firm for the build that follows its writing, though it's an echo there.
-- **Does "what's refused today stays refused" apply to one pattern, or to a list?** Taken to be a list. A pattern that was only unsafe together with an earlier one resumes its trial if that one is withdrawn.
 - **Should the user be able to strike a build from the record?** One flaky build, or a compiler that's killed for lack of memory, can mark an innocent path as important for as long as the history is kept.
-- **Should an interrupted build be tried again?** Today its changes wait for the next change that isn't ignored. Trying again would keep rule 6 better, but could repeat a build that someone killed on purpose.
-- **Should ignored changes sometimes be built alone?** Today a pattern that hides a real cause stays in effect if an important source takes the blame each time. Building them alone now and then would find that out, and cost some of the savings.
 
 ## Rules that must always hold
 1. No pattern that's proposed to me, or that's in effect, covers a path known to have changed a result.
@@ -46,6 +40,8 @@
 ### Verdicts and proposals
 - A path is known to have changed a result if nothing else changed before or during a build whose result differed.
 - The likeliest causes of a changed result are its suspects. They're its important paths. With none, they're those that are neither cleared nor look harmless. With none of those, they're those whose suffix has most often come with a changed result.
+- Rule 4 covers useless builds too: a path that has only changed along with important ones isn't harmless, even if one of those builds changed nothing. Suspects don't count as important here.
+- The changes that "set a build off" are all that `hush history` lists after "after". That includes ignored changes, an interrupted build's, and what changed during the build before. So a generated file is firm for the build that follows its writing, though it's an echo there.
 - In choosing suspects, any useless build clears a path, even one that an important path also led to. That alone doesn't make the path harmless.
 - A path that changed while that build ran can be a suspect too, if its suffix has an important path, or changes between builds at least as often as during them.
 - If none of those suspects is firm, the changes that set the build off are ranked by themselves in the same order, and the likeliest are added.
@@ -58,6 +54,7 @@
 ### Trials
 - A trial lasts 10 useless builds, or 20 if the pattern covers any path that hasn't been shown to be harmless.
 - The user may try any pattern, unless it covers an important path, or would with the earlier ones cover all the firm suspects for a changed result, or all the suspects that it had before any were added, or all of a group that was added for temporary files or echoes. The message lists the first of those groups that's covered. The same test withdraws a pattern later, for as long as it holds.
+- A pattern that was only unsafe together with an earlier one resumes its trial if that one is withdrawn.
 - When a pattern is dropped, the changes that it was holding back are built. If echoes are waiting, that's along with them, unless one of those changes is now prompt.
 
 ### Exit codes
