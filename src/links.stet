@@ -45,7 +45,7 @@ fn Places.add_alias(edit self, spelled: Str, real: Str) {
 pub type Link =
   // It and its file are both in the project, like a link to one of the build's intermediates.
   | to_file(Path)
-  // It leads to a folder or out of the project, and not to a result.
+  // It leads to a folder, out of the project or from outside to a file in it, and not to a result.
   | blind
   | other
 
@@ -56,7 +56,7 @@ pub fn Places.judge(self, link: Str, target: Str) -> Link {
   if not @project.holds(end) { return :blind }
   match @project.kind_at(end) {
     some(:folder) => :blind
-    some(:file) if @project.holds(link) => :to_file(@project.path_to(end))
+    some(:file) => if @project.holds(link) { :to_file(@project.path_to(end)) } else { :blind }
     else => :other
   }
 }

@@ -524,6 +524,17 @@ test "a link that hides the real output is reported once, and the builds are sti
   })
 }
 
+test "a link from a result outside the project to a file in it is blind, unless that's a result" {
+  with_links("/here", () => {
+    for path in ["/dist/other", "app", "out"] { write_file(path, "v1") }
+    make_links([("/dist/app", "/here/app"), ("/dist/out", "/here/out"), ("/dist/no", "/here/no")])
+    process = start_command("watch -r /dist -r out make")
+    wait(10s)
+    expect warnings(process) == [warning_of("/dist/app")]
+    process.signal(:kill)
+  })
+}
+
 test "each warning names the first new link, and counts the other new ones" {
   with_links("/here", () => {
     write_file("out/b/file", "v1")

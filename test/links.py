@@ -61,7 +61,8 @@ def expected(top, results):
                 end = os.path.realpath(link)
                 if os.path.islink(end) or any(is_within(end, each) for each in places):
                     continue  # It goes round in a circle, or leads to a result.
-                if os.path.isdir(end) or not is_within(end, top):
+                leads_in = os.path.isfile(end) and not is_within(link, top)
+                if os.path.isdir(end) or not is_within(end, top) or leads_in:
                     blind.setdefault(link, shown + link[len(place):])
                 elif is_within(link, top):
                     counted.append(end)
