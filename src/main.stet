@@ -50,7 +50,7 @@ data NotAPattern { text: Text }
 
 NotAPattern is Shown {
   fn text(self) -> LogLine {
-    "{@text} isn't a pattern like /build/cache/, __pycache__/, *.swp or /test/**/*.log"
+    "{@text} isn't a pattern like /build/cache/, __pycache__/, *.swp, /test/**/*.log or /src/parser.c"
   }
 }
 

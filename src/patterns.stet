@@ -1,4 +1,4 @@
-// Folder and suffix patterns. Each is written as a line of a .gitignore file, and means the same.
+// Patterns of paths. Each is written as a line of a .gitignore file, and means the same.
 //
 // A path is relative to the project's top, and a folder's path ends in a slash.
 part proofs/patterns
@@ -6,12 +6,13 @@ part proofs/patterns
 import json { Json }
 import ./names
 
-// A folder here has no slash at its start, and one at its end.
+// A folder here has no slash at its start, and one at its end. An entry has neither.
 pub type Pattern =
   | folder(Text)                           // /build/cache/
   | folder_named(Text)                     // __pycache__/
   | suffix(Text)                           // *.swp
   | suffix_in(folder: Text, suffix: Text)  // /test/**/*.log
+  | entry(Text)                            // /src/parser.c, which may be a file or a folder
 
 pub Pattern is Json
 
@@ -22,16 +23,18 @@ pub Pattern is Shown {
       :folder_named(name) => "{name}"
       :suffix(suffix) => "*{suffix}"
       :suffix_in(folder, suffix) => "/{folder}**/*{suffix}"
+      :entry(entry) => "/{entry}"
     }
   }
 }
 
-// Each folder ends with a slash, and a folder's name has no other.
+// Each folder ends with a slash, and a folder's name has no other. An entry doesn't end with one.
 pub spec fn Pattern.is_well_formed(self) -> Bool {
   match self {
     :folder(folder) | :suffix_in(folder, _) => folder.ends_with("/")
     :folder_named(name) => name.ends_with("/") and not without_slash(name).has('/')
     :suffix(_) => true
+    :entry(entry) => not entry.ends_with("/")
   }
 }
 
@@ -48,6 +51,7 @@ pub spec fn Pattern.matches(self, path: [u8]) -> Bool {
     :suffix(suffix) => any name in names { name.ends_with(suffix) }
     :suffix_in(folder, suffix) => is_inside(names, names_in(folder))
       and any at in names_in(folder).size..names.size { names[at].ends_with(suffix) }
+    :entry(entry) => path == entry.bytes or is_inside(names, entry.bytes.parts('/'))
   }
 }
 
@@ -79,6 +83,8 @@ pub fn Pattern.covers(self, path: Str) -> Bool {
     :suffix(suffix) => has_name_ending(path, suffix)
     :suffix_in(folder, suffix) =>
       path.strip_prefix(folder) is some(below) and has_name_ending(below, suffix)
+    :entry(entry) =>
+      path.strip_prefix(entry) is some(rest) and (rest.is_empty() or rest.starts_with("/"))
   }
 }
 
@@ -91,7 +97,7 @@ pub fn any_covers(patterns: [Pattern], path: Str) -> Bool {
   patterns.any(pattern => pattern.covers(path))
 }
 
-// Reads a pattern in one of the four forms. Returns none for any other line of a .gitignore file.
+// Reads a pattern in one of the five forms. Returns none for any other line of a .gitignore file.
 pub fn parse(text: Str) -> Pattern? {
   claim if result is some(pattern) { pattern.is_well_formed() }
 
@@ -106,6 +112,10 @@ pub fn parse(text: Str) -> Pattern? {
     return if is_plain_name(suffix) { :suffix_in(try parse_folder(start), suffix) } else { none }
   }
 
+  if text.strip_prefix("/") is some(entry) and not entry.ends_with("/") {
+    return if is_plain_path(entry) { :entry(entry) } else { none }
+  }
+
   if is_plain_name(try text.strip_suffix("/")) {
     // These would begin a comment or an exception.
     return if text.starts_with("#") or text.starts_with("!") { none } else { :folder_named(text) }
@@ -116,12 +126,10 @@ pub fn parse(text: Str) -> Pattern? {
 
 fn parse_folder(text: Str) -> Text? {
   folder = text.trim_prefix("/")
-  if (try folder.strip_suffix("/")).split('/').all(name => is_plain_name(name)) {
-    folder
-  } else {
-    none
-  }
+  if is_plain_path(try folder.strip_suffix("/")) { folder } else { none }
 }
+
+fn is_plain_path(path: Str) -> Bool { path.split('/').all(name => is_plain_name(name)) }
 
 // Whether a name can go in a pattern with no escapes.
 fn is_plain_name(name: Str) -> Bool {

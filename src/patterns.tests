@@ -28,6 +28,14 @@ test "a pattern means what it does in a .gitignore file" (source: Sample, other:
   }
 }
 
+test "so does one that names a single file or folder" (named: Sample, other: Sample) {
+  pattern = parse("/{named.path().trim_suffix("/")}") else return
+  rules = glob.parse_gitignore(pattern.text())
+  for path in [named.path(), other.path(), named.path() + other.path()] {
+    expect pattern.covers(path) == rules.ignores(path.trim_suffix("/"), path.ends_with("/"))
+  }
+}
+
 test "a path suggests just the patterns that cover it" (source: Sample, other: Sample) {
   for pattern in generalize(source.path()) {
     expect pattern.covers(source.path())
@@ -36,7 +44,16 @@ test "a path suggests just the patterns that cover it" (source: Sample, other: S
 }
 
 test "each form is read and written" {
-  text = each("/build/cache/", "__pycache__/", "*.swp", "*~", "/test/out/**/*.log", "/my docs/")
+  text = each(
+    "/build/cache/",
+    "__pycache__/",
+    "*.swp",
+    "*~",
+    "/test/out/**/*.log",
+    "/my docs/",
+    "/src/a.c",
+    "/#a",
+  )
   expect parse(text)?.text() == text
 }
 
@@ -52,6 +69,7 @@ test "whatever is accepted can be saved and read back" {
 
 test "other lines are refused" {
   expect parse(each("", "/", "*", "a.c", "/a/../", "//", "*.[ch]", "a*/", "!a/", "**/*.c")) is none
+  expect parse(each("src/a.c", "/*.c", "//a", "/a/..", "/a ")) is none
 }
 
 expect parse("build/cache/") == :folder("build/cache/")

@@ -49,6 +49,7 @@ fn preference(pattern: Pattern) -> (Int, Int) {
     :folder_named(_) => (1, 0)
     :suffix(_) => (2, 0)
     :suffix_in(folder, _) => (3, -folder.size)
+    :entry(_) => panic("no path suggests a single entry")
   }
 }
 

@@ -26,6 +26,7 @@ paths = [
 ]
 patterns = (
     [f"/{folder}" for folder in FOLDERS]
+    + [f"/{folder[:-1]}" for folder in FOLDERS]
     + [f"{name}/" for name in NAMES]
     + [f"*{suffix}" for suffix in SUFFIXES]
     + [f"/{folder}**/*{suffix}" for folder in ["cache/", "b.log/", "cache/a.c/"] for suffix in SUFFIXES]

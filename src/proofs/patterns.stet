@@ -14,9 +14,14 @@ proof fn text_and_names_agree(pattern: Pattern, path: [u8]) {
         and any name in path[folder.size..].parts('/') { name.ends_with(suffix) })
   }
 
+  claim if pattern is :entry(entry) {
+    pattern.matches(path) == (path == entry.bytes or path.starts_with(entry.bytes + ['/']))
+  }
+
   match pattern {
     :folder(folder) | :suffix_in(folder, _) => inside_by_text(path, without_slash(folder))
     :folder_named(name) => named_by_text(path, without_slash(name))
+    :entry(entry) => inside_by_text(path, entry)
     :suffix(_) => {}
   }
 }
