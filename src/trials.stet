@@ -1,6 +1,5 @@
 // Trials of the patterns that the user has chosen. How one stands is never saved, but worked out
 // from the history, so a pattern that has passed still answers to later evidence.
-import io
 import json { Json }
 import ./evidence {
   Evidence, Objection, a_suspect_sets_off_each_change, every_build_runs_if_nothing_is_ignored,
@@ -9,6 +8,7 @@ import ./evidence {
 import ./facts { is_known_to_matter }
 import ./history { Build, effect_of, was_useless }
 import ./patterns { Pattern }
+import ./stored
 
 pub type Length = Int where it >= 1, "has to be at least 1"
 
@@ -156,34 +156,22 @@ pub fn in_use(trials: [Trial], builds: [Build]) -> List<Pattern> {
   alive
 }
 
-pub data Unreadable { reason: Text }
-
-pub Unreadable is Shown {
-  fn text(self) -> LogLine { ".hush/trials.json is damaged: {@reason}" }
-}
+pub const file_name = "trials.json"
 
 pub fn load() -> List<Trial> {
   claim if succeeds {
     every trial in result { trial.pattern.is_well_formed() }
   }
 
-  decode(io.read(".hush/trials.json") catch io.Error { reason: :missing, .. } { return [] })
+  trials = stored.load<Trial>(file_name)
+  for trial in trials { stored.check_pattern(file_name, trial.pattern) }
+  trials
 }
 
 // Changes the saved trials, while other runs wait. If `change` fails, they stay as they were.
 pub fn update<E>(change: readonly fn(edit List<Trial>) fails E) {
-  io.update(".hush/trials.json", saved => {
-    var trials = if saved is some(bytes) { decode(bytes) } else { List<Trial>() }
+  stored.update<Trial>(file_name, trials => {
+    for trial in trials { stored.check_pattern(file_name, trial.pattern) }
     change(edit trials)
-    "{json.encode(trials)}\n".into_bytes()
   })
-}
-
-fn decode(saved: [u8]) -> List<Trial> {
-  trials = json.decode_saved<List<Trial>>(saved) catch e { fail Unreadable { reason: "{e}" } }
-  if trials.first_where(trial => not trial.pattern.can_be_written()) is some(trial) {
-    fail Unreadable { reason: "{trial.pattern} isn't a pattern" }
-  }
-
-  trials
 }

@@ -1,4 +1,5 @@
 import clock { FakeRandom }
+import io
 import system { FakeDisk }
 import ./samples { builds_of }
 
