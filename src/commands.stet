@@ -1,15 +1,28 @@
-// The commands that advise, and that start and end trials. Each returns what to print.
+// The commands that work on what's saved in .hush. Each returns what to print.
 import system
 import ./evidence { Evidence, Objection }
+import ./history { Build }
 import ./journal { Journal }
 import ./patterns { Pattern }
 import ./project
 import ./proposals { guesses_of, known_paths, trial_length }
 import ./reports
 import ./setup
+import ./strikes
 import ./trials { Length, Trial }
 
-pub type Refusal = unsafe(Pattern, Objection) | already_tried(Pattern) | not_tried(Pattern)
+// It's kept as it was typed, since one that's too large for an Int is a whole number all the same.
+pub type BuildNumber = Text where is_positive_number(it), "has to be a positive whole number"
+
+fn is_positive_number(text: Str) -> Bool {
+  text.bytes.all(byte => byte.is_digit()) and text.bytes.any(byte => byte != '0')
+}
+
+pub type Refusal =
+  | unsafe(Pattern, Objection)
+  | already_tried(Pattern)
+  | not_tried(Pattern)
+  | not_recorded(BuildNumber)
 
 pub Refusal is Shown {
   fn text(self) -> LogLine {
@@ -18,19 +31,39 @@ pub Refusal is Shown {
         "{pattern} isn't safe: {system.unquoted_line(reports.objection_text(objection))}"
       :already_tried(pattern) => "{pattern} has a trial already. To start again, drop it first"
       :not_tried(pattern) => "{pattern} has no trial"
+      :not_recorded(number) => "build {number} isn't recorded"
     }
   }
 }
 
+// Returns the history that verdicts, savings and trials go by.
+pub fn judged_builds() -> List<Build> { builds_and_strikes().0 }
+
+fn builds_and_strikes() -> (List<Build>, Set<Size>) {
+  recorded = Journal.load().builds
+  struck = strikes.load()
+  (strikes.apply(recorded, struck), struck)
+}
+
+pub fn history() -> Text {
+  (builds, struck) = builds_and_strikes()
+  reports.history_report(builds, struck)
+}
+
+pub fn replay(patterns: [Pattern]) -> Text {
+  (builds, struck) = builds_and_strikes()
+  reports.replay_report(builds, struck, patterns)
+}
+
 pub fn suggest() -> Text {
-  builds = Journal.load().builds
+  builds = judged_builds()
   in_use = trials.in_use(trials.load(), builds)
   reports.advice_report(builds, proposals.advise(builds, files_on_disk(), in_use), in_use)
 }
 
 // Starts a trial of every pattern, or of none. With no `length`, each gets what a proposal would.
 pub fn start_trials(patterns: [Pattern], length: Length?) -> Text {
-  builds = Journal.load().builds
+  builds = judged_builds()
   evidence = Evidence.of(builds)
   known = known_paths(builds, files_on_disk())
   wanted = patterns.map(pattern => Trial {
@@ -71,6 +104,19 @@ pub fn drop_trials(patterns: [Pattern]) -> Text {
   )
 
   patterns.map(pattern => "{pattern} is dropped\n").join("")
+}
+
+// Strikes or restores every build, or none.
+pub fn set_struck(numbers: [BuildNumber], is_struck: Bool) -> Text {
+  count = Journal.load().builds.size
+  positions = numbers.map(typed => match typed.parse_digits(10) {
+    some(number) if number <= count => Size(number - 1)
+    else => fail Refusal.not_recorded(typed)
+  })
+
+  strikes.set_struck(Set.of(positions), is_struck)
+  state = if is_struck { "struck" } else { "restored" }
+  positions.map(at => "build {at + 1} is {state}\n").join("")
 }
 
 // With no setup, nothing has been watched here, so this may not be a project at all.

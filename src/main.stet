@@ -3,8 +3,7 @@ import cli
 import io
 import sockets
 import ./builder { Recipe }
-import ./commands
-import ./journal { Journal }
+import ./commands { BuildNumber, judged_builds }
 import ./patterns { Pattern }
 import ./reports
 import ./trials
@@ -26,6 +25,8 @@ type Action =
   | history  // list the recorded builds
   | paths  // say which paths matter, and which are harmless
   | replay(patterns: Patterns)  // list the builds that some patterns would have saved
+  | strike(builds: BuildNumbers)  // treat some builds as if they'd been interrupted
+  | unstrike(builds: BuildNumbers)  // let them count again
 
 Action is cli.Cli { start_trials as "try" }
 
@@ -45,6 +46,7 @@ TrialOptions is cli.Cli { builds as "--builds N" }
 
 type Settle = Duration where it >= 0s, "can't be negative"
 type Patterns = List<Text> where it.size > 0
+type BuildNumbers = List<BuildNumber> where it.size > 0
 
 data NotAPattern { text: Text }
 
@@ -67,6 +69,7 @@ fn Action.parse_patterns(self) -> List<Pattern> {
     :start_trials(texts, _) | :drop(texts) | :replay(texts) =>
       texts.map(text => patterns.parse(text) else fail NotAPattern { text })
     :watch(_, _, _) | :suggest | :status | :ignored | :history | :paths => []
+    :strike(_) | :unstrike(_) => []
   }
 }
 
@@ -95,12 +98,14 @@ fn perform(action: Action) -> Text {
     :suggest => commands.suggest()
     :start_trials(_, options) => commands.start_trials(named, options.builds)
     :drop(_) => commands.drop_trials(named)
-    :status => reports.status_report(trials.load(), Journal.load().builds)
+    :status => reports.status_report(trials.load(), judged_builds())
     :ignored =>
-      trials.in_effect(trials.load(), Journal.load().builds).map(pattern => "{pattern}\n").join("")
-    :history => reports.history_report(Journal.load().builds)
-    :paths => reports.paths_report(Journal.load().builds)
-    :replay(_) => reports.replay_report(Journal.load().builds, named)
+      trials.in_effect(trials.load(), judged_builds()).map(pattern => "{pattern}\n").join("")
+    :history => commands.history()
+    :paths => reports.paths_report(judged_builds())
+    :replay(_) => commands.replay(named)
+    :strike(numbers) => commands.set_struck(numbers, true)
+    :unstrike(numbers) => commands.set_struck(numbers, false)
   }
 }
 

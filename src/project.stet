@@ -6,8 +6,13 @@ import tasks
 import unix
 import ./journal
 import ./schedule { Changes }
+import ./strikes
+import ./trials
 
-pub type Watch { tree: TreeWatch, have_trials_changed: Bool = false }
+// The files in .hush that hold the user's choices.
+const choice_files = [trials.file_name, strikes.file_name]
+
+pub type Watch { tree: TreeWatch, have_choices_changed: Bool = false }
 
 // Watches everything but the results.
 pub fn Watch.start(results: [Text]) -> Watch {
@@ -48,7 +53,7 @@ pub fn Watch.next(edit self) -> Changes? {
     if event.name.is_empty() { continue }
     path = system.decode_file_name(event.name)
     if path.cut('/').0 == journal.folder_name {
-      if path.ends_with("/trials.json") { @have_trials_changed = true }
+      if choice_files.any(name => path.ends_with("/{name}")) { @have_choices_changed = true }
     } else {
       listed = if event.is_folder { "{path}/" } else { path }
       is_first = changes.paths.add(listed)
@@ -90,8 +95,8 @@ pub fn Watch.collect_briefly(edit self, edit changes: Changes) {
   }
 }
 
-// Whether the saved trials have changed since the last time that this was asked.
-pub fn Watch.take_trials_change(edit self) -> Bool { replace(edit @have_trials_changed, false) }
+// Whether the user's choices have changed since the last time that this was asked.
+pub fn Watch.take_choices_change(edit self) -> Bool { replace(edit @have_choices_changed, false) }
 
 // Returns the path of each file, apart from the results and hush's own. A folder that can't be read
 // stands for whatever is in it.

@@ -11,17 +11,18 @@ import ./trials { Standing, Trial, standings }
 
 const items_shown = 6
 
-pub fn history_report(builds: [Build]) -> Text {
+pub fn history_report(builds: [Build], struck: Set<Size>) -> Text {
   if builds.is_empty() { return "No builds are recorded yet.\n" }
   var text = ""
-  for at in 0..builds.size { text.add("{build_line(builds, at)}\n") }
+  for at in 0..builds.size { text.add("{build_line(builds, struck, at)}\n") }
   text
 }
 
-pub fn build_line(builds: [Build], at: Size) -> Text {
+// The strikes have already been applied to the builds.
+pub fn build_line(builds: [Build], struck: Set<Size>, at: Size) -> Text {
   build = builds[at]
   ending = match (effect_of(builds, at), build.outcome) {
-    (_, :interrupted) => "was interrupted"
+    (_, :interrupted) => if struck.has(at) { "was struck" } else { "was interrupted" }
     (_, :failed) => "failed"
     (:useless, _) => "was useless"
     (:changed, _) => "changed the result"
@@ -66,13 +67,13 @@ fn describe(verdict: Verdict) -> (Int, Text, Text) {
   }
 }
 
-pub fn replay_report(builds: [Build], ignored: [Pattern]) -> Text {
+pub fn replay_report(builds: [Build], struck: Set<Size>, ignored: [Pattern]) -> Text {
   outcome = replay(builds, ignored)
   var text = "Would have saved {savings_text(builds, outcome.saved)} of {builds.size.with_commas()} recorded.\n"
-  for at in outcome.saved { text.add("  {build_line(builds, at)}\n") }
+  for at in outcome.saved { text.add("  {build_line(builds, struck, at)}\n") }
   if not outcome.unproven.is_empty() {
     text.add(unproven_text(outcome.unproven))
-    for at in outcome.unproven { text.add("  {build_line(builds, at)}\n") }
+    for at in outcome.unproven { text.add("  {build_line(builds, struck, at)}\n") }
   }
 
   text

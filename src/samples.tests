@@ -67,10 +67,12 @@ pub fn builds_from(steps: [Step]) -> List<Build> {
   builds
 }
 
+pub fn watched_builds_from(steps: [Step]) -> List<Build> { as_watched(builds_from(steps)) }
+
 // Returns the builds as a watcher records them: each also answers for what changed during the one
 // before it, and for the changes of one that was interrupted.
-pub fn watched_builds_from(steps: [Step]) -> List<Build> {
-  var builds = builds_from(steps), unanswered = Set<Text>()
+pub fn as_watched(take builds: List<Build>) -> List<Build> {
+  var unanswered = Set<Text>()
   for edit build in builds {
     unanswered.extend(build.changes)
     build.changes = unanswered.keys().sorted()

@@ -11,6 +11,7 @@ import ./reports
 import ./results
 import ./schedule { Changes, Schedule }
 import ./setup { Setup }
+import ./strikes
 import ./trials { may_be_ignored }
 import ./patterns
 
@@ -144,7 +145,7 @@ fn Watcher.step(edit self) -> Progress {
     }
   }
 
-  if @watch.take_trials_change() { @review_trials() }
+  if @watch.take_choices_change() { @review_trials() }
   wait = if @schedule.due is some(due) { due - Clock.monotonic() } else { forever }
   if wait <= 0s { return @build() }
   @wait_for_changes(wait)
@@ -201,13 +202,19 @@ fn Watcher.build(edit self) -> Progress {
   // A build that a signal has interrupted is recorded too.
   as_cleanup(() => @journal.add(build))
   @report_blind_links(run.blind_links)
-  io.print_error("hush: {reports.build_line(@journal.builds, @journal.builds.size - 1)}")
+  @report_build()
   if tasks.is_canceled() { return :stopped }
 
   @review_trials()
   prove has_all_seen(run.during)
   @end_build(run)
   :going_on
+}
+
+fn Watcher.report_build(self) {
+  struck = strikes.load()
+  builds = strikes.apply(@journal.builds, struck)
+  io.print_error("hush: {reports.build_line(builds, struck, builds.size - 1)}")
 }
 
 fn Watcher.report_blind_links(edit self, links: [Text]) {
@@ -266,7 +273,7 @@ fn Watcher.end_build(edit self, take run: builder.Run) {
 
 // Puts into effect the patterns that have passed their trials, and only those.
 fn Watcher.review_trials(edit self) {
-  passed = trials.in_effect(trials.load(), @journal.builds)
+  passed = trials.in_effect(trials.load(), strikes.apply(@journal.builds, strikes.load()))
   for pattern in passed {
     if not @schedule.ignored.has(pattern) { io.print_error("hush: ignoring {pattern}") }
   }
