@@ -1,8 +1,10 @@
 // The commands that work on what's saved in .hush. Each returns what to print.
 import system
 import ./evidence { Evidence, Objection }
+import ./facts
 import ./history { Build }
 import ./journal { Journal }
+import ./marks { Mark, Role }
 import ./patterns { Pattern }
 import ./project
 import ./proposals { guesses_of, known_paths, trial_length }
@@ -22,6 +24,7 @@ pub type Refusal =
   | unsafe(Pattern, Objection)
   | already_tried(Pattern)
   | not_tried(Pattern)
+  | not_marked(Pattern)
   | not_recorded(BuildNumber)
 
 pub Refusal is Shown {
@@ -31,6 +34,7 @@ pub Refusal is Shown {
         "{pattern} isn't safe: {system.unquoted_line(reports.objection_text(objection))}"
       :already_tried(pattern) => "{pattern} has a trial already. To start again, drop it first"
       :not_tried(pattern) => "{pattern} has no trial"
+      :not_marked(pattern) => "{pattern} has no mark"
       :not_recorded(number) => "build {number} isn't recorded"
     }
   }
@@ -104,6 +108,39 @@ pub fn drop_trials(patterns: [Pattern]) -> Text {
   )
 
   patterns.map(pattern => "{pattern} is dropped\n").join("")
+}
+
+pub fn mark(role: Role, patterns: [Pattern]) -> Text {
+  // This comes first, so that nothing is marked if the history can't be read.
+  written = if role is :source {
+    facts.only_changed_during_builds(Journal.load().builds).keys().sorted()
+  } else {
+    List<Text>()
+  }
+
+  wanted = patterns.map(pattern => Mark { pattern, role })
+  marks.update(
+    saved => for new in wanted {
+      saved.retain(each => each.pattern != new.pattern)
+      saved.push(new)
+    }
+  )
+
+  wanted
+    .map(new => reports.new_mark_text(new, written.filter(path => new.pattern.covers(path))))
+    .join("")
+}
+
+pub fn unmark(patterns: [Pattern]) -> Text {
+  marks.update(
+    saved => for pattern in patterns {
+      _ = saved.remove(
+        saved.find_where(each => each.pattern == pattern) else fail Refusal.not_marked(pattern)
+      )
+    }
+  )
+
+  patterns.map(pattern => "{pattern} is unmarked\n").join("")
 }
 
 // Strikes or restores every build, or none.

@@ -127,6 +127,23 @@ pub fn mostly_changed_during_builds(builds: [Build]) -> Set<Text> {
   changed_more_during_builds(builds, 1)
 }
 
+// Returns the paths that have changed during builds, and never between them.
+pub fn only_changed_during_builds(builds: [Build]) -> Set<Text> {
+  claim every path: Text {
+    result.has(path)
+      == ((any build in builds { build.during.has(path) })
+        and every at in 0..builds.size { not changed_just_before(builds, at, path) })
+  }
+
+  var during = Set<Text>(), between = Set<Text>()
+  for at, build in builds {
+    during.extend(build.during)
+    between.add_all(changes_just_before(builds, at))
+  }
+
+  during.difference(between)
+}
+
 // One save between builds allows this many during them.
 const prompt_changes_per_save = 10
 

@@ -4,6 +4,7 @@ import io
 import sockets
 import ./builder { Recipe }
 import ./commands { BuildNumber, judged_builds }
+import ./marks { Role }
 import ./patterns { Pattern }
 import ./reports
 import ./trials
@@ -25,6 +26,9 @@ type Action =
   | history  // list the recorded builds
   | paths  // say which paths matter, and which are harmless
   | replay(patterns: Patterns)  // list the builds that some patterns would have saved
+  | mark(role: Role, patterns: Patterns)  // say that some paths are source, or generated
+  | unmark(patterns: Patterns)  // take their marks back
+  | marks  // list the marks
   | strike(builds: BuildNumbers)  // treat some builds as if they'd been interrupted
   | unstrike(builds: BuildNumbers)  // let them count again
 
@@ -66,10 +70,10 @@ WrongFolder is Shown {
 
 fn Action.parse_patterns(self) -> List<Pattern> {
   match self {
-    :start_trials(texts, _) | :drop(texts) | :replay(texts) =>
+    :start_trials(texts, _) | :drop(texts) | :replay(texts) | :mark(_, texts) | :unmark(texts) =>
       texts.map(text => patterns.parse(text) else fail NotAPattern { text })
     :watch(_, _, _) | :suggest | :status | :ignored | :history | :paths => []
-    :strike(_) | :unstrike(_) => []
+    :marks | :strike(_) | :unstrike(_) => []
   }
 }
 
@@ -104,6 +108,9 @@ fn perform(action: Action) -> Text {
     :history => commands.history()
     :paths => reports.paths_report(judged_builds())
     :replay(_) => commands.replay(named)
+    :mark(role, _) => commands.mark(role, named)
+    :unmark(_) => commands.unmark(named)
+    :marks => reports.marks_report(marks.load())
     :strike(numbers) => commands.set_struck(numbers, true)
     :unstrike(numbers) => commands.set_struck(numbers, false)
   }

@@ -331,6 +331,7 @@ fn other_commands(pattern: Str) -> List<Text> {
   listed
     .filter(usage => not usage.starts_with("watch ") and not usage.starts_with("-"))
     .map(usage => usage.replace("PATTERNS...", pattern).replace("BUILDS...", "1"))
+    .map(usage => usage.replace("ROLE", "source"))
 }
 
 test "with no .hush, every command but watch says where to run it, and creates nothing" {
@@ -338,7 +339,7 @@ test "with no .hush, every command but watch says where to run it, and creates n
     if each(false, true) { write_file(".hush", "This is a file.") }
     before = main_host().run_function(() => io.list_names("."))
     commands = other_commands(each("*.c", "*.swp /cache/"))
-    expect commands.size == 10
+    expect commands.size == 13
     for command in commands {
       result = run_command(command)
       expect result.exit_code == 1 and result.stdout == "" and result.stderr.contains("hush watch")
@@ -1259,5 +1260,59 @@ test "a running watcher takes up a strike, and the build that it records later a
     expect_output("unstrike 3", "build 3 is restored")
     change("cache/4")
     expect last_builds(1) == ["build 4 was useless (2s) after cache/3"]
+  })
+}
+
+test "marks are made, replaced, listed and taken back" {
+  with_history([], () => {
+    expect_output("marks", "Nothing is marked.")
+    expect_output("mark source *.c /a", "*.c is marked as source\n/a is marked as source")
+    expect_output("mark generated *.c", "*.c is marked as generated")
+    expect run_command("unmark /a *.h").exit_code == 1
+    for mistake in ["mark source *.h a*b", "mark other *.h", "mark source", "unmark /a a*b"] {
+      expect run_command(mistake).exit_code == 2
+    }
+
+    expect_output("marks", "/a is marked as source\n*.c is marked as generated")
+    expect_output("unmark *.c /a", "*.c is unmarked\n/a is unmarked")
+    expect_output("marks", "Nothing is marked.")
+  })
+}
+
+test "a source mark warns of the paths that have only changed during builds" {
+  with_history(["a.c + q.c p.c a.c p.o = stops", "a.c p.c p.o q.c + a.c = v2"], () => {
+    expect_output(
+      "mark source *.c *.h",
+      """
+        *.c is marked as source
+          careful: the build may write p.c, q.c
+        *.h is marked as source
+        """,
+    )
+    expect_output("mark generated *.c", "*.c is marked as generated")
+  })
+}
+
+test "damaged marks or strikes are reported, and not replaced" {
+  (file, command) =
+    each((".hush/marks.json", "mark source *.c"), (".hush/strikes.json", "strike 1"))
+  contents = each("nonsense", `[{"pattern":{"entry":""},"role":"source"}]`, `[{"at":-1}]`)
+  with_history([], () => {
+    write_file(file, contents)
+    result = run_command(command)
+    expect result.exit_code == 1 and result.stderr.contains("{file} is damaged")
+    expect read_file(file) == contents
+  })
+}
+
+test "whatever fails, the marks are the old ones or the new ones" {
+  with_history([], () => check_all_or_nothing("mark source *.c *.h", reads: ["marks"]))
+}
+
+test "two changes to the marks at once act as if one ran after the other" {
+  with_history([], () => {
+    check_concurrent("mark source *.c *.h", each("mark generated *.c", "unmark *.h"), reads: [
+      "marks",
+    ])
   })
 }

@@ -3,6 +3,7 @@ import printf
 import system
 import ./evidence { Evidence, Objection, Verdict, recorded_paths }
 import ./history { Build, effect_of }
+import ./marks { Mark }
 import ./patterns { Pattern }
 import ./proposals { Advice, Proposal, trial_length }
 import ./replay { replay, time_of }
@@ -146,6 +147,23 @@ fn trial_line(trial: Trial, standing: Standing) -> Text {
       "{trial.pattern} isn't safe, and isn't ignored: {objection_text(objection)}"
   }
 }
+
+pub fn marks_report(marks: [Mark]) -> Text {
+  if marks.is_empty() { return "Nothing is marked.\n" }
+  marks.map(mark => mark_text(mark)).join("")
+}
+
+// `written` has the paths that it makes sources, though the build may write them.
+pub fn new_mark_text(mark: Mark, written: [Text]) -> Text {
+  text = mark_text(mark)
+  if written.is_empty() {
+    text
+  } else {
+    "{text}  careful: the build may write {some_of(written)}\n"
+  }
+}
+
+fn mark_text(mark: Mark) -> Text { "{mark.pattern} is marked as {mark.role.name}\n" }
 
 pub fn objection_text(objection: Objection) -> Text {
   match objection {

@@ -1,0 +1,50 @@
+// What the user has said about some paths. Marks are kept apart from the record, which never
+// changes. A list of them has the oldest first.
+import json { Json }
+import ./patterns { Pattern }
+import ./stored
+
+pub type Role = source | generated
+pub data Mark { pattern: Pattern, role: Role }
+
+pub Mark is Json { is_saved = true }
+
+// The mark at this place is the latest that covers the path.
+spec fn decides(marks: [Mark], at: Int, path: Str) -> Bool {
+  0 <= at < marks.size
+    and marks[at].pattern.covers(path)
+    and every later in at + 1..marks.size { not marks[later].pattern.covers(path) }
+}
+
+pub fn mark_on(marks: [Mark], path: Str) -> read Mark? {
+  claim (result is none) == every mark in marks { not mark.pattern.covers(path) }
+  claim if result is some(mark) {
+    any at in 0..marks.size { decides(marks, at, path) and marks[at] == mark }
+  }
+
+  marks.last_where(mark => mark.pattern.covers(path))
+}
+
+pub fn role_of(marks: [Mark], path: Str) -> Role? { mark_on(marks, path)?.role }
+
+pub fn is_source(marks: [Mark], path: Str) -> Bool { role_of(marks, path) == :source }
+
+pub const file_name = "marks.json"
+
+pub fn load() -> List<Mark> {
+  claim if succeeds {
+    every mark in result { mark.pattern.is_well_formed() }
+  }
+
+  marks = stored.load<Mark>(file_name)
+  for mark in marks { stored.check_pattern(file_name, mark.pattern) }
+  marks
+}
+
+// Changes the saved marks, while other runs wait. If `change` fails, they stay as they were.
+pub fn update<E>(change: readonly fn(edit List<Mark>) fails E) {
+  stored.update<Mark>(file_name, marks => {
+    for mark in marks { stored.check_pattern(file_name, mark.pattern) }
+    change(edit marks)
+  })
+}
