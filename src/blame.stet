@@ -2,9 +2,10 @@
 // what's certain, so later builds can revise it.
 part proofs/blame
 
-import ./facts { is_echo, is_hand_edited }
+import ./facts { HandEdited, is_echo, is_hand_edited }
 import ./history { Build, changed_result, effect_of, has_unknown_cause }
 import ./lookalikes { Kind, Lookalikes, kind_of }
+import ./marks { Mark }
 
 // The build at this position changed a result, most likely because of one of these paths, so they
 // mustn't all be ignored. A build has a Blame for its firm suspects, and then another for its
@@ -13,16 +14,17 @@ import ./lookalikes { Kind, Lookalikes, kind_of }
 pub data Blame { at: Size, suspects: List<Text> }
 
 // The path is among those that set the build off, or it's hand-edited and changed while that ran.
-pub spec fn is_firm(builds: [Build], at: Int, path: Text) -> Bool {
-  builds[at].changes.has(path) or (builds[at].during.has(path) and is_hand_edited(builds, path))
+pub spec fn is_firm(builds: [Build], marks: [Mark], at: Int, path: Text) -> Bool {
+  builds[at].changes.has(path)
+    or (builds[at].during.has(path) and is_hand_edited(builds, marks, path))
 }
 
 // The build has a Blame with some suspects, all of them firm.
-pub spec fn is_blamed(blames: [Blame], builds: [Build], at: Int) -> Bool {
+pub spec fn is_blamed(blames: [Blame], builds: [Build], marks: [Mark], at: Int) -> Bool {
   any blame in blames {
     blame.at == at
       and blame.suspects.size > 0
-      and every path in blame.suspects { is_firm(builds, at, path) }
+      and every path in blame.suspects { is_firm(builds, marks, at, path) }
   }
 }
 
@@ -46,24 +48,26 @@ spec fn is_link(blames: [Blame], builds: [Build], at: Int) -> Bool {
 
 // Nothing could prevent the build, or else some Blame's suspects are all firm for it and not
 // echoes.
-spec fn is_origin(blames: [Blame], builds: [Build], at: Int) -> Bool {
+spec fn is_origin(blames: [Blame], builds: [Build], marks: [Mark], at: Int) -> Bool {
   has_unknown_cause(builds[at]) or any blame in blames {
-    every path in blame.suspects { is_firm(builds, at, path) and not is_echo(builds, at, path) }
+    every path in blame.suspects {
+      is_firm(builds, marks, at, path) and not is_echo(builds, marks, at, path)
+    }
   }
 }
 
 // The Blames lead back from the build, through each one before it, to an origin.
-pub spec fn is_traced(blames: [Blame], builds: [Build], at: Int) -> Bool {
+pub spec fn is_traced(blames: [Blame], builds: [Build], marks: [Mark], at: Int) -> Bool {
   0 <= at < builds.size and any first in 0..=at {
-    is_origin(blames, builds, first)
+    is_origin(blames, builds, marks, first)
       and every next in first + 1..=at { is_link(blames, builds, next) }
   }
 }
 
 // The same, though they may stop at an earlier changed result, which is traced in its turn.
-spec fn is_traced_a_stage(blames: [Blame], builds: [Build], at: Int) -> Bool {
+spec fn is_traced_a_stage(blames: [Blame], builds: [Build], marks: [Mark], at: Int) -> Bool {
   0 <= at < builds.size and any first in 0..=at {
-    (is_origin(blames, builds, first) or (first < at and changed_result(builds, first)))
+    (is_origin(blames, builds, marks, first) or (first < at and changed_result(builds, first)))
       and every next in first + 1..=at { is_link(blames, builds, next) }
   }
 }
@@ -77,39 +81,47 @@ pub spec fn blames_a_lasting_path(blames: [Blame], builds: [Build], at: Int) -> 
   }
 }
 
-pub fn assign(builds: [Build], important: Map<Text, Size>, cleared: Map<Text, Int>) -> List<Blame> {
+// `sources` has those that are in the history.
+pub fn assign(
+  builds: [Build],
+  marks: [Mark],
+  sources: Set<Text>,
+  important: Map<Text, Size>,
+  cleared: Map<Text, Int>,
+) -> List<Blame> {
   claim every at in 0..builds.size {
     if changed_result(builds, at) {
-      is_blamed(result, builds, at) and blames_a_lasting_path(result, builds, at)
+      is_blamed(result, builds, marks, at) and blames_a_lasting_path(result, builds, at)
     }
   }
 
   claim every blame in result { is_grounded(blame, builds) }
   claim every at in 0..builds.size {
-    if changed_result(builds, at) { is_traced(result, builds, at) }
+    if changed_result(builds, at) { is_traced(result, builds, marks, at) }
   } by {
-    stages_join(result, builds, builds.size)
+    stages_join(result, builds, marks, builds.size)
   }
 
   judge = Judge {
-    records: Records.of(builds, important.keys()),
+    records: Records.of(builds, sources, important.keys()),
     important,
     cleared,
-    alike: Lookalikes.of(cleared.keys(), important.keys()),
-    generated: facts.mostly_changed_during_builds(builds),
+    alike: Lookalikes.of(cleared.keys(), important.keys() + sources.keys()),
+    marks,
+    hand_edited: HandEdited.of(builds, marks),
   }
 
   var blames = List<Blame>()
   for at, build in builds {
     invariant every done in 0..at {
       if changed_result(builds, done) {
-        is_blamed(blames, builds, done) and blames_a_lasting_path(blames, builds, done)
+        is_blamed(blames, builds, marks, done) and blames_a_lasting_path(blames, builds, done)
       }
     }
 
     invariant every blame in blames { is_grounded(blame, builds) }
     invariant every done in 0..at {
-      if changed_result(builds, done) { is_traced_a_stage(blames, builds, done) }
+      if changed_result(builds, done) { is_traced_a_stage(blames, builds, marks, done) }
     }
 
     if effect_of(builds, at) is not :changed { continue }
@@ -125,11 +137,11 @@ pub fn assign(builds: [Build], important: Map<Text, Size>, cleared: Map<Text, In
       blames.append(judge.blame(builds, at, temporary))
     }
 
-    proof more_blames_keep_a_stage(found, blames, builds, at)
+    proof more_blames_keep_a_stage(found, blames, builds, marks, at)
     prove every done in 0..at {
-      if changed_result(builds, done) { is_traced_a_stage(blames, builds, done) }
+      if changed_result(builds, done) { is_traced_a_stage(blames, builds, marks, done) }
     } by {
-      more_blames_keep_a_stage(earlier, blames, builds, done)
+      more_blames_keep_a_stage(earlier, blames, builds, marks, done)
     }
   }
 
@@ -142,26 +154,30 @@ type Judge {
   important: read Map<Text, Size>,
   cleared: read Map<Text, Int>,
   alike: Lookalikes,
-  generated: Set<Text>,  // the paths that aren't hand-edited
+  marks: [Mark],
+  hand_edited: HandEdited,
 }
 
 // Returns the Blames for a changed result, as if the paths that are `left_out` hadn't changed.
 fn Judge.blame(self, builds: [Build], at: Size, left_out: Set<Text>) -> List<Blame> {
   proved require changed_result(builds, at)
   proved require any path in builds[at].changes { not left_out.has(path) }
-  proved require every path: Text { @generated.has(path) == not is_hand_edited(builds, path) }
-  claim is_blamed(result, builds, at)
+  proved require every path: Text {
+    @hand_edited.has(path) == is_hand_edited(builds, @marks, path)
+  }
+
+  claim is_blamed(result, builds, @marks, at)
   claim any blame in result {
     blame.at == at and every path in blame.suspects { not left_out.has(path) }
   }
 
   claim every blame in result { is_grounded(blame, builds) }
-  claim is_traced_a_stage(result, builds, at)
+  claim is_traced_a_stage(result, builds, @marks, at)
 
   build = builds[at]
   suspects = @likeliest_of(@records.possible_causes(build).filter(path => not left_out.has(path)))
   triggers = Set.of(build.changes).difference(left_out)
-  var firm = suspects.filter(path => triggers.has(path) or not @generated.has(path))
+  var firm = suspects.filter(path => triggers.has(path) or @hand_edited.has(path))
 
   // The build may have written all of those itself, because of something that set it off.
   if firm.is_empty() { firm = @likeliest_of(triggers.keys()) }
@@ -176,10 +192,13 @@ fn Judge.blame(self, builds: [Build], at: Size, left_out: Set<Text>) -> List<Bla
 // echoes.
 fn Judge.trace_back(self, builds: [Build], at: Size, firm: [Text]) -> List<Blame> {
   proved require changed_result(builds, at) and firm.size > 0
-  proved require every path in firm { is_firm(builds, at, path) }
-  proved require every path: Text { @generated.has(path) == not is_hand_edited(builds, path) }
+  proved require every path in firm { is_firm(builds, @marks, at, path) }
+  proved require every path: Text {
+    @hand_edited.has(path) == is_hand_edited(builds, @marks, path)
+  }
+
   claim every blame in result { is_grounded(blame, builds) }
-  claim is_traced_a_stage([Blame { at, suspects: firm }] + result, builds, at)
+  claim is_traced_a_stage([Blame { at, suspects: firm }] + result, builds, @marks, at)
 
   own = @without_echoes(builds, at, firm)
   if own == firm { return [] }
@@ -208,14 +227,17 @@ fn Judge.trace_back(self, builds: [Build], at: Size, firm: [Text]) -> List<Blame
 
 fn Judge.without_echoes(self, builds: [Build], at: Size, paths: [Text]) -> List<Text> {
   require at < builds.size
-  proved require every path: Text { @generated.has(path) == not is_hand_edited(builds, path) }
-  proved require every path in paths { is_firm(builds, at, path) }
+  proved require every path: Text {
+    @hand_edited.has(path) == is_hand_edited(builds, @marks, path)
+  }
+
+  proved require every path in paths { is_firm(builds, @marks, at, path) }
   claim every path: Text {
-    result.has(path) == (paths.has(path) and not is_echo(builds, at, path))
+    result.has(path) == (paths.has(path) and not is_echo(builds, @marks, at, path))
   }
 
   fresh = facts.changes_just_before(builds, at)
-  paths.filter(path => fresh.has(path) or not @generated.has(path))
+  paths.filter(path => fresh.has(path) or @hand_edited.has(path))
 }
 
 // Returns the build's changes apart from temporary files, unless there's nothing else.
@@ -246,12 +268,20 @@ type Records {
   changed: Map<Kind, Int> = Map(),
   // The families that may be a build's input even when they change while it runs.
   inputs: Set<Kind>,
+  sources: read Set<Text>,
 }
 
-fn Records.of(builds: [Build], important: [Text]) -> Records {
-  var records = Records { inputs: mostly_edited_between(builds).union(kinds_among(important)) }
+fn Records.of(builds: [Build], sources: Set<Text>, important: [Text]) -> Records {
+  var records = Records {
+    inputs: mostly_edited_between(builds).union(kinds_among(important)),
+    sources,
+  }
+
   for at, build in builds {
-    for kind in kinds_among(facts.paths_cleared_by(builds, at)) { records.useless.increment(kind) }
+    for kind in kinds_among(facts.paths_cleared_by(builds, sources, at)) {
+      records.useless.increment(kind)
+    }
+
     if effect_of(builds, at) is :changed {
       for kind in kinds_among(records.possible_causes(build)) { records.changed.increment(kind) }
     }
@@ -295,7 +325,9 @@ fn Records.possible_causes(self, build: Build) -> List<Text> {
   claim every path in build.changes { result.has(path) }
 
   var paths = Set.of(build.changes)
-  paths.extend(build.during.filter(path => @inputs.has(kind_of(path).family())))
+  paths.extend(
+    build.during.filter(path => @sources.has(path) or @inputs.has(kind_of(path).family()))
+  )
   paths.keys()
 }
 

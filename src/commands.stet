@@ -61,14 +61,16 @@ pub fn replay(patterns: [Pattern]) -> Text {
 
 pub fn suggest() -> Text {
   builds = judged_builds()
-  in_use = trials.in_use(trials.load(), builds)
-  reports.advice_report(builds, proposals.advise(builds, files_on_disk(), in_use), in_use)
+  marked = marks.load()
+  in_use = trials.in_use(trials.load(), builds, marked)
+  reports.advice_report(builds, proposals.advise(builds, marked, files_on_disk(), in_use), in_use)
 }
 
 // Starts a trial of every pattern, or of none. With no `length`, each gets what a proposal would.
 pub fn start_trials(patterns: [Pattern], length: Length?) -> Text {
   builds = judged_builds()
-  evidence = Evidence.of(builds)
+  marked = marks.load()
+  evidence = Evidence.of(builds, marked)
   known = known_paths(builds, files_on_disk())
   wanted = patterns.map(pattern => Trial {
     pattern,
@@ -77,7 +79,7 @@ pub fn start_trials(patterns: [Pattern], length: Length?) -> Text {
   })
 
   trials.update(saved => {
-    var in_use = trials.in_use(saved, builds)
+    var in_use = trials.in_use(saved, builds, marked)
     for trial in wanted {
       pattern = trial.pattern
       if saved.any(each => each.pattern == pattern) { fail Refusal.already_tried(pattern) }

@@ -7,11 +7,13 @@ import ./facts {
 }
 import ./history { Build, changed_result, effect_of, has_unknown_cause }
 import ./lookalikes { Lookalikes }
+import ./marks { Mark, is_source, mark_on }
 import ./patterns { Pattern, any_covers }
 
 pub type Verdict =
   | important(at: Size)  // It was the only change when the build at this position changed a result.
-  | suspect(at: Size)    // It's among the likeliest causes of that build's changed result.
+  | source(marked_by: Pattern)
+  | suspect(at: Size)  // It's among the likeliest causes of that build's changed result.
   | harmless(useless_builds: Int)
   // It has changed with suspects or important paths, and no build has shown it harmless.
   | alongside
@@ -20,6 +22,7 @@ pub type Verdict =
 pub type Evidence {
   pub readonly blames: List<Blame>,
   pub readonly important: Map<Text, Size>,
+  pub readonly marks: List<Mark>,
   suspects: Map<Text, Size>,
   cleared: Map<Text, Int>,
   cleared_apart: Set<Text>,
@@ -27,24 +30,26 @@ pub type Evidence {
   alike: Lookalikes,
 }
 
-// The user is told that the path is important or a suspect.
+// The path is important or a suspect. The user is told so, unless it's listed as a source.
 pub spec fn Evidence.accuses(self, path: Text) -> Bool {
   @verdict_on(path) is :important(_) | :suspect(_)
+    or (@verdict_on(path) is :source(_) and @suspects.has(path))
 }
 
 pub spec fn is_recorded(builds: [Build], path: Text) -> Bool {
   any build in builds { build.changes.has(path) or build.during.has(path) }
 }
 
-pub fn Evidence.of(builds: [Build]) -> Evidence {
+pub fn Evidence.of(builds: [Build], marks: [Mark]) -> Evidence {
   claim every at in 0..builds.size {
     if changed_result(builds, at) {
-      is_blamed(result.blames, builds, at) and blames_a_lasting_path(result.blames, builds, at)
+      is_blamed(result.blames, builds, marks, at)
+        and blames_a_lasting_path(result.blames, builds, at)
     }
   }
 
   claim every at in 0..builds.size {
-    if changed_result(builds, at) { is_traced(result.blames, builds, at) }
+    if changed_result(builds, at) { is_traced(result.blames, builds, marks, at) }
   }
 
   claim every each in result.blames { is_grounded(each, builds) }
@@ -71,21 +76,27 @@ pub fn Evidence.of(builds: [Build]) -> Evidence {
     if result.verdict_on(path) is :harmless(_) { was_useless_apart(builds, path) }
   }
 
+  claim every path: Text {
+    if is_source(marks, path) { result.verdict_on(path) is :important(_) | :source(_) }
+  }
+
+  sources = recorded_sources(builds, marks)
   important = facts.important_paths(builds)
-  cleared = facts.cleared_paths(builds)
-  cleared_apart = facts.cleared_apart(builds, important)
-  blames = blame.assign(builds, important, cleared)
+  cleared = facts.cleared_paths(builds, sources)
+  cleared_apart = facts.cleared_apart(builds, sources, important)
+  blames = blame.assign(builds, marks, sources, important, cleared)
   suspects = suspects_in(blames)
   Evidence {
     blames,
     important,
+    marks,
     suspects,
     cleared,
     cleared_apart,
     in_changed_builds: paths_in_changed_builds(builds),
     alike: Lookalikes.of(
       cleared_apart.keys().filter(path => not suspects.has(path)),
-      suspects.keys(),
+      suspects.keys() + sources.keys(),
     ),
   }
 }
@@ -114,6 +125,7 @@ fn paths_in_changed_builds(builds: [Build]) -> Set<Text> {
 
 pub fn Evidence.verdict_on(self, path: Text) -> Verdict {
   if @important.get(path) is some(at) { return :important(at) }
+  if mark_on(@marks, path) is some(mark) and mark.role is :source { return :source(mark.pattern) }
   if @suspects.get(path) is some(at) { return :suspect(at) }
   if @cleared.get(path) is some(count) {
     return if @cleared_apart.has(path) { :harmless(count) } else { :alongside }
@@ -125,7 +137,7 @@ pub fn Evidence.verdict_on(self, path: Text) -> Verdict {
 // Whether a proposal may cover the path: it's harmless, or it looks like paths that are.
 pub fn Evidence.may_cover(self, path: Text) -> Bool {
   match @verdict_on(path) {
-    :important(_) | :suspect(_) => false
+    :important(_) | :source(_) | :suspect(_) => false
     :harmless(_) => true
     :alongside | :untested => @alike.vouch_for(path)
   }
@@ -138,25 +150,29 @@ pub spec fn escapes(path: Text, ignored: [Pattern]) -> Bool {
 // Whatever became of the builds before it, this one would have been set off, or else an edit that
 // was made while it ran would have set off another. An echo is no help, as a skipped build writes
 // nothing.
-spec fn runs_anyway(ignored: [Pattern], builds: [Build], at: Int) -> Bool {
+spec fn runs_anyway(ignored: [Pattern], builds: [Build], marks: [Mark], at: Int) -> Bool {
   has_unknown_cause(builds[at])
-    or (any path in builds[at].changes { escapes(path, ignored) and not is_echo(builds, at, path) })
-    or any path in builds[at].during { is_hand_edited(builds, path) and escapes(path, ignored) }
+    or (any path in builds[at].changes {
+      escapes(path, ignored) and not is_echo(builds, marks, at, path)
+    })
+    or any path in builds[at].during {
+      is_hand_edited(builds, marks, path) and escapes(path, ignored)
+    }
 }
 
 // The build runs anyway, or ends a row of builds that begins with one that does, and in which each
 // of the others has a change that isn't ignored.
-spec fn would_run(ignored: [Pattern], builds: [Build], at: Int) -> Bool {
+spec fn would_run(ignored: [Pattern], builds: [Build], marks: [Mark], at: Int) -> Bool {
   0 <= at < builds.size and any first in 0..=at {
-    runs_anyway(ignored, builds, first) and every next in first + 1..=at {
+    runs_anyway(ignored, builds, marks, first) and every next in first + 1..=at {
       any path in builds[next].changes { escapes(path, ignored) }
     }
   }
 }
 
-pub spec fn loses_no_change(ignored: [Pattern], builds: [Build]) -> Bool {
+pub spec fn loses_no_change(ignored: [Pattern], builds: [Build], marks: [Mark]) -> Bool {
   every at in 0..builds.size {
-    if changed_result(builds, at) { would_run(ignored, builds, at) }
+    if changed_result(builds, at) { would_run(ignored, builds, marks, at) }
   }
 }
 
@@ -204,4 +220,13 @@ pub fn recorded_paths(builds: [Build]) -> Set<Text> {
   }
 
   paths
+}
+
+fn recorded_sources(builds: [Build], marks: [Mark]) -> Set<Text> {
+  claim every path: Text {
+    result.has(path) == (is_recorded(builds, path) and is_source(marks, path))
+  }
+
+  if marks.is_empty() { return Set() }
+  recorded_paths(builds).filter(path => is_source(marks, path))
 }

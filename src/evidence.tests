@@ -1,14 +1,15 @@
-import ./samples { Step, builds_from, builds_of }
+import ./samples { Step, builds_from, builds_of, marks_of }
 
-fn verdicts(lines: [Text]) -> Text {
+fn verdicts(lines: [Text], marked: Str = "") -> Text {
   builds = builds_of(lines)
-  evidence = Evidence.of(builds)
+  evidence = Evidence.of(builds, marks_of(marked))
   recorded_paths(builds)
     .keys()
     .sorted()
     .map(path => {
       name = match evidence.verdict_on(path) {
         :important(_) => "important"
+        :source(_) => "source"
         :suspect(_) => "suspect"
         :harmless(_) => "harmless"
         :alongside => "alongside"
@@ -33,7 +34,7 @@ test "nor does a useless build clear a path that has only changed alongside an i
 }
 
 test "paths that have only changed alongside an important one don't vouch for each other" {
-  evidence = Evidence.of(builds_of(["a.c = v2", "a.c x.h y.h z.h = v2"]))
+  evidence = Evidence.of(builds_of(["a.c = v2", "a.c x.h y.h z.h = v2"]), [])
   expect not evidence.may_cover(each("x.h", "other.h"))
 }
 
@@ -106,7 +107,7 @@ test "a hand-edited source that's saved during a useless build is no echo" {
 // Says why the last of the patterns is refused, when the others are in use.
 fn refusal(lines: [Text], suffixes: [Text]) -> Objection? {
   all = suffixes.map(suffix => Pattern.suffix(suffix))
-  Evidence.of(builds_of(lines)).objection_to(all[all.size - 1], all[..all.size - 1])
+  Evidence.of(builds_of(lines), []).objection_to(all[all.size - 1], all[..all.size - 1])
 }
 
 fn hiding(at: Size, suspects: List<Text>) -> Objection { :hides_suspects(Blame { at, suspects }) }
@@ -135,10 +136,40 @@ test "failed and interrupted builds leave a path untested" {
 
 test "each changed result has a suspect that no proposal may cover" (steps: List<Step>) {
   builds = builds_from(steps)
-  evidence = Evidence.of(builds)
+  evidence = Evidence.of(builds, [])
   for at, build in builds {
     if effect_of(builds, at) is :changed {
       expect (build.changes + build.during).any(path => not evidence.may_cover(path))
     }
   }
+}
+
+test "a source that's only saved during builds takes the blame from the noise" {
+  lines: List<Text> = ["x.swp = v1", "x.swp + a.c = {each("v1", "v2")}", "a.c = v2"]
+  expect verdicts(lines).ends_with("x.swp:suspect")
+  expect verdicts(lines, "*.c").ends_with("x.swp:harmless")
+}
+
+test "a source is never cleared, so it shares the blame with a new path" {
+  evidence = Evidence.of(builds_of(["a.c = v1", "a.c b.h = v2"]), marks_of("*.c"))
+  expect evidence.blames == [Blame { at: 2, suspects: ["a.c", "b.h"] }]
+}
+
+test "a source doesn't keep the rest of a useless build from being harmless" {
+  expect verdicts(["a.c x.swp = v1"], "*.c") == "a.c:source x.swp:harmless"
+}
+
+test "once it's recorded, a source keeps its group from looking harmless" {
+  noise: List<Text> = ["t/1 t/2 t/3 x.swp = v1"]
+  expect Evidence.of(builds_of(noise), marks_of("/t/s")).may_cover("t/4")
+  expect not Evidence.of(builds_of(noise), marks_of("/t/s")).may_cover("t/s")
+  expect not Evidence.of(builds_of(noise + ["t/s = v1"]), marks_of("/t/s")).may_cover("t/4")
+  expect verdicts(noise + ["t/s = v1", "b.h t/4 = v2"], "/t/s").contains("t/4:suspect")
+}
+
+test "a generated path isn't hand-edited, however often it's removed between builds" {
+  lines: List<Text> = ["p.c = v1", "g.y + p.c = v1", "p.c = v2"]
+  expect verdicts(lines, each("", "!/p.c *.c")) == "g.y:harmless p.c:important"
+  expect verdicts(lines, each("!/p.c", "*.c !/p.c")) == "g.y:suspect p.c:important"
+  expect verdicts(lines[..1], "!/p.c") == "p.c:harmless"
 }

@@ -1,5 +1,6 @@
 // What the history shows about each path, with no guessing.
 import ./history { Build, changed_result, effect_of, was_useless }
+import ./marks { Mark, role_of }
 
 // The build changed a result, and nothing but this path changed before it or while it ran.
 pub spec fn changed_result_alone(builds: [Build], at: Int, path: Text) -> Bool {
@@ -45,8 +46,16 @@ spec fn times_during(builds: [Build], path: Text) -> Int {
   builds.count(build => build.during.has(path))
 }
 
-pub spec fn is_hand_edited(builds: [Build], path: Text) -> Bool {
+spec fn mostly_changed_between(builds: [Build], path: Text) -> Bool {
   times_between(builds, builds.size, path) >= times_during(builds, path)
+}
+
+pub spec fn is_hand_edited(builds: [Build], marks: [Mark], path: Text) -> Bool {
+  match role_of(marks, path) {
+    some(:source) => true
+    some(:generated) => false
+    none => mostly_changed_between(builds, path)
+  }
 }
 
 // A change to the path during a build is prompt, unless it's ignored or is hush's own report.
@@ -55,10 +64,10 @@ pub spec fn may_be_prompt(builds: [Build], path: Text) -> Bool {
 }
 
 // The build before passed this change on, and it isn't hand-edited, so that build may have made it.
-pub spec fn is_echo(builds: [Build], at: Int, path: Text) -> Bool {
+pub spec fn is_echo(builds: [Build], marks: [Mark], at: Int, path: Text) -> Bool {
   builds[at].changes.has(path)
     and not changed_just_before(builds, at, path)
-    and not is_hand_edited(builds, path)
+    and not is_hand_edited(builds, marks, path)
 }
 
 // Returns the paths that are known to have changed a result, each with the position of the last
@@ -78,51 +87,65 @@ pub fn important_paths(builds: [Build]) -> Map<Text, Size> {
   found
 }
 
-// Returns the paths that the build shows to have made no difference.
+// Returns the paths that the build shows to have made no difference. A source is never cleared.
 //
 // A path that changed during the build before may have been read by that one, and have had its
 // effect there. So it only counts if that build was useless too.
-pub fn paths_cleared_by(builds: [Build], at: Size) -> List<Text> {
+pub fn paths_cleared_by(builds: [Build], sources: Set<Text>, at: Size) -> List<Text> {
   require at < builds.size
   claim every path in result { was_useless(builds, at) and builds[at].changes.has(path) }
 
   if effect_of(builds, at) is not :useless { return [] }
-  if effect_of(builds, at - 1) is :useless { return builds[at].changes }
+  changes = builds[at].changes.filter(path => not sources.has(path))
+  if effect_of(builds, at - 1) is :useless { return changes }
   raced = Set.of(builds[at - 1].during)
-  builds[at].changes.filter(path => not raced.has(path))
+  changes.filter(path => not raced.has(path))
 }
 
 // Returns the paths that some build has cleared, each with the number of such builds.
-pub fn cleared_paths(builds: [Build]) -> Map<Text, Int> {
+pub fn cleared_paths(builds: [Build], sources: Set<Text>) -> Map<Text, Int> {
   claim every path, _ in result { led_to_useless_build(builds, path) }
 
   var found = Map<Text, Int>()
   for at in 0..builds.size {
     invariant every path, _ in found { led_to_useless_build(builds, path) }
 
-    for path in paths_cleared_by(builds, at) { found.increment(path) }
+    for path in paths_cleared_by(builds, sources, at) { found.increment(path) }
   }
 
   found
 }
 
 // Returns the paths that some build has cleared with no important path among its changes.
-pub fn cleared_apart(builds: [Build], important: Map<Text, Size>) -> Set<Text> {
+pub fn cleared_apart(builds: [Build], sources: Set<Text>, important: Map<Text, Size>) -> Set<Text> {
   proved require every path: Text { important.has(path) == is_known_to_matter(builds, path) }
   claim every path in result { was_useless_apart(builds, path) }
 
   var found = Set<Text>()
   for at, build in builds {
     if build.changes.any(path => important.has(path)) { continue }
-    found.extend(paths_cleared_by(builds, at))
+    found.extend(paths_cleared_by(builds, sources, at))
   }
 
   found
 }
 
-// Returns the paths that aren't hand-edited. Builds probably write them.
-pub fn mostly_changed_during_builds(builds: [Build]) -> Set<Text> {
-  claim every path: Text { result.has(path) == not is_hand_edited(builds, path) }
+// Tells which paths are hand-edited.
+pub type HandEdited { marks: [Mark], mostly_during: Set<Text> }
+
+pub fn HandEdited.of(builds: [Build], marks: [Mark]) -> HandEdited {
+  claim every path: Text { result.has(path) == is_hand_edited(builds, marks, path) }
+
+  HandEdited { marks, mostly_during: mostly_changed_during_builds(builds) }
+}
+
+pub fn HandEdited.has(self, path: Text) -> Bool {
+  if role_of(@marks, path) is some(role) { role is :source } else { not @mostly_during.has(path) }
+}
+
+// Builds probably write these paths.
+fn mostly_changed_during_builds(builds: [Build]) -> Set<Text> {
+  claim every path: Text { result.has(path) == not mostly_changed_between(builds, path) }
 
   changed_more_during_builds(builds, 1)
 }

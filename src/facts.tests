@@ -1,7 +1,7 @@
 import ./samples { File, Step, builds_of, model_is_hand_edited, watched_builds_from }
 
 fn important(lines: [Text]) -> Text { important_paths(builds_of(lines)).keys().join(" ") }
-fn cleared(lines: [Text]) -> Text { cleared_paths(builds_of(lines)).keys().join(" ") }
+fn cleared(lines: [Text]) -> Text { cleared_paths(builds_of(lines), Set()).keys().join(" ") }
 
 test "a path is important if it changed a result alone" {
   expect important(["a = v2", "b c = v3", "d + e = v4", "f + f = v5", "g ? = v6"]) == "a f"

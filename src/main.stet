@@ -102,11 +102,12 @@ fn perform(action: Action) -> Text {
     :suggest => commands.suggest()
     :start_trials(_, options) => commands.start_trials(named, options.builds)
     :drop(_) => commands.drop_trials(named)
-    :status => reports.status_report(trials.load(), judged_builds())
-    :ignored =>
-      trials.in_effect(trials.load(), judged_builds()).map(pattern => "{pattern}\n").join("")
+    :status => reports.status_report(trials.load(), judged_builds(), marks.load())
+    :ignored => trials.in_effect(trials.load(), judged_builds(), marks.load())
+      .map(pattern => "{pattern}\n")
+      .join("")
     :history => commands.history()
-    :paths => reports.paths_report(judged_builds())
+    :paths => reports.paths_report(judged_builds(), marks.load())
     :replay(_) => commands.replay(named)
     :mark(role, _) => commands.mark(role, named)
     :unmark(_) => commands.unmark(named)

@@ -1316,3 +1316,50 @@ test "two changes to the marks at once act as if one ran after the other" {
     ])
   })
 }
+
+const saves_during_builds: List<Text> = [
+  "src/a.c = v2",
+  "src/.a.c.swp + src/a.c = v2",
+  "src/a.c = v3",
+  "src/.a.c.swp + src/a.c = v3",
+  "src/a.c = v4",
+  "src/.b.c.swp = v4",
+  "src/b.c = v4",
+  "grammar/lang.y + src/parser.c = v4",
+  "src/parser.c = v5",
+]
+
+test "marks clear the noise and spare the grammar, and taking them back leaves no trace" {
+  with_history(saves_during_builds, () => {
+    before = all_answers()
+    expect_output(
+      "mark source *.c",
+      "*.c is marked as source\n  careful: the build may write src/parser.c",
+    )
+    expect_output("mark generated /src/parser.c", "/src/parser.c is marked as generated")
+    expect_output(
+      "paths",
+      """
+        important  src/a.c (the only change in build 6)
+        important  src/parser.c (the only change in build 10)
+        source     src/b.c (marked by *.c)
+        suspect    grammar/lang.y (a likely cause of the change in build 10)
+        harmless   src/.a.c.swp (2 useless builds)
+        harmless   src/.b.c.swp (1 useless build)
+        """,
+    )
+    expect_output(
+      "suggest",
+      """
+        *.swp
+          would have saved 3 builds (4.5s): #3, #5, #7
+          trial: 10 more useless builds
+
+        Together they would have saved 3 builds (4.5s) of 10 recorded.
+        To start their trials: hush try -- '*.swp'
+        """,
+    )
+    expect run_command("unmark *.c /src/parser.c").exit_code == 0
+    expect all_answers() == before
+  })
+}

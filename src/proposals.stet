@@ -6,6 +6,7 @@ import ./evidence {
 }
 import ./facts { is_known_to_matter }
 import ./history { Build }
+import ./marks { Mark }
 import ./patterns { Pattern }
 import ./replay { Replay, are_the_savings, replay }
 import ./search
@@ -29,7 +30,7 @@ pub fn trial_length(guesses: [Text]) -> Length {
   if guesses.is_empty() { 10 } else { 20 }
 }
 
-pub fn advise(builds: [Build], on_disk: [Text], in_use: [Pattern]) -> Advice {
+pub fn advise(builds: [Build], marks: [Mark], on_disk: [Text], in_use: [Pattern]) -> Advice {
   // So below, `covers` means what it does in a .gitignore file.
   claim every proposal in result.proposals { proposal.pattern.is_well_formed() }
 
@@ -42,7 +43,7 @@ pub fn advise(builds: [Build], on_disk: [Text], in_use: [Pattern]) -> Advice {
   // No proposal covers a suspect. This is what keeps a project safe if no path ever changes alone.
   claim every proposal in result.proposals {
     every path: Text {
-      if Evidence.of(builds).accuses(path) { not proposal.pattern.covers(path) }
+      if Evidence.of(builds, marks).accuses(path) { not proposal.pattern.covers(path) }
     }
   }
 
@@ -50,7 +51,7 @@ pub fn advise(builds: [Build], on_disk: [Text], in_use: [Pattern]) -> Advice {
   claim every proposal in result.proposals {
     every path: Text {
       if (is_recorded(builds, path) or on_disk.has(path)) and proposal.pattern.covers(path) {
-        Evidence.of(builds).may_cover(path)
+        Evidence.of(builds, marks).may_cover(path)
       }
     }
   }
@@ -75,13 +76,13 @@ pub fn advise(builds: [Build], on_disk: [Text], in_use: [Pattern]) -> Advice {
     in_use + result.proposals.map(proposal => proposal.pattern),
   )
   claim if result.proposals.size > 0 {
-    loses_no_change(in_use + result.proposals.map(proposal => proposal.pattern), builds)
+    loses_no_change(in_use + result.proposals.map(proposal => proposal.pattern), builds, marks)
   }
 
-  evidence = Evidence.of(builds)
+  evidence = Evidence.of(builds, marks)
   known = known_paths(builds, on_disk)
   chosen = vetted(search.find(builds, evidence, known, in_use), evidence, known, in_use)
-  proof a_suspect_sets_off_each_change(in_use + chosen, evidence.blames, builds)
+  proof a_suspect_sets_off_each_change(in_use + chosen, evidence.blames, builds, marks)
   total = replay(builds, in_use + chosen)
   var proposals = List<Proposal>()
   for done, pattern in chosen {

@@ -36,7 +36,7 @@ fn model_savings(builds: [Build], ignored: [Pattern]) -> List<Size> {
 }
 
 fn check_advice(builds: [Build]) -> Advice {
-  advice = advise(builds, [], [])
+  advice = advise(builds, [], [], [])
   listed = advice.proposals.map(proposal => proposal.pattern)
   expect advice.total.saved == model_savings(builds, listed)
   for proposal in advice.proposals {
@@ -50,7 +50,7 @@ fn check_advice(builds: [Build]) -> Advice {
   }
 
   // The vetting is a last line of defense, which a sound search never needs.
-  expect listed == search.find(builds, Evidence.of(builds), recorded_paths(builds), [])
+  expect listed == search.find(builds, Evidence.of(builds, []), recorded_paths(builds), [])
   advice
 }
 
@@ -68,17 +68,17 @@ test "whatever is tried, the patterns in use and those proposed lose no changed 
   var wanted = File.all.flat_map(file => generalize(file.path)), rng = random.new(seed)
   rng.shuffle(edit wanted)
   tried = wanted.map(pattern => trials.Trial { pattern, began_at: 0, length: 1 })
-  _ = model_savings(builds, trials.in_effect(tried, builds))
+  _ = model_savings(builds, trials.in_effect(tried, builds, []))
 
-  in_use = trials.in_use(tried[..each(3, tried.size)], builds)
-  advice = advise(builds, [], in_use)
+  in_use = trials.in_use(tried[..each(3, tried.size)], builds, [])
+  advice = advise(builds, [], [], in_use)
   listed = in_use + advice.proposals.map(proposal => proposal.pattern)
   expect advice.total.saved == model_savings(builds, listed)
 }
 
 test "a proposal says what it saves alone, what it helps to save and what it guesses" {
   builds = builds_of(["t/1 = v1", "t/2 a.log = v1", "t/3 a.log = v1", "a.log = v1", "a.c = v2"])
-  expect advise(builds, ["a.c", "t/old"], []).proposals == [
+  expect advise(builds, [], ["a.c", "t/old"], []).proposals == [
     Proposal { pattern: :suffix(".log"), saved: [4], helped: [2, 3], guesses: [] },
     Proposal { pattern: :folder("t/"), saved: [1], helped: [2, 3], guesses: ["t/old"] },
   ]
@@ -87,11 +87,11 @@ test "a proposal says what it saves alone, what it helps to save and what it gue
 test "failed and interrupted builds lead to no proposal" {
   ending = each("fails", "stops")
   builds = builds_of(["a.c = fails"] + List.filled_by(20, n => "cache/{n} = {ending}"))
-  expect advise(builds, [], []).proposals.is_empty()
+  expect advise(builds, [], [], []).proposals.is_empty()
 }
 
 test "the vetting drops a pattern that covers an important path, or the last suspect" {
-  evidence = Evidence.of(builds_of(["a.c = v2", "b.h b.y = v3"]))
+  evidence = Evidence.of(builds_of(["a.c = v2", "b.h b.y = v3"]), [])
   found: List<Pattern> = [:suffix(".c"), :suffix(".h"), :suffix(".y"), :suffix(".swp")]
   expect vetted(found, evidence, Set(), []) == [:suffix(".h"), :suffix(".swp")]
 }
@@ -101,7 +101,7 @@ test "the vetting drops a pattern that covers any suspect, or a path with nothin
   builds = builds_of(["x.swp = v1", "b.h b.y x.swp = v2", "a.txt = stops"])
   found = [".h", ".y", ".txt", ".md", ".swp"].map(suffix => Pattern.suffix(suffix))
   known = known_paths(builds, ["README.md"])
-  expect vetted(found, Evidence.of(builds), known, []) == [:suffix(".swp")]
+  expect vetted(found, Evidence.of(builds, []), known, []) == [:suffix(".swp")]
 }
 
 // Every save comes with a swap file and a cache entry with a new name, so no source ever changes

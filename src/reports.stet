@@ -45,8 +45,8 @@ pub fn blind_links_line(links: [Text]) -> Text? {
 }
 
 // Lists every recorded path, from those that surely matter to the harmless ones.
-pub fn paths_report(builds: [Build]) -> Text {
-  evidence = Evidence.of(builds)
+pub fn paths_report(builds: [Build], marks: [Mark]) -> Text {
+  evidence = Evidence.of(builds, marks)
   var rows = recorded_paths(builds).map(path => {
     (rank, word, reason) = describe(evidence.verdict_on(path))
     (rank, "{word.pad_end(9)}  {printf.replace_control_chars(path)} ({reason})\n")
@@ -61,10 +61,11 @@ pub fn paths_report(builds: [Build]) -> Text {
 fn describe(verdict: Verdict) -> (Int, Text, Text) {
   match verdict {
     :important(at) => (0, "important", "the only change in build {at + 1}")
-    :suspect(at) => (1, "suspect", "a likely cause of the change in build {at + 1}")
-    :alongside => (2, "alongside", "changed with others that matter, and never cleared")
-    :untested => (3, "untested", "only in builds that prove nothing")
-    :harmless(count) => (4, "harmless", count.with_noun("useless build", "useless builds"))
+    :source(pattern) => (1, "source", "marked by {pattern}")
+    :suspect(at) => (2, "suspect", "a likely cause of the change in build {at + 1}")
+    :alongside => (3, "alongside", "changed with others that matter, and never cleared")
+    :untested => (4, "untested", "only in builds that prove nothing")
+    :harmless(count) => (5, "harmless", count.with_noun("useless build", "useless builds"))
   }
 }
 
@@ -122,10 +123,13 @@ fn proposal_text(builds: [Build], proposal: Proposal) -> Text {
   text + "  trial: {trial_length(proposal.guesses)} more useless builds\n"
 }
 
-pub fn status_report(trials: [Trial], builds: [Build]) -> Text {
+pub fn status_report(trials: [Trial], builds: [Build], marks: [Mark]) -> Text {
   if trials.is_empty() { return "No patterns are being tried.\n" }
   var text = ""
-  for i, standing in standings(trials, builds) { text.add("{trial_line(trials[i], standing)}\n") }
+  for i, standing in standings(trials, builds, marks) {
+    text.add("{trial_line(trials[i], standing)}\n")
+  }
+
   text
 }
 

@@ -1,5 +1,7 @@
 // Histories for the tests of other modules.
 import ./history { Build, Outcome }
+import ./marks { Mark }
+import ./patterns
 
 // Reads builds such as "a.c x.swp + test.log = v2": the changes, those made during the build, and
 // the outcome, which is "fails", "stops" or a fingerprint. A "?" stands for unseen changes. A first
@@ -28,6 +30,14 @@ fn build_of(line: Str) -> Build {
 }
 
 fn words_of(text: Str) -> List<Text> { text.words().map(word => Text(word)) }
+
+// Reads marks such as "*.c !/p.c", where a "!" stands for generated.
+pub fn marks_of(text: Str) -> List<Mark> {
+  words_of(text).map(word => Mark {
+    pattern: patterns.parse(word.trim_prefix("!")) else panic("a mark needs a pattern"),
+    role: if word.starts_with("!") { :generated } else { :source },
+  })
+}
 
 // There are few files and outcomes, so that generated builds often have them in common.
 pub table File | path: Str {

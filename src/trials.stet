@@ -7,6 +7,7 @@ import ./evidence {
 }
 import ./facts { is_known_to_matter }
 import ./history { Build, effect_of, was_useless }
+import ./marks { Mark }
 import ./patterns { Pattern }
 import ./stored
 
@@ -61,20 +62,20 @@ spec fn none_is_refuted(patterns: [Pattern], trials: [Trial], standings: [Standi
 }
 
 // Returns how each trial stands. Where two patterns are only unsafe together, the later is refuted.
-pub fn standings(trials: [Trial], builds: [Build]) -> List<Standing> {
+pub fn standings(trials: [Trial], builds: [Build], marks: [Mark]) -> List<Standing> {
   claim result.size == trials.size
   claim every i in 0..trials.size {
     if result[i] is :passed { may_be_ignored(trials[i], builds) }
   }
 
   claim every ignored: List<Pattern> {
-    if none_is_refuted(ignored, trials, result) { loses_no_change(ignored, builds) }
+    if none_is_refuted(ignored, trials, result) { loses_no_change(ignored, builds, marks) }
   }
 
   // Between them, those that aren't refuted never hide all of a build's suspects.
   claim every ignored: List<Pattern> {
     if ignored.size > 0 and none_is_refuted(ignored, trials, result) {
-      leaves_a_suspect(ignored, Evidence.of(builds).blames)
+      leaves_a_suspect(ignored, Evidence.of(builds, marks).blames)
     }
   }
 
@@ -88,15 +89,15 @@ pub fn standings(trials: [Trial], builds: [Build]) -> List<Standing> {
 
   if trials.is_empty() {
     prove every ignored: List<Pattern> {
-      if ignored.is_empty() { loses_no_change(ignored, builds) }
+      if ignored.is_empty() { loses_no_change(ignored, builds, marks) }
     } by {
-      every_build_runs_if_nothing_is_ignored(ignored, builds, builds.size)
+      every_build_runs_if_nothing_is_ignored(ignored, builds, marks, builds.size)
     }
 
     return []
   }
 
-  evidence = Evidence.of(builds)
+  evidence = Evidence.of(builds, marks)
   var found = List<Standing>(), in_use = List<Pattern>()
   for done, trial in trials {
     invariant leaves_a_suspect(in_use, evidence.blames)
@@ -114,27 +115,27 @@ pub fn standings(trials: [Trial], builds: [Build]) -> List<Standing> {
   }
 
   prove every ignored: List<Pattern> {
-    if none_is_refuted(ignored, trials, found) { loses_no_change(ignored, builds) }
+    if none_is_refuted(ignored, trials, found) { loses_no_change(ignored, builds, marks) }
   } by {
     prove leaves_a_suspect(ignored, evidence.blames)
-    a_suspect_sets_off_each_change(ignored, evidence.blames, builds)
+    a_suspect_sets_off_each_change(ignored, evidence.blames, builds, marks)
   }
 
   found
 }
 
 // Returns the patterns that have passed their trials.
-pub fn in_effect(trials: [Trial], builds: [Build]) -> List<Pattern> {
+pub fn in_effect(trials: [Trial], builds: [Build], marks: [Mark]) -> List<Pattern> {
   claim every pattern in result {
     any trial in trials { trial.pattern == pattern and may_be_ignored(trial, builds) }
   }
 
-  claim loses_no_change(result, builds)
-  claim result.is_empty() or leaves_a_suspect(result, Evidence.of(builds).blames)
+  claim loses_no_change(result, builds, marks)
+  claim result.is_empty() or leaves_a_suspect(result, Evidence.of(builds, marks).blames)
 
   var passed = List<Pattern>()
-  for i, standing in standings(trials, builds) {
-    invariant none_is_refuted(passed, trials, standings(trials, builds))
+  for i, standing in standings(trials, builds, marks) {
+    invariant none_is_refuted(passed, trials, standings(trials, builds, marks))
 
     if standing is :passed { passed.push(trials[i].pattern) }
   }
@@ -143,12 +144,12 @@ pub fn in_effect(trials: [Trial], builds: [Build]) -> List<Pattern> {
 }
 
 // Returns the patterns that have passed or still may.
-pub fn in_use(trials: [Trial], builds: [Build]) -> List<Pattern> {
-  claim loses_no_change(result, builds)
+pub fn in_use(trials: [Trial], builds: [Build], marks: [Mark]) -> List<Pattern> {
+  claim loses_no_change(result, builds, marks)
 
   var alive = List<Pattern>()
-  for i, standing in standings(trials, builds) {
-    invariant none_is_refuted(alive, trials, standings(trials, builds))
+  for i, standing in standings(trials, builds, marks) {
+    invariant none_is_refuted(alive, trials, standings(trials, builds, marks))
 
     if standing is not :refuted(_) { alive.push(trials[i].pattern) }
   }

@@ -7,7 +7,7 @@ const cache = Trial { pattern: :folder("cache/"), began_at: 2, length: 2 }
 
 // The first of these builds came before the trial.
 fn standing_after(lines: [Text]) -> Standing {
-  standings([cache], builds_of(["cache/0 = v1"] + lines))[0]
+  standings([cache], builds_of(["cache/0 = v1"] + lines), [])[0]
 }
 
 test "only useless builds that the pattern took part in advance its trial" {
@@ -30,7 +30,8 @@ test "a changed result refutes a pattern, even after it has passed" {
 test "two patterns can't hide a changed result between them" {
   builds = builds_of(["a.x b.y = v1", "a.x b.y = v2"])
   both = [".x", ".y"].map(suffix => Trial { pattern: :suffix(suffix), began_at: 0, length: 1 })
-  expect in_effect(both, builds) == [:suffix(".x")] and in_use(both, builds) == [:suffix(".x")]
+  expect in_effect(both, builds, []) == [:suffix(".x")]
+    and in_use(both, builds, []) == [:suffix(".x")]
 }
 
 // It may be removed just after a command has found it.

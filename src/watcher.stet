@@ -6,14 +6,15 @@ import ./evidence { loses_no_change }
 import ./facts { may_be_prompt }
 import ./history { Build }
 import ./journal { Journal }
+import ./marks { Mark }
 import ./project { Watch, has_all_seen }
 import ./reports
 import ./results
 import ./schedule { Changes, Schedule }
 import ./setup { Setup }
 import ./strikes
-import ./trials { may_be_ignored }
-import ./patterns
+import ./trials { Trial, may_be_ignored }
+import ./patterns { Pattern }
 
 pub type StartError = already_watching | result_holds_project
 
@@ -36,16 +37,30 @@ type Watcher {
   reported_links: Set<Text> = Set(),
 }
 
-// Each pattern that's ignored has passed its trial, as the trials were when they were last read,
+// What the user has told hush by its other commands.
+data Choices { trials: List<Trial>, marks: List<Mark>, struck: Set<Size> }
+
+fn Choices.load() -> Choices {
+  claim if succeeds { last trials.load() returned saved and result.trials == saved }
+  claim if succeeds { last marks.load() returned saved and result.marks == saved }
+  claim if succeeds {
+    last strikes.load() returned saved and identical(result.struck, saved)
+  }
+
+  Choices { trials: trials.load(), marks: marks.load(), struck: strikes.load() }
+}
+
+// Each pattern that's ignored has passed its trial, as the choices were when they were last read,
 // and is safe by the whole history, including the latest build.
 spec fn Watcher.follows_trials(self) -> Bool {
-  last trials.load() returned saved
-    and loses_no_change(@schedule.ignored, @journal.builds)
-    and every pattern in @schedule.ignored {
-      any trial in saved {
-        trial.pattern == pattern and may_be_ignored(trial, @journal.builds)
-      }
-    }
+  last Choices.load() returned choices
+    and have_passed(@schedule.ignored, choices, strikes.apply(@journal.builds, choices.struck))
+}
+
+spec fn have_passed(ignored: [Pattern], choices: Choices, builds: [Build]) -> Bool {
+  loses_no_change(ignored, builds, choices.marks) and every pattern in ignored {
+    any trial in choices.trials { trial.pattern == pattern and may_be_ignored(trial, builds) }
+  }
 }
 
 // The build's record lists these changes.
@@ -117,7 +132,7 @@ type Progress = going_on | stopped
 // Runs the build that's due, or else waits for changes.
 fn Watcher.step(edit self) -> Progress {
   claim if succeeds and result is :going_on {
-    if trials.load called {
+    if Choices.load called {
       @follows_trials()
     } else {
       @schedule.ignored == old @schedule.ignored and @journal.builds == old @journal.builds
@@ -273,7 +288,9 @@ fn Watcher.end_build(edit self, take run: builder.Run) {
 
 // Puts into effect the patterns that have passed their trials, and only those.
 fn Watcher.review_trials(edit self) {
-  passed = trials.in_effect(trials.load(), strikes.apply(@journal.builds, strikes.load()))
+  choices = Choices.load()
+  builds = strikes.apply(@journal.builds, choices.struck)
+  passed = trials.in_effect(choices.trials, builds, choices.marks)
   for pattern in passed {
     if not @schedule.ignored.has(pattern) { io.print_error("hush: ignoring {pattern}") }
   }
