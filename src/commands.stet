@@ -56,7 +56,7 @@ pub fn history() -> Text {
 
 pub fn replay(patterns: [Pattern]) -> Text {
   (builds, struck) = builds_and_strikes()
-  reports.replay_report(builds, struck, patterns)
+  reports.replay_report(builds, struck, marks.load(), patterns)
 }
 
 pub fn suggest() -> Text {
@@ -71,7 +71,8 @@ pub fn start_trials(patterns: [Pattern], length: Length?) -> Text {
   builds = judged_builds()
   marked = marks.load()
   evidence = Evidence.of(builds, marked)
-  known = known_paths(builds, files_on_disk())
+  on_disk = files_on_disk()
+  known = known_paths(builds, on_disk)
   wanted = patterns.map(pattern => Trial {
     pattern,
     began_at: builds.size,
@@ -83,7 +84,7 @@ pub fn start_trials(patterns: [Pattern], length: Length?) -> Text {
     for trial in wanted {
       pattern = trial.pattern
       if saved.any(each => each.pattern == pattern) { fail Refusal.already_tried(pattern) }
-      if evidence.objection_to(pattern, in_use) is some(objection) {
+      if evidence.objection_to(pattern, in_use, on_disk) is some(objection) {
         fail Refusal.unsafe(pattern, objection)
       }
 

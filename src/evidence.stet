@@ -1,6 +1,7 @@
 // The verdict on each path.
 part proofs/evidence
 
+import system
 import ./blame { Blame, blames_a_lasting_path, is_blamed, is_grounded, is_traced }
 import ./facts {
   is_echo, is_hand_edited, is_known_to_matter, led_to_useless_build, was_useless_apart,
@@ -23,6 +24,7 @@ pub type Evidence {
   pub readonly blames: List<Blame>,
   pub readonly important: Map<Text, Size>,
   pub readonly marks: List<Mark>,
+  pub readonly sources: Set<Text>,  // those that are in the history
   suspects: Map<Text, Size>,
   cleared: Map<Text, Int>,
   cleared_apart: Set<Text>,
@@ -80,6 +82,10 @@ pub fn Evidence.of(builds: [Build], marks: [Mark]) -> Evidence {
     if is_source(marks, path) { result.verdict_on(path) is :important(_) | :source(_) }
   }
 
+  claim every path: Text {
+    result.sources.has(path) == (is_recorded(builds, path) and is_source(marks, path))
+  }
+
   sources = recorded_sources(builds, marks)
   important = facts.important_paths(builds)
   cleared = facts.cleared_paths(builds, sources)
@@ -90,6 +96,7 @@ pub fn Evidence.of(builds: [Build], marks: [Mark]) -> Evidence {
     blames,
     important,
     marks,
+    sources,
     suspects,
     cleared,
     cleared_apart,
@@ -182,24 +189,52 @@ pub spec fn leaves_a_suspect(ignored: [Pattern], blames: [Blame]) -> Bool {
   }
 }
 
+pub spec fn covers_no_source(pattern: Pattern, builds: [Build], marks: [Mark]) -> Bool {
+  every path: Text {
+    if is_recorded(builds, path) and is_source(marks, path) { not pattern.covers(path) }
+  }
+}
+
 // Why a pattern isn't safe. `at` is the position of the build that shows it.
-pub type Objection = covers_important(path: Text, at: Size) | hides_suspects(Blame)
+pub type Objection =
+  | covers_important(path: Text, at: Size)
+  | covers_source(Text)
+  | hides_suspects(Blame)
 
 // Returns the reason why the pattern can't be ignored along with those that already are, if any.
-pub fn Evidence.objection_to(self, pattern: Pattern, in_use: [Pattern]) -> Objection? {
+// The sources among `on_disk` count along with those in the history.
+pub fn Evidence.objection_to(
+  self,
+  pattern: Pattern,
+  in_use: [Pattern],
+  on_disk: [Text] = [],
+) -> Objection? {
   claim if result is none { leaves_a_suspect(in_use + [pattern], @blames) }
   claim if result is none {
     every path, _ in @important { not pattern.covers(path) }
   }
 
+  claim if result is none {
+    (every path in @sources { not pattern.covers(path) })
+      and every path in on_disk { not (is_source(@marks, path) and pattern.covers(path)) }
+  }
+
   // Nothing else is refused.
   claim if result is not none {
     not leaves_a_suspect(in_use + [pattern], @blames)
+      or (any path in @sources { pattern.covers(path) })
+      or (any path in on_disk { is_source(@marks, path) and pattern.covers(path) })
       or any path, _ in @important { pattern.covers(path) }
   }
 
   for path, at in @important {
     if pattern.covers(path) { return :covers_important(path, at) }
+  }
+
+  covered = @sources.filter(path => pattern.covers(path)).keys()
+    + on_disk.filter(path => pattern.covers(path) and is_source(@marks, path))
+  if covered.min_by(path => system.raw_name_bytes(path)) is some(first) {
+    return :covers_source(first)
   }
 
   hidden = try @blames.first_where(each => {

@@ -1,4 +1,6 @@
-import ./samples { File, Step, builds_of, model_is_hand_edited, watched_builds_from }
+import ./samples {
+  File, Step, builds_of, Marking, marks_from, model_is_hand_edited, watched_builds_from,
+}
 
 fn important(lines: [Text]) -> Text { important_paths(builds_of(lines)).keys().join(" ") }
 fn cleared(lines: [Text]) -> Text { cleared_paths(builds_of(lines), Set()).keys().join(" ") }
@@ -51,8 +53,15 @@ test "each change to a path between builds allows it ten during them, and none a
   expect prompt(["a = stops"] + List.filled(11, "a + a = v1")) == ""
 }
 
-test "the hand-edited paths match a plain count" (steps: List<Step>, file: File) {
+test "the hand-edited paths match a plain count" (
+  steps: List<Step>,
+  markings: List<Marking>,
+  file: File,
+) {
   builds = watched_builds_from(steps)
   expect mostly_changed_during_builds(builds).has(file.path)
-    == not model_is_hand_edited(builds, file.path)
+    == not model_is_hand_edited(builds, [], file.path)
+  marked = marks_from(markings)
+  expect HandEdited.of(builds, marked).has(file.path)
+    == model_is_hand_edited(builds, marked, file.path)
 }

@@ -1359,7 +1359,43 @@ test "marks clear the noise and spare the grammar, and taking them back leaves n
         To start their trials: hush try -- '*.swp'
         """,
     )
+    expect run_command("try /src/b.c") == CommandResult {
+      exit_code: 1,
+      stderr: "hush: \"/src/b.c\" isn't safe: it covers src/b.c, which is a source\n",
+    }
+
     expect run_command("unmark *.c /src/parser.c").exit_code == 0
     expect all_answers() == before
+  })
+}
+
+test "a source is the reason after important paths and before suspects, and the first is named" {
+  with_history(["t/z.c t/b.c = v2", "t/a.h = v3"], () => {
+    expect run_command("mark source *.c").exit_code == 0
+    expect run_command("try /t/").stderr.contains("it covers t/a.h, which changed the result")
+    expect run_command("try *.c").stderr.ends_with("it covers t/b.c, which is a source\n")
+  })
+}
+
+test "a source on the disk stops proposals and new trials, and one in the history old ones too" {
+  with_watcher(_ => {
+    pass_trial()
+    expect run_command("mark source /cache/1").exit_code == 0
+    expect_output(
+      "status",
+      "/cache/ isn't safe, and isn't ignored: it covers cache/1, which is a source",
+    )
+    expect run_command("ignored") == CommandResult {}
+    expect run_command("replay /cache/").stdout.starts_with("Would have saved 1 build ")
+    expect run_command("unmark /cache/1").exit_code == 0
+    expect_output("ignored", "/cache/")
+
+    for name in ["x", "y", "z"] { change("src/{name}.c") }
+    expect run_command("suggest").stdout.starts_with("/src/\n")
+    expect run_command("try /src/a.c").exit_code == 0
+    expect run_command("mark source /src/a.c").exit_code == 0
+    expect run_command("suggest").stdout.starts_with("Nothing to propose")
+    expect run_command("try /src/").stderr.ends_with("it covers src/a.c, which is a source\n")
+    expect run_command("status").stdout.contains("/src/a.c is on trial")
   })
 }

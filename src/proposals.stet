@@ -6,7 +6,7 @@ import ./evidence {
 }
 import ./facts { is_known_to_matter }
 import ./history { Build }
-import ./marks { Mark }
+import ./marks { Mark, is_source }
 import ./patterns { Pattern }
 import ./replay { Replay, are_the_savings, replay }
 import ./search
@@ -40,6 +40,14 @@ pub fn advise(builds: [Build], marks: [Mark], on_disk: [Text], in_use: [Pattern]
     }
   }
 
+  claim every proposal in result.proposals {
+    every path: Text {
+      if (is_recorded(builds, path) or on_disk.has(path)) and is_source(marks, path) {
+        not proposal.pattern.covers(path)
+      }
+    }
+  }
+
   // No proposal covers a suspect. This is what keeps a project safe if no path ever changes alone.
   claim every proposal in result.proposals {
     every path: Text {
@@ -57,7 +65,7 @@ pub fn advise(builds: [Build], marks: [Mark], on_disk: [Text], in_use: [Pattern]
   }
 
   claim every proposal in result.proposals {
-    are_the_savings(proposal.saved, builds, [proposal.pattern])
+    are_the_savings(proposal.saved, builds, marks, [proposal.pattern])
   }
 
   // A pattern helps to save those of the list's savings whose changes it covers only some of.
@@ -73,6 +81,7 @@ pub fn advise(builds: [Build], marks: [Mark], on_disk: [Text], in_use: [Pattern]
   claim are_the_savings(
     result.total.saved,
     builds,
+    marks,
     in_use + result.proposals.map(proposal => proposal.pattern),
   )
   claim if result.proposals.size > 0 {
@@ -83,14 +92,14 @@ pub fn advise(builds: [Build], marks: [Mark], on_disk: [Text], in_use: [Pattern]
   known = known_paths(builds, on_disk)
   chosen = vetted(search.find(builds, evidence, known, in_use), evidence, known, in_use)
   proof a_suspect_sets_off_each_change(in_use + chosen, evidence.blames, builds, marks)
-  total = replay(builds, in_use + chosen)
+  total = replay(builds, marks, in_use + chosen)
   var proposals = List<Proposal>()
   for done, pattern in chosen {
     invariant proposals.map(proposal => proposal.pattern) == chosen[..done]
 
     proposals.push(Proposal {
       pattern,
-      saved: replay(builds, [pattern]).saved,
+      saved: replay(builds, marks, [pattern]).saved,
       helped: total.saved.filter(at => covers_just_part(pattern, builds[at])),
       guesses: guesses_of(pattern, evidence, known),
     })

@@ -1,24 +1,29 @@
 import glob
 import random
 import ./patterns { generalize }
-import ./samples { File, Step, builds_from, builds_of, model_is_hand_edited, watched_builds_from }
+import ./samples {
+  File, Step, builds_from, builds_of, Marking, marks_from, model_role, model_is_hand_edited,
+  watched_builds_from,
+}
 
 // A plain replay, from the spec's words. It matches paths with the library's .gitignore rules.
 // Returns the skipped builds that repeated a success, and fails the test if it skips a changed
 // result that no edit by hand would have brought about.
-fn model_savings(builds: [Build], ignored: [Pattern]) -> List<Size> {
+fn model_savings(builds: [Build], marks: [Mark], ignored: [Pattern]) -> List<Size> {
   rules = glob.parse_gitignore(ignored.map(pattern => pattern.text()).join("\n"))
   var saved = List<Size>(), last_finished = builds[0].outcome, never_written = List<Text>()
   for at in 1..builds.size {
     build = builds[at]
-    noticed = build.changes.filter(path => not rules.ignores(path, false))
+    noticed = build.changes.filter(
+      path => not rules.ignores(path, false) or model_role(marks, path) == :source
+    )
     runs = build.has_unseen_changes
       or noticed.any(path => not never_written.has(path))
       or build.during.any(path => {
-        model_is_hand_edited(builds, path) and not rules.ignores(path, false)
+        model_is_hand_edited(builds, marks, path) and not rules.ignores(path, false)
       })
 
-    generated = build.during.filter(path => not model_is_hand_edited(builds, path))
+    generated = build.during.filter(path => not model_is_hand_edited(builds, marks, path))
     never_written.retain(path => build.outcome is :interrupted and build.changes.has(path))
     never_written = if runs { [] } else { never_written + generated }
     if build.outcome is :interrupted { continue }
@@ -35,12 +40,12 @@ fn model_savings(builds: [Build], ignored: [Pattern]) -> List<Size> {
   saved
 }
 
-fn check_advice(builds: [Build]) -> Advice {
-  advice = advise(builds, [], [], [])
+fn check_advice(builds: [Build], marks: [Mark] = []) -> Advice {
+  advice = advise(builds, marks, [], [])
   listed = advice.proposals.map(proposal => proposal.pattern)
-  expect advice.total.saved == model_savings(builds, listed)
+  expect advice.total.saved == model_savings(builds, marks, listed)
   for proposal in advice.proposals {
-    expect proposal.saved == model_savings(builds, [proposal.pattern])
+    expect proposal.saved == model_savings(builds, marks, [proposal.pattern])
     rule = glob.parse_gitignore(proposal.pattern.text())
     expect proposal.helped == advice.total.saved.filter(at => {
       not proposal.saved.has(at) and builds[at].changes.any(path => rule.ignores(path, false))
@@ -50,30 +55,37 @@ fn check_advice(builds: [Build]) -> Advice {
   }
 
   // The vetting is a last line of defense, which a sound search never needs.
-  expect listed == search.find(builds, Evidence.of(builds, []), recorded_paths(builds), [])
+  expect listed == search.find(builds, Evidence.of(builds, marks), recorded_paths(builds), [])
   advice
 }
 
-test "the savings match a plain replay, and no changed result is lost" (steps: List<Step>) {
+test "the savings match a plain replay, and no changed result is lost" (
+  steps: List<Step>,
+  markings: List<Marking>,
+) {
+  marks = marks_from(markings[..each(0, markings.size)])
+
   // Repeating the steps gives patterns enough builds to be proposed.
-  _ = check_advice(builds_from(steps + steps + steps))
-  _ = check_advice(watched_builds_from(steps + steps + steps))
+  _ = check_advice(builds_from(steps + steps + steps), marks)
+  _ = check_advice(watched_builds_from(steps + steps + steps), marks)
 }
 
 test "whatever is tried, the patterns in use and those proposed lose no changed result" (
   steps: List<Step>,
+  markings: List<Marking>,
   seed: u8,
 ) {
+  marks = marks_from(markings[..each(0, markings.size)])
   builds = watched_builds_from(steps)
   var wanted = File.all.flat_map(file => generalize(file.path)), rng = random.new(seed)
   rng.shuffle(edit wanted)
   tried = wanted.map(pattern => trials.Trial { pattern, began_at: 0, length: 1 })
-  _ = model_savings(builds, trials.in_effect(tried, builds, []))
+  _ = model_savings(builds, marks, trials.in_effect(tried, builds, marks))
 
-  in_use = trials.in_use(tried[..each(3, tried.size)], builds, [])
-  advice = advise(builds, [], [], in_use)
+  in_use = trials.in_use(tried[..each(3, tried.size)], builds, marks)
+  advice = advise(builds, marks, [], in_use)
   listed = in_use + advice.proposals.map(proposal => proposal.pattern)
-  expect advice.total.saved == model_savings(builds, listed)
+  expect advice.total.saved == model_savings(builds, marks, listed)
 }
 
 test "a proposal says what it saves alone, what it helps to save and what it guesses" {

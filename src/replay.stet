@@ -1,5 +1,6 @@
 // Works out what would have happened if some patterns had been ignored all along.
 import ./history { Build, effect_of, was_useless }
+import ./marks { Mark, is_source }
 import ./patterns { Pattern, any_covers }
 
 // The builds that wouldn't have run, each given by its position in the history.
@@ -8,51 +9,58 @@ pub data Replay {
   unproven: List<Size> = [],  // They failed, were interrupted or changed a result.
 }
 
-// A build wouldn't have run if everything that led to it had been ignored.
-pub spec fn is_prevented(build: Build, ignored: [Pattern]) -> Bool {
+// A build wouldn't have run if everything that led to it had been ignored. A source never is.
+pub spec fn is_prevented(build: Build, marks: [Mark], ignored: [Pattern]) -> Bool {
   not build.has_unseen_changes and build.changes.size > 0 and every path in build.changes {
-    any pattern in ignored { pattern.covers(path) }
+    not is_source(marks, path) and any pattern in ignored { pattern.covers(path) }
   }
 }
 
-pub spec fn is_saved(builds: [Build], at: Int, ignored: [Pattern]) -> Bool {
-  was_useless(builds, at) and is_prevented(builds[at], ignored)
+pub spec fn is_saved(builds: [Build], at: Int, marks: [Mark], ignored: [Pattern]) -> Bool {
+  was_useless(builds, at) and is_prevented(builds[at], marks, ignored)
 }
 
 // Whether the positions are just those of the builds that would have been saved, each once.
-pub spec fn are_the_savings(positions: [Size], builds: [Build], ignored: [Pattern]) -> Bool {
-  (every at in positions { is_saved(builds, at, ignored) })
+pub spec fn are_the_savings(
+  positions: [Size],
+  builds: [Build],
+  marks: [Mark],
+  ignored: [Pattern],
+) -> Bool {
+  (every at in positions { is_saved(builds, at, marks, ignored) })
     and (every at in 0..builds.size {
-      if is_saved(builds, at, ignored) { positions.has(at) }
+      if is_saved(builds, at, marks, ignored) { positions.has(at) }
     })
     and every i in 1..positions.size { positions[i - 1] < positions[i] }
 }
 
-pub fn replay(builds: [Build], ignored: [Pattern]) -> Replay {
-  claim are_the_savings(result.saved, builds, ignored)
+pub fn replay(builds: [Build], marks: [Mark], ignored: [Pattern]) -> Replay {
+  claim are_the_savings(result.saved, builds, marks, ignored)
   claim every at in result.saved { at < builds.size and builds[at].outcome is :succeeded(_) }
 
   // The user is warned of every other build that would have been skipped.
   claim every at: Size {
     result.unproven.has(at)
-      == (at < builds.size and is_prevented(builds[at], ignored) and not was_useless(builds, at))
+      == (at < builds.size
+        and is_prevented(builds[at], marks, ignored)
+        and not was_useless(builds, at))
   }
 
   var saved = List<Size>(), unproven = List<Size>()
   for at, build in builds {
-    if not would_skip(build, ignored) { continue }
+    if not would_skip(build, marks, ignored) { continue }
     if effect_of(builds, at) is :useless { saved.push(at) } else { unproven.push(at) }
   }
 
   Replay { saved, unproven }
 }
 
-fn would_skip(build: Build, ignored: [Pattern]) -> Bool {
-  claim result == is_prevented(build, ignored)
+fn would_skip(build: Build, marks: [Mark], ignored: [Pattern]) -> Bool {
+  claim result == is_prevented(build, marks, ignored)
 
   not build.has_unseen_changes
     and not build.changes.is_empty()
-    and build.changes.all(path => any_covers(ignored, path))
+    and build.changes.all(path => any_covers(ignored, path) and not is_source(marks, path))
 }
 
 spec fn milliseconds_of(builds: [Build], positions: [Size]) -> Int {

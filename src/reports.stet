@@ -69,8 +69,13 @@ fn describe(verdict: Verdict) -> (Int, Text, Text) {
   }
 }
 
-pub fn replay_report(builds: [Build], struck: Set<Size>, ignored: [Pattern]) -> Text {
-  outcome = replay(builds, ignored)
+pub fn replay_report(
+  builds: [Build],
+  struck: Set<Size>,
+  marks: [Mark],
+  ignored: [Pattern],
+) -> Text {
+  outcome = replay(builds, marks, ignored)
   var text = "Would have saved {savings_text(builds, outcome.saved)} of {builds.size.with_commas()} recorded.\n"
   for at in outcome.saved { text.add("  {build_line(builds, struck, at)}\n") }
   if not outcome.unproven.is_empty() {
@@ -173,6 +178,7 @@ pub fn objection_text(objection: Objection) -> Text {
   match objection {
     :covers_important(path, at) =>
       "it covers {some_of([path])}, which changed the result of build {at + 1}"
+    :covers_source(path) => "it covers {some_of([path])}, which is a source"
     :hides_suspects(blame) => "it would hide every likely cause of the change in build {blame.at + 1}: {some_of(blame.suspects)}"
   }
 }

@@ -1,7 +1,8 @@
 // Histories for the tests of other modules.
+import glob
 import ./history { Build, Outcome }
-import ./marks { Mark }
-import ./patterns
+import ./marks { Mark, Role }
+import ./patterns { Pattern }
 
 // Reads builds such as "a.c x.swp + test.log = v2": the changes, those made during the build, and
 // the outcome, which is "fails", "stops" or a fingerprint. A "?" stands for unseen changes. A first
@@ -93,8 +94,29 @@ pub fn as_watched(take builds: List<Build>) -> List<Build> {
   builds
 }
 
+pub data Marking { file: File, role: Role, is_by_suffix: Bool }
+
+pub fn marks_from(markings: [Marking]) -> List<Mark> {
+  markings.first_items(3).map(marking => {
+    path = marking.file.path
+    pattern: Pattern = if marking.is_by_suffix { :suffix(path.last_bytes(2)) } else { :entry(path) }
+    Mark { pattern, role: marking.role }
+  })
+}
+
+// It matches paths with the library's .gitignore rules.
+pub fn model_role(marks: [Mark], path: Str) -> Role? {
+  var role: Role? = none
+  for mark in marks {
+    if glob.parse_gitignore(mark.pattern.text()).ignores(path, false) { role = mark.role }
+  }
+
+  role
+}
+
 // A plain count, from the ticket's words, that follows one path through the history.
-pub fn model_is_hand_edited(builds: [Build], path: Text) -> Bool {
+pub fn model_is_hand_edited(builds: [Build], marks: [Mark], path: Text) -> Bool {
+  if model_role(marks, path) is some(role) { return role is :source }
   var between = 0, during = 0, is_counted = false
   for build in builds {
     is_answered_for = build.changes.has(path)

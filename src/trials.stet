@@ -2,8 +2,8 @@
 // from the history, so a pattern that has passed still answers to later evidence.
 import json { Json }
 import ./evidence {
-  Evidence, Objection, a_suspect_sets_off_each_change, every_build_runs_if_nothing_is_ignored,
-  leaves_a_suspect, loses_no_change,
+  Evidence, Objection, a_suspect_sets_off_each_change, covers_no_source,
+  every_build_runs_if_nothing_is_ignored, leaves_a_suspect, loses_no_change,
 }
 import ./facts { is_known_to_matter }
 import ./history { Build, effect_of, was_useless }
@@ -72,6 +72,10 @@ pub fn standings(trials: [Trial], builds: [Build], marks: [Mark]) -> List<Standi
     if none_is_refuted(ignored, trials, result) { loses_no_change(ignored, builds, marks) }
   }
 
+  claim every i in 0..trials.size {
+    if result[i] is not :refuted(_) { covers_no_source(trials[i].pattern, builds, marks) }
+  }
+
   // Between them, those that aren't refuted never hide all of a build's suspects.
   claim every ignored: List<Pattern> {
     if ignored.size > 0 and none_is_refuted(ignored, trials, result) {
@@ -131,6 +135,7 @@ pub fn in_effect(trials: [Trial], builds: [Build], marks: [Mark]) -> List<Patter
   }
 
   claim loses_no_change(result, builds, marks)
+  claim every pattern in result { covers_no_source(pattern, builds, marks) }
   claim result.is_empty() or leaves_a_suspect(result, Evidence.of(builds, marks).blames)
 
   var passed = List<Pattern>()

@@ -2,7 +2,7 @@
 import io
 import tasks
 import ./builder { Recipe }
-import ./evidence { loses_no_change }
+import ./evidence { covers_no_source, loses_no_change }
 import ./facts { may_be_prompt }
 import ./history { Build }
 import ./journal { Journal }
@@ -59,7 +59,8 @@ spec fn Watcher.follows_trials(self) -> Bool {
 
 spec fn have_passed(ignored: [Pattern], choices: Choices, builds: [Build]) -> Bool {
   loses_no_change(ignored, builds, choices.marks) and every pattern in ignored {
-    any trial in choices.trials { trial.pattern == pattern and may_be_ignored(trial, builds) }
+    covers_no_source(pattern, builds, choices.marks)
+      and any trial in choices.trials { trial.pattern == pattern and may_be_ignored(trial, builds) }
   }
 }
 
