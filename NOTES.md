@@ -59,10 +59,10 @@
 - A trial lasts 10 useless builds, or 20 if the pattern covers any path that hasn't been shown to be harmless.
 - The user may try any pattern, unless it covers an important path or a source, or would with the earlier ones cover all the firm suspects for a changed result, or all the suspects that it had before any were added, or all of a group that was added for temporary files or echoes. The message lists the first of those groups that's covered. The same test withdraws a pattern later, for as long as it holds, but then a source that's only on the disk doesn't count.
 - A pattern that was only unsafe together with an earlier one resumes its trial if that one is withdrawn.
-- When a pattern is dropped or withdrawn, the changes that it was holding back are built, and so is one whose path becomes a source. If echoes are waiting, that's along with them, unless one of those changes is now prompt.
+- When a pattern is dropped or withdrawn, the changes that it was holding back are built. If echoes are waiting, that's along with them, unless one of those changes is now prompt.
 
 ### Marks and strikes
-- A change that's waiting as an echo is built at once if a new mark, or the removal of one, makes it prompt.
+- A change that's waiting as an echo is built at once if a new mark, or the removal of one, makes it prompt. So is an ignored change whose path becomes a source.
 - `paths` only lists the sources that are in the history. A mark doesn't make hush watch a result.
 - The `careful` line comes after each source mark that calls for it, even one that's made again. Naming a pattern twice in one `unmark` fails, as it does in `drop`.
 - A struck build's changes pass on even over a restart. If they weren't all seen, nor were those of the build that answers for it. A path stays temporary there unless one of those builds has it as a lasting change.

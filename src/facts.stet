@@ -1,6 +1,6 @@
 // What the history shows about each path, with no guessing.
 import ./history { Build, changed_result, effect_of, was_useless }
-import ./marks { Mark, role_of }
+import ./marks { Mark, is_source, role_of }
 
 // The build changed a result, and nothing but this path changed before it or while it ran.
 pub spec fn changed_result_alone(builds: [Build], at: Int, path: Text) -> Bool {
@@ -58,9 +58,15 @@ pub spec fn is_hand_edited(builds: [Build], marks: [Mark], path: Text) -> Bool {
   }
 }
 
+// In telling whether it's prompt, a source gets one extra change between builds.
+spec fn saves_between(builds: [Build], marks: [Mark], path: Text) -> Int {
+  times_between(builds, builds.size, path) + if is_source(marks, path) { 1 } else { 0 }
+}
+
 // A change to the path during a build is prompt, unless it's ignored or is hush's own report.
-pub spec fn may_be_prompt(builds: [Build], path: Text) -> Bool {
-  times_during(builds, path) <= 10 * times_between(builds, builds.size, path)
+pub spec fn may_be_prompt(builds: [Build], marks: [Mark], path: Text) -> Bool {
+  role_of(marks, path) != :generated
+    and times_during(builds, path) <= 10 * saves_between(builds, marks, path)
 }
 
 // The build before passed this change on, and it isn't hand-edited, so that build may have made it.
@@ -147,7 +153,7 @@ pub fn HandEdited.has(self, path: Text) -> Bool {
 fn mostly_changed_during_builds(builds: [Build]) -> Set<Text> {
   claim every path: Text { result.has(path) == not mostly_changed_between(builds, path) }
 
-  changed_more_during_builds(builds, 1)
+  changed_more_during_builds(builds, [], 1)
 }
 
 // Returns the paths that have changed during builds, and never between them.
@@ -171,20 +177,21 @@ pub fn only_changed_during_builds(builds: [Build]) -> Set<Text> {
 const prompt_changes_per_save = 10
 
 // Returns those of the paths whose changes may be prompt.
-pub fn prompt_among(paths: Set<Text>, builds: [Build]) -> Set<Text> {
+pub fn prompt_among(paths: Set<Text>, builds: [Build], marks: [Mark]) -> Set<Text> {
   claim every path: Text {
-    result.has(path) == (paths.has(path) and may_be_prompt(builds, path))
+    result.has(path) == (paths.has(path) and may_be_prompt(builds, marks, path))
   }
 
   if paths.is_empty() { return Set() }
-  paths.difference(changed_more_during_builds(builds, prompt_changes_per_save))
+  paths
+    .filter(path => role_of(marks, path) != :generated)
+    .difference(changed_more_during_builds(builds, marks, prompt_changes_per_save))
 }
 
 // Returns the paths that have changed during builds over `factor` times as often as between them.
-fn changed_more_during_builds(builds: [Build], factor: Size) -> Set<Text> {
+fn changed_more_during_builds(builds: [Build], marks: [Mark], factor: Size) -> Set<Text> {
   claim every path: Text {
-    result.has(path)
-      == (times_during(builds, path) > factor * times_between(builds, builds.size, path))
+    result.has(path) == (times_during(builds, path) > factor * saves_between(builds, marks, path))
   }
 
   // Only the paths that have changed during a build are counted, as there are far fewer of them.
@@ -215,7 +222,10 @@ fn changed_more_during_builds(builds: [Build], factor: Size) -> Set<Text> {
     }
   }
 
-  during.retain((path, count) => count > factor * (between.get(path) else 0))
+  during.retain((path, count) => {
+    count > factor * ((between.get(path) else 0) + if is_source(marks, path) { 1 } else { 0 })
+  })
+
   Set.of(during.keys())
 }
 

@@ -1,5 +1,5 @@
 import ./samples {
-  File, Step, builds_of, Marking, marks_from, model_is_hand_edited, watched_builds_from,
+  File, Step, builds_of, Marking, marks_from, marks_of, model_is_hand_edited, watched_builds_from,
 }
 
 fn important(lines: [Text]) -> Text { important_paths(builds_of(lines)).keys().join(" ") }
@@ -40,9 +40,9 @@ test "a restart passes no changes on, so the next one is new" {
   expect generated(["x + a = stops", "? = stops", "a ? = v1"]) == ""
 }
 
-fn prompt(lines: [Text]) -> Text {
+fn prompt(lines: [Text], marked: Str = "") -> Text {
   builds = builds_of(lines)
-  prompt_among(Set.of(builds[builds.size - 1].during), builds).keys().join(" ")
+  prompt_among(Set.of(builds[builds.size - 1].during), builds, marks_of(marked)).keys().join(" ")
 }
 
 test "each change to a path between builds allows it ten during them, and none allows none" {
@@ -51,6 +51,12 @@ test "each change to a path between builds allows it ten during them, and none a
     and prompt(List.filled(11, "a + a = v1")) == ""
   expect prompt(["a = fails"] + List.filled(20, "a + a = v1")) == "a"
   expect prompt(["a = stops"] + List.filled(11, "a + a = v1")) == ""
+}
+
+test "a source gets one extra change between builds, and a generated path is never prompt" {
+  expect prompt(["x + a = v1"] + List.filled(9, "a + a = v1"), "/a") == "a"
+  expect prompt(["x + a = v1"] + List.filled(10, "a + a = v1"), "/a") == ""
+  expect prompt(["a b + a b = v1"], "!/a") == "b"
 }
 
 test "the hand-edited paths match a plain count" (

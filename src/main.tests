@@ -9,6 +9,7 @@ import server/scenarios {
   read_file, remove_file, run_command, start_command, wait, write_file,
 }
 import ./history { Build }
+import ./marks { Role }
 import ./samples { builds_of }
 
 with scenarios
@@ -791,6 +792,8 @@ type Move =
   | touch_and_change_result(Area)
   | start_trial(Area)  // It lasts for two useless builds.
   | drop(Area)
+  | mark(Area, Role)
+  | strike_latest
   | break_builds(Bool)
   | pause_briefly  // A build that's due hasn't begun yet.
   | let_build_begin
@@ -804,6 +807,8 @@ type User {
   touched: List<(Area, Text, Moment)> = [],
   // How many builds had been recorded when each trial began.
   trials: Map<Area, Size> = Map(),
+  roles: Map<Area, Role> = Map(),
+  struck: Set<Int> = Set(),
 }
 
 fn saved_builds() -> List<Build> {
@@ -827,6 +832,15 @@ fn User.make(edit self, move: Move) {
       was_tried = @trials.swap_remove(area) is not none
       expect (run_command("drop /{area.folder}").exit_code == 0) == was_tried
     }
+    :mark(area, role) => {
+      expect run_command("mark {role.name} /{area.folder}").exit_code == 0
+      @roles[area] = role
+    }
+    :strike_latest => {
+      number = saved_builds().size
+      expect run_command("strike {number}").exit_code == 0
+      @struck.add(number - 1)
+    }
     :break_builds(is_broken) => builds_exit_with(if is_broken { 1 } else { 0 })
     :pause_briefly => wait(110ms)
     :let_build_begin => wait(1.13s)
@@ -845,16 +859,23 @@ fn User.check_nothing_is_lost(self) {
   }
 }
 
-// The area's trial is over, and no result has changed after changes to that area alone.
+// The area has no sources, its trial is over, and no result has changed after changes to it alone.
 fn User.may_ignore(self, area: Area, builds: [Build]) -> Bool {
   began_at = @trials.get(area) else return false
+  if @roles.get(area) == :source { return false }
   var useless = 0
-  for at in 1..builds.size {
+  kept = List.filled_by(builds.size, at => at).filter(at => not @struck.has(at))
+  for place in 1..kept.size {
+    (before, at) = (kept[place - 1], kept[place])
     build = builds[at]
-    inside = build.changes.count(path => path.starts_with(area.folder))
-    if build.outcome != builds[at - 1].outcome {
-      if inside == build.changes.size and build.during.is_empty() { return false }
-    } else if at >= began_at and build.outcome is :succeeded(_) and inside > 0 {
+    changes = builds[before + 1..at + 1].flat_map(each => each.changes)
+    inside = changes.count(path => path.starts_with(area.folder))
+    if build.outcome != builds[before].outcome {
+      if inside == changes.size and build.during.is_empty() { return false }
+    } else if at >= began_at
+        and before == at - 1
+        and build.outcome is :succeeded(_)
+        and inside > 0 {
       useless += 1
     }
   }
@@ -1397,5 +1418,70 @@ test "a source on the disk stops proposals and new trials, and one in the histor
     expect run_command("suggest").stdout.starts_with("Nothing to propose")
     expect run_command("try /src/").stderr.ends_with("it covers src/a.c, which is a source\n")
     expect run_command("status").stdout.contains("/src/a.c is on trial")
+  })
+}
+
+test "a source is built though a pattern in effect covers it, and then that's withdrawn" {
+  with_watcher(process => {
+    pass_trial()
+    is_marked_first = each(true, false)
+    if not is_marked_first { change("cache/a.c") }
+    expect run_command("mark source *.c").exit_code == 0
+    if is_marked_first { expect_build_of("cache/a.c") } else { expect_build(0s) }
+    expect last_builds(1) == ["build 4 was useless (2s) after cache/a.c"]
+    expect process.stderr().ends_with("no longer ignoring /cache/\n")
+  })
+}
+
+test "an ignored change that's then marked as a source doesn't wait for an echo" {
+  with_watcher(_ => {
+    pass_trial()
+    expect_build_of("src/a.c", during: "build.log")
+    for delay in [200ms, 1s, 4s] { expect_build_after(delay, during: "build.log") }
+    change("cache/a.c")
+    expect run_command("mark source *.c").exit_code == 0
+    expect_build(0s)
+  })
+}
+
+test "a save that's waiting as an echo is built as soon as it's marked, and so are the next" {
+  with_watcher(_ => {
+    expect_build_of("a.swp", during: "src/a.c")
+    for delay in [200ms, 1s, 4s] { expect_build_after(delay, during: "src/a.c") }
+    expect run_command("mark source *.c").exit_code == 0
+    expect_build(0s, during: "src/a.c")
+
+    // If it's really the build that writes it, the builds still slow down.
+    for delay in List.filled(6, 200ms) + [200ms, 1s, 4s] {
+      expect_build_after(delay, during: "src/a.c")
+    }
+  })
+}
+
+test "a generated file waits as an echo, though it has changed between builds" {
+  with_watcher(_ => {
+    expect run_command("mark generated /src/a.c").exit_code == 0
+    expect_build_of("src/a.c", during: "src/a.c")
+    for delay in [200ms, 1s, 4s] { expect_build_after(delay, during: "src/a.c") }
+  })
+}
+
+test "marks and strikes outlast a power cut, and the next watcher goes by them" {
+  with_watcher(_ => {
+    pass_trial()
+    change("src/a.c")
+    for command in ["strike 4", "mark source *.c"] { expect run_command(command).exit_code == 0 }
+    power_loss()
+
+    builds_exit_with(0)
+    second = start_command(watch_command)
+    wait(10s)
+    change("cache/3")
+    change("cache/a.c")
+    expect last_builds(2) == [
+      "build 5 succeeded (2s) after src/a.c; not every change was seen",
+      "build 6 was useless (2s) after cache/3, cache/a.c",
+    ]
+    second.signal(:kill)
   })
 }

@@ -5,12 +5,13 @@ import system
 import tasks
 import unix
 import ./journal
+import ./marks
 import ./schedule { Changes }
 import ./strikes
 import ./trials
 
 // The files in .hush that hold the user's choices.
-const choice_files = [trials.file_name, strikes.file_name]
+const choice_files = [trials.file_name, marks.file_name, strikes.file_name]
 
 pub type Watch { tree: TreeWatch, have_choices_changed: Bool = false }
 

@@ -1,5 +1,16 @@
 // Decides when to build, and which changes each build answers for.
+import ./marks { Mark, is_source }
 import ./patterns { Pattern, any_covers }
+
+// Which changes start no build.
+pub data Ignored { patterns: List<Pattern> = [], marks: List<Mark> = [] }
+
+pub fn Ignored.covers(self, path: Str) -> Bool {
+  claim result
+    == (not is_source(@marks, path) and any pattern in @patterns { pattern.covers(path) })
+
+  any_covers(@patterns, path) and not is_source(@marks, path)
+}
 
 // Some changes to the project. `has_unseen` says that there may have been others.
 pub data Changes {
@@ -10,19 +21,17 @@ pub data Changes {
   gone: Set<Text> = Set(),
 }
 
-spec fn are_all_covered(paths: Set<Text>, ignored: [Pattern]) -> Bool {
-  every path in paths {
-    any pattern in ignored { pattern.covers(path) }
-  }
+spec fn are_all_covered(paths: Set<Text>, ignored: Ignored) -> Bool {
+  every path in paths { ignored.covers(path) }
 }
 
-fn is_any_uncovered(paths: Set<Text>, ignored: [Pattern]) -> Bool {
+fn is_any_uncovered(paths: Set<Text>, ignored: Ignored) -> Bool {
   claim result == not are_all_covered(paths, ignored)
 
-  paths.any(path => not any_covers(ignored, path))
+  paths.any(path => not ignored.covers(path))
 }
 
-pub spec fn Changes.are_all_ignored(self, ignored: [Pattern]) -> Bool {
+pub spec fn Changes.are_all_ignored(self, ignored: Ignored) -> Bool {
   not @has_unseen and are_all_covered(@paths, ignored)
 }
 
@@ -31,10 +40,15 @@ pub spec fn Changes.include(self, others: Changes) -> Bool {
   (every path in others.paths { @paths.has(path) }) and if others.has_unseen { @has_unseen }
 }
 
-fn Changes.need_build(self, ignored: [Pattern]) -> Bool {
+fn Changes.need_build(self, ignored: Ignored) -> Bool {
   claim result == not @are_all_ignored(ignored)
 
   @has_unseen or is_any_uncovered(@paths, ignored)
+}
+
+// One of these was ignored, and is now a source.
+fn Changes.gain_a_source(self, before: Ignored, after: Ignored) -> Bool {
+  @paths.any(path => before.covers(path) and is_source(after.marks, path))
 }
 
 pub fn Changes.add(edit self, more: Changes) {
@@ -62,7 +76,7 @@ const longest_echo_delay = 1h
 pub type Schedule {
   // How long the folder has to be quiet before a build.
   settle: Duration,
-  pub readonly ignored: List<Pattern> = [],
+  pub readonly ignored: Ignored = Ignored {},
   // What has changed since the last build began. Ignored changes are kept too, so that they can be
   // blamed if the next build's result differs.
   pub readonly waiting: Changes,
@@ -79,6 +93,7 @@ pub type Schedule {
 }
   // No change that isn't ignored is left without a build that's due.
   claim @due is not none or @waiting.are_all_ignored(@ignored)
+  claim @due is not none or every path in @waiting.paths { not is_source(@ignored.marks, path) }
   claim @echo_delay <= longest_echo_delay
 
   // A prompt change never waits as an echo, but only for the folder to settle.
@@ -89,7 +104,7 @@ pub type Schedule {
 
 // Nobody was watching until now, so a build is due at once.
 pub fn Schedule.new(settle: Duration, now: MonotonicTime) -> Schedule {
-  claim result.due == now and result.waiting.has_unseen and result.ignored.is_empty()
+  claim result.due == now and result.waiting.has_unseen and result.ignored.patterns.is_empty()
 
   Schedule { settle, waiting: Changes { has_unseen: true }, due: now, first_change: now }
 }
@@ -117,17 +132,20 @@ pub fn Schedule.note(edit self, changes: Changes, now: MonotonicTime) {
   @due = min(now + @settle, first + @settle * longest_settling)
 }
 
-// Changes that were being ignored, and no longer are, get their build.
-pub fn Schedule.ignore(edit self, take patterns: List<Pattern>, now: MonotonicTime) {
-  claim @ignored == old patterns
+// Changes that were being ignored, and no longer are, get their build. Those that have become
+// prompt, or that a source mark has let go, don't wait for any echoes.
+pub fn Schedule.ignore(edit self, take ignored: Ignored, prompt: Set<Text>, now: MonotonicTime) {
+  claim @ignored == old ignored
   claim identical(@waiting, old @waiting) and identical(@unfinished, old @unfinished)
-  claim identical(@prompt, old @prompt)
+  claim identical(@prompt, prompt)
   claim @due == old @due
     or ((old @due is none or not are_all_covered(@prompt, @ignored)) and @due == now)
+    or (@waiting.gain_a_source(old @ignored, @ignored) and @due == now)
 
-  @ignored = patterns
-  if (@due is none and @waiting.need_build(@ignored))
-      or (@first_change is none and is_any_uncovered(@prompt, @ignored)) {
+  is_urgent = @waiting.gain_a_source(@ignored, ignored) or is_any_uncovered(prompt, ignored)
+  @ignored = ignored
+  @prompt = prompt
+  if (@due is none and @waiting.need_build(@ignored)) or (@first_change is none and is_urgent) {
     (@due, @first_change) = (now, now)
   }
 }

@@ -45,7 +45,7 @@ test "echoes slow down until something changes between builds" {
 test "an ignored change starts no build, but is part of the next" {
   now = Clock.monotonic()
   var schedule = idle(now)
-  schedule.ignore([:suffix(".log")], now)
+  schedule.ignore(Ignored { patterns: [:suffix(".log")] }, Set(), now)
   schedule.note(changes_to(["a.log"]), now)
   expect schedule.due is none
 
@@ -54,7 +54,7 @@ test "an ignored change starts no build, but is part of the next" {
   schedule.end_build(changes_to(["b.log"]), Set(), true, now)
   expect schedule.due is none
 
-  schedule.ignore([], now)
+  schedule.ignore(Ignored {}, Set(), now)
   expect schedule.due == now
 }
 

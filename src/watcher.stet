@@ -10,7 +10,7 @@ import ./marks { Mark }
 import ./project { Watch, has_all_seen }
 import ./reports
 import ./results
-import ./schedule { Changes, Schedule }
+import ./schedule { Changes, Ignored, Schedule }
 import ./setup { Setup }
 import ./strikes
 import ./trials { Trial, may_be_ignored }
@@ -33,6 +33,9 @@ type Watcher {
   watch: Watch,
   schedule: Schedule,
   has_built: Bool = false,
+  // What changed during the last build and still waits, apart from files that hold hush's report.
+  // A mark may yet make it prompt.
+  waiting_since_build: Set<Text> = Set(),
   // The blind links that this run has named or counted.
   reported_links: Set<Text> = Set(),
 }
@@ -52,9 +55,14 @@ fn Choices.load() -> Choices {
 
 // Each pattern that's ignored has passed its trial, as the choices were when they were last read,
 // and is safe by the whole history, including the latest build.
-spec fn Watcher.follows_trials(self) -> Bool {
+spec fn Watcher.follows_choices(self) -> Bool {
   last Choices.load() returned choices
-    and have_passed(@schedule.ignored, choices, strikes.apply(@journal.builds, choices.struck))
+    and @schedule.ignored.marks == choices.marks
+    and have_passed(
+      @schedule.ignored.patterns,
+      choices,
+      strikes.apply(@journal.builds, choices.struck),
+    )
 }
 
 spec fn have_passed(ignored: [Pattern], choices: Choices, builds: [Build]) -> Bool {
@@ -114,15 +122,15 @@ fn setup_for(recipe: Recipe) -> Setup {
 }
 
 fn Watcher.keep_watching(edit self) {
-  proved require @schedule.ignored.is_empty()
+  proved require @schedule.ignored.patterns.is_empty()
 
   // No build is skipped for a pattern until it has passed its trial, or once it's been refuted.
   claim before Watcher.step(watcher) {
-    watcher.schedule.ignored.is_empty() or watcher.follows_trials()
+    watcher.schedule.ignored.patterns.is_empty() or watcher.follows_choices()
   }
 
   while not tasks.is_canceled() {
-    invariant @schedule.ignored.is_empty() or @follows_trials()
+    invariant @schedule.ignored.patterns.is_empty() or @follows_choices()
 
     if @step() is :stopped { return }
   }
@@ -134,7 +142,7 @@ type Progress = going_on | stopped
 fn Watcher.step(edit self) -> Progress {
   claim if succeeds and result is :going_on {
     if Choices.load called {
-      @follows_trials()
+      @follows_choices()
     } else {
       @schedule.ignored == old @schedule.ignored and @journal.builds == old @journal.builds
     }
@@ -161,7 +169,7 @@ fn Watcher.step(edit self) -> Progress {
     }
   }
 
-  if @watch.take_choices_change() { @review_trials() }
+  if @watch.take_choices_change() { @review_choices() }
   wait = if @schedule.due is some(due) { due - Clock.monotonic() } else { forever }
   if wait <= 0s { return @build() }
   @wait_for_changes(wait)
@@ -204,6 +212,7 @@ fn Watcher.build(edit self) -> Progress {
   }
 
   changes = @schedule.begin_build()
+  @waiting_since_build = Set()
   started = Clock.now()
   run = builder.run(@recipe, edit @watch) catch builder.CannotRun(e) {
     // At first that's a mistake in the command. Later, a checkout may be replacing the script.
@@ -221,7 +230,7 @@ fn Watcher.build(edit self) -> Progress {
   @report_build()
   if tasks.is_canceled() { return :stopped }
 
-  @review_trials()
+  @review_choices()
   prove has_all_seen(run.during)
   @end_build(run)
   :going_on
@@ -269,7 +278,7 @@ fn Watcher.end_build(edit self, take run: builder.Run) {
     last project.having_near_end(_, _) returned logs and every path: Text {
       @schedule.prompt.has(path)
         == ((old run.during.paths).has(path)
-          and may_be_prompt(@journal.builds, path)
+          and may_be_prompt(@journal.builds, @schedule.ignored.marks, path)
           and not logs.has(path))
     }
   }
@@ -278,8 +287,9 @@ fn Watcher.end_build(edit self, take run: builder.Run) {
   @watch.collect_briefly(edit late)
   logs = project.having_near_end(late.paths, "hush: build {@journal.builds.size} ")
   now = Clock.monotonic()
-  prompt = facts.prompt_among(run.during.paths.difference(logs), @journal.builds)
-  if late.paths.all(path => logs.has(path) or patterns.any_covers(@schedule.ignored, path)) {
+  @waiting_since_build = run.during.paths.difference(logs)
+  prompt = facts.prompt_among(@waiting_since_build, @journal.builds, @schedule.ignored.marks)
+  if late.paths.all(path => logs.has(path) or @schedule.ignored.covers(path)) {
     run.during.add(replace(edit late, Changes {}))
   }
 
@@ -287,18 +297,19 @@ fn Watcher.end_build(edit self, take run: builder.Run) {
   @schedule.note(late, now)
 }
 
-// Puts into effect the patterns that have passed their trials, and only those.
-fn Watcher.review_trials(edit self) {
+// Puts into effect the marks, and just those patterns that have passed their trials.
+fn Watcher.review_choices(edit self) {
   choices = Choices.load()
   builds = strikes.apply(@journal.builds, choices.struck)
   passed = trials.in_effect(choices.trials, builds, choices.marks)
   for pattern in passed {
-    if not @schedule.ignored.has(pattern) { io.print_error("hush: ignoring {pattern}") }
+    if not @schedule.ignored.patterns.has(pattern) { io.print_error("hush: ignoring {pattern}") }
   }
 
-  for pattern in @schedule.ignored {
+  for pattern in @schedule.ignored.patterns {
     if not passed.has(pattern) { io.print_error("hush: no longer ignoring {pattern}") }
   }
 
-  @schedule.ignore(passed, Clock.monotonic())
+  prompt = facts.prompt_among(@waiting_since_build, @journal.builds, choices.marks)
+  @schedule.ignore(Ignored { patterns: passed, marks: choices.marks }, prompt, Clock.monotonic())
 }
