@@ -1485,3 +1485,21 @@ test "marks and strikes outlast a power cut, and the next watcher goes by them" 
     second.signal(:kill)
   })
 }
+
+test "an ignored folder that's moved away is built just if it held a source" {
+  with_links("/here", () => {
+    for path in ["out", "cache/lib/deep/a.c", "cache/li/a.o"] { write_file(path, "v1") }
+    process = start_command(watch_command)
+    wait(10s)
+    pass_trial()
+    is_marked_first = each(true, false)
+    if is_marked_first { expect run_command("mark source *.c").exit_code == 0 }
+    folder = each("lib", "li")
+    main_host().run_function(() => io.rename("cache/{folder}", "/elsewhere"))
+    wait(10s)
+    if not is_marked_first { expect run_command("mark source *.c").exit_code == 0 }
+    wait(10s)
+    expect saved_builds().size == if folder == "lib" { 4 } else { 3 }
+    process.signal(:kill)
+  })
+}

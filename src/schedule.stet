@@ -3,13 +3,39 @@ import ./marks { Mark, is_source }
 import ./patterns { Pattern, any_covers }
 
 // Which changes start no build.
-pub data Ignored { patterns: List<Pattern> = [], marks: List<Mark> = [] }
+pub data Ignored {
+  patterns: List<Pattern> = [],
+  marks: List<Mark> = [],
+  // The sources on the disk that the patterns cover. A folder that's moved away makes just one
+  // change, which stands for all that it held, so those that hold these aren't ignored either.
+  covered_sources: List<Text> = [],
+}
+
+pub fn Ignored.of(patterns: [Pattern], marks: [Mark], on_disk: [Text]) -> Ignored {
+  claim result.patterns == patterns and result.marks == marks
+  claim every path in on_disk {
+    every folder: Text {
+      if is_source(marks, path) and any_covers(patterns, path) and is_inside(path, folder) {
+        not result.covers(folder)
+      }
+    }
+  }
+
+  covered_sources = on_disk.filter(path => is_source(marks, path) and any_covers(patterns, path))
+  Ignored { patterns, marks, covered_sources }
+}
+
+fn is_inside(path: Str, folder: Str) -> Bool { folder.ends_with("/") and path.starts_with(folder) }
 
 pub fn Ignored.covers(self, path: Str) -> Bool {
   claim result
-    == (not is_source(@marks, path) and any pattern in @patterns { pattern.covers(path) })
+    == (not is_source(@marks, path)
+      and any pattern in @patterns { pattern.covers(path) }
+      and every source in @covered_sources { not is_inside(source, path) })
 
-  any_covers(@patterns, path) and not is_source(@marks, path)
+  any_covers(@patterns, path)
+    and not is_source(@marks, path)
+    and not @covered_sources.any(source => is_inside(source, path))
 }
 
 // Some changes to the project. `has_unseen` says that there may have been others.

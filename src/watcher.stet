@@ -29,6 +29,7 @@ pub StartError is Shown {
 
 type Watcher {
   recipe: Recipe,
+  results_inside: List<Text>,
   journal: Journal,
   watch: Watch,
   schedule: Schedule,
@@ -36,6 +37,9 @@ type Watcher {
   // What changed during the last build and still waits, apart from files that hold hush's report.
   // A mark may yet make it prompt.
   waiting_since_build: Set<Text> = Set(),
+  // The project's files, as of the last time that changes went unseen. Any that has appeared since
+  // is waiting for a build, or is in the history.
+  on_disk: List<Text> = [],
   // The blind links that this run has named or counted.
   reported_links: Set<Text> = Set(),
 }
@@ -96,6 +100,7 @@ pub fn run(recipe: Recipe, settle: Duration, is_same_build: Bool) {
 
   var watcher = Watcher {
     recipe,
+    results_inside: wanted.results_inside,
     journal,
     watch: Watch.start(wanted.results_inside),
     schedule: Schedule.new(settle, Clock.monotonic()),
@@ -171,9 +176,18 @@ fn Watcher.step(edit self) -> Progress {
 
   if @watch.take_choices_change() { @review_choices() }
   wait = if @schedule.due is some(due) { due - Clock.monotonic() } else { forever }
-  if wait <= 0s { return @build() }
-  @wait_for_changes(wait)
-  :going_on
+  if wait > 0s {
+    @wait_for_changes(wait)
+    return :going_on
+  }
+
+  if @schedule.waiting.has_unseen {
+    @on_disk = project.files(@results_inside) catch io.Error { reason: :canceled, .. } {
+      return :stopped
+    }
+  }
+
+  @build()
 }
 
 fn Watcher.wait_for_changes(edit self, wait: Duration) {
@@ -311,5 +325,5 @@ fn Watcher.review_choices(edit self) {
   }
 
   prompt = facts.prompt_among(@waiting_since_build, @journal.builds, choices.marks)
-  @schedule.ignore(Ignored { patterns: passed, marks: choices.marks }, prompt, Clock.monotonic())
+  @schedule.ignore(Ignored.of(passed, choices.marks, @on_disk), prompt, Clock.monotonic())
 }
