@@ -92,6 +92,11 @@ pub fn Evidence.of(builds: [Build], marks: [Mark]) -> Evidence {
   cleared_apart = facts.cleared_apart(builds, sources, important)
   blames = blame.assign(builds, marks, sources, important, cleared)
   suspects = suspects_in(blames)
+  prove every path, _ in important { is_recorded(builds, path) } by {
+    an_important_path_is_recorded(builds, path)
+  }
+
+  prove every path, _ in suspects { is_recorded(builds, path) }
   Evidence {
     blames,
     important,

@@ -51,6 +51,7 @@ spec fn mostly_changed_between(builds: [Build], path: Text) -> Bool {
 }
 
 pub spec fn is_hand_edited(builds: [Build], marks: [Mark], path: Text) -> Bool {
+  opaque
   match role_of(marks, path) {
     some(:source) => true
     some(:generated) => false
@@ -166,6 +167,10 @@ pub fn only_changed_during_builds(builds: [Build]) -> Set<Text> {
 
   var during = Set<Text>(), between = Set<Text>()
   for at, build in builds {
+    invariant every path: Text {
+      between.has(path) == any done in 0..at { changed_just_before(builds, done, path) }
+    }
+
     during.extend(build.during)
     between.add_all(changes_just_before(builds, at))
   }

@@ -76,10 +76,14 @@ pub proof fn a_folder_is_covered_whole(pattern: Pattern, folder: Text, below: [u
 
 pub fn Pattern.covers(self, path: Str) -> Bool {
   claim if @is_well_formed() { result == @matches(path) } by { text_and_names_agree(self, path) }
+  claim never panics
+  claim terminates
 
   match self {
     :folder(folder) => path.starts_with(folder)
-    :folder_named(name) => path.starts_with(name) or path.contains("/{name}")
+    // Comparing the sizes shows that the joined text can't be too long.
+    :folder_named(name) =>
+      path.starts_with(name) or (name.size < path.size and path.contains("/{name}"))
     :suffix(suffix) => has_name_ending(path, suffix)
     :suffix_in(folder, suffix) =>
       path.strip_prefix(folder) is some(below) and has_name_ending(below, suffix)

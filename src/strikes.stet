@@ -49,6 +49,15 @@ pub fn apply(take builds: List<Build>, struck: Set<Size>) -> List<Build> {
 
   var owed: Build? = none
   for at, edit build in builds {
+    invariant builds.size == (old builds).size
+    invariant every later in at..builds.size { builds[later] == (old builds)[later] }
+    invariant every done in 0..at { counts_as(builds[done], old builds, struck, done) }
+    invariant owes_unseen(old builds, struck, at)
+      == (owed is some(last) and last.has_unseen_changes)
+    invariant every path: Text {
+      owes(old builds, struck, at, path) == (owed is some(last) and last.changes.has(path))
+    }
+
     if owed is some(earlier) { answer_for(edit build, earlier) }
     if struck.has(at) {
       build.outcome = :interrupted
@@ -63,6 +72,12 @@ pub fn apply(take builds: List<Build>, struck: Set<Size>) -> List<Build> {
 
 // A path stays temporary unless either build saw it change and last.
 fn answer_for(edit build: Build, earlier: Build) {
+  claim every path: Text {
+    build.changes.has(path) == ((old build.changes).has(path) or earlier.changes.has(path))
+  }
+
+  claim build.has_unseen_changes == (old build.has_unseen_changes or earlier.has_unseen_changes)
+
   own = Set.of(build.changes).difference(Set.of(earlier.during)).union(Set.of(build.during))
   lasting = own.difference(Set.of(build.temporary))
   lasted_before = Set.of(earlier.changes).difference(Set.of(earlier.temporary))

@@ -109,6 +109,10 @@ pub fn standings(trials: [Trial], builds: [Build], marks: [Mark]) -> List<Standi
       if found[i] is not :refuted(_) { in_use.has(trials[i].pattern) }
     }
 
+    invariant every i in 0..done {
+      if found[i] is not :refuted(_) { covers_no_source(trials[i].pattern, builds, marks) }
+    }
+
     if evidence.objection_to(trial.pattern, in_use) is some(objection) {
       found.push(:refuted(objection))
     } else {

@@ -313,6 +313,14 @@ fn Watcher.end_build(edit self, take run: builder.Run) {
 
 // Puts into effect the marks, and just those patterns that have passed their trials.
 fn Watcher.review_choices(edit self) {
+  claim if succeeds {
+    every path: Text {
+      @schedule.prompt.has(path)
+        == (@waiting_since_build.has(path)
+          and may_be_prompt(@journal.builds, @schedule.ignored.marks, path))
+    }
+  }
+
   choices = Choices.load()
   builds = strikes.apply(@journal.builds, choices.struck)
   passed = trials.in_effect(choices.trials, builds, choices.marks)
