@@ -90,3 +90,19 @@ assert len(hush("paths").splitlines()) == len({path for b in builds for path in 
 hush("try", *patterns)
 assert hush("status").count("is on trial") == 3
 assert hush("suggest").startswith("Nothing to propose")
+
+# Every tenth build is struck, and so are five hundred in a row. Each folder has a mark of its own.
+before = hush("paths")
+struck = {*range(10, BUILDS, 10), *range(1000, 1500)}
+marks = [f"/{folder}/**/*.c" for folder in folders]
+hush("drop", *patterns)
+hush("strike", *map(str, struck))
+hush("mark", "source", *marks)
+assert hush("history").count("was struck") == len(struck)
+replayed = re.findall(r"build (\d+) was useless", hush("replay", "/src/", *patterns))
+assert [int(number) for number in replayed] == [n for n in saved if not {n - 1, n} & struck]
+assert set(re.findall(r"^(\w+) +\S+\.c \(", hush("paths"), re.MULTILINE)) == {"source"}
+assert sorted(re.findall(r"'(\S+)'", hush("suggest"))) == patterns
+hush("unstrike", *map(str, struck))
+hush("unmark", *marks)
+assert hush("paths") == before
