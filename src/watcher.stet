@@ -135,6 +135,7 @@ fn Watcher.keep_watching(edit self) {
   }
 
   while not tasks.is_canceled() {
+    // A step either reads the choices again, or changes neither the history nor what's ignored.
     invariant @schedule.ignored.patterns.is_empty() or @follows_choices()
 
     if @step() is :stopped { return }

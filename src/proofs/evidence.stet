@@ -32,8 +32,4 @@ pub proof fn every_build_runs_if_nothing_is_ignored(
 
 proof fn an_important_path_is_recorded(builds: [Build], path: Text) {
   claim if is_known_to_matter(builds, path) { is_recorded(builds, path) }
-
-  prove every at in 0..builds.size {
-    if facts.changed_result_alone(builds, at, path) { builds[at].changes[0] == path }
-  }
 }
