@@ -16,6 +16,11 @@ spec fn decides(marks: [Mark], at: Int, path: Str) -> Bool {
     and every later in at + 1..marks.size { not marks[later].pattern.covers(path) }
 }
 
+spec fn is_marked_as(marks: [Mark], path: Str, role: Role) -> Bool {
+  opaque
+  any at in 0..marks.size { decides(marks, at, path) and marks[at].role == role }
+}
+
 pub fn mark_on(marks: [Mark], path: Str) -> read Mark? {
   claim (result is none) == every mark in marks { not mark.pattern.covers(path) }
   claim if result is some(mark) {
@@ -25,9 +30,17 @@ pub fn mark_on(marks: [Mark], path: Str) -> read Mark? {
   marks.last_where(mark => mark.pattern.covers(path))
 }
 
-pub fn role_of(marks: [Mark], path: Str) -> Role? { mark_on(marks, path)?.role }
+pub fn role_of(marks: [Mark], path: Str) -> Role? {
+  claim every role: Role { (result == role) == is_marked_as(marks, path, role) }
 
-pub fn is_source(marks: [Mark], path: Str) -> Bool { role_of(marks, path) == :source }
+  mark_on(marks, path)?.role
+}
+
+pub fn is_source(marks: [Mark], path: Str) -> Bool {
+  claim result == is_marked_as(marks, path, :source)
+
+  role_of(marks, path) == :source
+}
 
 pub const file_name = "marks.json"
 
