@@ -559,6 +559,7 @@ test "a signal interrupts the build, and a restart doesn't guess what it missed"
     wait(1.2s)
     first.signal(:int)
     expect first.wait_for_exit(1m) == 130
+    expect first.stderr().ends_with("hush: build 2 was interrupted (1s) after src/a.c\n")
 
     second = start_command(watch_command)
     wait(10s)

@@ -252,7 +252,8 @@ fn Watcher.build(edit self) -> Progress {
 }
 
 fn Watcher.report_build(self) {
-  struck = strikes.load()
+  // A build that a signal has interrupted is reported too.
+  struck = as_cleanup(() => strikes.load())
   builds = strikes.apply(@journal.builds, struck)
   io.print_error("hush: {reports.build_line(builds, struck, builds.size - 1)}")
 }
