@@ -218,7 +218,12 @@ fn Judge.trace_back(self, builds: [Build], at: Size, firm: [Text]) -> List<Blame
 
     causes = lasting_changes(build)
     origins = @without_echoes(builds, from, causes)
-    if not origins.is_empty() { return blames + [Blame { at, suspects: origins }] }
+    if not origins.is_empty() {
+      blames.push(Blame { at, suspects: origins })
+      prove is_origin([Blame { at, suspects: firm }] + blames, builds, @marks, from)
+      return blames
+    }
+
     blames.push(Blame { at, suspects: causes })
   }
 
