@@ -1,9 +1,7 @@
 # Notes
 
 ## Open questions
-- **Should `src/parser.c`, with no first slash, be a pattern too?** Taken to be no, as before, though `build/cache/` is one.
-- **When several builds in a row are struck, does each list the changes of those before it?** Taken to be yes, as interrupted builds do.
-- **Should a build that's already due be put off when its change is marked as generated?** Taken to be no. The mark holds from the next change.
+- **Should `suggest --last N` forget what the older builds showed?** Taken to be no, as rules 1, 8 and 12 have to hold. So a path that an old tool made important, or a suspect, still keeps a pattern from being proposed, until that build is struck.
 
 ## Rules that must always hold
 1. No pattern that's proposed to me, or that's in effect, covers a path known to have changed a result.
@@ -20,6 +18,8 @@
 12. A change to a source always gets built, and no pattern that's proposed or in effect covers a source in the history.
 13. A struck build is never evidence or a saving, yet its changes are still answered for. Rules 1 to 4 and 8 take it as interrupted.
 14. Marks and strikes never alter the record: if I take them back, each verdict is as if I'd never made them.
+15. The savings that `suggest --last N` tells me are exactly those of `replay --last N`.
+16. `--last` only asks a question. It changes nothing that's stored, and nothing that the watcher does.
 
 ## Other rules
 ### Watching
@@ -56,6 +56,7 @@
 - At most ten patterns are proposed at once, and each has to be needed for three saved builds. Single files aren't proposed, and nor is a name that would need escapes.
 
 ### Trials
+- `src/parser.c`, with no first slash, isn't a pattern, though `build/cache/` is one.
 - A trial lasts 10 useless builds, or 20 if the pattern covers any path that hasn't been shown to be harmless.
 - The user may try any pattern, unless it covers an important path or a source, or would with the earlier ones cover all the firm suspects for a changed result, or all the suspects that it had before any were added, or all of a group that was added for temporary files or echoes. The message lists the first of those groups that's covered. The same test withdraws a pattern later, for as long as it holds, but then a source that's only on the disk doesn't count.
 - A pattern that was only unsafe together with an earlier one resumes its trial if that one is withdrawn.
@@ -63,10 +64,18 @@
 
 ### Marks and strikes
 - A change that's waiting as an echo is built at once if a new mark, or the removal of one, makes it prompt. So is an ignored change whose path becomes a source.
+- A build that's already due isn't put off when its change is marked as generated. The mark holds from the next change.
 - `paths` only lists the sources that are in the history. A mark doesn't make hush watch a result.
 - The `careful` line comes after each source mark that calls for it, even one that's made again. Naming a pattern twice in one `unmark` fails, as it does in `drop`.
+- When several builds in a row are struck, each lists the changes of those before it, as interrupted builds do.
 - A struck build's changes pass on even over a restart. If they weren't all seen, nor were those of the build that answers for it. A path stays temporary there unless one of those builds has it as a lasting change.
 - Strikes make no difference to which changes are prompt, or to the `careful` line. Striking the latest build doesn't run it again.
+
+### The latest builds
+- `--last N` only chooses which builds are listed and counted. Verdicts, the paths that a pattern covers only because they look harmless, the length of its trial and which patterns are in use all go by the whole history.
+- With it, each proposal has to be needed for three saved builds among the N.
+- `replay` and the total then say `of the last 7.`, and with nothing to propose it's `of the last 5 builds.` If no more than N builds are recorded, the output is exactly as without the option, however large N is.
+- N is a positive whole number, written in digits alone, as a build's number is. Giving the option to another command is a mistake. But after the program that `hush watch` runs, it's that program's argument, like any other.
 
 ### Exit codes
 - A mistake in the command line or in a pattern exits with 2, and any other failure with 1. Such a mistake is reported even in a folder with no .hush, and a .hush that isn't a folder counts as none. A damaged file in .hush is reported, and never replaced unasked, except for a history's torn last line.
