@@ -16,6 +16,9 @@ import ./trials { Length, Trial }
 // It's kept as it was typed, since one that's too large for an Int is a whole number all the same.
 pub type BuildNumber = Text where is_positive_number(it), "has to be a positive whole number"
 
+// A count of builds is written in the same way.
+pub type BuildCount = BuildNumber
+
 fn is_positive_number(text: Str) -> Bool {
   text.bytes.all(byte => byte.is_digit()) and text.bytes.any(byte => byte != '0')
 }
@@ -49,9 +52,18 @@ fn builds_and_strikes() -> (List<Build>, Set<Size>) {
   (strikes.apply(recorded, struck), struck)
 }
 
-pub fn history() -> Text {
+// Returns the position at which the latest `last` builds begin. It's 0 if that's all of them. The
+// history is never cut there, since a build is judged by those before it.
+fn first_of_last(builds: [Build], last: BuildCount?) -> Size {
+  match last?.parse_digits(10) {
+    some(count) if count < builds.size => builds.size - count
+    else => 0
+  }
+}
+
+pub fn history(last: BuildCount?) -> Text {
   (builds, struck) = builds_and_strikes()
-  reports.history_report(builds, struck)
+  reports.history_report(builds, struck, first_of_last(builds, last))
 }
 
 pub fn replay(patterns: [Pattern]) -> Text {

@@ -3,7 +3,7 @@ import cli
 import io
 import sockets
 import ./builder { Recipe }
-import ./commands { BuildNumber, judged_builds }
+import ./commands { BuildCount, BuildNumber, judged_builds }
 import ./marks { Role }
 import ./patterns { Pattern }
 import ./reports
@@ -23,7 +23,7 @@ type Action =
   | drop(patterns: Patterns)  // end their trials, and stop ignoring them
   | status  // say how each trial stands
   | ignored  // print the patterns that are in effect, for another tool
-  | history  // list the recorded builds
+  | history(LastOption)  // list the recorded builds
   | paths  // say which paths matter, and which are harmless
   | replay(patterns: Patterns)  // list the builds that some patterns would have saved
   | mark(role: Role, patterns: Patterns)  // say that some paths are source, or generated
@@ -47,6 +47,12 @@ data TrialOptions {
 }
 
 TrialOptions is cli.Cli { builds as "--builds N" }
+
+data LastOption {
+  last: BuildCount?,  // just the latest N recorded builds
+}
+
+LastOption is cli.Cli { last as "--last N" }
 
 type Settle = Duration where it >= 0s, "can't be negative"
 type Patterns = List<Text> where it.size > 0
@@ -72,7 +78,7 @@ fn Action.parse_patterns(self) -> List<Pattern> {
   match self {
     :start_trials(texts, _) | :drop(texts) | :replay(texts) | :mark(_, texts) | :unmark(texts) =>
       texts.map(text => patterns.parse(text) else fail NotAPattern { text })
-    :watch(_, _, _) | :suggest | :status | :ignored | :history | :paths => []
+    :watch(_, _, _) | :suggest | :status | :ignored | :history(_) | :paths => []
     :marks | :strike(_) | :unstrike(_) => []
   }
 }
@@ -106,7 +112,7 @@ fn perform(action: Action) -> Text {
     :ignored => trials.in_effect(trials.load(), judged_builds(), marks.load())
       .map(pattern => "{pattern}\n")
       .join("")
-    :history => commands.history()
+    :history(options) => commands.history(options.last)
     :paths => reports.paths_report(judged_builds(), marks.load())
     :replay(_) => commands.replay(named)
     :mark(role, _) => commands.mark(role, named)

@@ -1504,3 +1504,92 @@ test "an ignored folder that's moved away is built just if it held a source" {
     process.signal(:kill)
   })
 }
+
+// The swap files have all but stopped, and a cache has begun.
+const changing_noise: List<(Text, Size)> = [
+  ("? = v1", 100),
+  ("src/.a.c.swp = v1", 10),
+  ("src/.b.c.swp = v1", 10),
+  ("lib/.m.c.swp = v1", 10),
+  ("src/a.c = v2", 100),
+  (".cache/a = v2", 20),
+  (".cache/b = v2", 30),
+  ("src/b.c = fails", 100),
+  ("src/b.c = v3", 100),
+  (".cache/a = v3", 40),
+  (".cache/c = v3", 50),
+  ("src/.a.c.swp = v3", 10),
+]
+
+fn with_changing_noise(scene: fn()) {
+  var builds = builds_of(changing_noise.map(((line, _)) => line))
+  for at, edit build in builds { build.milliseconds = changing_noise[at].1 }
+  saved = builds.map(build => "{json.encode(build)}\n").join("")
+  setup = `{"command":["make"],"results_inside":["out"],"results_outside":[]}`
+  scenarios.run(
+    main,
+    autostart: false,
+    files: [(".hush/history.jsonl", saved), (".hush/setup.json", setup)],
+    scene,
+  )
+}
+
+test "history --last lists just the latest builds, and the oldest of them can be useless" {
+  with_changing_noise(() => {
+    expect_output(
+      "history --last 3",
+      """
+        build 10 was useless (40ms) after .cache/a
+        build 11 was useless (50ms) after .cache/c
+        build 12 was useless (10ms) after src/.a.c.swp
+        """,
+    )
+  })
+}
+
+test "failed, interrupted and struck builds count among the last, and each keeps its line" {
+  with_history(flaky_builds + ["src/b.c = stops"], () => {
+    expect run_command("strike {each(3, 7)}").exit_code == 0
+    lines = run_command("history").stdout.lines()
+    for count in 1..=lines.size {
+      expect_output("history --last {count}", lines.last_items(count).join("\n"))
+    }
+  })
+}
+
+const commands_with_last = ["history"]
+
+test "with no more than N builds recorded, --last N makes no difference" {
+  with_changing_noise(() => {
+    if each(false, true) { remove_file(".hush/history.jsonl") }
+    for command in commands_with_last {
+      whole = run_command(command)
+      expect whole.exit_code == 0
+      for count in ["12", "012", "13", "9223372036854775807", "99999999999999999999"] {
+        expect run_command("{command} --last {count}") == whole
+      }
+    }
+  })
+}
+
+test "--last takes only a positive whole number" {
+  with_changing_noise(() => {
+    for command in commands_with_last {
+      for wrong in [" 0", " 00", " -1", " +1", " 1.0", " 1,000", " x", "=", ""] {
+        result = run_command("{command} --last{wrong}")
+        expect result.exit_code == 2 and result.stdout == "" and result.stderr.contains("--last")
+      }
+    }
+  })
+}
+
+test "no other command takes --last" {
+  with_changing_noise(() => {
+    names = commands_with_last.map(command => command.cut(' ').0)
+    others = other_commands("*.swp").filter(command => not names.has(command.cut(' ').0))
+    for line in others.map(command => "{command} --last 3") + ["watch --last 3 -r out make"] {
+      result = run_command(line)
+      expect result.exit_code == 2 and result.stdout == "" and result.stderr.contains("--last")
+    }
+  })
+}

@@ -12,10 +12,10 @@ import ./trials { Standing, Trial, standings }
 
 const items_shown = 6
 
-pub fn history_report(builds: [Build], struck: Set<Size>) -> Text {
+pub fn history_report(builds: [Build], struck: Set<Size>, first: Size) -> Text {
   if builds.is_empty() { return "No builds are recorded yet.\n" }
   var text = ""
-  for at in 0..builds.size { text.add("{build_line(builds, struck, at)}\n") }
+  for at in first..builds.size { text.add("{build_line(builds, struck, at)}\n") }
   text
 }
 
