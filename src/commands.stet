@@ -66,9 +66,9 @@ pub fn history(last: BuildCount?) -> Text {
   reports.history_report(builds, struck, first_of_last(builds, last))
 }
 
-pub fn replay(patterns: [Pattern]) -> Text {
+pub fn replay(patterns: [Pattern], last: BuildCount?) -> Text {
   (builds, struck) = builds_and_strikes()
-  reports.replay_report(builds, struck, marks.load(), patterns)
+  reports.replay_report(builds, struck, marks.load(), patterns, first_of_last(builds, last))
 }
 
 pub fn suggest() -> Text {

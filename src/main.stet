@@ -25,12 +25,13 @@ type Action =
   | ignored  // print the patterns that are in effect, for another tool
   | history(LastOption)  // list the recorded builds
   | paths  // say which paths matter, and which are harmless
-  | replay(patterns: Patterns)  // list the builds that some patterns would have saved
+  // list the builds that some patterns would have saved
+  | replay(patterns: Patterns, LastOption)
   | mark(role: Role, patterns: Patterns)  // say that some paths are source, or generated
-  | unmark(patterns: Patterns)  // take their marks back
-  | marks  // list the marks
-  | strike(builds: BuildNumbers)  // treat some builds as if they'd been interrupted
-  | unstrike(builds: BuildNumbers)  // let them count again
+  | unmark(patterns: Patterns)            // take their marks back
+  | marks                                 // list the marks
+  | strike(builds: BuildNumbers)          // treat some builds as if they'd been interrupted
+  | unstrike(builds: BuildNumbers)        // let them count again
 
 Action is cli.Cli { start_trials as "try" }
 
@@ -76,7 +77,7 @@ WrongFolder is Shown {
 
 fn Action.parse_patterns(self) -> List<Pattern> {
   match self {
-    :start_trials(texts, _) | :drop(texts) | :replay(texts) | :mark(_, texts) | :unmark(texts) =>
+    :start_trials(texts, _) | :drop(texts) | :replay(texts, _) | :mark(_, texts) | :unmark(texts) =>
       texts.map(text => patterns.parse(text) else fail NotAPattern { text })
     :watch(_, _, _) | :suggest | :status | :ignored | :history(_) | :paths => []
     :marks | :strike(_) | :unstrike(_) => []
@@ -114,7 +115,7 @@ fn perform(action: Action) -> Text {
       .join("")
     :history(options) => commands.history(options.last)
     :paths => reports.paths_report(judged_builds(), marks.load())
-    :replay(_) => commands.replay(named)
+    :replay(_, options) => commands.replay(named, options.last)
     :mark(role, _) => commands.mark(role, named)
     :unmark(_) => commands.unmark(named)
     :marks => reports.marks_report(marks.load())

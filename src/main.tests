@@ -1557,7 +1557,35 @@ test "failed, interrupted and struck builds count among the last, and each keeps
   })
 }
 
-const commands_with_last = ["history"]
+test "replay --last lists and counts just the latest builds, in both of its lists" {
+  with_changing_noise(() => {
+    expect_output(
+      "replay --last 6 *.swp /.cache/ *.c",
+      """
+        Would have saved 4 builds (130ms) of the last 6.
+          build 7 was useless (30ms) after .cache/b
+          build 10 was useless (40ms) after .cache/a
+          build 11 was useless (50ms) after .cache/c
+          build 12 was useless (10ms) after src/.a.c.swp
+        Would also have skipped 2 builds not shown to be useless: #8, #9
+          build 8 failed (100ms) after src/b.c
+          build 9 changed the result (100ms) after src/b.c
+        """,
+    )
+  })
+}
+
+test "the oldest of the last builds still answers for a struck build before them" {
+  with_history(["a.c = v1", "a.swp = v1", "a.swp = v1"], () => {
+    expect run_command("strike 2").exit_code == 0
+    expect_output(
+      "replay --last 2 *.swp",
+      "Would have saved 1 build (1.5s) of the last 2.\n  build 4 was useless (1.5s) after a.swp",
+    )
+  })
+}
+
+const commands_with_last = ["history", "replay *.swp"]
 
 test "with no more than N builds recorded, --last N makes no difference" {
   with_changing_noise(() => {

@@ -65,7 +65,7 @@ pub fn advise(builds: [Build], marks: [Mark], on_disk: [Text], in_use: [Pattern]
   }
 
   claim every proposal in result.proposals {
-    are_the_savings(proposal.saved, builds, marks, [proposal.pattern])
+    are_the_savings(proposal.saved, builds, marks, [proposal.pattern], 0)
   }
 
   // A pattern helps to save those of the list's savings whose changes it covers only some of.
@@ -83,6 +83,7 @@ pub fn advise(builds: [Build], marks: [Mark], on_disk: [Text], in_use: [Pattern]
     builds,
     marks,
     in_use + result.proposals.map(proposal => proposal.pattern),
+    0,
   )
   claim if result.proposals.size > 0 {
     loses_no_change(in_use + result.proposals.map(proposal => proposal.pattern), builds, marks)

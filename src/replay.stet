@@ -20,35 +20,38 @@ pub spec fn is_saved(builds: [Build], at: Int, marks: [Mark], ignored: [Pattern]
   was_useless(builds, at) and is_prevented(builds[at], marks, ignored)
 }
 
-// Whether the positions are just those of the builds that would have been saved, each once.
+// Whether the positions are just those of the builds from `first` on that would have been saved,
+// each once.
 pub spec fn are_the_savings(
   positions: [Size],
   builds: [Build],
   marks: [Mark],
   ignored: [Pattern],
+  first: Size,
 ) -> Bool {
-  (every at in positions { is_saved(builds, at, marks, ignored) })
-    and (every at in 0..builds.size {
+  (every at in positions { at >= first and is_saved(builds, at, marks, ignored) })
+    and (every at in first..builds.size {
       if is_saved(builds, at, marks, ignored) { positions.has(at) }
     })
     and every i in 1..positions.size { positions[i - 1] < positions[i] }
 }
 
-pub fn replay(builds: [Build], marks: [Mark], ignored: [Pattern]) -> Replay {
-  claim are_the_savings(result.saved, builds, marks, ignored)
+// Replays the builds from the position `first` on.
+pub fn replay(builds: [Build], marks: [Mark], ignored: [Pattern], first: Size = 0) -> Replay {
+  claim are_the_savings(result.saved, builds, marks, ignored, first)
   claim every at in result.saved { at < builds.size and builds[at].outcome is :succeeded(_) }
 
   // The user is warned of every other build that would have been skipped.
   claim every at: Size {
     result.unproven.has(at)
-      == (at < builds.size
+      == (first <= at < builds.size
         and is_prevented(builds[at], marks, ignored)
         and not was_useless(builds, at))
   }
 
   var saved = List<Size>(), unproven = List<Size>()
-  for at, build in builds {
-    if not would_skip(build, marks, ignored) { continue }
+  for at in first..builds.size {
+    if not would_skip(builds[at], marks, ignored) { continue }
     if effect_of(builds, at) is :useless { saved.push(at) } else { unproven.push(at) }
   }
 

@@ -15,6 +15,12 @@ test "a skipped build that wasn't useless isn't a saving" {
   expect replay(builds, [], swap_and_logs) == Replay { unproven: [1, 2, 4, 5] }
 }
 
+test "a replay of the latest builds still compares the oldest of them with the one before" {
+  builds = builds_of(["a.swp = stops", "a.swp = v1", "a.swp = v1", "a.swp = v1", "logs/1 = v2"])
+  expect replay(builds, [], swap_and_logs, 2) == Replay { saved: [3, 4], unproven: [2, 5] }
+  expect replay(builds, [], swap_and_logs, 4) == Replay { saved: [4], unproven: [5] }
+}
+
 expect replay(builds_of(["a.swp ? = v1"]), [], swap_and_logs) == Replay {}
 expect replay([], [], swap_and_logs) == Replay {}
 

@@ -74,9 +74,11 @@ pub fn replay_report(
   struck: Set<Size>,
   marks: [Mark],
   ignored: [Pattern],
+  first: Size,
 ) -> Text {
-  outcome = replay(builds, marks, ignored)
-  var text = "Would have saved {savings_text(builds, outcome.saved)} of {builds.size.with_commas()} recorded.\n"
+  outcome = replay(builds, marks, ignored, first)
+  var text =
+    "Would have saved {savings_text(builds, outcome.saved)} of {span_text(builds, first)}.\n"
   for at in outcome.saved { text.add("  {build_line(builds, struck, at)}\n") }
   if not outcome.unproven.is_empty() {
     text.add(unproven_text(outcome.unproven))
@@ -191,6 +193,12 @@ fn numbers_of(positions: [Size]) -> Text { some_of(positions.map(at => "#{at + 1
 
 fn savings_text(builds: [Build], saved: [Size]) -> Text {
   "{count_of(saved)} ({duration_text(time_of(builds, saved))})"
+}
+
+// Says how many builds were replayed.
+fn span_text(builds: [Build], first: Size) -> Text {
+  count = (builds.size - first).with_commas()
+  if first == 0 { "{count} recorded" } else { "the last {count}" }
 }
 
 fn count_of(positions: [Size]) -> Text { positions.size.with_noun("build", "builds") }
