@@ -71,11 +71,13 @@ pub fn replay(patterns: [Pattern], last: BuildCount?) -> Text {
   reports.replay_report(builds, struck, marks.load(), patterns, first_of_last(builds, last))
 }
 
-pub fn suggest() -> Text {
+pub fn suggest(last: BuildCount?) -> Text {
   builds = judged_builds()
+  first = first_of_last(builds, last)
   marked = marks.load()
   in_use = trials.in_use(trials.load(), builds, marked)
-  reports.advice_report(builds, proposals.advise(builds, marked, files_on_disk(), in_use), in_use)
+  advice = proposals.advise(builds, marked, files_on_disk(), in_use, first)
+  reports.advice_report(builds, advice, in_use, first)
 }
 
 // Starts a trial of every pattern, or of none. With no `length`, each gets what a proposal would.

@@ -18,7 +18,7 @@ claim never uses files except [files.read, io.update, watcher.run]
 type Action =
   // run a build at each change, and record it
   | watch(program: Text, arguments: cli.Rest, WatchOptions)
-  | suggest  // propose patterns to ignore
+  | suggest(LastOption)  // propose patterns to ignore
   | start_trials(patterns: Patterns, TrialOptions)  // start a trial of some patterns
   | drop(patterns: Patterns)  // end their trials, and stop ignoring them
   | status  // say how each trial stands
@@ -79,7 +79,7 @@ fn Action.parse_patterns(self) -> List<Pattern> {
   match self {
     :start_trials(texts, _) | :drop(texts) | :replay(texts, _) | :mark(_, texts) | :unmark(texts) =>
       texts.map(text => patterns.parse(text) else fail NotAPattern { text })
-    :watch(_, _, _) | :suggest | :status | :ignored | :history(_) | :paths => []
+    :watch(_, _, _) | :suggest(_) | :status | :ignored | :history(_) | :paths => []
     :marks | :strike(_) | :unstrike(_) => []
   }
 }
@@ -106,7 +106,7 @@ fn perform(action: Action) -> Text {
       watch(Recipe { program, arguments: arguments.texts(), results }, options)
       ""
     }
-    :suggest => commands.suggest()
+    :suggest(options) => commands.suggest(options.last)
     :start_trials(_, options) => commands.start_trials(named, options.builds)
     :drop(_) => commands.drop_trials(named)
     :status => reports.status_report(trials.load(), judged_builds(), marks.load())

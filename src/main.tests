@@ -1585,7 +1585,94 @@ test "the oldest of the last builds still answers for a struck build before them
   })
 }
 
-const commands_with_last = ["history", "replay *.swp"]
+test "suggest --last proposes patterns for just the latest builds" {
+  with_changing_noise(() => {
+    expect_output(
+      "suggest --last 7",
+      """
+        /.cache/
+          would have saved 4 builds (140ms): #6, #7, #10, #11
+          trial: 10 more useless builds
+
+        Together they would have saved 4 builds (140ms) of the last 7.
+        To start their trials: hush try -- '/.cache/'
+        """,
+    )
+    expect_output(
+      "suggest --last 5",
+      "Nothing to propose: no safe pattern would have saved 3 more of the last 5 builds.",
+    )
+    expect_output(
+      "suggest --last 1",
+      "Nothing to propose: no safe pattern would have saved 3 more of the last 1 build.",
+    )
+    expect_output(
+      "suggest --last 12",
+      """
+        /.cache/
+          would have saved 4 builds (140ms): #6, #7, #10, #11
+          trial: 10 more useless builds
+        *.swp
+          would have saved 4 builds (40ms): #2, #3, #4, #12
+          trial: 10 more useless builds
+
+        Together they would have saved 8 builds (180ms) of 12 recorded.
+        To start their trials: hush try -- '/.cache/' '*.swp'
+        """,
+    )
+  })
+}
+
+test "the total with the patterns in use is that of a replay of the same builds" {
+  with_changing_noise(() => {
+    write_file(".hush/trials.json", `[{"pattern":{"suffix":".swp"},"began_at":12,"length":10}]`)
+    expect_output(
+      "suggest --last 7",
+      """
+        /.cache/
+          would have saved 4 builds (140ms): #6, #7, #10, #11
+          trial: 10 more useless builds
+
+        Together with '*.swp', they would have saved 5 builds (150ms) of the last 7.
+        To start their trials: hush try -- '/.cache/'
+        """,
+    )
+    expect run_command("replay --last 7 *.swp /.cache/").stdout
+      .starts_with("Would have saved 5 builds (150ms) of the last 7.\n")
+  })
+}
+
+test "suggest --last counts the builds that are helped or skipped among the latest alone" {
+  round: List<Text> = ["t/1 = stops", "a.c = v1"] + List.filled(3, "t/1 a.log = v1")
+  with_history(round + round, () => {
+    expect_output(
+      "suggest --last 5",
+      """
+        /t/
+          would have helped other patterns save 3 builds (4.5s): #9, #10, #11
+          trial: 10 more useless builds
+        *.log
+          would have helped other patterns save 3 builds (4.5s): #9, #10, #11
+          trial: 10 more useless builds
+
+        Together they would have saved 3 builds (4.5s) of the last 5.
+        Would also have skipped 1 build not shown to be useless: #7
+        To start their trials: hush try -- '/t/' '*.log'
+        """,
+    )
+  })
+}
+
+test "a path that mattered before the latest builds isn't proposed for them" {
+  // After build 2, src/a.c is harmless, or is important, or is beside a suspect.
+  (changes, version) = each(("src/a.c", "v1"), ("src/a.c", "v2"), ("src/a.c src/b.c", "v2"))
+  with_history(["{changes} = {version}"] + List.filled(3, "src/a.c = {version}"), () => {
+    expect run_command("suggest --last 3").stdout
+      .starts_with(if version == "v1" { "/src/\n" } else { "Nothing to propose" })
+  })
+}
+
+const commands_with_last = ["history", "replay *.swp", "suggest"]
 
 test "with no more than N builds recorded, --last N makes no difference" {
   with_changing_noise(() => {

@@ -30,7 +30,15 @@ pub fn trial_length(guesses: [Text]) -> Length {
   if guesses.is_empty() { 10 } else { 20 }
 }
 
-pub fn advise(builds: [Build], marks: [Mark], on_disk: [Text], in_use: [Pattern]) -> Advice {
+// Proposes patterns for the builds from the position `first` on. Only those count as savings, but
+// what's safe goes by the whole history.
+pub fn advise(
+  builds: [Build],
+  marks: [Mark],
+  on_disk: [Text],
+  in_use: [Pattern],
+  first: Size = 0,
+) -> Advice {
   // So below, `covers` means what it does in a .gitignore file.
   claim every proposal in result.proposals { proposal.pattern.is_well_formed() }
 
@@ -65,7 +73,7 @@ pub fn advise(builds: [Build], marks: [Mark], on_disk: [Text], in_use: [Pattern]
   }
 
   claim every proposal in result.proposals {
-    are_the_savings(proposal.saved, builds, marks, [proposal.pattern], 0)
+    are_the_savings(proposal.saved, builds, marks, [proposal.pattern], first)
   }
 
   // A pattern helps to save those of the list's savings whose changes it covers only some of.
@@ -83,7 +91,7 @@ pub fn advise(builds: [Build], marks: [Mark], on_disk: [Text], in_use: [Pattern]
     builds,
     marks,
     in_use + result.proposals.map(proposal => proposal.pattern),
-    0,
+    first,
   )
   claim if result.proposals.size > 0 {
     loses_no_change(in_use + result.proposals.map(proposal => proposal.pattern), builds, marks)
@@ -91,16 +99,16 @@ pub fn advise(builds: [Build], marks: [Mark], on_disk: [Text], in_use: [Pattern]
 
   evidence = Evidence.of(builds, marks)
   known = known_paths(builds, on_disk)
-  chosen = vetted(search.find(builds, evidence, known, in_use), evidence, known, in_use)
+  chosen = vetted(search.find(builds, evidence, known, in_use, first), evidence, known, in_use)
   proof a_suspect_sets_off_each_change(in_use + chosen, evidence.blames, builds, marks)
-  total = replay(builds, marks, in_use + chosen)
+  total = replay(builds, marks, in_use + chosen, first)
   var proposals = List<Proposal>()
   for done, pattern in chosen {
     invariant proposals.map(proposal => proposal.pattern) == chosen[..done]
 
     proposals.push(Proposal {
       pattern,
-      saved: replay(builds, marks, [pattern]).saved,
+      saved: replay(builds, marks, [pattern], first).saved,
       helped: total.saved.filter(at => covers_just_part(pattern, builds[at])),
       guesses: guesses_of(pattern, evidence, known),
     })

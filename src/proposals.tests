@@ -40,6 +40,15 @@ fn model_savings(builds: [Build], marks: [Mark], ignored: [Pattern]) -> List<Siz
   saved
 }
 
+fn model_savings_from(
+  first: Size,
+  builds: [Build],
+  marks: [Mark],
+  ignored: [Pattern],
+) -> List<Size> {
+  model_savings(builds, marks, ignored).filter(at => at >= first)
+}
+
 fn check_advice(builds: [Build], marks: [Mark] = []) -> Advice {
   advice = advise(builds, marks, [], [])
   listed = advice.proposals.map(proposal => proposal.pattern)
@@ -86,6 +95,28 @@ test "whatever is tried, the patterns in use and those proposed lose no changed 
   advice = advise(builds, marks, [], in_use)
   listed = in_use + advice.proposals.map(proposal => proposal.pattern)
   expect advice.total.saved == model_savings(builds, marks, listed)
+}
+
+test "advice on the latest builds counts just those, and loses no changed result of any age" (
+  steps: List<Step>,
+  markings: List<Marking>,
+  drawn: u8,
+) {
+  marks = marks_from(markings[..each(0, markings.size)])
+  builds = watched_builds_from(steps + steps + steps + steps)
+  first = drawn % builds.size
+  tried = [trials.Trial { pattern: :suffix(".log"), began_at: 0, length: 1 }]
+  in_use = trials.in_use(tried[..each(0, 1)], builds, marks)
+  advice = advise(builds, marks, [], in_use, first)
+  listed = in_use + advice.proposals.map(proposal => proposal.pattern)
+  expect advice.total.saved == model_savings_from(first, builds, marks, listed)
+  for proposal in advice.proposals {
+    expect proposal.saved == model_savings_from(first, builds, marks, [proposal.pattern])
+    expect proposal.helped.all(at => at >= first)
+
+    others = listed.filter(pattern => pattern != proposal.pattern)
+    expect advice.total.saved.size - model_savings_from(first, builds, marks, others).size >= 3
+  }
 }
 
 test "a proposal says what it saves alone, what it helps to save and what it guesses" {
@@ -138,4 +169,12 @@ test "the noise is found in a busy project, and the sources are spared" {
   advice = check_advice(builds_of(lines))
   expect advice.proposals.map(proposal => proposal.pattern.text()).sorted()
     == ["*.swp", "/.cache/", "/test/"]
+}
+
+test "the noise of old tools doesn't crowd out that of the new" {
+  old_noise = "ghijklmnopq".char_list().flat_map(tool => List.filled(5, "{tool}/log = v1"))
+  builds = builds_of(old_noise + List.filled(3, "today/log = v1"))
+  expect advise(builds, [], [], []).proposals.all(proposal => proposal.pattern != :folder("today/"))
+  expect advise(builds, [], [], [], builds.size - 5).proposals
+    == [Proposal { pattern: :folder("today/"), saved: [56, 57, 58], helped: [], guesses: [] }]
 }

@@ -88,16 +88,18 @@ pub fn replay_report(
   text
 }
 
-pub fn advice_report(builds: [Build], advice: Advice, in_use: [Pattern]) -> Text {
+pub fn advice_report(builds: [Build], advice: Advice, in_use: [Pattern], first: Size) -> Text {
   if advice.proposals.is_empty() {
-    return "Nothing to propose: no safe pattern would have saved {search.min_builds} more of the {builds.size.with_noun("build", "builds")} recorded.\n"
+    count = (builds.size - first).with_noun("build", "builds")
+    span = if first == 0 { "{count} recorded" } else { "last {count}" }
+    return "Nothing to propose: no safe pattern would have saved {search.min_builds} more of the {span}.\n"
   }
 
   var text = advice.proposals.map(proposal => proposal_text(builds, proposal)).join("")
   text.add("\nTogether")
   if not in_use.is_empty() { text.add(" with {quoted(in_use)},") }
   text.add(
-    " they would have saved {savings_text(builds, advice.total.saved)} of {builds.size.with_commas()} recorded.\n"
+    " they would have saved {savings_text(builds, advice.total.saved)} of {span_text(builds, first)}.\n"
   )
   if not advice.total.unproven.is_empty() { text.add(unproven_text(advice.total.unproven)) }
   listed = advice.proposals.map(proposal => proposal.pattern)

@@ -10,15 +10,16 @@ pub const max_patterns = 10
 pub const min_builds = 3
 
 // `known` has every path that's in the history or on the disk. The builds that `in_use` would have
-// saved are left out of account.
+// saved are left out of account, and so are those before the position `first`.
 pub fn find(
   builds: [Build],
   evidence: Evidence,
   known: Set<Text>,
   in_use: [Pattern],
+  first: Size = 0,
 ) -> List<Pattern> {
   candidates = candidates_for(evidence, known)
-  goals = goals_for(builds, candidates, in_use)
+  goals = goals_for(builds, candidates, in_use, first)
   prune(goals, choose(goals, candidates.size)).map(id => candidates[id])
 }
 
@@ -57,11 +58,11 @@ fn preference(pattern: Pattern) -> (Int, Int) {
 // candidates that cover them, by their positions. The build is saved once every need is met.
 data Goal { needs: List<List<Size>> }
 
-fn goals_for(builds: [Build], candidates: [Pattern], in_use: [Pattern]) -> List<Goal> {
+fn goals_for(builds: [Build], candidates: [Pattern], in_use: [Pattern], first: Size) -> List<Goal> {
   var ids = Map<Pattern, Size>(), goals = List<Goal>()
   for id, pattern in candidates { ids[pattern] = id }
   for at, build in builds {
-    if effect_of(builds, at) is not :useless { continue }
+    if at < first or effect_of(builds, at) is not :useless { continue }
     var needs = Set<List<Size>>()
     for path in build.changes {
       if not any_covers(in_use, path) {
