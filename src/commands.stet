@@ -55,6 +55,11 @@ fn builds_and_strikes() -> (List<Build>, Set<Size>) {
 // Returns the position at which the latest `last` builds begin. It's 0 if that's all of them. The
 // history is never cut there, since a build is judged by those before it.
 fn first_of_last(builds: [Build], last: BuildCount?) -> Size {
+  claim if last is none { result == 0 }
+  claim if last is some(typed) and typed.parse_digits(10) is some(count) {
+    builds.size - result == min(count, builds.size)
+  }
+
   match last?.parse_digits(10) {
     some(count) if count < builds.size => builds.size - count
     else => 0

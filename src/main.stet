@@ -96,6 +96,9 @@ fn watch(recipe: Recipe, options: WatchOptions) {
 fn perform(action: Action) -> Text {
   claim if action is not :watch(_, _, _) { watcher.run never called }
 
+  // With or without --last, these only ask a question.
+  claim if action is :history(_) | :replay(_, _) | :suggest(_) { io.update never called }
+
   // A mistake in a pattern is the same mistake in any folder, so it's reported first.
   named = action.parse_patterns()
   if action is not :watch(_, _, _) and io.stat(".hush")?.kind != :folder { fail WrongFolder {} }

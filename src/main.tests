@@ -1708,3 +1708,17 @@ test "no other command takes --last" {
     }
   })
 }
+
+test "asking about the latest builds changes nothing that's stored, or that the watcher does" {
+  with_watcher(process => {
+    pass_trial()
+    change("cache/3")
+    names = main_host().run_function(() => io.list_names(".hush"))
+    before = (names.map(name => read_file(".hush/{name}")), process.stderr(), all_answers())
+    for command in commands_with_last { expect run_command("{command} --last 1").exit_code == 0 }
+
+    change("cache/4")
+    expect main_host().run_function(() => io.list_names(".hush")) == names
+    expect (names.map(name => read_file(".hush/{name}")), process.stderr(), all_answers()) == before
+  })
+}

@@ -93,6 +93,11 @@ pub fn advise(
     in_use + result.proposals.map(proposal => proposal.pattern),
     first,
   )
+
+  // So `hush replay` tells the same story, down to the other builds that would have been skipped.
+  claim result.total
+    == replay(builds, marks, in_use + result.proposals.map(proposal => proposal.pattern), first)
+
   claim if result.proposals.size > 0 {
     loses_no_change(in_use + result.proposals.map(proposal => proposal.pattern), builds, marks)
   }
