@@ -85,11 +85,22 @@ assert milliseconds == sum(builds[number - 1]["milliseconds"] for number in save
 replayed = re.findall(r"build (\d+) was useless", hush("replay", *patterns))
 assert [int(number) for number in replayed] == saved
 
-assert len(hush("history").splitlines()) == BUILDS
+lines = hush("history").splitlines()
+assert len(lines) == BUILDS
+
+for last in (1_200, BUILDS - 1):
+    assert hush("history", "--last", str(last)).splitlines() == lines[-last:]
+    recent = [number for number in saved if number > BUILDS - last]
+    heading, listed = hush("replay", "--last", str(last), *patterns).split("\n", 1)
+    assert [int(number) for number in re.findall(r"build (\d+) was useless", listed)] == recent
+    assert re.fullmatch(rf"Would have saved {len(recent):,} builds \(\S+\) of the last {last:,}\.", heading)
+    assert heading.replace("Would", "Together they would") in hush("suggest", "--last", str(last))
+
 assert len(hush("paths").splitlines()) == len({path for b in builds for path in b["changes"]})
 hush("try", *patterns)
 assert hush("status").count("is on trial") == 3
 assert hush("suggest").startswith("Nothing to propose")
+assert hush("suggest", "--last", "1200").endswith("3 more of the last 1,200 builds.\n")
 
 # Every tenth build is struck, and so are five hundred in a row. Each folder has a mark of its own.
 before = hush("paths")
