@@ -75,7 +75,7 @@
 - `--last N` only chooses which builds are listed and counted. Verdicts, the paths that a pattern covers only because they look harmless, the length of its trial and which patterns are in use all go by the whole history.
 - With it, each proposal has to be needed for three saved builds among the N.
 - `replay` and the total then say `of the last 7.`, and with nothing to propose it's `of the last 5 builds.` If no more than N builds are recorded, the output is exactly as without the option, however large N is.
-- N is a positive whole number, written in digits alone, as a build's number is. Giving the option to another command is a mistake. But after the program that `hush watch` runs, it's that program's argument, like any other.
+- N is a positive whole number, written in digits alone, as a build's number is. If the option is repeated, only the last is read, as with `--builds`. Giving the option to another command is a mistake. But after the program that `hush watch` runs, it's that program's argument, like any other.
 
 ### Exit codes
 - A mistake in the command line or in a pattern exits with 2, and any other failure with 1. Such a mistake is reported even in a folder with no .hush, and a .hush that isn't a folder counts as none. A damaged file in .hush is reported, and never replaced unasked, except for a history's torn last line.
