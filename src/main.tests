@@ -1722,3 +1722,42 @@ test "asking about the latest builds changes nothing that's stored, or that the 
     expect (names.map(name => read_file(".hush/{name}")), process.stderr(), all_answers()) == before
   })
 }
+
+// Runs a test's commands beside a watcher, one of whose results is a link to web/index.html.
+fn with_linked_page(scene: fn()) {
+  with_links("/here", () => {
+    for path in ["out/assets.bin", "web/index.html"] { write_file(path, "v1") }
+    make_links([("out/index.html", "../web/index.html")])
+    process = start_command(watch_command)
+    wait(10s)
+    scene()
+    process.signal(:kill)
+  })
+}
+
+// Keeps the watcher from getting through the results until this is over, as a large one would.
+fn with_slow_results(scene: fn()) {
+  main_host().edit_disk((edit disk) => { expect disk.stall("out/assets.bin") })
+  scene()
+  main_host().edit_disk((edit disk) => { _ = disk.stall(none) })
+}
+
+test "a page that's saved while the results are read isn't harmless, nor a swap file important" {
+  with_linked_page(() => {
+    for n in 1..=3 {
+      with_slow_results(() => {
+        write_file(".x{n}.swp", "")
+        wait(2.7s)
+        write_file("web/index.html", "edit {n}")
+        wait(1s)
+      })
+
+      wait(10s)
+      expect last_builds(1) == ["build {2 * n + 1} was useless (2s) after web/index.html"]
+    }
+
+    verdicts = run_command("paths").stdout
+    expect not verdicts.contains("important") and not verdicts.contains("harmless")
+    expect run_command("suggest").stdout.starts_with("Nothing to propose")
+  })
+}
