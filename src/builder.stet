@@ -31,6 +31,11 @@ pub fn run(recipe: Recipe, edit watch: Watch) -> Run {
   // No change that's seen while the build runs is lost.
   claim if succeeds { has_all_seen(result.during) }
 
+  // The results may show a save that's made as they're read, so it looks for changes after that.
+  claim if succeeds {
+    after results.read_all(_) returned _ { Watch.collect called }
+  }
+
   claim if fails CannotRun { Watch.next never called }
 
   // A build only counts as having succeeded if it exited with 0, and its results were read.

@@ -1761,3 +1761,52 @@ test "a page that's saved while the results are read isn't harmless, nor a swap 
     expect run_command("suggest").stdout.starts_with("Nothing to propose")
   })
 }
+
+// A swap file sets off a build, whose command ends after 2.2 s. These count from the same moment.
+data Race { saved_at: Tick, results_read_at: Tick }
+type Tick = Int where 0 <= it <= 100  // of 40 ms
+type Races = List<Race> where it.size <= 3
+
+test "whenever it's made, a save that changes the result is built, and never clears its file" (
+  races: Races,
+) {
+  set_time_limit(120s)
+  with_linked_page(() => {
+    for n, race in races {
+      main_host().edit_disk((edit disk) => { expect disk.stall("out/assets.bin") })
+      write_file(".x{n}.swp", "")
+      saved = Clock.now() + 40ms * race.saved_at
+      for tick in 0..=100 {
+        if tick == race.saved_at { write_file("web/index.html", "edit {n}") }
+        if tick == race.results_read_at {
+          main_host().edit_disk((edit disk) => { _ = disk.stall(none) })
+        }
+
+        wait(40ms)
+      }
+
+      wait(10s)
+      expect saved_builds()
+        .any(build => build.started >= saved and build.changes.has("web/index.html"))
+      verdicts = run_command("paths").stdout
+      expect not verdicts.contains("harmless   web/") and not verdicts.contains("important  .x")
+    }
+  })
+}
+
+test "a save that's made while the results are read doesn't wait for an echo" {
+  with_linked_page(() => {
+    expect_build_of("src/a.c", during: "build.log")
+    for delay in [200ms, 1s] { expect_build_after(delay, during: "build.log") }
+    with_slow_results(() => {
+      wait(5s)
+      write_file("build.log", "changed")
+      wait(2s)
+      write_file("web/index.html", "changed")
+      wait(1s)
+    })
+
+    wait(2.6s)
+    expect last_builds(1)[0].starts_with("build 6 was useless (2s) after build.log, web/index.html")
+  })
+}
