@@ -1,7 +1,7 @@
 # Notes
 
 ## Open questions
-- **Should `suggest --last N` forget what the older builds showed?** Taken to be no, as rules 1, 8 and 12 have to hold. So a path that an old tool made important, or a suspect, still keeps a pattern from being proposed, until that build is struck.
+None.
 
 ## Rules that must always hold
 1. No pattern that's proposed to me, or that's in effect, covers a path known to have changed a result.
@@ -20,12 +20,14 @@
 14. Marks and strikes never alter the record: if I take them back, each verdict is as if I'd never made them.
 15. The savings that `suggest --last N` tells me are exactly those of `replay --last N`.
 16. `--last` only asks a question. It changes nothing that's stored, and nothing that the watcher does.
+17. A save that a build's results already show is never evidence that its file is harmless.
 
 ## Other rules
 ### Watching
 - Everything below the current folder is watched, .git included, apart from the results and .hush. Links aren't followed. So a result that's named through one is still watched where it really is, unless the link is part of `$PWD`.
 - A build starts once the folder has been quiet for `--settle` (200 ms), or after ten times that if it never is.
 - A change during a build doesn't stop it, and gets a build afterward. hush's own report of a build counts among its echoes, if that's redirected or piped to a file in the project. That file is never prompt, even if it's a source or the build prints to it too.
+- A change that's made while the results are being read is recorded as made while that build ran, but waits only as a change between builds does. To find the last of those, the watcher writes .hush/ping and waits to hear of it. If that takes over 10 s, not every change was seen.
 - A folder that's moved away is one change, which stands for all that it held. So a change to a folder that held a source is never ignored. Only the folder is recorded, so `replay` may skip that build.
 - The first build after a start, and one for which the kernel lost events, is only something to compare the next with.
 - Only one watcher runs in a folder. Once a build has succeeded, another command or other results are refused, unless `--same-build` is given.
@@ -72,7 +74,7 @@
 - Strikes make no difference to which changes are prompt, or to the `careful` line. Striking the latest build doesn't run it again.
 
 ### The latest builds
-- `--last N` only chooses which builds are listed and counted. Verdicts, the paths that a pattern covers only because they look harmless, the length of its trial and which patterns are in use all go by the whole history.
+- `--last N` only chooses which builds are listed and counted. Verdicts, the paths that a pattern covers only because they look harmless, the length of its trial and which patterns are in use all go by the whole history. So a path that an old build made important, or a suspect, still keeps a pattern from being proposed, until that build is struck.
 - With it, each proposal has to be needed for three saved builds among the N.
 - `replay` and the total then say `of the last 7.`, and with nothing to propose it's `of the last 5 builds.` If no more than N builds are recorded, the output is exactly as without the option, however large N is.
 - N is a positive whole number, written in digits alone, as a build's number is. If the option is repeated, only the last is read, as with `--builds`. Giving the option to another command is a mistake. But after the program that `hush watch` runs, it's that program's argument, like any other.

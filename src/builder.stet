@@ -4,7 +4,7 @@ import io
 import system
 import tasks
 import ./history { Outcome }
-import ./project { Watch, has_all_seen }
+import ./project { Watch }
 import ./results
 import ./schedule { Changes }
 
@@ -13,8 +13,17 @@ pub data Recipe { program: Text, arguments: List<Text>, results: List<Path> }
 pub data Run {
   outcome: Outcome,
   took: Duration = 0s,
+  // What changed while its command ran, and then until its results had been read.
   during: Changes = Changes {},
+  while_read: Changes = Changes {},
   blind_links: List<Text> = [],
+}
+
+// Whatever the watch has returned so far is among its changes.
+pub spec fn Run.has_all_seen(self) -> Bool {
+  every Watch.next(_) returned next {
+    if next is some(seen) { @during.include(seen) or @while_read.include(seen) }
+  }
 }
 
 pub data CannotRun { program: Text, reason: LogLine }
@@ -29,11 +38,11 @@ const grace = 2s
 // If the task is canceled, this stops the build, and returns it as interrupted.
 pub fn run(recipe: Recipe, edit watch: Watch) -> Run {
   // No change that's seen while the build runs is lost.
-  claim if succeeds { has_all_seen(result.during) }
+  claim if succeeds { result.has_all_seen() }
 
-  // The results may show a save that's made as they're read, so it looks for changes after that.
+  // The results may show a save that's made as they're read, so it catches up after that.
   claim if succeeds {
-    after results.read_all(_) returned _ { Watch.collect called }
+    after results.read_all(_) returned _ { Watch.catch_up returned _ }
   }
 
   claim if fails CannotRun { Watch.next never called }
@@ -62,7 +71,9 @@ pub fn run(recipe: Recipe, edit watch: Watch) -> Run {
   // The last events of the build may still be in the kernel's queue.
   watch.collect_briefly(edit during)
   (outcome, blind_links) = outcome_of(ending, recipe.results)
-  Run { outcome, took, during, blind_links }
+  var while_read = Changes {}
+  if outcome is not :interrupted { watch.catch_up(edit while_read) }
+  Run { outcome, took, during, while_read, blind_links }
 }
 
 fn start(recipe: Recipe) -> exec.Child {

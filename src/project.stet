@@ -13,7 +13,10 @@ import ./trials
 // The files in .hush that hold the user's choices.
 const choice_files = [trials.file_name, marks.file_name, strikes.file_name]
 
-pub type Watch { tree: TreeWatch, have_choices_changed: Bool = false }
+// The watcher touches this file to find its place in the kernel's queue of events.
+const ping_file = ".hush/ping"
+
+pub type Watch { tree: TreeWatch, have_choices_changed: Bool = false, has_seen_ping: Bool = false }
 
 // Watches everything but the results.
 pub fn Watch.start(results: [Text]) -> Watch {
@@ -55,6 +58,7 @@ pub fn Watch.next(edit self) -> Changes? {
     path = system.decode_file_name(event.name)
     if path.cut('/').0 == journal.folder_name {
       if choice_files.any(name => path.ends_with("/{name}")) { @have_choices_changed = true }
+      if path == ping_file { @has_seen_ping = true }
     } else {
       listed = if event.is_folder { "{path}/" } else { path }
       is_first = changes.paths.add(listed)
@@ -94,6 +98,28 @@ pub fn Watch.collect_briefly(edit self, edit changes: Changes) {
     if e.reason is not :busy | :canceled { fail e }
     changes.has_unseen = true
   }
+}
+
+// Adds every change that has been made so far, however many are queued, or else says that some went
+// unseen. Events come in order, so it makes one of its own and reads as far as that.
+pub fn Watch.catch_up(edit self, edit changes: Changes) {
+  claim changes.include(old changes)
+  claim has_all_seen(changes)
+  claim if succeeds {
+    changes.has_unseen or (io.open_to_write returned _ and @has_seen_ping)
+  }
+
+  @has_seen_ping = false
+  tasks.limit_waits(10s, () => {
+    io.open_to_write(ping_file, durable: false).write_at(0, "\n")
+    while not @has_seen_ping and not changes.has_unseen and @next() is some(more) {
+      changes.add(more)
+    }
+  }) catch e {
+    if e.reason is not :busy | :canceled { fail e }
+  }
+
+  if not @has_seen_ping { changes.has_unseen = true }
 }
 
 // Whether the user's choices have changed since the last time that this was asked.

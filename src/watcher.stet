@@ -82,6 +82,12 @@ spec fn answers_for(build: Build, changes: Changes) -> Bool {
     and if changes.has_unseen { build.has_unseen_changes }
 }
 
+// The build's record says that these changes were made while it ran.
+spec fn ran_during(build: Build, changes: Changes) -> Bool {
+  (every path in changes.paths { build.during.has(path) })
+    and if changes.has_unseen { build.has_unseen_changes }
+}
+
 // Watches the current folder until the task is canceled. With `is_same_build`, the user says that
 // the history still applies, whatever recipe it was recorded with.
 pub fn run(recipe: Recipe, settle: Duration, is_same_build: Bool) {
@@ -198,12 +204,13 @@ fn Watcher.wait_for_changes(edit self, wait: Duration) {
 }
 
 fn Watcher.build(edit self) -> Progress {
-  // The record says how the build really ended, and has all that was seen to change while it ran.
+  // The record says how the build really ended, and has all that was seen to change until its
+  // results had been read.
   claim before Journal.add(_, build) {
     if last builder.run returned run {
       build.outcome == run.outcome
-        and (every path in run.during.paths { build.during.has(path) })
-        and if run.during.has_unseen { build.has_unseen_changes }
+        and ran_during(build, run.during)
+        and ran_during(build, run.while_read)
     } else {
       build.outcome is :interrupted
     }
@@ -246,7 +253,7 @@ fn Watcher.build(edit self) -> Progress {
   if tasks.is_canceled() { return :stopped }
 
   @review_choices()
-  prove has_all_seen(run.during)
+  prove run.has_all_seen()
   @end_build(run)
   :going_on
 }
@@ -266,16 +273,17 @@ fn Watcher.report_blind_links(edit self, links: [Text]) {
 
 fn record_of(started: Moment, changes: Changes, run: builder.Run) -> Build {
   claim answers_for(result, changes) and result.outcome == run.outcome
-  claim every path in run.during.paths { result.during.has(path) }
-  claim if run.during.has_unseen { result.has_unseen_changes }
+  claim ran_during(result, run.during) and ran_during(result, run.while_read)
 
+  var during = copy run.during
+  during.add(run.while_read)
   Build {
     started,
     milliseconds: run.took.ms(),
     changes: changes.paths.keys().sorted(),
-    during: run.during.paths.keys().sorted(),
-    temporary: changes.temporary_with(run.during),
-    has_unseen_changes: changes.has_unseen or run.during.has_unseen,
+    during: during.paths.keys().sorted(),
+    temporary: changes.temporary_with(during),
+    has_unseen_changes: changes.has_unseen or during.has_unseen,
     outcome: run.outcome,
   }
 }
@@ -286,7 +294,9 @@ fn record_of(started: Moment, changes: Changes, run: builder.Run) -> Build {
 // changes that come along with it make no difference.
 fn Watcher.end_build(edit self, take run: builder.Run) {
   claim if succeeds {
-    has_all_seen(@schedule.waiting) and @schedule.waiting.include(old run.during)
+    has_all_seen(@schedule.waiting)
+      and @schedule.waiting.include(old run.during)
+      and @schedule.waiting.include(old run.while_read)
   }
 
   // The prompt changes are just those that the count allows, apart from files that hold the report.
@@ -299,7 +309,9 @@ fn Watcher.end_build(edit self, take run: builder.Run) {
     }
   }
 
-  var late = Changes {}
+  // What changed as the results were read is recorded with the build, since they may show it. But
+  // the command had ended, so it waits only as a change between builds does.
+  var late = take run.while_read
   @watch.collect_briefly(edit late)
   logs = project.having_near_end(late.paths, "hush: build {@journal.builds.size} ")
   now = Clock.monotonic()
