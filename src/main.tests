@@ -1810,3 +1810,13 @@ test "a save that's made while the results are read doesn't wait for an echo" {
     expect last_builds(1)[0].starts_with("build 6 was useless (2s) after build.log, web/index.html")
   })
 }
+
+test "a .hush that's a link to a folder outside the project is refused" {
+  with_links("/here", () => {
+    for path in ["out", "/state/marks.json"] { write_file(path, "[]") }
+    make_links([(".hush", "../state")])
+    process = start_command(watch_command)
+    expect process.wait_for_exit(1m) == 1
+    expect process.stderr().contains(".hush is a link")
+  })
+}
