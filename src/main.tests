@@ -1820,3 +1820,45 @@ test "a .hush that's a link to a folder outside the project is refused" {
     expect process.stderr().contains(".hush is a link")
   })
 }
+
+// A link to one of these leads out of the project, into it, to a file, to nothing or in a circle.
+const link_targets = ["../state", "/state/", "kept/state", ".", "out", "gone", "/gone", ".hush"]
+
+fn all_on_disk() -> (Map<Text, List<u8>>, Map<Text, Bool>) {
+  var found = (Map<Text, List<u8>>(), Map<Text, Bool>())
+  main_host().edit_disk((edit disk) => found = (disk.files, disk.folders))
+  found
+}
+
+test "wherever a linked .hush leads, the watcher builds nothing and changes nothing" {
+  with_links(each("/here", "/link"), () => {
+    for path in ["out", "/state/marks.json", "kept/state/marks.json"] { write_file(path, "[]") }
+    make_links([(".hush", each(link_targets))])
+    before = all_on_disk()
+    process = start_command(watch_command)
+    expect process.wait_for_exit(1s) == 1
+    expect process.stderr().starts_with("hush: .hush is a link")
+    expect all_on_disk() == before
+  })
+}
+
+test "a running watcher stops if .hush is replaced by a link" {
+  with_links("/here", () => {
+    write_file("out", "v1")
+    process = start_command(watch_command)
+    wait(10s)
+    main_host().run_function(() => io.rename(".hush", "/state"))
+    make_links([(".hush", each(link_targets))])
+    expect process.wait_for_exit(1s) == 1
+    expect process.stderr().contains("hush: .hush is a link")
+  })
+}
+
+test "the other commands still work through a linked .hush" {
+  with_links("/here", () => {
+    write_file("/state/marks.json", "[]")
+    make_links([(".hush", "../state")])
+    expect_output("mark source /data/", "/data/ is marked as source")
+    expect_output("marks", "/data/ is marked as source")
+  })
+}
