@@ -30,6 +30,7 @@ None.
 - A change that's made while the results are being read is recorded as made while that build ran, but waits only as a change between builds does. To find the last of those, the watcher writes .hush/ping and waits to hear of it. If that takes over 10 s, not every change was seen.
 - A folder that's moved away is one change, which stands for all that it held. So a change to a folder that held a source is never ignored. Only the folder is recorded, so `replay` may skip that build.
 - The first build after a start, and one for which the kernel lost events, is only something to compare the next with.
+- `hush watch` refuses a .hush that's a link, wherever it leads, before it builds or changes anything. A running watcher exits too, if a link takes the place of .hush. The other commands follow the link.
 - Only one watcher runs in a folder. Once a build has succeeded, another command or other results are refused, unless `--same-build` is given.
 - SIGINT, SIGTERM and SIGHUP stop the build and all that it started, with 2 s to clean up. A build that ends by itself may leave a server running. It gets no input.
 

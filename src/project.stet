@@ -57,7 +57,11 @@ pub fn Watch.next(edit self) -> Changes? {
     if event.name.is_empty() { continue }
     path = system.decode_file_name(event.name)
     if path.cut('/').0 == journal.folder_name {
-      if choice_files.any(name => path.ends_with("/{name}")) { @have_choices_changed = true }
+      is_replaced = path == journal.folder_name and not event.is_folder
+      if is_replaced or choice_files.any(name => path.ends_with("/{name}")) {
+        @have_choices_changed = true
+      }
+
       if path == ping_file { @has_seen_ping = true }
     } else {
       listed = if event.is_folder { "{path}/" } else { path }

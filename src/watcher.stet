@@ -1,4 +1,5 @@
 // The watcher's loop: wait until a build is due, run it and record it.
+import file_details
 import io
 import tasks
 import ./builder { Recipe }
@@ -16,13 +17,14 @@ import ./strikes
 import ./trials { Trial, may_be_ignored }
 import ./patterns { Pattern }
 
-pub type StartError = already_watching | result_holds_project
+pub type StartError = already_watching | result_holds_project | linked_folder
 
 pub StartError is Shown {
   fn text(self) -> LogLine {
     match self {
       :already_watching => "another hush is watching this folder"
       :result_holds_project => "a result can't be this folder, or one above it"
+      :linked_folder => ".hush is a link, and can't be watched. Put a real folder in its place"
     }
   }
 }
@@ -91,6 +93,7 @@ spec fn ran_during(build: Build, changes: Changes) -> Bool {
 // Watches the current folder until the task is canceled. With `is_same_build`, the user says that
 // the history still applies, whatever recipe it was recorded with.
 pub fn run(recipe: Recipe, settle: Duration, is_same_build: Bool) {
+  refuse_linked_folder()
   wanted = setup_for(recipe)
   io.make_folders(".hush")
   _lock = io.lock(".hush/lock", 0s) catch io.Error { reason: :busy, .. } {
@@ -113,6 +116,12 @@ pub fn run(recipe: Recipe, settle: Duration, is_same_build: Bool) {
   }
 
   watcher.keep_watching()
+}
+
+// The watch follows no links. It would miss the user's choices behind one, or else take hush's own
+// files for changes to the project.
+fn refuse_linked_folder() {
+  if file_details.metadata(".hush", follow: false)?.kind == :link { fail StartError.linked_folder }
 }
 
 fn setup_for(recipe: Recipe) -> Setup {
@@ -335,6 +344,7 @@ fn Watcher.review_choices(edit self) {
     }
   }
 
+  refuse_linked_folder()
   choices = Choices.load()
   builds = strikes.apply(@journal.builds, choices.struck)
   passed = trials.in_effect(choices.trials, builds, choices.marks)
