@@ -1862,3 +1862,16 @@ test "the other commands still work through a linked .hush" {
     expect_output("marks", "/data/ is marked as source")
   })
 }
+
+test "a build that runs sed -i among my marked sources slows down" {
+  with_watcher(_ => {
+    for command in ["mark source /src/", "mark generated /src/version.h"] {
+      expect run_command(command).exit_code == 0
+    }
+
+    expect_build_of("src/a.c", during: "src/sedA src/version.h")
+    for n, delay in [200ms, 1s, 4s, 16s] {
+      expect_build_after(delay, during: "src/sed{n} src/version.h")
+    }
+  })
+}
