@@ -1875,3 +1875,65 @@ test "a build that runs sed -i among my marked sources slows down" {
     }
   })
 }
+
+// What each build does in src/, where a.c was there from the start.
+type Habit = rewrites_source | rewrites_own | leaves_file | uses_temporary | rotates | leaves_folder
+
+fn Habit.act(self, number: Int) {
+  match self {
+    :rewrites_source => write_file("src/a.c", "changed")
+    :rewrites_own => write_file("src/version.h", "changed")
+    :leaves_file => write_file("src/left{number}.c", "")
+    :uses_temporary => save_by_way_of("src/sed{number}", "src/version.h")
+    :rotates => {
+      write_file("src/turn{number}.c", "")
+      if number > 1 { remove_file("src/turn{number - 1}.c") }
+    }
+    :leaves_folder => write_file("src/run{number}/a.c", "")
+  }
+}
+
+table Marked | pattern: Str {
+  folder     | "/src/"
+  suffix     | "*.c"
+  header     | "/src/version.h"
+}
+
+type Habits = List<Habit> where 1 <= it.size <= 3
+type Markings = List<(Role, Marked)> where it.size <= 3
+
+test "whatever is marked, a build that writes in the project gets at most ten more at full speed" (
+  habits: Habits,
+  markings: Markings,
+) {
+  set_time_limit(120s)
+  with_watcher(process => {
+    for (role, marked) in markings {
+      expect run_command("mark {role.name} {marked.pattern}").exit_code == 0
+    }
+
+    Exec.register("make", Script { steps: [:stdout("building\n"), :sleep(2s)] })
+    write_file("a.swp", "")
+    var builds = 0
+    for _ in 0..80 {
+      wait(1s)
+      if process.stdout().count("building") == builds { continue }
+      builds += 1
+      for habit in Set.of(habits) { habit.act(builds) }
+    }
+
+    // With no marks, the echoes wait 200 ms, 1 s, 4 s and 16 s, and then past the end of this.
+    expect 5 <= builds <= if markings.is_empty() { 5 } else { 15 }
+  })
+}
+
+test "a marked source that was there at the start, or was made between builds, stays prompt" {
+  with_watcher(_ => {
+    (saved, path, allowed) = each(("a.swp", "src/a.c", 10), ("src/new.c", "src/new.c", 20))
+    expect run_command("mark source /src/").exit_code == 0
+    expect_build_of(saved, during: "{path} src/sedA")
+    for n, delay in List.filled(allowed, 200ms) + [200ms, 1s] {
+      expect_build_after(delay, during: "{path} src/sed{n}")
+    }
+  })
+}
