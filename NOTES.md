@@ -13,7 +13,7 @@ None.
 7. A crash or a power cut loses no build that was reported as recorded.
 8. The patterns that are proposed or in effect would never have skipped a build that changed a result, unless they leave uncovered a hand-edited path that changed while it ran.
 9. A prompt change never waits as an echo.
-10. Left alone, a build that writes in the project while it runs always slows down in the end.
+10. Left alone, a build that writes in the project while it runs always slows down in the end, whatever I've marked.
 11. Only `hush watch` ever creates .hush.
 12. A change to a source always gets built, and no pattern that's proposed or in effect covers a source in the history.
 13. A struck build is never evidence or a saving, yet its changes are still answered for. Rules 1 to 4 and 8 take it as interrupted.
@@ -67,6 +67,7 @@ None.
 
 ### Marks and strikes
 - A change that's waiting as an echo is built at once if a new mark, or the removal of one, makes it prompt. So is an ignored change whose path becomes a source.
+- The sources that were there when the watcher started are the files that it found before its first build, and the folders that held them. It goes by their paths, even for a mark that's made later.
 - A build that's already due isn't put off when its change is marked as generated. The mark holds from the next change.
 - `paths` only lists the sources that are in the history. A mark doesn't make hush watch a result.
 - The `careful` line comes after each source mark that calls for it, even one that's made again. Naming a pattern twice in one `unmark` fails, as it does in `drop`.

@@ -59,15 +59,18 @@ pub spec fn is_hand_edited(builds: [Build], marks: [Mark], path: Text) -> Bool {
   }
 }
 
-// In telling whether it's prompt, a source gets one extra change between builds.
-spec fn saves_between(builds: [Build], marks: [Mark], path: Text) -> Int {
-  times_between(builds, builds.size, path) + if is_source(marks, path) { 1 } else { 0 }
+// In telling whether it's prompt, a source gets one extra change between builds. But a build can
+// make up new names without end, so the source has to be among the paths that were there
+// `at_start`, when the watcher started, or else have changed between builds.
+spec fn saves_between(builds: [Build], marks: [Mark], at_start: Set<Text>, path: Text) -> Int {
+  times = times_between(builds, builds.size, path)
+  times + if is_source(marks, path) and (at_start.has(path) or times > 0) { 1 } else { 0 }
 }
 
 // A change to the path during a build is prompt, unless it's ignored or is hush's own report.
-pub spec fn may_be_prompt(builds: [Build], marks: [Mark], path: Text) -> Bool {
+pub spec fn may_be_prompt(builds: [Build], marks: [Mark], at_start: Set<Text>, path: Text) -> Bool {
   role_of(marks, path) != :generated
-    and times_during(builds, path) <= 10 * saves_between(builds, marks, path)
+    and times_during(builds, path) <= 10 * saves_between(builds, marks, at_start, path)
 }
 
 // The build before passed this change on, and it isn't hand-edited, so that build may have made it.
@@ -154,7 +157,7 @@ pub fn HandEdited.has(self, path: Text) -> Bool {
 fn mostly_changed_during_builds(builds: [Build]) -> Set<Text> {
   claim every path: Text { result.has(path) == not mostly_changed_between(builds, path) }
 
-  changed_more_during_builds(builds, [], 1)
+  changed_more_during_builds(builds, [], Set(), 1)
 }
 
 // Returns the paths that have changed during builds, and never between them.
@@ -182,21 +185,39 @@ pub fn only_changed_during_builds(builds: [Build]) -> Set<Text> {
 const prompt_changes_per_save = 10
 
 // Returns those of the paths whose changes may be prompt.
-pub fn prompt_among(paths: Set<Text>, builds: [Build], marks: [Mark]) -> Set<Text> {
+pub fn prompt_among(
+  paths: Set<Text>,
+  builds: [Build],
+  marks: [Mark],
+  at_start: Set<Text>,
+) -> Set<Text> {
   claim every path: Text {
-    result.has(path) == (paths.has(path) and may_be_prompt(builds, marks, path))
+    result.has(path) == (paths.has(path) and may_be_prompt(builds, marks, at_start, path))
+  }
+
+  // No mark hurries a path that a build may have just made up.
+  claim every path in result {
+    at_start.has(path)
+      or times_between(builds, builds.size, path) > 0
+      or times_during(builds, path) == 0
   }
 
   if paths.is_empty() { return Set() }
   paths
     .filter(path => role_of(marks, path) != :generated)
-    .difference(changed_more_during_builds(builds, marks, prompt_changes_per_save))
+    .difference(changed_more_during_builds(builds, marks, at_start, prompt_changes_per_save))
 }
 
 // Returns the paths that have changed during builds over `factor` times as often as between them.
-fn changed_more_during_builds(builds: [Build], marks: [Mark], factor: Size) -> Set<Text> {
+fn changed_more_during_builds(
+  builds: [Build],
+  marks: [Mark],
+  at_start: Set<Text>,
+  factor: Size,
+) -> Set<Text> {
   claim every path: Text {
-    result.has(path) == (times_during(builds, path) > factor * saves_between(builds, marks, path))
+    result.has(path)
+      == (times_during(builds, path) > factor * saves_between(builds, marks, at_start, path))
   }
 
   // Only the paths that have changed during a build are counted, as there are far fewer of them.
@@ -228,7 +249,9 @@ fn changed_more_during_builds(builds: [Build], marks: [Mark], factor: Size) -> S
   }
 
   during.retain((path, count) => {
-    count > factor * ((between.get(path) else 0) + if is_source(marks, path) { 1 } else { 0 })
+    times = between.get(path) else 0
+    has_extra = is_source(marks, path) and (at_start.has(path) or times > 0)
+    count > factor * (times + if has_extra { 1 } else { 0 })
   })
 
   Set.of(during.keys())

@@ -40,9 +40,10 @@ test "a restart passes no changes on, so the next one is new" {
   expect generated(["x + a = stops", "? = stops", "a ? = v1"]) == ""
 }
 
-fn prompt(lines: [Text], marked: Str = "") -> Text {
+fn prompt(lines: [Text], marked: Str = "", at_start: [Text] = ["a"]) -> Text {
   builds = builds_of(lines)
-  prompt_among(Set.of(builds[builds.size - 1].during), builds, marks_of(marked)).keys().join(" ")
+  during = Set.of(builds[builds.size - 1].during)
+  prompt_among(during, builds, marks_of(marked), Set.of(at_start)).keys().join(" ")
 }
 
 test "each change to a path between builds allows it ten during them, and none allows none" {
@@ -57,6 +58,12 @@ test "a source gets one extra change between builds, and a generated path is nev
   expect prompt(["x + a = v1"] + List.filled(9, "a + a = v1"), "/a") == "a"
   expect prompt(["x + a = v1"] + List.filled(10, "a + a = v1"), "/a") == ""
   expect prompt(["a b + a b = v1"], "!/a") == "b"
+}
+
+test "a source that's new since the start is only prompt once it has changed between builds" {
+  expect prompt(["x + a = v1"], "/a", at_start: []) == ""
+  expect prompt(List.filled(20, "a + a = v1"), "/a", at_start: []) == "a"
+  expect prompt(List.filled(21, "a + a = v1"), "/a", at_start: []) == ""
 }
 
 test "the hand-edited paths match a plain count" (

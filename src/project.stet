@@ -146,6 +146,20 @@ pub fn files(results: [Text]) -> List<Text> {
   found
 }
 
+// Returns these paths, and those of the folders that hold them.
+pub fn with_folders(paths: [Text]) -> Set<Text> {
+  var all = Set.of(paths)
+  for path in paths {
+    for at, byte in path.bytes {
+      if byte == '/' { all.add(path[..at + 1]) }
+    }
+  }
+
+  all
+}
+
+expect with_folders(["a/b/c", "d"]) == Set.of(["a/", "a/b/", "a/b/c", "d"])
+
 // Returns the paths that name a file that can be read, and has this text near its end.
 pub fn having_near_end(paths: Set<Text>, text: Str) -> Set<Text> {
   paths.filter(path => has_near_end(path, text))

@@ -42,6 +42,8 @@ type Watcher {
   // The project's files, as of the last time that changes went unseen. Any that has appeared since
   // is waiting for a build, or is in the history.
   on_disk: List<Text> = [],
+  // The files and folders that were there before the first build.
+  at_start: Set<Text> = Set(),
   // The blind links that this run has named or counted.
   reported_links: Set<Text> = Set(),
 }
@@ -201,6 +203,8 @@ fn Watcher.step(edit self) -> Progress {
     @on_disk = project.files(@results_inside) catch io.Error { reason: :canceled, .. } {
       return :stopped
     }
+
+    if not @has_built { @at_start = project.with_folders(@on_disk) }
   }
 
   @build()
@@ -313,7 +317,7 @@ fn Watcher.end_build(edit self, take run: builder.Run) {
     last project.having_near_end(_, _) returned logs and every path: Text {
       @schedule.prompt.has(path)
         == ((old run.during.paths).has(path)
-          and may_be_prompt(@journal.builds, @schedule.ignored.marks, path)
+          and may_be_prompt(@journal.builds, @schedule.ignored.marks, @at_start, path)
           and not logs.has(path))
     }
   }
@@ -325,7 +329,8 @@ fn Watcher.end_build(edit self, take run: builder.Run) {
   logs = project.having_near_end(late.paths, "hush: build {@journal.builds.size} ")
   now = Clock.monotonic()
   @waiting_since_build = run.during.paths.difference(logs)
-  prompt = facts.prompt_among(@waiting_since_build, @journal.builds, @schedule.ignored.marks)
+  prompt =
+    facts.prompt_among(@waiting_since_build, @journal.builds, @schedule.ignored.marks, @at_start)
   if late.paths.all(path => logs.has(path) or @schedule.ignored.covers(path)) {
     run.during.add(replace(edit late, Changes {}))
   }
@@ -340,7 +345,7 @@ fn Watcher.review_choices(edit self) {
     every path: Text {
       @schedule.prompt.has(path)
         == (@waiting_since_build.has(path)
-          and may_be_prompt(@journal.builds, @schedule.ignored.marks, path))
+          and may_be_prompt(@journal.builds, @schedule.ignored.marks, @at_start, path))
     }
   }
 
@@ -356,6 +361,6 @@ fn Watcher.review_choices(edit self) {
     if not passed.has(pattern) { io.print_error("hush: no longer ignoring {pattern}") }
   }
 
-  prompt = facts.prompt_among(@waiting_since_build, @journal.builds, choices.marks)
+  prompt = facts.prompt_among(@waiting_since_build, @journal.builds, choices.marks, @at_start)
   @schedule.ignore(Ignored.of(passed, choices.marks, @on_disk), prompt, Clock.monotonic())
 }
