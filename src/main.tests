@@ -1937,3 +1937,34 @@ test "a marked source that was there at the start, or was made between builds, s
     }
   })
 }
+
+// A loop that adds a time to each line that the watcher prints, and writes it to build.log.
+type SlowPipe { process: HostProcess, per_line: Duration, copied: Size = 0, log: Text = "" }
+
+// Has each build print this many lines as it ends.
+fn SlowPipe.new(process: HostProcess, lines: Size, per_line: Duration) -> SlowPipe {
+  Exec.register("make", Script { steps: [:sleep(2s), :stderr("compiled\n".repeat(lines))] })
+  SlowPipe { process, per_line }
+}
+
+fn SlowPipe.run(edit self, time: Duration) {
+  end = Clock.now() + time
+  while Clock.now() < end {
+    if @process.stderr()[@copied..].cut('\n') is (line, some(_)) {
+      wait(@per_line)
+      @copied += line.size + 1
+      @log.add("{Clock.now()} {line}\n")
+      write_file("build.log", @log)
+    } else {
+      wait(20ms)
+    }
+  }
+}
+
+test "a log that's written through a slow pipe doesn't keep builds at full speed" {
+  with_watcher(process => {
+    var pipe = SlowPipe.new(process, 45, 10ms)
+    pipe.run(40s)
+    expect saved_builds().size <= 8
+  })
+}
