@@ -1968,3 +1968,47 @@ test "a log that's written through a slow pipe doesn't keep builds at full speed
     expect saved_builds().size <= 8
   })
 }
+
+type Lines = Int where 0 <= it <= 30
+type Lag = Int where 0 <= it <= 20  // of 20 ms
+
+test "however far its log lags, builds slow down, and a save is still built at once" (
+  lines: Lines,
+  lag: Lag,
+  role: Role?,
+) {
+  set_time_limit(120s)
+  with_watcher(process => {
+    if role is some(marked) {
+      expect run_command("mark {marked.name} *.log").exit_code == 0
+    }
+
+    var pipe = SlowPipe.new(process, lines, 20ms * lag)
+    pipe.run(80s)
+    before = saved_builds().size
+    pipe.run(40s)
+    expect saved_builds().size <= before + 1
+
+    // This leaves no build running, and the next echo minutes away.
+    while saved_builds().size == before { pipe.run(1s) }
+    pipe.run(1s)
+    expect_build_of("src/a.c")
+  })
+}
+
+test "saves of a file that quotes hush's reports don't wait as echoes" {
+  with_watcher(process => {
+    change("src/a.c")
+    quoted = each(process.stderr(), List.filled_by(20, n => "hush: build {n} failed\n").join(""))
+    for n in 0..6 {
+      write_file("notes.txt", "{quoted}thought {n}")
+      expect_build(200ms, during: "build.log")
+    }
+  })
+}
+
+test "a log that doesn't hold hush's report sets off a build each time" {
+  with_watcher(_ => {
+    for _ in 0..6 { expect_build_of("server.log", during: "server.log") }
+  })
+}
