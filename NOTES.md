@@ -26,7 +26,7 @@ None.
 ### Watching
 - Everything below the current folder is watched, .git included, apart from the results and .hush. Links aren't followed. So a result that's named through one is still watched where it really is, unless the link is part of `$PWD`.
 - A build starts once the folder has been quiet for `--settle` (200 ms), or after ten times that if it never is.
-- A change during a build doesn't stop it, and gets a build afterward. hush's own report of a build counts among its echoes, if that's redirected or piped to a file in the project. That file is never prompt, even if it's a source or the build prints to it too.
+- A change during a build doesn't stop it, and gets a build afterward. hush's own report of a build counts among its echoes, if that's redirected or piped to a file in the project. That file is never prompt, even if it's a source or the build prints to it too. It's found at once if the report reaches it within 50 ms. Otherwise the last `hush: build N ` in it has to be seen with two different numbers from this run. From then on, its changes don't put off a build that's due, or start the growing waits again.
 - A change that's made while the results are being read is recorded as made while that build ran, but waits only as a change between builds does. To find the last of those, the watcher writes .hush/ping and waits to hear of it. If that takes over 10 s, not every change was seen.
 - A folder that's moved away is one change, which stands for all that it held. So a change to a folder that held a source is never ignored. Only the folder is recorded, so `replay` may skip that build.
 - The first build after a start, and one for which the kernel lost events, is only something to compare the next with.

@@ -159,21 +159,3 @@ pub fn with_folders(paths: [Text]) -> Set<Text> {
 }
 
 expect with_folders(["a/b/c", "d"]) == Set.of(["a/", "a/b/", "a/b/c", "d"])
-
-// Returns the paths that name a file that can be read, and has this text near its end.
-pub fn having_near_end(paths: Set<Text>, text: Str) -> Set<Text> {
-  paths.filter(path => has_near_end(path, text))
-}
-
-fn has_near_end(path: Str, text: Str) -> Bool {
-  tail = {
-    file = io.Folder.open_to_read(".").open(path)
-    size = file.size()
-    from = max(size - 65_536, 0)
-    file.read_exact(from, size - from)
-  } catch _ {
-    none
-  }
-
-  tail is some(bytes) and bytes.contains(text)
-}

@@ -72,6 +72,13 @@ fn Changes.need_build(self, ignored: Ignored) -> Bool {
   @has_unseen or is_any_uncovered(@paths, ignored)
 }
 
+// Each of these that isn't ignored is to one of the files.
+pub fn Changes.are_just_to(self, files: Set<Text>, ignored: Ignored) -> Bool {
+  claim result == every path in @paths { files.has(path) or ignored.covers(path) }
+
+  @paths.all(path => files.has(path) or ignored.covers(path))
+}
+
 // One of these was ignored, and is now a source.
 fn Changes.gain_a_source(self, before: Ignored, after: Ignored) -> Bool {
   @paths.any(path => before.covers(path) and is_source(after.marks, path))
@@ -135,8 +142,9 @@ pub fn Schedule.new(settle: Duration, now: MonotonicTime) -> Schedule {
   Schedule { settle, waiting: Changes { has_unseen: true }, due: now, first_change: now }
 }
 
-// Takes in changes that were made while no build was running.
-pub fn Schedule.note(edit self, changes: Changes, now: MonotonicTime) {
+// Takes in changes that were made while no build was running. Those to hush's own `logs` are echoes
+// of an earlier build.
+pub fn Schedule.note(edit self, changes: Changes, now: MonotonicTime, logs: Set<Text> = Set()) {
   claim @waiting.include(old @waiting) and @waiting.include(changes)
   claim @ignored == old @ignored and identical(@unfinished, old @unfinished)
   claim identical(@prompt, old @prompt)
@@ -144,6 +152,8 @@ pub fn Schedule.note(edit self, changes: Changes, now: MonotonicTime) {
   // However many changes follow the first, its build is put off for at most ten settling times.
   claim if changes.are_all_ignored(@ignored) {
     @due == old @due and @first_change == old @first_change
+  } else if not changes.has_unseen and changes.are_just_to(logs, @ignored) {
+    @due == (old @due else now + max(@settle, @echo_delay)) and @first_change == old @first_change
   } else {
     @first_change is some(first)
       and first == (old @first_change else now)
@@ -153,6 +163,11 @@ pub fn Schedule.note(edit self, changes: Changes, now: MonotonicTime) {
 
   @waiting.add(changes)
   if not changes.need_build(@ignored) { return }
+  if not changes.has_unseen and changes.are_just_to(logs, @ignored) {
+    if @due is none { @due = now + max(@settle, @echo_delay) }
+    return
+  }
+
   first = @first_change else now
   @first_change = first
   @due = min(now + @settle, first + @settle * longest_settling)

@@ -7,6 +7,7 @@ import ./evidence { covers_no_source, loses_no_change }
 import ./facts { may_be_prompt }
 import ./history { Build }
 import ./journal { Journal }
+import ./logs { Logs, having_report }
 import ./marks { Mark }
 import ./project { Watch, has_all_seen }
 import ./reports
@@ -35,6 +36,7 @@ type Watcher {
   journal: Journal,
   watch: Watch,
   schedule: Schedule,
+  logs: Logs,
   has_built: Bool = false,
   // What changed during the last build and still waits, apart from files that hold hush's report.
   // A mark may yet make it prompt.
@@ -112,6 +114,7 @@ pub fn run(recipe: Recipe, settle: Duration, is_same_build: Bool) {
   var watcher = Watcher {
     recipe,
     results_inside: wanted.results_inside,
+    logs: Logs.new(journal.builds.size + 1),
     journal,
     watch: Watch.start(wanted.results_inside),
     schedule: Schedule.new(settle, Clock.monotonic()),
@@ -213,7 +216,10 @@ fn Watcher.step(edit self) -> Progress {
 fn Watcher.wait_for_changes(edit self, wait: Duration) {
   // The time limit is in a task of its own, so that it only ever cuts short the wait for events.
   next = tasks.cancel_when(() => @watch.next(), () => { _ = tasks.sleep(wait) })
-  if next is some(changes) { @schedule.note(changes, Clock.monotonic()) }
+  changes = next else return
+  now = Clock.monotonic()
+  @logs.look_among(changes.paths, @schedule.ignored, @journal.builds.size)
+  @schedule.note(changes, now, @logs.found)
 }
 
 fn Watcher.build(edit self) -> Progress {
@@ -314,11 +320,12 @@ fn Watcher.end_build(edit self, take run: builder.Run) {
 
   // The prompt changes are just those that the count allows, apart from files that hold the report.
   claim if succeeds {
-    last project.having_near_end(_, _) returned logs and every path: Text {
+    last having_report(_, _) returned reported and every path: Text {
       @schedule.prompt.has(path)
         == ((old run.during.paths).has(path)
           and may_be_prompt(@journal.builds, @schedule.ignored.marks, @at_start, path)
-          and not logs.has(path))
+          and not reported.has(path)
+          and not @logs.found.has(path))
     }
   }
 
@@ -326,12 +333,13 @@ fn Watcher.end_build(edit self, take run: builder.Run) {
   // the command had ended, so it waits only as a change between builds does.
   var late = take run.while_read
   @watch.collect_briefly(edit late)
-  logs = project.having_near_end(late.paths, "hush: build {@journal.builds.size} ")
+  @logs.look_among(late.paths, @schedule.ignored, @journal.builds.size)
+  own_logs = having_report(late.paths, @journal.builds.size).union(@logs.found)
   now = Clock.monotonic()
-  @waiting_since_build = run.during.paths.difference(logs)
+  @waiting_since_build = run.during.paths.difference(own_logs)
   prompt =
     facts.prompt_among(@waiting_since_build, @journal.builds, @schedule.ignored.marks, @at_start)
-  if late.paths.all(path => logs.has(path) or @schedule.ignored.covers(path)) {
+  if late.are_just_to(own_logs, @schedule.ignored) {
     run.during.add(replace(edit late, Changes {}))
   }
 

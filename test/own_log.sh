@@ -17,3 +17,13 @@ for folder in redirected piped; do
   builds=$(grep -c '^hush: build' $folder/hush.log)
   test "$builds" -le 6 || { echo "$folder: $builds builds, though nothing was edited"; exit 1; }
 done
+
+# A slow pipe costs two more builds, until its log has been seen to gain two reports. At full speed
+# there would be time for more than twenty.
+mkdir slow
+cd slow
+echo one > source
+timeout 15 "$PROGRAM" watch --result out sh -c 'cp source out; seq 100' 2>&1 |
+  while read -r line; do echo "$(date +%T) $line"; done > build.log
+builds=$(grep -c ' hush: build' build.log)
+test "$builds" -le 10 || { echo "slow: $builds builds, though nothing was edited"; exit 1; }
