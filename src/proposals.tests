@@ -3,7 +3,7 @@ import random
 import ./patterns { generalize }
 import ./samples {
   File, Step, builds_from, builds_of, Marking, marks_from, model_role, model_is_hand_edited,
-  watched_builds_from,
+  watched_builds_from, as_watched, marks_of,
 }
 
 // A plain replay, from the spec's words. It matches paths with the library's .gitignore rules.
@@ -177,4 +177,62 @@ test "the noise of old tools doesn't crowd out that of the new" {
   expect advise(builds, [], [], []).proposals.all(proposal => proposal.pattern != :folder("today/"))
   expect advise(builds, [], [], [], builds.size - 5).proposals
     == [Proposal { pattern: :folder("today/"), saved: [56, 57, 58], helped: [], guesses: [] }]
+}
+
+// Draws a history of scattered noise, in which few patterns save three builds by themselves.
+fn noisy_builds(edit rng: random.Rng) -> List<Build> {
+  folders = ["", "t/", "t/out/", "u/", "u/out/", "v/1/", "v/2/", "w/"]
+  suffixes = ["", ".log", ".xml", ".swp", ".db", ".o"]
+  var lines = List<Text>(), version = 1
+  for _ in 0..4 + rng.below(10) {
+    var line = ""
+    for word in 0..1 + rng.below(3) {
+      if word > 0 and rng.below(8) == 0 and not line.contains("+") { line.add("+ ") }
+      (folder, suffix) = (folders[rng.below(folders.size)], suffixes[rng.below(suffixes.size)])
+      line.add("{folder}f{word}{suffix} ")
+    }
+
+    roll = rng.below(20)
+    if roll == 0 { version += 1 }
+    lines.push(if roll == 1 { "{line}= stops" } else { "{line}= v{version}" })
+  }
+
+  as_watched(builds_of(lines))
+}
+
+test "nothing is proposed only if no safe pattern saves three more builds" (seed: u32) {
+  set_time_limit(120s)
+  var rng = random.new(seed)
+  for _ in 0..10 {
+    builds = noisy_builds(edit rng)
+    marks = marks_of(["", "", "*.o"][rng.below(3)])
+    on_disk = List<Text>() + [["a.c", "t/a.c", "u/old.log"][rng.below(3)]]
+    tried = [trials.Trial { pattern: :suffix(".db"), began_at: 0, length: 1 }]
+    in_use = trials.in_use(tried[..rng.below(2)], builds, marks)
+    first = rng.below(3)
+    savings = model_savings_from(first, builds, marks, in_use).size
+    listed = advise(builds, marks, on_disk, in_use, first).proposals.map(each => each.pattern)
+    total = model_savings_from(first, builds, marks, in_use + listed).size
+    for pattern in listed {
+      others = in_use + listed.filter(each => each != pattern)
+      expect total - model_savings_from(first, builds, marks, others).size >= 3
+    }
+
+    if not listed.is_empty() { continue }
+    evidence = Evidence.of(builds, marks)
+    known = known_paths(builds, on_disk).keys()
+    for pattern in Set.of(known.flat_map(path => generalize(path))) {
+      rule = glob.parse_gitignore(pattern.text())
+      if known.any(path => rule.ignores(path, false) and not evidence.may_cover(path)) { continue }
+      expect model_savings_from(first, builds, marks, in_use + [pattern]).size < savings + 3
+    }
+  }
+}
+
+// Each path in c/9/ changed during a real build, so none is cleared, and c/keep rules out /c/.
+test "a pattern is found though all that it covers only looks harmless" {
+  noise = [1, 2, 3].map(n => "c/{n}/f = v1")
+  raced = [2, 3, 4].flat_map(n => List<Text>() + ["a.c + c/9/f = v{n}", "c/9/f = v{n}"])
+  expect advise(builds_of(["a.c = v0", "a.c = v1"] + noise + raced), [], ["c/keep"], []).proposals
+    == [Proposal { pattern: :folder("c/9/"), saved: [7, 9, 11], helped: [], guesses: ["c/9/f"] }]
 }
