@@ -21,6 +21,7 @@ None.
 15. The savings that `suggest --last N` tells me are exactly those of `replay --last N`.
 16. `--last` only asks a question. It changes nothing that's stored, and nothing that the watcher does.
 17. A save that a build's results already show is never evidence that its file is harmless.
+18. When `suggest` says that no safe pattern would have saved three more builds, that's true of every single pattern that it may propose.
 
 ## Other rules
 ### Watching
@@ -56,7 +57,7 @@ None.
 - A path is temporary if it appeared and was gone again between the start of one build and the end of the next, like sed's or vim's. Suspects are also chosen as if those hadn't changed, and patterns can't hide all of these either.
 - In telling whether a path is hand-edited or prompt, failed and interrupted builds count too. A path that's already waiting for a build isn't counted as changing between builds again, since the history can't show that it did.
 - A path looks harmless if three harmless paths share its folder and suffix, or if its suffix is harmless in three folders, and none of that group is important, a suspect or a source in the history. Folders whose names have a digit or are all hexadecimal count as the same.
-- At most ten patterns are proposed at once, and each has to be needed for three saved builds. Single files aren't proposed, and nor is a name that would need escapes.
+- At most ten patterns are proposed at once, and each has to be needed for three saved builds. Single files aren't proposed, and nor is a name that would need escapes. A proposed suffix is a name's last extension, or its final `~` or `#`. A pattern that covers no harmless path, but only paths that look it, is proposed only if nothing else is found.
 
 ### Trials
 - `src/parser.c`, with no first slash, isn't a pattern, though `build/cache/` is one.

@@ -10,7 +10,8 @@ pub const max_patterns = 10
 pub const min_builds = 3
 
 // `known` has every path that's in the history or on the disk. The builds that `in_use` would have
-// saved are left out of account, and so are those before the position `first`.
+// saved are left out of account, and so are those before the position `first`. It only
+// finds nothing if no safe pattern would have saved `min_builds` more by itself.
 pub fn find(
   builds: [Build],
   evidence: Evidence,
@@ -18,14 +19,20 @@ pub fn find(
   in_use: [Pattern],
   first: Size = 0,
 ) -> List<Pattern> {
-  candidates = candidates_for(evidence, known)
-  goals = goals_for(builds, candidates, in_use, first)
-  prune(goals, choose(goals, candidates.size)).map(id => candidates[id])
+  (safe, suggested) = candidates_for(evidence, known)
+  likely = safe.filter(pattern => suggested.has(pattern))
+  goals = goals_for(builds, likely, in_use, first)
+  found = prune(goals, choose(goals, likely.size))
+  if not found.is_empty() { return found.map(id => likely[id]) }
+
+  // Patterns that only met parts of goals may have crowded out one that meets whole ones.
+  all_goals = goals_for(builds, safe, in_use, first)
+  prune(all_goals, choose_outright(all_goals, safe.size)).map(id => safe[id])
 }
 
-// Returns the patterns that a harmless path suggests and no known path rules out, best first for
-// when two would save the same builds.
-fn candidates_for(evidence: Evidence, known: Set<Text>) -> List<Pattern> {
+// Returns the patterns that some known path suggests and none rules out, best first for when two
+// would save the same builds. Also returns all that a harmless path suggests.
+fn candidates_for(evidence: Evidence, known: Set<Text>) -> (List<Pattern>, Set<Pattern>) {
   var suggested = Set<Pattern>(), ruled_out = Set<Pattern>(), guesses = Map<Pattern, Int>()
   for path in known {
     covering = generalize(path)
@@ -38,9 +45,11 @@ fn candidates_for(evidence: Evidence, known: Set<Text>) -> List<Pattern> {
     }
   }
 
-  suggested.keys()
+  safe = suggested.union(Set.of(guesses.keys()))
+    .keys()
     .filter(pattern => not ruled_out.has(pattern) and pattern.can_be_written())
     .sorted_by(pattern => (guesses.get(pattern) else 0, preference(pattern), pattern.text()))
+  (safe, suggested)
 }
 
 // Prefers a folder to a suffix, and then the deeper folder.
@@ -93,11 +102,37 @@ fn choose(goals: [Goal], candidate_count: Size) -> List<Size> {
 
     best = credit.find_min_by(amount => -amount) else panic("every need has a candidate")
     chosen.push(best)
-    for edit goal in open { goal.needs.retain(need => not need.has(best)) }
-    open.retain(goal => not goal.needs.is_empty())
+    meet_needs(edit open, best)
   }
 
   chosen
+}
+
+// Picks candidates that each finish `min_builds` more goals. Pruning can't drop them all, since
+// each one that it drops loses fewer than that.
+fn choose_outright(goals: [Goal], candidate_count: Size) -> List<Size> {
+  var chosen = List<Size>(), open = copy goals
+  while not open.is_empty() and chosen.size < max_patterns {
+    var finished = List.filled(candidate_count, 0)
+    for goal in open {
+      for id in goal.needs[0] {
+        if goal.needs.all(need => need.has(id)) { finished[id] += 1 }
+      }
+    }
+
+    best = finished.find_min_by(count => -count) else panic("every need has a candidate")
+    if finished[best] < min_builds { break }
+    chosen.push(best)
+    meet_needs(edit open, best)
+  }
+
+  chosen
+}
+
+// Takes out the needs that the candidate meets, and the goals that are left with none.
+fn meet_needs(edit open: List<Goal>, id: Size) {
+  for edit goal in open { goal.needs.retain(need => not need.has(id)) }
+  open.retain(goal => not goal.needs.is_empty())
 }
 
 // Drops the candidate that would be missed least, until the list is short and each earns its place.
