@@ -1,4 +1,5 @@
 # Reviews
+Bugs 1 to 3 of each review below have since been fixed. The other findings stand.
 
 ## 2027-01-09, at 2a44f21
 Three bugs that matter, and a small one. All were seen in the built program. Each example runs in a new folder that holds src/a.c.
