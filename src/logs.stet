@@ -13,8 +13,8 @@ pub type Logs {
 
 pub fn Logs.new(first_build: Size) -> Logs { Logs { first_build } }
 
-// Looks at some files that have just changed. It stops at one with no report, since that sets off
-// a build anyway, and a checkout mustn't wait for each of its files to be read.
+// Looks at some files whose changes would be built promptly. It stops at one with no report, since
+// that sets off a build anyway, and a checkout mustn't wait for each of its files to be read.
 pub fn Logs.look_among(edit self, paths: Set<Text>, ignored: Ignored, latest_build: Size) {
   for path in paths {
     if @found.has(path) or ignored.covers(path) { continue }

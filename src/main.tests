@@ -1969,6 +1969,15 @@ test "a log that's written through a slow pipe doesn't keep builds at full speed
   })
 }
 
+test "a log that lags just enough to change only during the next build doesn't stay prompt" {
+  with_watcher(process => {
+    if each(false, true) { expect run_command("mark source *.log").exit_code == 0 }
+    var pipe = SlowPipe.new(process, 1, 320ms)
+    pipe.run(40s)
+    expect saved_builds().size <= 8
+  })
+}
+
 type Lines = Int where 0 <= it <= 30
 type Lag = Int where 0 <= it <= 20  // of 20 ms
 

@@ -333,12 +333,13 @@ fn Watcher.end_build(edit self, take run: builder.Run) {
   // the command had ended, so it waits only as a change between builds does.
   var late = take run.while_read
   @watch.collect_briefly(edit late)
-  @logs.look_among(late.paths, @schedule.ignored, @journal.builds.size)
-  own_logs = having_report(late.paths, @journal.builds.size).union(@logs.found)
   now = Clock.monotonic()
+  allowed =
+    facts.prompt_among(run.during.paths, @journal.builds, @schedule.ignored.marks, @at_start)
+  @logs.look_among(late.paths.union(allowed), @schedule.ignored, @journal.builds.size)
+  own_logs = having_report(late.paths, @journal.builds.size).union(@logs.found)
   @waiting_since_build = run.during.paths.difference(own_logs)
-  prompt =
-    facts.prompt_among(@waiting_since_build, @journal.builds, @schedule.ignored.marks, @at_start)
+  prompt = allowed.difference(own_logs)
   if late.are_just_to(own_logs, @schedule.ignored) {
     run.during.add(replace(edit late, Changes {}))
   }
