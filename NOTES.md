@@ -25,14 +25,14 @@ None.
 
 ## Other rules
 ### Watching
-- Everything below the current folder is watched, .git included, apart from the results and .hush. Links aren't followed. So a result that's named through one is still watched where it really is, unless the link is part of `$PWD`.
+- Everything below the current folder is watched, .git included, apart from .hush, the results whose names are UTF-8, and folders that can't be listed. Links aren't followed. So a result that's named through one is still watched where it really is, unless the link is part of `$PWD`.
 - A build starts once the folder has been quiet for `--settle` (200 ms), or after ten times that if it never is.
 - A change during a build doesn't stop it, and gets a build afterward. hush's own report of a build counts among its echoes, if that's redirected or piped to a file in the project. That file is never prompt, even if it's a source or the build prints to it too. It's found at once if the report reaches it within 50 ms. Otherwise the last `hush: build N ` in it has to be seen with two different numbers from this run. From then on, its changes don't put off a build that's due, or start the growing waits again.
 - A change that's made while the results are being read is recorded as made while that build ran, but waits only as a change between builds does. To find the last of those, the watcher writes .hush/ping and waits to hear of it. If that takes over 10 s, not every change was seen.
 - A folder that's moved away is one change, which stands for all that it held. So a change to a folder that held a source is never ignored. Only the folder is recorded, so `replay` may skip that build.
 - The first build after a start, and one for which the kernel lost events, is only something to compare the next with.
 - `hush watch` refuses a .hush that's a link, wherever it leads, before it builds or changes anything. A running watcher exits too, if a link takes the place of .hush. The other commands follow the link.
-- Only one watcher runs in a folder. Once a build has succeeded, another command or other results are refused, unless `--same-build` is given.
+- Only one watcher runs in a folder. Once a build has succeeded, another command, other results or the same results in another order are refused, unless `--same-build` is given.
 - SIGINT, SIGTERM and SIGHUP stop the build and all that it started, with 2 s to clean up. A build that ends by itself may leave a server running. It gets no input.
 
 ### Outcomes
@@ -83,4 +83,4 @@ None.
 - N is a positive whole number, written in digits alone, as a build's number is. If the option is repeated, only the last is read, as with `--builds`. Giving the option to another command is a mistake. But after the program that `hush watch` runs, it's that program's argument, like any other.
 
 ### Exit codes
-- A mistake in the command line or in a pattern exits with 2, and any other failure with 1. Such a mistake is reported even in a folder with no .hush, and a .hush that isn't a folder counts as none. A damaged file in .hush is reported, and never replaced unasked, except for a history's torn last line.
+- A mistake in the command line or in a pattern exits with 2, and any other failure with 1. Such a mistake is reported even in a folder with no .hush, and a .hush that isn't a folder counts as none. A damaged file in .hush is reported, and never replaced unasked, except for a history's torn last line, and setup.json until a build has succeeded.
