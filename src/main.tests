@@ -14,10 +14,19 @@ import ./samples { builds_of }
 
 with scenarios
 
-// Runs a test's commands in a project that has this history.
-fn with_history(lines: [Text], scene: fn()) {
+// Runs a test's commands on a machine that has these files, each a path and its contents.
+fn with_files(files: [(Str, [u8])], scene: fn()) {
+  scenarios.run(main, autostart: false, files: files, scene)
+}
+
+const saved_setup = `{"command":["make"],"results_inside":["out"],"results_outside":[]}`
+
+// Runs them in a project that has this history. Only with a setup does hush look at the disk.
+fn with_history(lines: [Text], has_setup: Bool = false, scene: fn()) {
   saved = builds_of(lines).map(build => "{json.encode(build)}\n").join("")
-  scenarios.run(main, autostart: false, files: [(".hush/history.jsonl", saved)], scene)
+  var files: List<(Str, [u8])> = [(".hush/history.jsonl", saved)]
+  if has_setup { files.push((".hush/setup.json", saved_setup)) }
+  with_files(files, scene)
 }
 
 fn expect_output(command: Str, lines: Str) {
@@ -305,18 +314,10 @@ test "a saved pattern that couldn't have been typed is reported as damage" {
 }
 
 // The project is in app/, and the test's commands run in the folder above it.
-fn in_wrong_folder(scene: fn()) {
-  setup = `{"command": ["make"], "results_inside": ["out"], "results_outside": []}`
-  scenarios.run(
-    main,
-    autostart: false,
-    files: [("a.c", ""), ("app/.hush/setup.json", setup)],
-    scene,
-  )
-}
+const wrong_folder: List<(Str, [u8])> = [("a.c", ""), ("app/.hush/setup.json", saved_setup)]
 
 test "a trial doesn't start in a folder with no .hush" {
-  in_wrong_folder(() => {
+  with_files(wrong_folder, () => {
     expect run_command("try *.c") == CommandResult {
       exit_code: 1,
       stderr: "hush: there's no .hush here. Run this in the folder where `hush watch` runs\n",
@@ -336,7 +337,7 @@ fn other_commands(pattern: Str) -> List<Text> {
 }
 
 test "with no .hush, every command but watch says where to run it, and creates nothing" {
-  in_wrong_folder(() => {
+  with_files(wrong_folder, () => {
     if each(false, true) { write_file(".hush", "This is a file.") }
     before = main_host().run_function(() => io.list_names("."))
     commands = other_commands(each("*.c", "*.swp /cache/"))
@@ -358,8 +359,8 @@ test "with no .hush, every command but watch says where to run it, and creates n
 }
 
 test "a trial starts in a folder whose .hush has no history yet" {
-  in_wrong_folder(() => {
-    write_file(".hush/setup.json", read_file("app/.hush/setup.json") else panic("it's there"))
+  with_files(wrong_folder, () => {
+    write_file(".hush/setup.json", saved_setup)
     expect_output("try *.swp", "*.swp is on trial: 0 of 10 useless builds")
   })
 }
@@ -1506,36 +1507,23 @@ test "an ignored folder that's moved away is built just if it held a source" {
 }
 
 // The swap files have all but stopped, and a cache has begun.
-const changing_noise: List<(Text, Size)> = [
-  ("? = v1", 100),
-  ("src/.a.c.swp = v1", 10),
-  ("src/.b.c.swp = v1", 10),
-  ("lib/.m.c.swp = v1", 10),
-  ("src/a.c = v2", 100),
-  (".cache/a = v2", 20),
-  (".cache/b = v2", 30),
-  ("src/b.c = fails", 100),
-  ("src/b.c = v3", 100),
-  (".cache/a = v3", 40),
-  (".cache/c = v3", 50),
-  ("src/.a.c.swp = v3", 10),
+const changing_noise: List<Text> = [
+  "? = v1 in 100",
+  "src/.a.c.swp = v1 in 10",
+  "src/.b.c.swp = v1 in 10",
+  "lib/.m.c.swp = v1 in 10",
+  "src/a.c = v2 in 100",
+  ".cache/a = v2 in 20",
+  ".cache/b = v2 in 30",
+  "src/b.c = fails in 100",
+  "src/b.c = v3 in 100",
+  ".cache/a = v3 in 40",
+  ".cache/c = v3 in 50",
+  "src/.a.c.swp = v3 in 10",
 ]
 
-fn with_changing_noise(scene: fn()) {
-  var builds = builds_of(changing_noise.map(((line, _)) => line))
-  for at, edit build in builds { build.milliseconds = changing_noise[at].1 }
-  saved = builds.map(build => "{json.encode(build)}\n").join("")
-  setup = `{"command":["make"],"results_inside":["out"],"results_outside":[]}`
-  scenarios.run(
-    main,
-    autostart: false,
-    files: [(".hush/history.jsonl", saved), (".hush/setup.json", setup)],
-    scene,
-  )
-}
-
 test "history --last lists just the latest builds, and the oldest of them can be useless" {
-  with_changing_noise(() => {
+  with_history(changing_noise, has_setup: true, () => {
     expect_output(
       "history --last 3",
       """
@@ -1558,7 +1546,7 @@ test "failed, interrupted and struck builds count among the last, and each keeps
 }
 
 test "replay --last lists and counts just the latest builds, in both of its lists" {
-  with_changing_noise(() => {
+  with_history(changing_noise, has_setup: true, () => {
     expect_output(
       "replay --last 6 *.swp /.cache/ *.c",
       """
@@ -1586,7 +1574,7 @@ test "the oldest of the last builds still answers for a struck build before them
 }
 
 test "suggest --last proposes patterns for just the latest builds" {
-  with_changing_noise(() => {
+  with_history(changing_noise, has_setup: true, () => {
     expect_output(
       "suggest --last 7",
       """
@@ -1624,7 +1612,7 @@ test "suggest --last proposes patterns for just the latest builds" {
 }
 
 test "the total with the patterns in use is that of a replay of the same builds" {
-  with_changing_noise(() => {
+  with_history(changing_noise, has_setup: true, () => {
     write_file(".hush/trials.json", `[{"pattern":{"suffix":".swp"},"began_at":12,"length":10}]`)
     expect_output(
       "suggest --last 7",
@@ -1675,7 +1663,7 @@ test "a path that mattered before the latest builds isn't proposed for them" {
 const commands_with_last = ["history", "replay *.swp", "suggest"]
 
 test "with no more than N builds recorded, --last N makes no difference" {
-  with_changing_noise(() => {
+  with_history(changing_noise, has_setup: true, () => {
     if each(false, true) { remove_file(".hush/history.jsonl") }
     for command in commands_with_last {
       whole = run_command(command)
@@ -1688,7 +1676,7 @@ test "with no more than N builds recorded, --last N makes no difference" {
 }
 
 test "--last takes only a positive whole number" {
-  with_changing_noise(() => {
+  with_history(changing_noise, has_setup: true, () => {
     for command in commands_with_last {
       for wrong in [" 0", " 00", " -1", " +1", " 1.0", " 1,000", " x", "=", ""] {
         result = run_command("{command} --last{wrong}")
@@ -1699,7 +1687,7 @@ test "--last takes only a positive whole number" {
 }
 
 test "no other command takes --last" {
-  with_changing_noise(() => {
+  with_history(changing_noise, has_setup: true, () => {
     names = commands_with_last.map(command => command.cut(' ').0)
     others = other_commands("*.swp").filter(command => not names.has(command.cut(' ').0))
     for line in others.map(command => "{command} --last 3") + ["watch --last 3 -r out make"] {

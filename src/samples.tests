@@ -6,7 +6,8 @@ import ./patterns { Pattern }
 
 // Reads builds such as "a.c x.swp + test.log = v2": the changes, those made during the build, and
 // the outcome, which is "fails", "stops" or a fingerprint. A "?" stands for unseen changes. A first
-// build that gives "v1" is put in front, unless the first line begins with "?".
+// build that gives "v1" is put in front, unless the first line begins with "?". Each takes 1,500
+// ms, unless it ends with another time, as in "a.c = v2 in 100".
 pub fn builds_of(lines: [Text]) -> List<Build> {
   builds = lines.map(line => build_of(line))
   if lines.first() is some(line) and line.starts_with("?") { return builds }
@@ -16,16 +17,17 @@ pub fn builds_of(lines: [Text]) -> List<Build> {
 fn build_of(line: Str) -> Build {
   (paths, some(ending)) = line.cut('=') else panic("a build needs an outcome")
   (before, during) = paths.cut('+')
+  (outcome, time) = ending.cut_text(" in ")
   Build {
     started: Moment.epoch(),
-    milliseconds: 1500,
+    milliseconds: (time else "1500").parse_digits(10) else panic("a time is a number"),
     changes: words_of(before).filter(word => word != "?"),
     during: words_of(during else ""),
     has_unseen_changes: before.contains("?"),
-    outcome: match ending.trim() {
+    outcome: match outcome.trim() {
       "fails" => :failed
       "stops" => :interrupted
-      else => :succeeded(ending.trim())
+      else => :succeeded(outcome.trim())
     },
   }
 }
@@ -114,7 +116,7 @@ pub fn model_role(marks: [Mark], path: Str) -> Role? {
   role
 }
 
-// A plain count, from the ticket's words, that follows one path through the history.
+// A plain count, by README.md's rule, that follows one path through the history.
 pub fn model_is_hand_edited(builds: [Build], marks: [Mark], path: Text) -> Bool {
   if model_role(marks, path) is some(role) { return role is :source }
   var between = 0, during = 0, is_counted = false
