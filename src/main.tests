@@ -375,18 +375,40 @@ test "a reader that goes away ends the tool with 141" {
 
 const watch_command = "watch --result out make"
 
-// Runs a test's commands beside a watcher whose first build is over. A build takes 2 s. It writes
-// nothing, so the test writes the result.
-fn with_watcher(scene: fn(HostProcess)) {
+// Runs a test's commands in the folder /here, where a build takes 2 s. It writes nothing, so the
+// test writes the result. Each of the settings is a variable, as NAME=value.
+fn with_project(files: [(Str, [u8])] = [], settings: [Str] = [], scene: fn()) {
   sim.set_max_delay(0ms)  // The tests state how long each build took.
-  scenarios.run(main, autostart: false, files: [("out", "v1"), ("src/a.c", "")], () => {
+  scenarios.run(main, autostart: false, settings: settings, files: files, () => {
     builds_exit_with(0)
-    process = start_command(watch_command)
-    wait(10s)
-    scene(process)
-    process.signal(:term)
-    expect process.wait_for_exit(1m) is not none
+    scene()
   })
+}
+
+// Runs the scene beside a new watcher, and then stops that. Unless its head start is made shorter,
+// its first build is over.
+fn while_watching(
+  command: Str = watch_command,
+  head_start: Duration = 10s,
+  scene: fn(HostProcess),
+) {
+  process = start_command(command)
+  wait(head_start)
+  scene(process)
+  process.signal(:term)
+  expect process.wait_for_exit(1m) is not none
+}
+
+// Runs a test's commands beside a watcher of a project that has just a source and a result.
+fn with_watcher(scene: fn(HostProcess)) {
+  with_project([("out", "v1"), ("src/a.c", "")], () => while_watching(scene))
+}
+
+// Returns the message of a watcher that has to exit with 1 at once.
+fn refusal_of(command: Str) -> Text {
+  process = start_command(command)
+  expect process.wait_for_exit(1s) == 1
+  process.stderr()
 }
 
 fn builds_exit_with(code: Int) { Exec.register("make", Script { code, steps: [:sleep(2s)] }) }
@@ -439,57 +461,51 @@ test "a path that's only named like a result or like .hush, or is beside one, is
   with_watcher(first => {
     first.signal(:kill)
     write_file("gen/app", "v1")
-    second = start_command("watch -r out -r gen/app --same-build make")
-    wait(10s)
-    path = each("src/out", "out2", "gen/input", "gen/app.c", ".hushed", "src/.hush")
-    change("{path} gen/app")
-    expect last_builds(1) == ["build 3 changed the result (2s) after {path}"]
-    second.signal(:kill)
+    while_watching("watch -r out -r gen/app --same-build make", _ => {
+      path = each("src/out", "out2", "gen/input", "gen/app.c", ".hushed", "src/.hush")
+      change("{path} gen/app")
+      expect last_builds(1) == ["build 3 changed the result (2s) after {path}"]
+    })
   })
 }
 
-// Runs a test's commands with this $PWD. The project is /here, and /link leads to it.
-fn with_links(pwd: Str, scene: fn()) {
-  sim.set_max_delay(0ms)
-  scenarios.run(main, autostart: false, settings: ["PWD={pwd}"], () => {
-    main_host().run_function(() => {
-      file_details.make_symlink("/here", "/link")
-      file_details.make_symlink(".", "self")
-    })
-
-    builds_exit_with(0)
+// Runs a test's commands with this $PWD. The project is /here, and /link and self lead to it.
+fn with_links_to_project(pwd: Str, scene: fn()) {
+  with_project(settings: ["PWD={pwd}"], () => {
+    make_links([("/link", "/here"), ("self", ".")])
     scene()
   })
 }
 
+// A shell sets this, and hush goes by it in following links.
+const shell_settings = ["PWD=/here"]
+
 test "a result isn't watched, though it's named by a $PWD that has a link in it" {
-  with_links(each("/link", "/link/"), () => {
+  with_links_to_project(each("/link", "/link/"), () => {
     if each(false, true) { write_file("out", "v1") }
-    process = start_command("watch -r {each("/link/out", "/link/./out", "/here/out", "out")} make")
-    wait(1s)
-    change("out")
-    expect_output("history", "build 1 succeeded (2s); not every change was seen")
-    process.signal(:kill)
+    result = each("/link/out", "/link/./out", "/here/out", "out")
+    while_watching("watch -r {result} make", head_start: 1s, _ => {
+      change("out")
+      expect_output("history", "build 1 succeeded (2s); not every change was seen")
+    })
   })
 }
 
 // A program that starts hush in another folder may leave $PWD as it was.
 test "a $PWD that isn't the project keeps nothing from being watched" {
-  with_links(each("/other", ""), () => {
+  with_project(settings: ["PWD={each("/other", "")}"], () => {
     write_file("/other/out", "v1")
-    process = start_command("watch -r /other/out make")
-    wait(10s)
-    change("out")
-    expect last_builds(1) == ["build 2 was useless (2s) after out"]
-    process.signal(:kill)
+    while_watching("watch -r /other/out make", _ => {
+      change("out")
+      expect last_builds(1) == ["build 2 was useless (2s) after out"]
+    })
   })
 }
 
 test "a link to the project can't be a result, however it's reached" {
-  with_links(each("/here", "/link"), () => {
-    process = start_command("watch -r {each("/link", "../link/", "self", "self/self")} make")
-    expect process.wait_for_exit(1m) == 1
-    expect process.stderr().contains("a result can't be this folder")
+  with_links_to_project(each("/here", "/link"), () => {
+    result = each("/link", "../link/", "self", "self/self")
+    expect refusal_of("watch -r {result} make").contains("a result can't be this folder")
   })
 }
 
@@ -514,43 +530,40 @@ fn warning_of(links: Str) -> Text {
 }
 
 test "a link that hides the real output is reported once, and the builds are still useless" {
-  with_links("/here", () => {
+  with_project(settings: shell_settings, () => {
     (target, output) = each(("../../o", "/o/a"), ("../o", "o/a"), ("/elsewhere/a", "/elsewhere/a"))
     for path in ["out/other", output] { write_file(path, "v1") }
     make_links([("out/bin", target)])
-    process = start_command(watch_command)
-    wait(10s)
-    change("src/a.c {output}")
-    expect warnings(process) == [warning_of("out/bin")]
-    expect last_builds(1)[0].starts_with("build 2 was useless")
-    process.signal(:kill)
+    while_watching(process => {
+      change("src/a.c {output}")
+      expect warnings(process) == [warning_of("out/bin")]
+      expect last_builds(1)[0].starts_with("build 2 was useless")
+    })
   })
 }
 
 test "a link from a result outside the project to a file in it is blind, unless that's a result" {
-  with_links("/here", () => {
+  with_project(settings: shell_settings, () => {
     for path in ["/dist/other", "app", "out"] { write_file(path, "v1") }
     make_links([("/dist/app", "/here/app"), ("/dist/out", "/here/out"), ("/dist/no", "/here/no")])
-    process = start_command("watch -r /dist -r out make")
-    wait(10s)
-    expect warnings(process) == [warning_of("/dist/app")]
-    process.signal(:kill)
+    while_watching("watch -r /dist -r out make", process => {
+      expect warnings(process) == [warning_of("/dist/app")]
+    })
   })
 }
 
 test "each warning names the first new link, and counts the other new ones" {
-  with_links("/here", () => {
+  with_project(settings: shell_settings, () => {
     write_file("out/b/file", "v1")
     make_links([("out/b/c", "/o"), ("out/b-c", "/o"), ("out/z", "/o")])
-    process = start_command("watch -r {each("out", "./out/", "/here/out")} -r out/b make")
-    wait(10s)
-    make_links([("out/y", "/o"), ("out/a\n", "/o")])
-    change("src/a.c")
-    make_links([("out/x", "/o")])
-    change("src/a.c")
-    expect warnings(process)
-      == ["out/b-c and 2 more", "out/a\u{fffd} and 1 more", "out/x"].map(links => warning_of(links))
-    process.signal(:kill)
+    while_watching("watch -r {each("out", "./out/", "/here/out")} -r out/b make", process => {
+      make_links([("out/y", "/o"), ("out/a\n", "/o")])
+      change("src/a.c")
+      make_links([("out/x", "/o")])
+      change("src/a.c")
+      named = ["out/b-c and 2 more", "out/a\u{fffd} and 1 more", "out/x"]
+      expect warnings(process) == named.map(links => warning_of(links))
+    })
   })
 }
 
@@ -562,13 +575,12 @@ test "a signal interrupts the build, and a restart doesn't guess what it missed"
     expect first.wait_for_exit(1m) == 130
     expect first.stderr().ends_with("hush: build 2 was interrupted (1s) after src/a.c\n")
 
-    second = start_command(watch_command)
-    wait(10s)
-    expect last_builds(2) == [
-      "build 2 was interrupted (1s) after src/a.c",
-      "build 3 succeeded (2s); not every change was seen",
-    ]
-    second.signal(:kill)
+    while_watching(_ => {
+      expect last_builds(2) == [
+        "build 2 was interrupted (1s) after src/a.c",
+        "build 3 succeeded (2s); not every change was seen",
+      ]
+    })
   })
 }
 
@@ -588,10 +600,10 @@ test "whatever fails, the history has each build that the watcher reported" {
 
     // The next watcher carries on from there.
     builds_exit_with(0)
-    second = start_command(watch_command)
-    wait(10s)
-    expect last_builds(1) == ["build {recorded.size + 1} succeeded (2s); not every change was seen"]
-    second.signal(:kill)
+    while_watching(_ => {
+      expect last_builds(1)
+        == ["build {recorded.size + 1} succeeded (2s); not every change was seen"]
+    })
   })
 }
 
@@ -640,10 +652,9 @@ test "the history isn't mixed with another build's, unless the user says that it
     expect run_command("{watch_command} docs").stderr.contains("--same-build")
     expect run_command("watch -r other make").stderr.contains("--same-build")
 
-    second = start_command("watch -r out --same-build make -j4")
-    wait(10s)
-    expect last_builds(1) == ["build 2 succeeded (2s); not every change was seen"]
-    second.signal(:kill)
+    while_watching("watch -r out --same-build make -j4", _ => {
+      expect last_builds(1) == ["build 2 succeeded (2s); not every change was seen"]
+    })
   })
 }
 
@@ -1476,33 +1487,31 @@ test "marks and strikes outlast a power cut, and the next watcher goes by them" 
     power_loss()
 
     builds_exit_with(0)
-    second = start_command(watch_command)
-    wait(10s)
-    change("cache/3")
-    change("cache/a.c")
-    expect last_builds(2) == [
-      "build 5 succeeded (2s) after src/a.c; not every change was seen",
-      "build 6 was useless (2s) after cache/3, cache/a.c",
-    ]
-    second.signal(:kill)
+    while_watching(_ => {
+      change("cache/3")
+      change("cache/a.c")
+      expect last_builds(2) == [
+        "build 5 succeeded (2s) after src/a.c; not every change was seen",
+        "build 6 was useless (2s) after cache/3, cache/a.c",
+      ]
+    })
   })
 }
 
 test "an ignored folder that's moved away is built just if it held a source" {
-  with_links("/here", () => {
+  with_project(() => {
     for path in ["out", "cache/lib/deep/a.c", "cache/li/a.o"] { write_file(path, "v1") }
-    process = start_command(watch_command)
-    wait(10s)
-    pass_trial()
-    is_marked_first = each(true, false)
-    if is_marked_first { expect run_command("mark source *.c").exit_code == 0 }
-    folder = each("lib", "li")
-    main_host().run_function(() => io.rename("cache/{folder}", "/elsewhere"))
-    wait(10s)
-    if not is_marked_first { expect run_command("mark source *.c").exit_code == 0 }
-    wait(10s)
-    expect saved_builds().size == if folder == "lib" { 4 } else { 3 }
-    process.signal(:kill)
+    while_watching(_ => {
+      pass_trial()
+      is_marked_first = each(true, false)
+      if is_marked_first { expect run_command("mark source *.c").exit_code == 0 }
+      folder = each("lib", "li")
+      main_host().run_function(() => io.rename("cache/{folder}", "/elsewhere"))
+      wait(10s)
+      if not is_marked_first { expect run_command("mark source *.c").exit_code == 0 }
+      wait(10s)
+      expect saved_builds().size == if folder == "lib" { 4 } else { 3 }
+    })
   })
 }
 
@@ -1713,13 +1722,10 @@ test "asking about the latest builds changes nothing that's stored, or that the 
 
 // Runs a test's commands beside a watcher, one of whose results is a link to web/index.html.
 fn with_linked_page(scene: fn()) {
-  with_links("/here", () => {
+  with_project(settings: shell_settings, () => {
     for path in ["out/assets.bin", "web/index.html"] { write_file(path, "v1") }
     make_links([("out/index.html", "../web/index.html")])
-    process = start_command(watch_command)
-    wait(10s)
-    scene()
-    process.signal(:kill)
+    while_watching(_ => scene())
   })
 }
 
@@ -1800,12 +1806,10 @@ test "a save that's made while the results are read doesn't wait for an echo" {
 }
 
 test "a .hush that's a link to a folder outside the project is refused" {
-  with_links("/here", () => {
+  with_project(settings: shell_settings, () => {
     for path in ["out", "/state/marks.json"] { write_file(path, "[]") }
     make_links([(".hush", "../state")])
-    process = start_command(watch_command)
-    expect process.wait_for_exit(1m) == 1
-    expect process.stderr().contains(".hush is a link")
+    expect refusal_of(watch_command).contains(".hush is a link")
   })
 }
 
@@ -1819,22 +1823,17 @@ fn all_on_disk() -> (Map<Text, List<u8>>, Map<Text, Bool>) {
 }
 
 test "wherever a linked .hush leads, the watcher builds nothing and changes nothing" {
-  with_links(each("/here", "/link"), () => {
+  with_links_to_project(each("/here", "/link"), () => {
     for path in ["out", "/state/marks.json", "kept/state/marks.json"] { write_file(path, "[]") }
     make_links([(".hush", each(link_targets))])
     before = all_on_disk()
-    process = start_command(watch_command)
-    expect process.wait_for_exit(1s) == 1
-    expect process.stderr().starts_with("hush: .hush is a link")
+    expect refusal_of(watch_command).starts_with("hush: .hush is a link")
     expect all_on_disk() == before
   })
 }
 
 test "a running watcher stops if .hush is replaced by a link" {
-  with_links("/here", () => {
-    write_file("out", "v1")
-    process = start_command(watch_command)
-    wait(10s)
+  with_watcher(process => {
     main_host().run_function(() => io.rename(".hush", "/state"))
     make_links([(".hush", each(link_targets))])
     expect process.wait_for_exit(1s) == 1
@@ -1843,7 +1842,7 @@ test "a running watcher stops if .hush is replaced by a link" {
 }
 
 test "the other commands still work through a linked .hush" {
-  with_links("/here", () => {
+  with_project(settings: shell_settings, () => {
     write_file("/state/marks.json", "[]")
     make_links([(".hush", "../state")])
     expect_output("mark source /data/", "/data/ is marked as source")
