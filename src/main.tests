@@ -918,23 +918,34 @@ test "whenever it's made, a change is built unless its pattern has passed a tria
   })
 }
 
-type Ending = useless | changed | failed | interrupted
+// Copies what the watcher prints to a file in the project, as tee or a loop in a shell would.
+type LogPipe {
+  process: HostProcess,
+  path: Text = "hush.log",
+  per_line: Duration = 0s,
+  adds_times: Bool = false,
+  also: Text = "",  // other files, which get new contents with each line
+  copied: Size = 0,
+  log: Text = "",
+}
 
-// Copies what the watcher prints to a file in the project, as tee would, and ends each build so.
-// The files in `also` get something else at the same moment.
-fn keep_log(process: HostProcess, path: Str, ending: Ending, time: Duration, also: Str = "") {
-  var copied = ""
-  for _ in 0..time / 20ms {
-    if process.stderr() != copied {
-      copied = process.stderr()
-      write_file(path, copied)
-      for other in also.words() { write_file(other, "changed") }
-      if ending is :changed { write_file("out", copied) }
+fn LogPipe.run(edit self, time: Duration) {
+  end = Clock.now() + time
+  while Clock.now() < end {
+    (line, some(_)) = @process.stderr()[@copied..].cut('\n') else {
+      wait(20ms)
+      continue
     }
 
-    wait(20ms)
+    wait(@per_line)
+    @copied += line.size + 1
+    @log.add(if @adds_times { "{Clock.now()} {line}\n" } else { "{line}\n" })
+    write_file(@path, @log)
+    for other in @also.words() { write_file(other, "changed at {@copied}") }
   }
 }
+
+type Ending = useless | changed | failed | interrupted
 
 test "wherever its output is kept, and however builds end, a watcher that's left alone calms down" {
   set_time_limit(120s)
@@ -942,7 +953,9 @@ test "wherever its output is kept, and however builds end, a watcher that's left
     ending = each(Ending.all)
     if ending is :failed { builds_exit_with(1) }
     if ending is :interrupted { main_host().edit_disk((edit disk) => disk.denied = ["out"]) }
-    keep_log(process, each("nohup.out", "logs/watch"), ending, 25s)
+    also = if ending is :changed { "out" } else { "" }
+    var pipe = LogPipe { process, path: each("nohup.out", "logs/watch"), also }
+    pipe.run(25s)
 
     // After the first build, the log's creation sets off one. Its echoes wait 200 ms, 1 s and 4 s.
     expect saved_builds().size == 5
@@ -952,7 +965,8 @@ test "wherever its output is kept, and however builds end, a watcher that's left
 test "a server's log that's ignored doesn't make hush's own log keep it building" {
   with_watcher(process => {
     pass_trial()
-    keep_log(process, "hush.log", :useless, 25s, also: "cache/server.log")
+    var pipe = LogPipe { process, also: "cache/server.log" }
+    pipe.run(25s)
     expect saved_builds().size == 3 + 4
   })
 }
@@ -962,7 +976,8 @@ test "whatever changes along with hush's report, builds slow down unless it need
   with_watcher(process => {
     pass_trial()
     also = each("", "cache/a", "cache/a cache/new/b", "server.log", "cache/a server.log")
-    keep_log(process, "hush.log", :useless, 25s, also)
+    var pipe = LogPipe { process, also }
+    pipe.run(25s)
     expect saved_builds().size == 3 + if also.contains("server.log") { 10 } else { 4 }
   })
 }
@@ -1925,32 +1940,15 @@ test "a marked source that was there at the start, or was made between builds, s
   })
 }
 
-// A loop that adds a time to each line that the watcher prints, and writes it to build.log.
-type SlowPipe { process: HostProcess, per_line: Duration, copied: Size = 0, log: Text = "" }
-
-// Has each build print this many lines as it ends.
-fn SlowPipe.new(process: HostProcess, lines: Size, per_line: Duration) -> SlowPipe {
+// Has each build print this many lines as it ends, into a pipe that takes this long for each.
+fn slow_pipe(process: HostProcess, lines: Size, per_line: Duration) -> LogPipe {
   Exec.register("make", Script { steps: [:sleep(2s), :stderr("compiled\n".repeat(lines))] })
-  SlowPipe { process, per_line }
-}
-
-fn SlowPipe.run(edit self, time: Duration) {
-  end = Clock.now() + time
-  while Clock.now() < end {
-    if @process.stderr()[@copied..].cut('\n') is (line, some(_)) {
-      wait(@per_line)
-      @copied += line.size + 1
-      @log.add("{Clock.now()} {line}\n")
-      write_file("build.log", @log)
-    } else {
-      wait(20ms)
-    }
-  }
+  LogPipe { process, path: "build.log", per_line, adds_times: true }
 }
 
 test "a log that's written through a slow pipe doesn't keep builds at full speed" {
   with_watcher(process => {
-    var pipe = SlowPipe.new(process, 45, 10ms)
+    var pipe = slow_pipe(process, 45, 10ms)
     pipe.run(40s)
     expect saved_builds().size <= 8
   })
@@ -1959,7 +1957,7 @@ test "a log that's written through a slow pipe doesn't keep builds at full speed
 test "a log that lags just enough to change only during the next build doesn't stay prompt" {
   with_watcher(process => {
     if each(false, true) { expect run_command("mark source *.log").exit_code == 0 }
-    var pipe = SlowPipe.new(process, 1, 320ms)
+    var pipe = slow_pipe(process, 1, 320ms)
     pipe.run(40s)
     expect saved_builds().size <= 8
   })
@@ -1979,7 +1977,7 @@ test "however far its log lags, builds slow down, and a save is still built at o
       expect run_command("mark {marked.name} *.log").exit_code == 0
     }
 
-    var pipe = SlowPipe.new(process, lines, 20ms * lag)
+    var pipe = slow_pipe(process, lines, 20ms * lag)
     pipe.run(80s)
     before = saved_builds().size
     pipe.run(40s)
