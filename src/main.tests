@@ -1,8 +1,6 @@
 // These tests run the real main on a simulated machine.
 import exec { Script }
-import file_details
-import json
-import sim
+import io
 import system
 import server/scenarios {
   CommandResult, HostProcess, check_all_or_nothing, check_concurrent, main_host, power_loss,
@@ -10,28 +8,14 @@ import server/scenarios {
 }
 import ./history { Build }
 import ./marks { Role }
-import ./samples { builds_of }
+import ./scenes/helpers {
+  all_answers, builds_exit_with, change, expect_build, expect_build_after, expect_build_of,
+  expect_output, flaky_builds, last_builds, make_links, other_commands, pass_trial, refusal_of,
+  save_by_way_of, saved_builds, saved_setup, shell_settings, watch_command, while_watching,
+  with_files, with_history, with_project, with_watcher,
+}
 
 with scenarios
-
-// Runs a test's commands on a machine that has these files, each a path and its contents.
-fn with_files(files: [(Str, [u8])], scene: fn()) {
-  scenarios.run(main, autostart: false, files: files, scene)
-}
-
-const saved_setup = `{"command":["make"],"results_inside":["out"],"results_outside":[]}`
-
-// Runs them in a project that has this history. Only with a setup does hush look at the disk.
-fn with_history(lines: [Text], has_setup: Bool = false, scene: fn()) {
-  saved = builds_of(lines).map(build => "{json.encode(build)}\n").join("")
-  var files: List<(Str, [u8])> = [(".hush/history.jsonl", saved)]
-  if has_setup { files.push((".hush/setup.json", saved_setup)) }
-  with_files(files, scene)
-}
-
-fn expect_output(command: Str, lines: Str) {
-  expect run_command(command) == CommandResult { stdout: "{lines}\n" }
-}
 
 test "history lists every build" {
   with_history(["a.swp = v1", "a.c b.c + a.o = v2", "a.c = fails", "a.c = stops"], () => {
@@ -327,15 +311,6 @@ test "a trial doesn't start in a folder with no .hush" {
   })
 }
 
-// Returns a command line for each command that the help lists, apart from watch.
-fn other_commands(pattern: Str) -> List<Text> {
-  listed = run_command("--help").stdout.lines()[2..].map(line => line.trim().cut_text("  ").0)
-  listed
-    .filter(usage => not usage.starts_with("watch ") and not usage.starts_with("-"))
-    .map(usage => usage.replace("PATTERNS...", pattern).replace("BUILDS...", "1"))
-    .map(usage => usage.replace("ROLE", "source"))
-}
-
 test "with no .hush, every command but watch says where to run it, and creates nothing" {
   with_files(wrong_folder, () => {
     if each(false, true) { write_file(".hush", "This is a file.") }
@@ -371,56 +346,6 @@ test "a reader that goes away ends the tool with 141" {
     process.close_output()
     expect process.wait_for_exit(1m) == 141
   })
-}
-
-const watch_command = "watch --result out make"
-
-// Runs a test's commands in the folder /here, where a build takes 2 s. It writes nothing, so the
-// test writes the result. Each of the settings is a variable, as NAME=value.
-fn with_project(files: [(Str, [u8])] = [], settings: [Str] = [], scene: fn()) {
-  sim.set_max_delay(0ms)  // The tests state how long each build took.
-  scenarios.run(main, autostart: false, settings: settings, files: files, () => {
-    builds_exit_with(0)
-    scene()
-  })
-}
-
-// Runs the scene beside a new watcher, and then stops that. Unless its head start is made shorter,
-// its first build is over.
-fn while_watching(
-  command: Str = watch_command,
-  head_start: Duration = 10s,
-  scene: fn(HostProcess),
-) {
-  process = start_command(command)
-  wait(head_start)
-  scene(process)
-  process.signal(:term)
-  expect process.wait_for_exit(1m) is not none
-}
-
-// Runs a test's commands beside a watcher of a project that has just a source and a result.
-fn with_watcher(scene: fn(HostProcess)) {
-  with_project([("out", "v1"), ("src/a.c", "")], () => while_watching(scene))
-}
-
-// Returns the message of a watcher that has to exit with 1 at once.
-fn refusal_of(command: Str) -> Text {
-  process = start_command(command)
-  expect process.wait_for_exit(1s) == 1
-  process.stderr()
-}
-
-fn builds_exit_with(code: Int) { Exec.register("make", Script { code, steps: [:sleep(2s)] }) }
-
-// Changes these files, and gives a build time to run.
-fn change(paths: Str) {
-  for path in paths.words() { write_file(path, "changed") }
-  wait(10s)
-}
-
-fn last_builds(count: Size) -> List<Text> {
-  run_command("history").stdout.lines().last_items(count).map(line => Text(line))
 }
 
 test "the watcher records what changed, and how each build ended" {
@@ -477,9 +402,6 @@ fn with_links_to_project(pwd: Str, scene: fn()) {
   })
 }
 
-// A shell sets this, and hush goes by it in following links.
-const shell_settings = ["PWD=/here"]
-
 test "a result isn't watched, though it's named by a $PWD that has a link in it" {
   with_links_to_project(each("/link", "/link/"), () => {
     if each(false, true) { write_file("out", "v1") }
@@ -507,14 +429,6 @@ test "a link to the project can't be a result, however it's reached" {
     result = each("/link", "../link/", "self", "self/self")
     expect refusal_of("watch -r {result} make").contains("a result can't be this folder")
   })
-}
-
-fn make_links(links: [(Str, Str)]) {
-  main_host().run_function(
-    () => for (name, target) in links {
-      file_details.make_symlink(system.any_path(target), system.any_path(name))
-    }
-  )
 }
 
 // Returns all that the watcher has printed, apart from its reports of builds.
@@ -698,13 +612,6 @@ test "suggest proposes patterns from what was watched and what's on the disk" {
   })
 }
 
-// Saves the file as sed -i and many editors do, with a temporary file that's gone a moment later.
-fn save_by_way_of(temporary: Str, path: Str) {
-  write_file(temporary, "changed")
-  write_file(path, "changed")
-  remove_file(temporary)
-}
-
 test "an editor's temporary files don't take the blame from the source that it saved" {
   with_watcher(_ => {
     for _ in 0..3 { change("src/a.c") }
@@ -720,16 +627,6 @@ test "an editor's temporary files don't take the blame from the source that it s
     )
     expect run_command("try *.c").stderr.ends_with("the change in build 5: src/a.c\n")
   })
-}
-
-// Takes /cache/ through a trial, which builds 2 and 3 complete.
-fn pass_trial() {
-  expect run_command("try --builds 2 /cache/").exit_code == 0
-  change("cache/1")
-  expect run_command("ignored").stdout == ""
-  change("cache/2")
-  expect last_builds(1) == ["build 3 was useless (2s) after cache/2"]
-  expect_output("ignored", "/cache/")
 }
 
 test "a pattern is ignored from when it passes its trial until it's dropped" {
@@ -822,11 +719,6 @@ type User {
   trials: Map<Area, Size> = Map(),
   roles: Map<Area, Role> = Map(),
   struck: Set<Int> = Set(),
-}
-
-fn saved_builds() -> List<Build> {
-  saved = read_file(".hush/history.jsonl") else panic("the first build is over")
-  saved.lines().map(line => json.decode_saved<Build>(line))
 }
 
 fn User.make(edit self, move: Move) {
@@ -994,27 +886,6 @@ test "an edit just after a build isn't taken for its echo" {
     }
   })
 }
-
-// Changes these files while the next build runs, and returns a tenth of a second after the watcher
-// has finished with it. The build has to begin after this delay, give or take the disk's own time.
-fn expect_build(delay: Duration, during: Str = "") {
-  due = Clock.now() + delay
-  wait(delay + 1s)
-  for path in during.words() { write_file(path, "changed") }
-  wait(1.1s)
-  build = saved_builds().last() else panic("the first build is over")
-  expect due - 20ms <= build.started <= due + 20ms
-  wait(build.started + 2.2s - Clock.now())
-}
-
-// Saves these files, and expects a build once the folder has settled.
-fn expect_build_of(saved: Str, during: Str = "") {
-  for path in saved.words() { write_file(path, "changed") }
-  expect_build(200ms, during)
-}
-
-// The last build's changes have to wait this long from its end.
-fn expect_build_after(delay: Duration, during: Str = "") { expect_build(delay - 100ms, during) }
 
 test "saves that each come during the last one's build don't wait as echoes" {
   with_watcher(_ => {
@@ -1190,16 +1061,6 @@ test "however it's saved, a source whose edit changed the result is held to matt
   })
 }
 
-// Builds 3 and 6 fail for no reason.
-const flaky_builds: List<Text> = [
-  "src/a.c = v2",
-  "src/.a.c.swp = fails",
-  "notes.txt = v2",
-  "notes.txt src/.a.c.swp = v2",
-  "src/b.c = fails",
-  "notes.txt = v3",
-]
-
 test "a struck build proves nothing, and the next answers for its changes" {
   with_history(flaky_builds, () => {
     expect_output("strike 3 6", "build 3 is struck\nbuild 6 is struck")
@@ -1247,12 +1108,6 @@ test "a struck build is no saving and advances no trial, and nor does the next" 
     expect_output("drop *.swp", "*.swp is dropped")
     expect run_command("suggest").stdout.starts_with("Nothing to propose")
   })
-}
-
-// Returns the record, and all that hush makes of it.
-fn all_answers() -> (Text?, List<CommandResult>) {
-  readers = ["history", "paths", "suggest", "status", "replay /src/"]
-  (read_file(".hush/history.jsonl"), readers.map(command => run_command(command)))
 }
 
 test "striking or restoring twice is harmless, and restoring leaves no trace" {
