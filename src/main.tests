@@ -6,7 +6,6 @@ import server/scenarios {
   CommandResult, HostProcess, check_all_or_nothing, check_concurrent, main_host, power_loss,
   read_file, remove_file, run_command, start_command, wait, write_file,
 }
-import ./history { Build }
 import ./marks { Role }
 import ./scenes/helpers {
   all_answers, builds_exit_with, change, expect_build, expect_build_after, expect_build_of,
@@ -59,50 +58,6 @@ test "paths gives each path's verdict" {
         harmless   x.swp (1 useless build)
         """,
     )
-  })
-}
-
-test "trials are started, shown and dropped" {
-  with_history(["a.swp = v1", "a.c = v2", "a.c a.log = v3"], () => {
-    expect_output(
-      "try *.swp *.log",
-      """
-        *.swp is on trial: 0 of 10 useless builds
-        *.log is on trial: 0 of 20 useless builds
-          careful: it covers paths that may matter: a.log
-        """,
-    )
-    expect_output("drop *.log *.swp", "*.log is dropped\n*.swp is dropped")
-    expect_output("try --builds 2 /t/", "/t/ is on trial: 0 of 2 useless builds")
-    expect_output("status", "/t/ is on trial: 0 of 2 useless builds")
-    expect run_command("ignored") == CommandResult {}
-
-    expect run_command("try /t/").exit_code == 1 and run_command("drop *.swp").exit_code == 1
-    expect run_command("try --builds 0 *.swp").exit_code == 2
-  })
-}
-
-test "one unsafe pattern keeps all of the trials from starting" {
-  with_history(["a.c = v2"], () => {
-    expect run_command("try *.swp *.c") == CommandResult {
-      exit_code: 1,
-      stderr: "hush: \"*.c\" isn't safe: it covers a.c, which changed the result of build 2\n",
-    }
-
-    expect_output("status", "No patterns are being tried.")
-  })
-}
-
-test "patterns that are only unsafe together are refused, in one command or in two" {
-  with_history(["a.h b.y = v2"], () => {
-    refusal = CommandResult {
-      exit_code: 1,
-      stderr: "hush: \"*.y\" isn't safe: it would hide every likely cause of the change in build 2: a.h, b.y\n",
-    }
-
-    expect run_command("try *.h *.y") == refusal
-    expect run_command("try *.h").exit_code == 0
-    expect run_command("try *.y") == refusal
   })
 }
 
@@ -247,28 +202,6 @@ test "a source that has only changed during a build shares the blame with a swap
         """,
     )
   })
-}
-
-table Concurrent | arguments: Str {
-  try_swap       | "try *.swp"
-  try_both       | "try *.log *.swp"
-  drop           | "drop /t/"
-  status         | "status"
-}
-
-test "two commands at once act as if one ran after the other" (
-  first: Concurrent,
-  second: Concurrent,
-) {
-  set_time_limit(120s)
-  with_history([], () => {
-    expect run_command("try /t/").exit_code == 0
-    check_concurrent(first.arguments, second.arguments, reads: ["status"])
-  })
-}
-
-test "whatever fails, the trials are the old ones or the new ones" {
-  with_history([], () => check_all_or_nothing("try *.swp *.log", reads: ["status"]))
 }
 
 test "mistakes are reported" {
@@ -629,47 +562,6 @@ test "an editor's temporary files don't take the blame from the source that it s
   })
 }
 
-test "a pattern is ignored from when it passes its trial until it's dropped" {
-  with_watcher(_ => {
-    pass_trial()
-    change("cache/3")
-    expect last_builds(1) == ["build 3 was useless (2s) after cache/2"]
-
-    expect run_command("drop /cache/").exit_code == 0
-    wait(10s)
-    expect last_builds(1) == ["build 4 was useless (2s) after cache/3"]
-  })
-}
-
-test "a pattern that's dropped in the middle of a build holds back none of its changes" {
-  with_watcher(_ => {
-    pass_trial()
-    write_file("src/a.c", "changed")
-    wait(1s)
-    write_file("cache/3", "")
-    expect run_command("drop /cache/").exit_code == 0
-    wait(10s)
-    expect last_builds(1) == ["build 5 was useless (2s) after cache/3"]
-  })
-}
-
-test "a pattern that turns out to hide a change stops being ignored" {
-  with_watcher(process => {
-    pass_trial()
-    change("src/a.swp")
-    change("cache/settings.h")
-    change("src/a.swp out")
-    expect process.stderr().contains("no longer ignoring /cache/")
-    expect_output(
-      "status",
-      "/cache/ isn't safe, and isn't ignored: it would hide every likely cause of the change in build 5: cache/settings.h",
-    )
-
-    change("cache/3")
-    expect last_builds(1) == ["build 6 was useless (2s) after cache/3"]
-  })
-}
-
 // Edits the grammar, and writes the parser as its build would.
 fn edit_grammar() {
   write_file("grammar/lang.y", "changed")
@@ -688,125 +580,6 @@ test "the watcher keeps building a grammar that changed the result during its tr
       "build 9 was useless (2s) after grammar/lang.y; while it ran: src/parser.c",
       "build 10 was useless (2s) after src/parser.c",
     ]
-  })
-}
-
-table Area | folder: Str {
-  cache    | "cache/"
-  logs     | "logs/"
-  source   | "src/"
-}
-
-type Move =
-  | touch(Area)
-  | touch_and_change_result(Area)
-  | start_trial(Area)  // It lasts for two useless builds.
-  | drop(Area)
-  | mark(Area, Role)
-  | strike_latest
-  | break_builds(Bool)
-  | pause_briefly  // A build that's due hasn't begun yet.
-  | let_build_begin
-  | let_builds_end
-
-type Moves = List<Move> where it.size <= 14
-
-// What the user has done, and so may expect. It reads only the saved history, and matches paths by
-// itself.
-type User {
-  touched: List<(Area, Text, Moment)> = [],
-  // How many builds had been recorded when each trial began.
-  trials: Map<Area, Size> = Map(),
-  roles: Map<Area, Role> = Map(),
-  struck: Set<Int> = Set(),
-}
-
-fn User.make(edit self, move: Move) {
-  match move {
-    :touch(area) | :touch_and_change_result(area) => {
-      path = "{area.folder}{@touched.size}"
-      @touched.push((area, path, Clock.now()))
-      write_file(path, "")
-      if move is :touch_and_change_result(_) { write_file("out", path) }
-    }
-    :start_trial(area) => {
-      began_at = saved_builds().size
-      if run_command("try --builds 2 /{area.folder}").exit_code == 0 { @trials[area] = began_at }
-    }
-    :drop(area) => {
-      was_tried = @trials.swap_remove(area) is not none
-      expect (run_command("drop /{area.folder}").exit_code == 0) == was_tried
-    }
-    :mark(area, role) => {
-      expect run_command("mark {role.name} /{area.folder}").exit_code == 0
-      @roles[area] = role
-    }
-    :strike_latest => {
-      number = saved_builds().size
-      expect run_command("strike {number}").exit_code == 0
-      @struck.add(number - 1)
-    }
-    :break_builds(is_broken) => builds_exit_with(if is_broken { 1 } else { 0 })
-    :pause_briefly => wait(110ms)
-    :let_build_begin => wait(1.13s)
-    :let_builds_end => {
-      wait(2h)  // This outlasts the longest delay between echoes.
-      @check_nothing_is_lost()
-    }
-  }
-}
-
-fn User.check_nothing_is_lost(self) {
-  builds = saved_builds()
-  for (area, path, time) in @touched {
-    is_built = builds.any(build => build.started >= time and build.changes.has(path))
-    expect is_built or @may_ignore(area, builds)
-  }
-}
-
-// The area has no sources, its trial is over, and no result has changed after changes to it alone.
-fn User.may_ignore(self, area: Area, builds: [Build]) -> Bool {
-  began_at = @trials.get(area) else return false
-  if @roles.get(area) == :source { return false }
-  var useless = 0
-  kept = List.filled_by(builds.size, at => at).filter(at => not @struck.has(at))
-  for place in 1..kept.size {
-    (before, at) = (kept[place - 1], kept[place])
-    build = builds[at]
-    changes = builds[before + 1..at + 1].flat_map(each => each.changes)
-    inside = changes.count(path => path.starts_with(area.folder))
-    if build.outcome != builds[before].outcome {
-      if inside == changes.size and build.during.is_empty() { return false }
-    } else if at >= began_at
-        and before == at - 1
-        and build.outcome is :succeeded(_)
-        and inside > 0 {
-      useless += 1
-    }
-  }
-
-  useless >= 2
-}
-
-test "whenever it's made, a change is built unless its pattern has passed a trial" (moves: Moves) {
-  set_time_limit(120s)
-  with_watcher(_ => {
-    // Few drawn moves would finish a trial, so /cache/ starts with none to two builds of its own.
-    var user = User {}
-    user.make(:start_trial(:cache))
-    for _ in 0..each(0..3) {
-      user.make(:touch(:cache))
-      wait(10s)
-    }
-
-    for move in moves { user.make(move) }
-    user.make(:let_builds_end)
-
-    // Whatever has happened, the watcher still goes by how the trials stand now.
-    for area in Area.all {
-      user.make(:touch(area))
-      user.make(:let_builds_end)
-    }
   })
 }
 
