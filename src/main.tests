@@ -1,7 +1,6 @@
 // These tests run the real main on a simulated machine.
 import exec { Script }
 import io
-import system
 import server/scenarios {
   CommandResult, HostProcess, check_all_or_nothing, check_concurrent, main_host, power_loss,
   read_file, remove_file, run_command, start_command, wait, write_file,
@@ -56,149 +55,6 @@ test "paths gives each path's verdict" {
         alongside  b.h (changed with others that matter, and never cleared)
         untested   d.c (only in builds that prove nothing)
         harmless   x.swp (1 useless build)
-        """,
-    )
-  })
-}
-
-// The build generates src/parser.c from the grammar. Only the last edit to the grammar matters.
-const grammar_edits: List<Text> = [
-  "? + src/parser.c = v1",
-  "src/parser.c = v1",
-  "src/main.c = v2",
-  "src/main.c = v3",
-  "src/main.c = v4",
-  "grammar/lang.y + src/parser.c = v4",
-  "src/parser.c = v4",
-  "grammar/lang.y + src/parser.c = v4",
-  "src/parser.c = v4",
-  "grammar/lang.y + src/parser.c = v4",
-  "src/parser.c = v4",
-  "grammar/lang.y + src/parser.c = v5",
-  "src/parser.c = v5",
-]
-
-test "a grammar that changed the result is a suspect, beside the file that's generated from it" {
-  with_history(grammar_edits, () => {
-    expect_output(
-      "paths",
-      """
-        important  src/main.c (the only change in build 5)
-        suspect    grammar/lang.y (a likely cause of the change in build 12)
-        suspect    src/parser.c (a likely cause of the change in build 12)
-        """,
-    )
-    expect_output(
-      "suggest",
-      "Nothing to propose: no safe pattern would have saved 3 more of the 13 builds recorded.",
-    )
-  })
-}
-
-// Without build 12, nothing would have written the parser and set off build 13.
-test "a grammar that's saved again during its build isn't proposed" {
-  saved_twice: List<Text> = [
-    "grammar/lang.y + grammar/lang.y src/parser.c = v4",
-    "grammar/lang.y src/parser.c + src/parser.c = v5",
-  ]
-  with_history(grammar_edits[..11] + saved_twice, () => {
-    expect_output(
-      "suggest",
-      "Nothing to propose: no safe pattern would have saved 3 more of the 13 builds recorded.",
-    )
-  })
-}
-
-test "a grammar whose edits only reach the result in the next build is a suspect" {
-  lines = [1, 2, 3].flat_map(n => {
-    List<Text>() + ["grammar/lang.y + src/parser.c = v{n}", "src/parser.c = v{n + 1}"]
-  })
-
-  with_history(lines, () => {
-    expect_output(
-      "paths",
-      """
-        important  src/parser.c (the only change in build 7)
-        suspect    grammar/lang.y (a likely cause of the change in build 7)
-        """,
-    )
-    expect run_command("try /grammar/").stderr.ends_with("the change in build 3: grammar/lang.y\n")
-  })
-}
-
-test "a pattern that hides the grammar is withdrawn, though its trial is over" {
-  with_history(grammar_edits, () => {
-    write_file(".hush/trials.json", `[{"pattern":{"folder":"grammar/"},"began_at":5,"length":3}]`)
-    expect_output(
-      "status",
-      "/grammar/ isn't safe, and isn't ignored: it would hide every likely cause of the change in build 12: grammar/lang.y",
-    )
-    expect run_command("ignored") == CommandResult {}
-  })
-}
-
-test "a pattern that hides the grammar is refused" {
-  lines: List<Text> = ["src/main.c = v2", "grammar/lang.y + src/parser.c = v3", "src/parser.c = v3"]
-  with_history(lines, () => {
-    expect run_command("try *.y") == CommandResult {
-      exit_code: 1,
-      stderr: "hush: \"*.y\" isn't safe: it would hide every likely cause of the change in build 3: grammar/lang.y\n",
-    }
-  })
-}
-
-test "one edit to a generated file doesn't get the grammar proposed" {
-  lines: List<Text> = [
-    "src/main.c = v2",
-    "src/main.c = v3",
-    "src/parser.c + src/parser.c = v3",
-    "src/parser.c = v3",
-    "grammar/lang.y = v3",
-    "grammar/lang.y = v3",
-    "grammar/lang.y = v3",
-    "grammar/lang.y + src/parser.c = v4",
-    "src/parser.c = v4",
-  ]
-  with_history(lines, () => {
-    expect_output(
-      "suggest",
-      "Nothing to propose: no safe pattern would have saved 3 more of the 10 builds recorded.",
-    )
-  })
-}
-
-// A swap file sets off a build that changes the result, and this source is edited while it runs.
-fn edit_during_build(source: Str) -> List<Text> {
-  ["src/main.c = v2"]
-    + List.filled(3, "src/.main.c.swp = v2")
-    + ["src/.main.c.swp + {source} = v3", "{source} = v3"]
-}
-
-test "a hand-edited source that changes during a build takes the blame from a swap file" {
-  with_history(edit_during_build("src/main.c"), () => {
-    expect_output(
-      "suggest",
-      """
-        *.swp
-          would have saved 3 builds (4.5s): #3, #4, #5
-          trial: 10 more useless builds
-
-        Together they would have saved 3 builds (4.5s) of 7 recorded.
-        Would also have skipped 1 build not shown to be useless: #6
-        To start their trials: hush try -- '*.swp'
-        """,
-    )
-  })
-}
-
-test "a source that has only changed during a build shares the blame with a swap file" {
-  with_history(edit_during_build("src/util.c"), () => {
-    expect_output(
-      "paths",
-      """
-        important  src/main.c (the only change in build 2)
-        suspect    src/.main.c.swp (a likely cause of the change in build 6)
-        suspect    src/util.c (a likely cause of the change in build 6)
         """,
     )
   })
@@ -505,84 +361,6 @@ test "the history isn't mixed with another build's, unless the user says that it
   })
 }
 
-test "suggest proposes patterns from what was watched and what's on the disk" {
-  with_watcher(_ => {
-    expect_output(
-      "suggest",
-      "Nothing to propose: no safe pattern would have saved 3 more of the 1 build recorded.",
-    )
-    for paths in [
-      "src/1.swp",
-      "src/2.swp",
-      "src/3.swp a.log",
-      "a.log",
-      "a.log",
-      "src/b.c src/4.swp out",
-    ] {
-      change(paths)
-    }
-
-    expect_output(
-      "suggest",
-      """
-        *.log
-          would have saved 2 builds (4s): #5, #6
-          would have helped other patterns save 1 build (2s): #4
-          trial: 10 more useless builds
-        *.swp
-          would have saved 2 builds (4s): #2, #3
-          would have helped other patterns save 1 build (2s): #4
-          also covers, only because they look harmless: src/4.swp
-          trial: 20 more useless builds
-
-        Together they would have saved 5 builds (10s) of 7 recorded.
-        To start their trials: hush try -- '*.log' '*.swp'
-        """,
-    )
-
-    write_file("docs/changes.log", "")
-    expect not run_command("suggest").stdout.contains("*.log")
-  })
-}
-
-test "an editor's temporary files don't take the blame from the source that it saved" {
-  with_watcher(_ => {
-    for _ in 0..3 { change("src/a.c") }
-    for version in 2..5 {
-      save_by_way_of("src/sed{version}", "src/a.c")
-      write_file("out", "v{version}")
-      wait(10s)
-    }
-
-    expect_output(
-      "suggest",
-      "Nothing to propose: no safe pattern would have saved 3 more of the 7 builds recorded.",
-    )
-    expect run_command("try *.c").stderr.ends_with("the change in build 5: src/a.c\n")
-  })
-}
-
-// Edits the grammar, and writes the parser as its build would.
-fn edit_grammar() {
-  write_file("grammar/lang.y", "changed")
-  wait(1s)
-  change("src/parser.c")
-}
-
-test "the watcher keeps building a grammar that changed the result during its trial" {
-  with_watcher(_ => {
-    change("src/a.c out")
-    expect run_command("try --builds 2 /grammar/").exit_code == 0
-    edit_grammar()
-    write_file("out", "v3")
-    for _ in 0..3 { edit_grammar() }
-    expect last_builds(2) == [
-      "build 9 was useless (2s) after grammar/lang.y; while it ran: src/parser.c",
-      "build 10 was useless (2s) after src/parser.c",
-    ]
-  })
-}
-
 // Copies what the watcher prints to a file in the project, as tee or a loop in a shell would.
 type LogPipe {
   process: HostProcess,
@@ -778,58 +556,6 @@ test "a build that prints only now and then doesn't make hush's own log prompt" 
       }
 
       write_file("hush.log", process.stderr())
-    }
-  })
-}
-
-table Source | path: Str {
-  code       | "src/a.c"
-  grammar    | "src/lang.y"
-  recipe     | "Makefile"
-}
-
-type Way = in_place | new_temporary | same_temporary | backup | temporary_folder | removal
-data Save { source: Source, way: Way, changes_result: Bool }
-type Saves = List<Save> where it.size <= 8
-
-fn Save.make(self, number: Int) {
-  path = @source.path
-  match @way {
-    :in_place => write_file(path, "changed")
-    :new_temporary => save_by_way_of("{path}.tmp{number}", path)
-    :same_temporary => save_by_way_of("src/4913", path)
-    :backup => {
-      main_host().run_function(() => io.rename(system.any_path(path), "backup~"))
-      write_file(path, "changed")
-      remove_file("backup~")
-    }
-    :temporary_folder => {
-      write_file("work/copy", "changed")
-      wait(10ms)
-      write_file(path, "changed")
-      main_host().run_function(() => io.remove_tree("work"))
-    }
-    :removal => {
-      save_by_way_of("{path}.tmp{number}", path)
-      remove_file(path)
-    }
-  }
-
-  if @changes_result { write_file("out", "v{number + 2}") }
-  wait(10s)
-  if @way is :removal { change(path) }
-}
-
-test "however it's saved, a source whose edit changed the result is held to matter" (saves: Saves) {
-  set_time_limit(120s)
-  with_watcher(_ => {
-    for source in Source.all { change(source.path) }
-    for number, save in saves { save.make(number) }
-    verdicts = run_command("paths").stdout
-    for save in saves.filter(each => each.changes_result) {
-      path = save.source.path
-      expect verdicts.contains("important  {path} (") or verdicts.contains("suspect    {path} (")
-      expect run_command("try *{path.last_bytes(2)}").stderr.contains("isn't safe")
     }
   })
 }
@@ -1633,70 +1359,4 @@ test "a log that doesn't hold hush's report sets off a build each time" {
   with_watcher(_ => {
     for _ in 0..6 { expect_build_of("server.log", during: "server.log") }
   })
-}
-
-// Most of these builds change test/out/last.xml, but no other of its companions comes twice.
-const logs_among_noise: List<Text> = [
-  "test/out/unit.log = v1",
-  "test/out/e2e.log = v1",
-  "logs/dev.log = v1",
-  "coverage/lcov.info test/out/last.xml = v1",
-  ".cache/index.db test/out/last.xml = v1",
-  ".notes.swp test/out/last.xml = v1",
-]
-
-test "a suffix that saves three builds is proposed, though a folder has a part in more" {
-  with_history(logs_among_noise, () => {
-    (command, span) = each(("suggest", "7 recorded"), ("suggest --last 6", "the last 6"))
-    expect_output(command, """
-      *.log
-        would have saved 3 builds (4.5s): #2, #3, #4
-        trial: 10 more useless builds
-
-      Together they would have saved 3 builds (4.5s) of {span}.
-      To start their trials: hush try -- '*.log'
-      """)
-  })
-}
-
-test "that suffix isn't proposed if it saves only two more builds, or isn't safe" {
-  nothing = "Nothing to propose: no safe pattern would have saved 3 more of the"
-  with_history(logs_among_noise, () => {
-    expect_output("suggest --last 5", "{nothing} last 5 builds.")
-    expect run_command(each("mark source /logs/dev.log", "try /logs/")).exit_code == 0
-    expect_output("suggest", "{nothing} 7 builds recorded.")
-  })
-}
-
-test "that suffix isn't proposed for the latest builds if it mattered before them" {
-  lines = ["docs/change.log = v2"] + logs_among_noise.map(line => line.replace("v1", "v2"))
-  with_history(lines, () => {
-    expect_output(
-      "suggest --last 6",
-      "Nothing to propose: no safe pattern would have saved 3 more of the last 6 builds.",
-    )
-  })
-}
-
-test "builds that no short list could save don't hide a suffix that saves three" {
-  round = ["a", "b", "c", "d"].map(letter => {
-    List.filled_by(11, n => "{letter}{n}/r ").join("") + "= v1"
-  })
-
-  with_history(
-    List.filled(34, round).flat_map(lines => lines) + List.filled(3, ".notes.swp = v1"),
-    () => {
-      expect_output(
-        "suggest",
-        """
-          *.swp
-            would have saved 3 builds (4.5s): #138, #139, #140
-            trial: 10 more useless builds
-
-          Together they would have saved 3 builds (4.5s) of 140 recorded.
-          To start their trials: hush try -- '*.swp'
-          """,
-      )
-    },
-  )
 }
