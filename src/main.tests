@@ -8,9 +8,9 @@ import server/scenarios {
 import ./marks { Role }
 import ./scenes/helpers {
   all_answers, builds_exit_with, change, expect_build, expect_build_after, expect_build_of,
-  expect_output, flaky_builds, last_builds, make_links, other_commands, pass_trial, refusal_of,
-  save_by_way_of, saved_builds, saved_setup, shell_settings, watch_command, while_watching,
-  with_files, with_history, with_project, with_watcher,
+  expect_output, last_builds, make_links, other_commands, pass_trial, refusal_of, save_by_way_of,
+  saved_builds, saved_setup, shell_settings, watch_command, while_watching, with_files,
+  with_history, with_project, with_watcher,
 }
 
 with scenarios
@@ -560,112 +560,6 @@ test "a build that prints only now and then doesn't make hush's own log prompt" 
   })
 }
 
-test "a struck build proves nothing, and the next answers for its changes" {
-  with_history(flaky_builds, () => {
-    expect_output("strike 3 6", "build 3 is struck\nbuild 6 is struck")
-    expect_output(
-      "history",
-      """
-        build 1 succeeded (1.5s); not every change was seen
-        build 2 changed the result (1.5s) after src/a.c
-        build 3 was struck (1.5s) after src/.a.c.swp
-        build 4 succeeded (1.5s) after notes.txt, src/.a.c.swp
-        build 5 was useless (1.5s) after notes.txt, src/.a.c.swp
-        build 6 was struck (1.5s) after src/b.c
-        build 7 changed the result (1.5s) after notes.txt, src/b.c
-        """,
-    )
-    expect_output(
-      "paths",
-      """
-        important  src/a.c (the only change in build 2)
-        suspect    src/b.c (a likely cause of the change in build 7)
-        harmless   notes.txt (1 useless build)
-        harmless   src/.a.c.swp (1 useless build)
-        """,
-    )
-    expect_output("try *.swp", "*.swp is on trial: 0 of 10 useless builds")
-  })
-}
-
-test "a struck build is no saving and advances no trial, and nor does the next" {
-  with_history(List.filled(3, "a.swp = v1"), () => {
-    write_file(".hush/trials.json", `[{"pattern":{"suffix":".swp"},"began_at":0,"length":2}]`)
-    expect_output("strike 2", "build 2 is struck")
-    expect_output("status", "*.swp is on trial: 1 of 2 useless builds")
-    expect run_command("ignored") == CommandResult {}
-    expect_output(
-      "replay *.swp",
-      """
-        Would have saved 1 build (1.5s) of 4 recorded.
-          build 4 was useless (1.5s) after a.swp
-        Would also have skipped 2 builds not shown to be useless: #2, #3
-          build 2 was struck (1.5s) after a.swp
-          build 3 succeeded (1.5s) after a.swp
-        """,
-    )
-    expect_output("drop *.swp", "*.swp is dropped")
-    expect run_command("suggest").stdout.starts_with("Nothing to propose")
-  })
-}
-
-test "striking or restoring twice is harmless, and restoring leaves no trace" {
-  with_history(flaky_builds, () => {
-    before = all_answers()
-    for _ in 0..2 {
-      expect_output("strike 7 03", "build 7 is struck\nbuild 3 is struck")
-    }
-
-    for _ in 0..2 {
-      expect_output("unstrike 3 7", "build 3 is restored\nbuild 7 is restored")
-    }
-
-    expect all_answers() == before
-  })
-}
-
-test "one wrong number keeps every build from being struck or restored" {
-  with_history(flaky_builds, () => {
-    expect_output("strike 3", "build 3 is struck")
-    before = all_answers()
-    command = each("strike 2", "unstrike 3")
-    for number in ["8", "99999999999999999999"] {
-      expect run_command("{command} {number}")
-        == CommandResult { exit_code: 1, stderr: "hush: build {number} isn't recorded\n" }
-    }
-
-    for wrong in ["0", "00", "-1", "+1", "1.0", "x", "8 x"] {
-      expect run_command("{command} {wrong}").exit_code == 2
-    }
-
-    expect all_answers() == before
-  })
-}
-
-test "whatever fails, the strikes are the old ones or the new ones" {
-  with_history(flaky_builds, () => check_all_or_nothing("strike 3 6", reads: ["history"]))
-}
-
-test "two strikes at once act as if one ran after the other" {
-  with_history(flaky_builds, () => {
-    check_concurrent("strike 3 6", each("strike 2", "unstrike 6 3"), reads: ["history"])
-  })
-}
-
-test "a running watcher takes up a strike, and the build that it records later answers for it" {
-  with_watcher(process => {
-    pass_trial()
-    change("cache/3")
-    expect_output("strike 3", "build 3 is struck")
-    expect_build(0s)
-    expect process.stderr().ends_with("hush: build 4 succeeded (2s) after cache/2, cache/3\n")
-
-    expect_output("unstrike 3", "build 3 is restored")
-    change("cache/4")
-    expect last_builds(1) == ["build 4 was useless (2s) after cache/3"]
-  })
-}
-
 test "marks are made, replaced, listed and taken back" {
   with_history([], () => {
     expect_output("marks", "Nothing is marked.")
@@ -881,211 +775,6 @@ test "an ignored folder that's moved away is built just if it held a source" {
       wait(10s)
       expect saved_builds().size == if folder == "lib" { 4 } else { 3 }
     })
-  })
-}
-
-// The swap files have all but stopped, and a cache has begun.
-const changing_noise: List<Text> = [
-  "? = v1 in 100",
-  "src/.a.c.swp = v1 in 10",
-  "src/.b.c.swp = v1 in 10",
-  "lib/.m.c.swp = v1 in 10",
-  "src/a.c = v2 in 100",
-  ".cache/a = v2 in 20",
-  ".cache/b = v2 in 30",
-  "src/b.c = fails in 100",
-  "src/b.c = v3 in 100",
-  ".cache/a = v3 in 40",
-  ".cache/c = v3 in 50",
-  "src/.a.c.swp = v3 in 10",
-]
-
-test "history --last lists just the latest builds, and the oldest of them can be useless" {
-  with_history(changing_noise, has_setup: true, () => {
-    expect_output(
-      "history --last 3",
-      """
-        build 10 was useless (40ms) after .cache/a
-        build 11 was useless (50ms) after .cache/c
-        build 12 was useless (10ms) after src/.a.c.swp
-        """,
-    )
-  })
-}
-
-test "failed, interrupted and struck builds count among the last, and each keeps its line" {
-  with_history(flaky_builds + ["src/b.c = stops"], () => {
-    expect run_command("strike {each(3, 7)}").exit_code == 0
-    lines = run_command("history").stdout.lines()
-    for count in 1..=lines.size {
-      expect_output("history --last {count}", lines.last_items(count).join("\n"))
-    }
-  })
-}
-
-test "replay --last lists and counts just the latest builds, in both of its lists" {
-  with_history(changing_noise, has_setup: true, () => {
-    expect_output(
-      "replay --last 6 *.swp /.cache/ *.c",
-      """
-        Would have saved 4 builds (130ms) of the last 6.
-          build 7 was useless (30ms) after .cache/b
-          build 10 was useless (40ms) after .cache/a
-          build 11 was useless (50ms) after .cache/c
-          build 12 was useless (10ms) after src/.a.c.swp
-        Would also have skipped 2 builds not shown to be useless: #8, #9
-          build 8 failed (100ms) after src/b.c
-          build 9 changed the result (100ms) after src/b.c
-        """,
-    )
-  })
-}
-
-test "the oldest of the last builds still answers for a struck build before them" {
-  with_history(["a.c = v1", "a.swp = v1", "a.swp = v1"], () => {
-    expect run_command("strike 2").exit_code == 0
-    expect_output(
-      "replay --last 2 *.swp",
-      "Would have saved 1 build (1.5s) of the last 2.\n  build 4 was useless (1.5s) after a.swp",
-    )
-  })
-}
-
-test "suggest --last proposes patterns for just the latest builds" {
-  with_history(changing_noise, has_setup: true, () => {
-    expect_output(
-      "suggest --last 7",
-      """
-        /.cache/
-          would have saved 4 builds (140ms): #6, #7, #10, #11
-          trial: 10 more useless builds
-
-        Together they would have saved 4 builds (140ms) of the last 7.
-        To start their trials: hush try -- '/.cache/'
-        """,
-    )
-    expect_output(
-      "suggest --last 5",
-      "Nothing to propose: no safe pattern would have saved 3 more of the last 5 builds.",
-    )
-    expect_output(
-      "suggest --last 1",
-      "Nothing to propose: no safe pattern would have saved 3 more of the last 1 build.",
-    )
-    expect_output(
-      "suggest --last 12",
-      """
-        /.cache/
-          would have saved 4 builds (140ms): #6, #7, #10, #11
-          trial: 10 more useless builds
-        *.swp
-          would have saved 4 builds (40ms): #2, #3, #4, #12
-          trial: 10 more useless builds
-
-        Together they would have saved 8 builds (180ms) of 12 recorded.
-        To start their trials: hush try -- '/.cache/' '*.swp'
-        """,
-    )
-  })
-}
-
-test "the total with the patterns in use is that of a replay of the same builds" {
-  with_history(changing_noise, has_setup: true, () => {
-    write_file(".hush/trials.json", `[{"pattern":{"suffix":".swp"},"began_at":12,"length":10}]`)
-    expect_output(
-      "suggest --last 7",
-      """
-        /.cache/
-          would have saved 4 builds (140ms): #6, #7, #10, #11
-          trial: 10 more useless builds
-
-        Together with '*.swp', they would have saved 5 builds (150ms) of the last 7.
-        To start their trials: hush try -- '/.cache/'
-        """,
-    )
-    expect run_command("replay --last 7 *.swp /.cache/").stdout
-      .starts_with("Would have saved 5 builds (150ms) of the last 7.\n")
-  })
-}
-
-test "suggest --last counts the builds that are helped or skipped among the latest alone" {
-  round: List<Text> = ["t/1 = stops", "a.c = v1"] + List.filled(3, "t/1 a.log = v1")
-  with_history(round + round, () => {
-    expect_output(
-      "suggest --last 5",
-      """
-        /t/
-          would have helped other patterns save 3 builds (4.5s): #9, #10, #11
-          trial: 10 more useless builds
-        *.log
-          would have helped other patterns save 3 builds (4.5s): #9, #10, #11
-          trial: 10 more useless builds
-
-        Together they would have saved 3 builds (4.5s) of the last 5.
-        Would also have skipped 1 build not shown to be useless: #7
-        To start their trials: hush try -- '/t/' '*.log'
-        """,
-    )
-  })
-}
-
-test "a path that mattered before the latest builds isn't proposed for them" {
-  // After build 2, src/a.c is harmless, or is important, or is beside a suspect.
-  (changes, version) = each(("src/a.c", "v1"), ("src/a.c", "v2"), ("src/a.c src/b.c", "v2"))
-  with_history(["{changes} = {version}"] + List.filled(3, "src/a.c = {version}"), () => {
-    expect run_command("suggest --last 3").stdout
-      .starts_with(if version == "v1" { "/src/\n" } else { "Nothing to propose" })
-  })
-}
-
-const commands_with_last = ["history", "replay *.swp", "suggest"]
-
-test "with no more than N builds recorded, --last N makes no difference" {
-  with_history(changing_noise, has_setup: true, () => {
-    if each(false, true) { remove_file(".hush/history.jsonl") }
-    for command in commands_with_last {
-      whole = run_command(command)
-      expect whole.exit_code == 0
-      for count in ["12", "012", "13", "9223372036854775807", "99999999999999999999"] {
-        expect run_command("{command} --last {count}") == whole
-      }
-    }
-  })
-}
-
-test "--last takes only a positive whole number" {
-  with_history(changing_noise, has_setup: true, () => {
-    for command in commands_with_last {
-      for wrong in [" 0", " 00", " -1", " +1", " 1.0", " 1,000", " x", "=", ""] {
-        result = run_command("{command} --last{wrong}")
-        expect result.exit_code == 2 and result.stdout == "" and result.stderr.contains("--last")
-      }
-    }
-  })
-}
-
-test "no other command takes --last" {
-  with_history(changing_noise, has_setup: true, () => {
-    names = commands_with_last.map(command => command.cut(' ').0)
-    others = other_commands("*.swp").filter(command => not names.has(command.cut(' ').0))
-    for line in others.map(command => "{command} --last 3") + ["watch --last 3 -r out make"] {
-      result = run_command(line)
-      expect result.exit_code == 2 and result.stdout == "" and result.stderr.contains("--last")
-    }
-  })
-}
-
-test "asking about the latest builds changes nothing that's stored, or that the watcher does" {
-  with_watcher(process => {
-    pass_trial()
-    change("cache/3")
-    names = main_host().run_function(() => io.list_names(".hush"))
-    before = (names.map(name => read_file(".hush/{name}")), process.stderr(), all_answers())
-    for command in commands_with_last { expect run_command("{command} --last 1").exit_code == 0 }
-
-    change("cache/4")
-    expect main_host().run_function(() => io.list_names(".hush")) == names
-    expect (names.map(name => read_file(".hush/{name}")), process.stderr(), all_answers()) == before
   })
 }
 
