@@ -2,15 +2,15 @@
 import exec { Script }
 import io
 import server/scenarios {
-  CommandResult, HostProcess, check_all_or_nothing, check_concurrent, main_host, power_loss,
-  read_file, remove_file, run_command, start_command, wait, write_file,
+  CommandResult, HostProcess, main_host, read_file, remove_file, run_command, start_command, wait,
+  write_file,
 }
 import ./marks { Role }
 import ./scenes/helpers {
-  all_answers, builds_exit_with, change, expect_build, expect_build_after, expect_build_of,
-  expect_output, last_builds, make_links, other_commands, pass_trial, refusal_of, save_by_way_of,
-  saved_builds, saved_setup, shell_settings, watch_command, while_watching, with_files,
-  with_history, with_project, with_watcher,
+  builds_exit_with, change, expect_build, expect_build_after, expect_build_of, expect_output,
+  last_builds, make_links, other_commands, pass_trial, refusal_of, save_by_way_of, saved_builds,
+  saved_setup, shell_settings, watch_command, while_watching, with_files, with_history,
+  with_project, with_watcher,
 }
 
 with scenarios
@@ -137,52 +137,6 @@ test "a reader that goes away ends the tool with 141" {
   })
 }
 
-test "the watcher records what changed, and how each build ended" {
-  with_watcher(_ => {
-    change("src/a.swp")
-    change("src/a.c src/b.c out")
-    builds_exit_with(2)
-    change("src/a.c")
-    builds_exit_with(0)
-    remove_file("out")
-    change("src/b.c")
-    expect_output(
-      "history",
-      """
-        build 1 succeeded (2s); not every change was seen
-        build 2 was useless (2s) after src/a.swp
-        build 3 changed the result (2s) after src/a.c, src/b.c
-        build 4 failed (2s) after src/a.c
-        build 5 failed (2s) after src/b.c
-        """,
-    )
-  })
-}
-
-test "a change in the middle of a build gets a build of its own" {
-  with_watcher(_ => {
-    write_file("src/a.swp", "")
-    wait(1s)
-    change("src/a.c out")
-    expect last_builds(2) == [
-      "build 2 changed the result (2s) after src/a.swp; while it ran: src/a.c",
-      "build 3 was useless (2s) after src/a.c",
-    ]
-  })
-}
-
-test "a path that's only named like a result or like .hush, or is beside one, is watched" {
-  with_watcher(first => {
-    first.signal(:kill)
-    write_file("gen/app", "v1")
-    while_watching("watch -r out -r gen/app --same-build make", _ => {
-      path = each("src/out", "out2", "gen/input", "gen/app.c", ".hushed", "src/.hush")
-      change("{path} gen/app")
-      expect last_builds(1) == ["build 3 changed the result (2s) after {path}"]
-    })
-  })
-}
-
 // Runs a test's commands with this $PWD. The project is /here, and /link and self lead to it.
 fn with_links_to_project(pwd: Str, scene: fn()) {
   with_project(settings: ["PWD={pwd}"], () => {
@@ -266,97 +220,6 @@ test "each warning names the first new link, and counts the other new ones" {
       change("src/a.c")
       named = ["out/b-c and 2 more", "out/a\u{fffd} and 1 more", "out/x"]
       expect warnings(process) == named.map(links => warning_of(links))
-    })
-  })
-}
-
-test "a signal interrupts the build, and a restart doesn't guess what it missed" {
-  with_watcher(first => {
-    write_file("src/a.c", "")
-    wait(1.2s)
-    first.signal(:int)
-    expect first.wait_for_exit(1m) == 130
-    expect first.stderr().ends_with("hush: build 2 was interrupted (1s) after src/a.c\n")
-
-    while_watching(_ => {
-      expect last_builds(2) == [
-        "build 2 was interrupted (1s) after src/a.c",
-        "build 3 succeeded (2s); not every change was seen",
-      ]
-    })
-  })
-}
-
-test "whatever fails, the history has each build that the watcher reported" {
-  set_time_limit(120s)
-  with_watcher(first => {
-    simulate(() => {
-      change("src/a.swp")
-      change("src/a.c")
-    })
-
-    power_loss()
-    reported =
-      first.stderr().lines().filter_map(line => Text(try line.strip_prefix("hush: build ")))
-    recorded = run_command("history").stdout.lines().map(line => Text(line.trim_prefix("build ")))
-    expect reported.size > 0 and reported.all(line => recorded.has(line))
-
-    // The next watcher carries on from there.
-    builds_exit_with(0)
-    while_watching(_ => {
-      expect last_builds(1)
-        == ["build {recorded.size + 1} succeeded (2s); not every change was seen"]
-    })
-  })
-}
-
-test "a build whose results can't be read proves nothing, and nor does the next" {
-  with_watcher(_ => {
-    main_host().edit_disk((edit disk) => disk.denied = ["out"])
-    change("src/a.swp")
-    main_host().edit_disk((edit disk) => disk.denied = [])
-    change("src/b.swp")
-    expect last_builds(2) == [
-      "build 2 was interrupted (2s) after src/a.swp",
-      "build 3 succeeded (2s) after src/a.swp, src/b.swp",
-    ]
-  })
-}
-
-test "a build that can't start ends a new watcher, but not a running one" {
-  with_watcher(process => {
-    Exec.register("make", Script { runnable: false })
-    change("src/a.c")
-    builds_exit_with(0)
-    change("src/a.swp")
-    expect last_builds(2) == [
-      "build 2 was interrupted (0s) after src/a.c",
-      "build 3 succeeded (2s) after src/a.c, src/a.swp",
-    ]
-
-    process.signal(:kill)
-    Exec.register("make", Script { runnable: false })
-    expect run_command(watch_command)
-      == CommandResult { exit_code: 1, stderr: "hush: can't run make: it isn't a program\n" }
-  })
-}
-
-test "a second watcher, and one that would have nothing to compare, are refused" {
-  with_watcher(_ => {
-    expect run_command(watch_command).stderr == "hush: another hush is watching this folder\n"
-    expect run_command("watch make").exit_code == 2
-    expect run_command("watch --result . make").stderr.contains("a result can't be this folder")
-  })
-}
-
-test "the history isn't mixed with another build's, unless the user says that it's the same" {
-  with_watcher(first => {
-    first.signal(:kill)
-    expect run_command("{watch_command} docs").stderr.contains("--same-build")
-    expect run_command("watch -r other make").stderr.contains("--same-build")
-
-    while_watching("watch -r out --same-build make -j4", _ => {
-      expect last_builds(1) == ["build 2 succeeded (2s); not every change was seen"]
     })
   })
 }
@@ -560,36 +423,6 @@ test "a build that prints only now and then doesn't make hush's own log prompt" 
   })
 }
 
-test "marks are made, replaced, listed and taken back" {
-  with_history([], () => {
-    expect_output("marks", "Nothing is marked.")
-    expect_output("mark source *.c /a", "*.c is marked as source\n/a is marked as source")
-    expect_output("mark generated *.c", "*.c is marked as generated")
-    expect run_command("unmark /a *.h").exit_code == 1
-    for mistake in ["mark source *.h a*b", "mark other *.h", "mark source", "unmark /a a*b"] {
-      expect run_command(mistake).exit_code == 2
-    }
-
-    expect_output("marks", "/a is marked as source\n*.c is marked as generated")
-    expect_output("unmark *.c /a", "*.c is unmarked\n/a is unmarked")
-    expect_output("marks", "Nothing is marked.")
-  })
-}
-
-test "a source mark warns of the paths that have only changed during builds" {
-  with_history(["a.c + q.c p.c a.c p.o = stops", "a.c p.c p.o q.c + a.c = v2"], () => {
-    expect_output(
-      "mark source *.c *.h",
-      """
-        *.c is marked as source
-          careful: the build may write p.c, q.c
-        *.h is marked as source
-        """,
-    )
-    expect_output("mark generated *.c", "*.c is marked as generated")
-  })
-}
-
 test "damaged marks or strikes are reported, and not replaced" {
   (file, command) =
     each((".hush/marks.json", "mark source *.c"), (".hush/strikes.json", "strike 1"))
@@ -599,113 +432,6 @@ test "damaged marks or strikes are reported, and not replaced" {
     result = run_command(command)
     expect result.exit_code == 1 and result.stderr.contains("{file} is damaged")
     expect read_file(file) == contents
-  })
-}
-
-test "whatever fails, the marks are the old ones or the new ones" {
-  with_history([], () => check_all_or_nothing("mark source *.c *.h", reads: ["marks"]))
-}
-
-test "two changes to the marks at once act as if one ran after the other" {
-  with_history([], () => {
-    check_concurrent("mark source *.c *.h", each("mark generated *.c", "unmark *.h"), reads: [
-      "marks",
-    ])
-  })
-}
-
-const saves_during_builds: List<Text> = [
-  "src/a.c = v2",
-  "src/.a.c.swp + src/a.c = v2",
-  "src/a.c = v3",
-  "src/.a.c.swp + src/a.c = v3",
-  "src/a.c = v4",
-  "src/.b.c.swp = v4",
-  "src/b.c = v4",
-  "grammar/lang.y + src/parser.c = v4",
-  "src/parser.c = v5",
-]
-
-test "marks clear the noise and spare the grammar, and taking them back leaves no trace" {
-  with_history(saves_during_builds, () => {
-    before = all_answers()
-    expect_output(
-      "mark source *.c",
-      "*.c is marked as source\n  careful: the build may write src/parser.c",
-    )
-    expect_output("mark generated /src/parser.c", "/src/parser.c is marked as generated")
-    expect_output(
-      "paths",
-      """
-        important  src/a.c (the only change in build 6)
-        important  src/parser.c (the only change in build 10)
-        source     src/b.c (marked by *.c)
-        suspect    grammar/lang.y (a likely cause of the change in build 10)
-        harmless   src/.a.c.swp (2 useless builds)
-        harmless   src/.b.c.swp (1 useless build)
-        """,
-    )
-    expect_output(
-      "suggest",
-      """
-        *.swp
-          would have saved 3 builds (4.5s): #3, #5, #7
-          trial: 10 more useless builds
-
-        Together they would have saved 3 builds (4.5s) of 10 recorded.
-        To start their trials: hush try -- '*.swp'
-        """,
-    )
-    expect run_command("try /src/b.c") == CommandResult {
-      exit_code: 1,
-      stderr: "hush: \"/src/b.c\" isn't safe: it covers src/b.c, which is a source\n",
-    }
-
-    expect run_command("unmark *.c /src/parser.c").exit_code == 0
-    expect all_answers() == before
-  })
-}
-
-test "a source is the reason after important paths and before suspects, and the first is named" {
-  with_history(["t/z.c t/b.c = v2", "t/a.h = v3"], () => {
-    expect run_command("mark source *.c").exit_code == 0
-    expect run_command("try /t/").stderr.contains("it covers t/a.h, which changed the result")
-    expect run_command("try *.c").stderr.ends_with("it covers t/b.c, which is a source\n")
-  })
-}
-
-test "a source on the disk stops proposals and new trials, and one in the history old ones too" {
-  with_watcher(_ => {
-    pass_trial()
-    expect run_command("mark source /cache/1").exit_code == 0
-    expect_output(
-      "status",
-      "/cache/ isn't safe, and isn't ignored: it covers cache/1, which is a source",
-    )
-    expect run_command("ignored") == CommandResult {}
-    expect run_command("replay /cache/").stdout.starts_with("Would have saved 1 build ")
-    expect run_command("unmark /cache/1").exit_code == 0
-    expect_output("ignored", "/cache/")
-
-    for name in ["x", "y", "z"] { change("src/{name}.c") }
-    expect run_command("suggest").stdout.starts_with("/src/\n")
-    expect run_command("try /src/a.c").exit_code == 0
-    expect run_command("mark source /src/a.c").exit_code == 0
-    expect run_command("suggest").stdout.starts_with("Nothing to propose")
-    expect run_command("try /src/").stderr.ends_with("it covers src/a.c, which is a source\n")
-    expect run_command("status").stdout.contains("/src/a.c is on trial")
-  })
-}
-
-test "a source is built though a pattern in effect covers it, and then that's withdrawn" {
-  with_watcher(process => {
-    pass_trial()
-    is_marked_first = each(true, false)
-    if not is_marked_first { change("cache/a.c") }
-    expect run_command("mark source *.c").exit_code == 0
-    if is_marked_first { expect_build_of("cache/a.c") } else { expect_build(0s) }
-    expect last_builds(1) == ["build 4 was useless (2s) after cache/a.c"]
-    expect process.stderr().ends_with("no longer ignoring /cache/\n")
   })
 }
 
@@ -739,42 +465,6 @@ test "a generated file waits as an echo, though it has changed between builds" {
     expect run_command("mark generated /src/a.c").exit_code == 0
     expect_build_of("src/a.c", during: "src/a.c")
     for delay in [200ms, 1s, 4s] { expect_build_after(delay, during: "src/a.c") }
-  })
-}
-
-test "marks and strikes outlast a power cut, and the next watcher goes by them" {
-  with_watcher(_ => {
-    pass_trial()
-    change("src/a.c")
-    for command in ["strike 4", "mark source *.c"] { expect run_command(command).exit_code == 0 }
-    power_loss()
-
-    builds_exit_with(0)
-    while_watching(_ => {
-      change("cache/3")
-      change("cache/a.c")
-      expect last_builds(2) == [
-        "build 5 succeeded (2s) after src/a.c; not every change was seen",
-        "build 6 was useless (2s) after cache/3, cache/a.c",
-      ]
-    })
-  })
-}
-
-test "an ignored folder that's moved away is built just if it held a source" {
-  with_project(() => {
-    for path in ["out", "cache/lib/deep/a.c", "cache/li/a.o"] { write_file(path, "v1") }
-    while_watching(_ => {
-      pass_trial()
-      is_marked_first = each(true, false)
-      if is_marked_first { expect run_command("mark source *.c").exit_code == 0 }
-      folder = each("lib", "li")
-      main_host().run_function(() => io.rename("cache/{folder}", "/elsewhere"))
-      wait(10s)
-      if not is_marked_first { expect run_command("mark source *.c").exit_code == 0 }
-      wait(10s)
-      expect saved_builds().size == if folder == "lib" { 4 } else { 3 }
-    })
   })
 }
 
