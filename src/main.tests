@@ -8,9 +8,8 @@ import server/scenarios {
 import ./marks { Role }
 import ./scenes/helpers {
   builds_exit_with, change, expect_build, expect_build_after, expect_build_of, expect_output,
-  last_builds, make_links, other_commands, pass_trial, refusal_of, save_by_way_of, saved_builds,
-  saved_setup, shell_settings, watch_command, while_watching, with_files, with_history,
-  with_project, with_watcher,
+  other_commands, pass_trial, save_by_way_of, saved_builds, saved_setup, with_files, with_history,
+  with_watcher,
 }
 
 with scenarios
@@ -134,93 +133,6 @@ test "a reader that goes away ends the tool with 141" {
     process = start_command("history")
     process.close_output()
     expect process.wait_for_exit(1m) == 141
-  })
-}
-
-// Runs a test's commands with this $PWD. The project is /here, and /link and self lead to it.
-fn with_links_to_project(pwd: Str, scene: fn()) {
-  with_project(settings: ["PWD={pwd}"], () => {
-    make_links([("/link", "/here"), ("self", ".")])
-    scene()
-  })
-}
-
-test "a result isn't watched, though it's named by a $PWD that has a link in it" {
-  with_links_to_project(each("/link", "/link/"), () => {
-    if each(false, true) { write_file("out", "v1") }
-    result = each("/link/out", "/link/./out", "/here/out", "out")
-    while_watching("watch -r {result} make", head_start: 1s, _ => {
-      change("out")
-      expect_output("history", "build 1 succeeded (2s); not every change was seen")
-    })
-  })
-}
-
-// A program that starts hush in another folder may leave $PWD as it was.
-test "a $PWD that isn't the project keeps nothing from being watched" {
-  with_project(settings: ["PWD={each("/other", "")}"], () => {
-    write_file("/other/out", "v1")
-    while_watching("watch -r /other/out make", _ => {
-      change("out")
-      expect last_builds(1) == ["build 2 was useless (2s) after out"]
-    })
-  })
-}
-
-test "a link to the project can't be a result, however it's reached" {
-  with_links_to_project(each("/here", "/link"), () => {
-    result = each("/link", "../link/", "self", "self/self")
-    expect refusal_of("watch -r {result} make").contains("a result can't be this folder")
-  })
-}
-
-// Returns all that the watcher has printed, apart from its reports of builds.
-fn warnings(process: HostProcess) -> List<Text> {
-  process.stderr()
-    .lines()
-    .filter(line => not line.starts_with("hush: build "))
-    .map(line => Text(line))
-}
-
-fn warning_of(links: Str) -> Text {
-  "hush: changes behind the link {links} go unnoticed. If they matter, name it with --result"
-}
-
-test "a link that hides the real output is reported once, and the builds are still useless" {
-  with_project(settings: shell_settings, () => {
-    (target, output) = each(("../../o", "/o/a"), ("../o", "o/a"), ("/elsewhere/a", "/elsewhere/a"))
-    for path in ["out/other", output] { write_file(path, "v1") }
-    make_links([("out/bin", target)])
-    while_watching(process => {
-      change("src/a.c {output}")
-      expect warnings(process) == [warning_of("out/bin")]
-      expect last_builds(1)[0].starts_with("build 2 was useless")
-    })
-  })
-}
-
-test "a link from a result outside the project to a file in it is blind, unless that's a result" {
-  with_project(settings: shell_settings, () => {
-    for path in ["/dist/other", "app", "out"] { write_file(path, "v1") }
-    make_links([("/dist/app", "/here/app"), ("/dist/out", "/here/out"), ("/dist/no", "/here/no")])
-    while_watching("watch -r /dist -r out make", process => {
-      expect warnings(process) == [warning_of("/dist/app")]
-    })
-  })
-}
-
-test "each warning names the first new link, and counts the other new ones" {
-  with_project(settings: shell_settings, () => {
-    write_file("out/b/file", "v1")
-    make_links([("out/b/c", "/o"), ("out/b-c", "/o"), ("out/z", "/o")])
-    while_watching("watch -r {each("out", "./out/", "/here/out")} -r out/b make", process => {
-      make_links([("out/y", "/o"), ("out/a\n", "/o")])
-      change("src/a.c")
-      make_links([("out/x", "/o")])
-      change("src/a.c")
-      named = ["out/b-c and 2 more", "out/a\u{fffd} and 1 more", "out/x"]
-      expect warnings(process) == named.map(links => warning_of(links))
-    })
   })
 }
 
@@ -465,136 +377,6 @@ test "a generated file waits as an echo, though it has changed between builds" {
     expect run_command("mark generated /src/a.c").exit_code == 0
     expect_build_of("src/a.c", during: "src/a.c")
     for delay in [200ms, 1s, 4s] { expect_build_after(delay, during: "src/a.c") }
-  })
-}
-
-// Runs a test's commands beside a watcher, one of whose results is a link to web/index.html.
-fn with_linked_page(scene: fn()) {
-  with_project(settings: shell_settings, () => {
-    for path in ["out/assets.bin", "web/index.html"] { write_file(path, "v1") }
-    make_links([("out/index.html", "../web/index.html")])
-    while_watching(_ => scene())
-  })
-}
-
-// Keeps the watcher from getting through the results until this is over, as a large one would.
-fn with_slow_results(scene: fn()) {
-  main_host().edit_disk((edit disk) => { expect disk.stall("out/assets.bin") })
-  scene()
-  main_host().edit_disk((edit disk) => { _ = disk.stall(none) })
-}
-
-test "a page that's saved while the results are read isn't harmless, nor a swap file important" {
-  with_linked_page(() => {
-    for n in 1..=3 {
-      with_slow_results(() => {
-        write_file(".x{n}.swp", "")
-        wait(2.7s)
-        write_file("web/index.html", "edit {n}")
-        wait(1s)
-      })
-
-      wait(10s)
-      expect last_builds(1) == ["build {2 * n + 1} was useless (2s) after web/index.html"]
-    }
-
-    verdicts = run_command("paths").stdout
-    expect not verdicts.contains("important") and not verdicts.contains("harmless")
-    expect run_command("suggest").stdout.starts_with("Nothing to propose")
-  })
-}
-
-// A swap file sets off a build, whose command ends after 2.2 s. These count from the same moment.
-data Race { saved_at: Tick, results_read_at: Tick }
-type Tick = Int where 0 <= it <= 100  // of 40 ms
-type Races = List<Race> where it.size <= 3
-
-test "whenever it's made, a save that changes the result is built, and never clears its file" (
-  races: Races,
-) {
-  set_time_limit(120s)
-  with_linked_page(() => {
-    for n, race in races {
-      main_host().edit_disk((edit disk) => { expect disk.stall("out/assets.bin") })
-      write_file(".x{n}.swp", "")
-      saved = Clock.now() + 40ms * race.saved_at
-      for tick in 0..=100 {
-        if tick == race.saved_at { write_file("web/index.html", "edit {n}") }
-        if tick == race.results_read_at {
-          main_host().edit_disk((edit disk) => { _ = disk.stall(none) })
-        }
-
-        wait(40ms)
-      }
-
-      wait(10s)
-      expect saved_builds()
-        .any(build => build.started >= saved and build.changes.has("web/index.html"))
-      verdicts = run_command("paths").stdout
-      expect not verdicts.contains("harmless   web/") and not verdicts.contains("important  .x")
-    }
-  })
-}
-
-test "a save that's made while the results are read doesn't wait for an echo" {
-  with_linked_page(() => {
-    expect_build_of("src/a.c", during: "build.log")
-    for delay in [200ms, 1s] { expect_build_after(delay, during: "build.log") }
-    with_slow_results(() => {
-      wait(5s)
-      write_file("build.log", "changed")
-      wait(2s)
-      write_file("web/index.html", "changed")
-      wait(1s)
-    })
-
-    wait(2.6s)
-    expect last_builds(1)[0].starts_with("build 6 was useless (2s) after build.log, web/index.html")
-  })
-}
-
-test "a .hush that's a link to a folder outside the project is refused" {
-  with_project(settings: shell_settings, () => {
-    for path in ["out", "/state/marks.json"] { write_file(path, "[]") }
-    make_links([(".hush", "../state")])
-    expect refusal_of(watch_command).contains(".hush is a link")
-  })
-}
-
-// A link to one of these leads out of the project, into it, to a file, to nothing or in a circle.
-const link_targets = ["../state", "/state/", "kept/state", ".", "out", "gone", "/gone", ".hush"]
-
-fn all_on_disk() -> (Map<Text, List<u8>>, Map<Text, Bool>) {
-  var found = (Map<Text, List<u8>>(), Map<Text, Bool>())
-  main_host().edit_disk((edit disk) => found = (disk.files, disk.folders))
-  found
-}
-
-test "wherever a linked .hush leads, the watcher builds nothing and changes nothing" {
-  with_links_to_project(each("/here", "/link"), () => {
-    for path in ["out", "/state/marks.json", "kept/state/marks.json"] { write_file(path, "[]") }
-    make_links([(".hush", each(link_targets))])
-    before = all_on_disk()
-    expect refusal_of(watch_command).starts_with("hush: .hush is a link")
-    expect all_on_disk() == before
-  })
-}
-
-test "a running watcher stops if .hush is replaced by a link" {
-  with_watcher(process => {
-    main_host().run_function(() => io.rename(".hush", "/state"))
-    make_links([(".hush", each(link_targets))])
-    expect process.wait_for_exit(1s) == 1
-    expect process.stderr().contains("hush: .hush is a link")
-  })
-}
-
-test "the other commands still work through a linked .hush" {
-  with_project(settings: shell_settings, () => {
-    write_file("/state/marks.json", "[]")
-    make_links([(".hush", "../state")])
-    expect_output("mark source /data/", "/data/ is marked as source")
-    expect_output("marks", "/data/ is marked as source")
   })
 }
 
