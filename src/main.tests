@@ -1,4 +1,5 @@
-// These tests run the real main on a simulated machine.
+// The commands that only report, and mistakes in any command. These run the real main on a
+// simulated machine, as do the tests of each other subject, in scenes/.
 import io
 import server/scenarios {
   CommandResult, main_host, read_file, run_command, start_command, write_file,

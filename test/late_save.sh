@@ -2,19 +2,8 @@
 # Tests the built program, $PROGRAM, when a page that a result links to is saved while the results
 # are being read, behind a long queue of other changes. It runs in an empty folder.
 set -eu
+. "$(dirname "$0")/helpers.sh"
 
-# wait_for TEST...: waits up to thirty seconds for the test to pass.
-wait_for() {
-  for _ in $(seq 600); do
-    if "$@"; then return; fi
-    sleep 0.05
-  done
-  echo "still not true: $*"
-  cat ../log
-  exit 1
-}
-
-logged() { grep -q -- "$1" ../log; }
 is_reading() { ls -l /proc/$watcher/fd 2> /dev/null | grep -q assets.bin; }
 
 mkdir -p project/web project/out project/noise

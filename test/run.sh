@@ -2,19 +2,7 @@
 # Tests the built program, $PROGRAM, with real files, processes and signals. It runs in an empty
 # folder.
 set -eu
-
-# wait_for TEST...: waits up to thirty seconds for the test to pass.
-wait_for() {
-  for _ in $(seq 600); do
-    if "$@"; then return; fi
-    sleep 0.05
-  done
-  echo "still not true: $*"
-  cat ../log
-  exit 1
-}
-
-logged() { grep -q -- "$1" ../log; }
+. "$(dirname "$0")/helpers.sh"
 
 # next_build TEXT: waits for the next build to be recorded as that.
 builds=0
