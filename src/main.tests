@@ -53,6 +53,71 @@ test "paths gives each path's verdict" {
   })
 }
 
+test "history shortens long times and lists, and paths leaves nothing out" {
+  lines: List<Text> = [
+    "? = v1 in 100",
+    "src/a.c = v2 in 61250",
+    "t/1 t/2 t/3 t/4 t/5 t/6 t/7 t/8 = v2",
+    "src/a.c src/b.h + a.o = v3 in 100",
+    "a.o notes.txt = stops in 100",
+  ]
+  with_history(lines, has_setup: true, () => {
+    expect_output(
+      "history",
+      """
+        build 1 succeeded (100ms); not every change was seen
+        build 2 changed the result (1m1.25s) after src/a.c
+        build 3 was useless (1.5s) after t/1, t/2, t/3, t/4, t/5, t/6 and 2 more
+        build 4 changed the result (100ms) after src/a.c, src/b.h; while it ran: a.o
+        build 5 was interrupted (100ms) after a.o, notes.txt
+        """,
+    )
+    expect_output(
+      "paths",
+      """
+        important  src/a.c (the only change in build 2)
+        alongside  a.o (changed with others that matter, and never cleared)
+        alongside  src/b.h (changed with others that matter, and never cleared)
+        untested   notes.txt (only in builds that prove nothing)
+        harmless   t/1 (1 useless build)
+        harmless   t/2 (1 useless build)
+        harmless   t/3 (1 useless build)
+        harmless   t/4 (1 useless build)
+        harmless   t/5 (1 useless build)
+        harmless   t/6 (1 useless build)
+        harmless   t/7 (1 useless build)
+        harmless   t/8 (1 useless build)
+        """,
+    )
+  })
+}
+
+test "status, ignored and marks list what's saved, in the order that it was saved" {
+  with_history(["a.swp = v1", "a.swp = v1", "logs/x = v1", "data/x = v2"], has_setup: true, () => {
+    write_file(
+      ".hush/trials.json",
+      `[{"pattern":{"folder":"logs/"},"began_at":1,"length":10},`
+        + `{"pattern":{"suffix":".swp"},"began_at":1,"length":2},`
+        + `{"pattern":{"folder":"data/"},"began_at":1,"length":1}]`,
+    )
+    write_file(
+      ".hush/marks.json",
+      `[{"pattern":{"folder":"src/"},"role":"source"},`
+        + `{"pattern":{"entry":"src/parser.c"},"role":"generated"}]`,
+    )
+    expect_output(
+      "status",
+      """
+        /logs/ is on trial: 1 of 10 useless builds
+        *.swp has passed its trial, and is ignored
+        /data/ isn't safe, and isn't ignored: it covers data/x, which changed the result of build 5
+        """,
+    )
+    expect_output("ignored", "*.swp")
+    expect_output("marks", "/src/ is marked as source\n/src/parser.c is marked as generated")
+  })
+}
+
 test "mistakes are reported" {
   with_history([], () => {
     expect run_command("replay a.c").exit_code == 2
@@ -139,5 +204,34 @@ test "damaged marks or strikes are reported, and not replaced" {
     result = run_command(command)
     expect result.exit_code == 1 and result.stderr.contains("{file} is damaged")
     expect read_file(file) == contents
+  })
+}
+
+// The files in .hush that each command reads, in order.
+table Reader | command: Str         | needs: Str {
+  history    | "history"            | "history.jsonl strikes.json"
+  paths      | "paths"              | "history.jsonl strikes.json marks.json"
+  replay     | "replay *.o"         | "history.jsonl strikes.json marks.json"
+  suggest    | "suggest"            | "history.jsonl strikes.json marks.json trials.json setup.json"
+  start      | "try *.o"            | "history.jsonl strikes.json marks.json setup.json trials.json"
+  status     | "status"             | "trials.json history.jsonl strikes.json marks.json"
+  ignored    | "ignored"            | "trials.json history.jsonl strikes.json marks.json"
+  marks      | "marks"              | "marks.json"
+  source     | "mark source *.c"    | "history.jsonl marks.json"
+  written    | "mark generated *.o" | "marks.json"
+  strike     | "strike 1"           | "history.jsonl strikes.json"
+}
+
+test "a command reports the first damaged file that it needs, and no other" {
+  names = ["history.jsonl", "strikes.json", "marks.json", "trials.json", "setup.json"]
+  (reader, damaged) = (each(Reader.all), [each(names), each(names)])
+  with_history([], () => {
+    for name in damaged { write_file(".hush/{name}", "nonsense\n") }
+    result = run_command(reader.command)
+    match reader.needs.words().first_where(name => damaged.has(name)) {
+      some(name) =>
+        expect result.exit_code == 1 and result.stderr.contains(".hush/{name} is damaged")
+      none => expect result.exit_code == 0
+    }
   })
 }

@@ -73,6 +73,13 @@ test "striking or restoring twice is harmless, and restoring leaves no trace" {
   })
 }
 
+test "each build is restored in the order given, whether it was struck or not" {
+  with_history(["a.swp = v1", "a.swp = v1", "logs/x = v1", "data/x = v2"], has_setup: true, () => {
+    write_file(".hush/strikes.json", `[{"at":2}]`)
+    expect_output("unstrike 3 2", "build 3 is restored\nbuild 2 is restored")
+  })
+}
+
 test "one wrong number keeps every build from being struck or restored" {
   with_history(flaky_builds, () => {
     expect_output("strike 3", "build 3 is struck")

@@ -44,6 +44,48 @@ test "suggest proposes patterns from what was watched and what's on the disk" {
   })
 }
 
+test "suggest keeps a suffix to the folder where it's safe, and try warns of a wider pattern" {
+  lines: List<Text> = [
+    "app/__pycache__/m.pyc = v1 in 100",
+    "lib/__pycache__/n.pyc test/a.log = v1 in 100",
+    "app/__pycache__/m.pyc test/b.log = v1 in 100",
+    "test/c.log = v1 in 100",
+    "lib/__pycache__/n.pyc = v1 in 100",
+    "app/m.py = v2 in 100",
+  ]
+  with_history(lines, has_setup: true, () => {
+    for path in ["app/m.py", "lib/n.py", "test/t.py", "test/old.log", "docs/change.log"] {
+      write_file(path, "")
+    }
+
+    expect_output(
+      "suggest",
+      """
+        __pycache__/
+          would have saved 2 builds (200ms): #2, #6
+          would have helped other patterns save 2 builds (200ms): #3, #4
+          trial: 10 more useless builds
+        /test/**/*.log
+          would have saved 1 build (100ms): #5
+          would have helped other patterns save 2 builds (200ms): #3, #4
+          also covers, only because they look harmless: test/old.log
+          trial: 20 more useless builds
+
+        Together they would have saved 5 builds (500ms) of 7 recorded.
+        To start their trials: hush try -- '__pycache__/' '/test/**/*.log'
+        """,
+    )
+    expect_output(
+      "try __pycache__/ /test/",
+      """
+        __pycache__/ is on trial: 0 of 10 useless builds
+        /test/ is on trial: 0 of 20 useless builds
+          careful: it covers paths that may matter: test/t.py
+        """,
+    )
+  })
+}
+
 // Most of these builds change test/out/last.xml, but no other of its companions comes twice.
 const logs_among_noise: List<Text> = [
   "test/out/unit.log = v1",
