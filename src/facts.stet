@@ -1,6 +1,6 @@
 // What the history shows about each path, with no guessing.
 import ./history { Build, changed_result, effect_of, was_useless }
-import ./marks { Mark, is_source, role_of }
+import ./marks { Mark, role_of }
 
 // The build changed a result, and nothing but this path changed before it or while it ran.
 pub spec fn changed_result_alone(builds: [Build], at: Int, path: Text) -> Bool {
@@ -38,11 +38,11 @@ spec fn changed_just_before(builds: [Build], at: Int, path: Text) -> Bool {
 }
 
 // How often the path changed between builds, before the one at `end`.
-spec fn times_between(builds: [Build], end: Int, path: Text) -> Int {
+pub spec fn times_between(builds: [Build], end: Int, path: Text) -> Int {
   range_list(0, end).count(at => changed_just_before(builds, at, path))
 }
 
-spec fn times_during(builds: [Build], path: Text) -> Int {
+pub spec fn times_during(builds: [Build], path: Text) -> Int {
   builds.count(build => build.during.has(path))
 }
 
@@ -57,20 +57,6 @@ pub spec fn is_hand_edited(builds: [Build], marks: [Mark], path: Text) -> Bool {
     some(:generated) => false
     none => mostly_changed_between(builds, path)
   }
-}
-
-// In telling whether it's prompt, a source gets one extra change between builds. But a build can
-// make up new names without end, so the source has to be among the paths that were there
-// `at_start`, when the watcher started, or else have changed between builds.
-spec fn saves_between(builds: [Build], marks: [Mark], at_start: Set<Text>, path: Text) -> Int {
-  times = times_between(builds, builds.size, path)
-  times + if is_source(marks, path) and (at_start.has(path) or times > 0) { 1 } else { 0 }
-}
-
-// A change to the path during a build is prompt, unless it's ignored or is hush's own report.
-pub spec fn may_be_prompt(builds: [Build], marks: [Mark], at_start: Set<Text>, path: Text) -> Bool {
-  role_of(marks, path) != :generated
-    and times_during(builds, path) <= 10 * saves_between(builds, marks, at_start, path)
 }
 
 // The build before passed this change on, and it isn't hand-edited, so that build may have made it.
@@ -157,7 +143,9 @@ pub fn HandEdited.has(self, path: Text) -> Bool {
 fn mostly_changed_during_builds(builds: [Build]) -> Set<Text> {
   claim every path: Text { result.has(path) == not mostly_changed_between(builds, path) }
 
-  changed_more_during_builds(builds, [], Set(), 1)
+  var counts = count_changes(builds)
+  counts.retain((_, count) => count.during > count.between)
+  Set.of(counts.keys())
 }
 
 // Returns the paths that have changed during builds, and never between them.
@@ -168,68 +156,25 @@ pub fn only_changed_during_builds(builds: [Build]) -> Set<Text> {
         and every at in 0..builds.size { not changed_just_before(builds, at, path) })
   }
 
-  var during = Set<Text>(), between = Set<Text>()
-  for at, build in builds {
-    invariant every path: Text {
-      between.has(path) == any done in 0..at { changed_just_before(builds, done, path) }
-    }
-
-    during.extend(build.during)
-    between.add_all(changes_just_before(builds, at))
-  }
-
-  during.difference(between)
+  var counts = count_changes(builds)
+  counts.retain((_, count) => count.between == 0)
+  Set.of(counts.keys())
 }
 
-// One save between builds allows this many during them.
-const prompt_changes_per_save = 10
+// How often a path has changed during builds, and between them.
+pub data Count { during: Int, between: Int }
 
-// Returns those of the paths whose changes may be prompt.
-pub fn prompt_among(
-  paths: Set<Text>,
-  builds: [Build],
-  marks: [Mark],
-  at_start: Set<Text>,
-) -> Set<Text> {
-  claim every path: Text {
-    result.has(path) == (paths.has(path) and may_be_prompt(builds, marks, at_start, path))
+// Counts the changes of each path that has changed during a build. The other paths are far more,
+// and no rule needs their counts.
+pub fn count_changes(builds: [Build]) -> Map<Text, Count> {
+  claim every path: Text { result.has(path) == (times_during(builds, path) > 0) }
+  claim every path, count in result {
+    count.during == times_during(builds, path)
+      and count.between == times_between(builds, builds.size, path)
   }
 
-  // No mark hurries a path that a build may have just made up.
-  claim every path in result {
-    at_start.has(path)
-      or times_between(builds, builds.size, path) > 0
-      or times_during(builds, path) == 0
-  }
-
-  if paths.is_empty() { return Set() }
-  paths
-    .filter(path => role_of(marks, path) != :generated)
-    .difference(changed_more_during_builds(builds, marks, at_start, prompt_changes_per_save))
-}
-
-// Returns the paths that have changed during builds over `factor` times as often as between them.
-fn changed_more_during_builds(
-  builds: [Build],
-  marks: [Mark],
-  at_start: Set<Text>,
-  factor: Size,
-) -> Set<Text> {
-  claim every path: Text {
-    result.has(path)
-      == (times_during(builds, path) > factor * saves_between(builds, marks, at_start, path))
-  }
-
-  // Only the paths that have changed during a build are counted, as there are far fewer of them.
-  var during = Map<Text, Int>(), between = Map<Text, Int>()
-  for at, build in builds {
-    invariant every path: Text {
-      (during.get(path) else 0) == times_during(builds[..at], path)
-    }
-
-    for path in Set.of(build.during) { during.increment(path) }
-  }
-
+  during = count_during(builds)
+  var between = Map<Text, Int>()
   for at, build in builds {
     invariant every path, _ in during {
       (between.get(path) else 0) == times_between(builds, at, path)
@@ -248,13 +193,37 @@ fn changed_more_during_builds(
     }
   }
 
-  during.retain((path, count) => {
-    times = between.get(path) else 0
-    has_extra = is_source(marks, path) and (at_start.has(path) or times > 0)
-    count > factor * (times + if has_extra { 1 } else { 0 })
-  })
+  var counts = Map<Text, Count>()
+  for path, times in during {
+    counts[path] = Count { during: times, between: between.get(path) else 0 }
+  }
 
-  Set.of(during.keys())
+  counts
+}
+
+fn count_during(builds: [Build]) -> Map<Text, Int> {
+  claim every path: Text { (result.get(path) else 0) == times_during(builds, path) }
+  claim every _, times in result { times > 0 }
+
+  var counts = Map<Text, Int>()
+  for at, build in builds {
+    invariant every path: Text {
+      (counts.get(path) else 0) == times_during(builds[..at], path)
+    }
+
+    changed = Set.of(build.during)
+    for path in changed {
+      invariant every other: Text {
+        (counts.get(other) else 0)
+          == times_during(builds[..at], other)
+            + if changed.has(other) and not _rest.has(other) { 1 } else { 0 }
+      }
+
+      counts.increment(path)
+    }
+  }
+
+  counts
 }
 
 // Returns the build's changes that the one before it didn't pass on.

@@ -4,12 +4,12 @@ import io
 import tasks
 import ./builder { Recipe }
 import ./evidence { covers_no_source, loses_no_change }
-import ./facts { may_be_prompt }
 import ./history { Build }
 import ./journal { Journal }
 import ./logs { Logs, having_report }
 import ./marks { Mark }
 import ./project { Watch, has_all_seen }
+import ./prompt { may_be_prompt, prompt_among }
 import ./reports
 import ./results
 import ./schedule { Changes, Ignored, Schedule }
@@ -334,8 +334,7 @@ fn Watcher.end_build(edit self, take run: builder.Run) {
   var late = take run.while_read
   @watch.collect_briefly(edit late)
   now = Clock.monotonic()
-  allowed =
-    facts.prompt_among(run.during.paths, @journal.builds, @schedule.ignored.marks, @at_start)
+  allowed = prompt_among(run.during.paths, @journal.builds, @schedule.ignored.marks, @at_start)
   @logs.look_among(late.paths.union(allowed), @schedule.ignored, @journal.builds.size)
   own_logs = having_report(late.paths, @journal.builds.size).union(@logs.found)
   @waiting_since_build = run.during.paths.difference(own_logs)
@@ -370,6 +369,6 @@ fn Watcher.review_choices(edit self) {
     if not passed.has(pattern) { io.print_error("hush: no longer ignoring {pattern}") }
   }
 
-  prompt = facts.prompt_among(@waiting_since_build, @journal.builds, choices.marks, @at_start)
+  prompt = prompt_among(@waiting_since_build, @journal.builds, choices.marks, @at_start)
   @schedule.ignore(Ignored.of(passed, choices.marks, @on_disk), prompt, Clock.monotonic())
 }
