@@ -307,16 +307,20 @@ fn kinds_among(paths: [Text]) -> Set<Kind> {
 }
 
 // Returns the kinds and families that have changed between builds at least as often as during them.
+// Each counts once for a build, however many of its paths changed.
+//
+// After an interrupted build, this differs from facts.count_changes in two ways, and suspects
+// depend on both. What set that build off counts again for the next. And what changed during a
+// build doesn't count as new until another has finished, even if a restart came between.
 fn mostly_edited_between(builds: [Build]) -> Set<Kind> {
-  var lead = Map<Kind, Int>(), during_last = Set<Text>()
+  var lead = Map<Kind, Int>(), passed_on = Set<Text>()
   for build in builds {
-    between = build.changes.filter(path => not during_last.has(path))
+    between = build.changes.filter(path => not passed_on.has(path))
     for kind in kinds_among(between) { lead.increment(kind) }
     for kind in kinds_among(build.during) { lead.get_or_insert(kind, 0) -= 1 }
 
-    // An interrupted build passes its changes on.
-    if build.outcome is not :interrupted { during_last = Set() }
-    during_last.extend(build.during)
+    if build.outcome is not :interrupted { passed_on = Set() }
+    passed_on.extend(build.during)
   }
 
   lead.retain((_, count) => count >= 0)
