@@ -144,7 +144,7 @@ pub fn Schedule.new(settle: Duration, now: MonotonicTime) -> Schedule {
 
 // Takes in changes that were made while no build was running. Those to hush's own `logs` are echoes
 // of an earlier build.
-pub fn Schedule.note(edit self, changes: Changes, now: MonotonicTime, logs: Set<Text> = Set()) {
+pub fn Schedule.note(edit self, changes: Changes, now: MonotonicTime, logs: Set<Text>) {
   claim @waiting.include(old @waiting) and @waiting.include(changes)
   claim @ignored == old @ignored and identical(@unfinished, old @unfinished)
   claim identical(@prompt, old @prompt)

@@ -13,7 +13,7 @@ test "a build waits for quiet, but not forever" {
   start = Clock.monotonic()
   var schedule = idle(start)
   for tick in 0..30 {
-    schedule.note(changes_to(["a"]), start + 100ms * tick)
+    schedule.note(changes_to(["a"]), start + 100ms * tick, Set())
     expect schedule.due == start + min(100ms * tick + 200ms, 2s)
   }
 }
@@ -22,7 +22,7 @@ test "an interrupted build's changes pass to the next" {
   now = Clock.monotonic()
   var schedule = idle(now)
   for (path, has_finished, expected) in [("a", false, "a"), ("b", true, "a b"), ("c", true, "c")] {
-    schedule.note(changes_to([path]), now)
+    schedule.note(changes_to([path]), now, Set())
     expect schedule.begin_build().paths.keys().join(" ") == expected
     schedule.end_build(Changes {}, Set(), has_finished, now)
     expect schedule.due is none
@@ -33,7 +33,7 @@ test "echoes slow down until something changes between builds" {
   now = Clock.monotonic()
   var schedule = idle(now)
   for _ in 0..2 {
-    schedule.note(changes_to(["a"]), now)
+    schedule.note(changes_to(["a"]), now, Set())
     for delay in [200ms, 1s, 4s, 16s, 64s, 256s, 1024s, 1h, 1h] {
       _ = schedule.begin_build()
       schedule.end_build(changes_to(["build.log"]), Set(), true, now)
@@ -46,10 +46,10 @@ test "an ignored change starts no build, but is part of the next" {
   now = Clock.monotonic()
   var schedule = idle(now)
   schedule.ignore(Ignored { patterns: [:suffix(".log")] }, Set(), now)
-  schedule.note(changes_to(["a.log"]), now)
+  schedule.note(changes_to(["a.log"]), now, Set())
   expect schedule.due is none
 
-  schedule.note(changes_to(["a.c"]), now)
+  schedule.note(changes_to(["a.c"]), now, Set())
   expect schedule.begin_build() == changes_to(["a.log", "a.c"])
   schedule.end_build(changes_to(["b.log"]), Set(), true, now)
   expect schedule.due is none

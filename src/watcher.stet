@@ -6,7 +6,7 @@ import ./builder { Recipe }
 import ./evidence { covers_no_source, loses_no_change }
 import ./history { Build }
 import ./journal { Journal }
-import ./logs { Logs, having_report }
+import ./logs { Logs }
 import ./marks { Mark }
 import ./project { Watch, has_all_seen }
 import ./prompt { may_be_prompt, prompt_among }
@@ -218,8 +218,8 @@ fn Watcher.wait_for_changes(edit self, wait: Duration) {
   next = tasks.cancel_when(() => @watch.next(), () => { _ = tasks.sleep(wait) })
   changes = next else return
   now = Clock.monotonic()
-  @logs.look_among(changes.paths, @schedule.ignored, @journal.builds.size)
-  @schedule.note(changes, now, @logs.found)
+  own_logs = @logs.between_builds(changes.paths, @schedule.ignored, @journal.builds.size)
+  @schedule.note(changes, now, own_logs)
 }
 
 fn Watcher.build(edit self) -> Progress {
@@ -318,14 +318,13 @@ fn Watcher.end_build(edit self, take run: builder.Run) {
       and @schedule.waiting.include(old run.while_read)
   }
 
-  // The prompt changes are just those that the count allows, apart from files that hold the report.
+  // The prompt changes are just those that the count allows, apart from hush's own logs.
   claim if succeeds {
-    last having_report(_, _) returned reported and every path: Text {
+    last Logs.after_build returned own_logs and every path: Text {
       @schedule.prompt.has(path)
         == ((old run.during.paths).has(path)
           and may_be_prompt(@journal.builds, @schedule.ignored.marks, @at_start, path)
-          and not reported.has(path)
-          and not @logs.found.has(path))
+          and not own_logs.has(path))
     }
   }
 
@@ -335,8 +334,7 @@ fn Watcher.end_build(edit self, take run: builder.Run) {
   @watch.collect_briefly(edit late)
   now = Clock.monotonic()
   allowed = prompt_among(run.during.paths, @journal.builds, @schedule.ignored.marks, @at_start)
-  @logs.look_among(late.paths.union(allowed), @schedule.ignored, @journal.builds.size)
-  own_logs = having_report(late.paths, @journal.builds.size).union(@logs.found)
+  own_logs = @logs.after_build(late.paths, allowed, @schedule.ignored, @journal.builds.size)
   @waiting_since_build = run.during.paths.difference(own_logs)
   prompt = allowed.difference(own_logs)
   if late.are_just_to(own_logs, @schedule.ignored) {
@@ -344,7 +342,7 @@ fn Watcher.end_build(edit self, take run: builder.Run) {
   }
 
   @schedule.end_build(run.during, prompt, run.outcome is not :interrupted, now)
-  @schedule.note(late, now)
+  @schedule.note(late, now, own_logs)
 }
 
 // Puts into effect the marks, and just those patterns that have passed their trials.
