@@ -3,7 +3,7 @@ import ./samples { builds_of, marks_of }
 fn prompt(lines: [Text], marked: Str = "", at_start: [Text] = ["a"]) -> Text {
   builds = builds_of(lines)
   during = Set.of(builds[builds.size - 1].during)
-  prompt_among(during, builds, marks_of(marked), Set.of(at_start)).keys().join(" ")
+  Candidates.among(during, builds, Set.of(at_start)).prompt_with(marks_of(marked)).keys().join(" ")
 }
 
 test "each change to a path between builds allows it ten during them, and none allows none" {

@@ -1,6 +1,7 @@
 // Decides when to build, and which changes each build answers for.
 import ./marks { Mark, is_source }
 import ./patterns { Pattern, any_covers }
+import ./prompt { Candidates }
 
 // Which changes start no build.
 pub data Ignored {
@@ -115,9 +116,9 @@ pub type Schedule {
   pub readonly waiting: Changes,
   // What led to builds that were interrupted, which the next build answers for too.
   pub readonly unfinished: Changes = Changes {},
-  // The paths that changed during the last build and are prompt, or will be once they aren't
-  // ignored.
-  pub readonly prompt: Set<Text> = Set(),
+  // What changed during the last build, and is prompt or may become so as the user's choices
+  // change.
+  pub readonly candidates: Candidates = Candidates.empty(),
   pub readonly due: MonotonicTime?,
   // When the first change came, of those that came since the last build ended or are prompt.
   first_change: MonotonicTime? = none,
@@ -130,10 +131,14 @@ pub type Schedule {
   claim @echo_delay <= longest_echo_delay
 
   // A prompt change never waits as an echo, but only for the folder to settle.
-  claim @first_change is not none or are_all_covered(@prompt, @ignored)
+  claim @first_change is not none
+    or are_all_covered(@candidates.prompt_with(@ignored.marks), @ignored)
   claim if @first_change is some(first) {
     @due is some(due) and due <= first + max(@settle * 10, 0s)
   }
+
+// Returns the paths that are prompt, or will be once they aren't ignored.
+spec fn Schedule.prompt(self) -> Set<Text> { @candidates.prompt_with(@ignored.marks) }
 
 // Nobody was watching until now, so a build is due at once.
 pub fn Schedule.new(settle: Duration, now: MonotonicTime) -> Schedule {
@@ -147,7 +152,7 @@ pub fn Schedule.new(settle: Duration, now: MonotonicTime) -> Schedule {
 pub fn Schedule.note(edit self, changes: Changes, now: MonotonicTime, logs: Set<Text>) {
   claim @waiting.include(old @waiting) and @waiting.include(changes)
   claim @ignored == old @ignored and identical(@unfinished, old @unfinished)
-  claim identical(@prompt, old @prompt)
+  claim identical(@candidates, old @candidates)
 
   // However many changes follow the first, its build is put off for at most ten settling times.
   claim if changes.are_all_ignored(@ignored) {
@@ -175,17 +180,17 @@ pub fn Schedule.note(edit self, changes: Changes, now: MonotonicTime, logs: Set<
 
 // Changes that were being ignored, and no longer are, get their build. Those that have become
 // prompt, or that a source mark has let go, don't wait for any echoes.
-pub fn Schedule.ignore(edit self, take ignored: Ignored, prompt: Set<Text>, now: MonotonicTime) {
+pub fn Schedule.ignore(edit self, take ignored: Ignored, now: MonotonicTime) {
   claim @ignored == old ignored
   claim identical(@waiting, old @waiting) and identical(@unfinished, old @unfinished)
-  claim identical(@prompt, prompt)
+  claim identical(@candidates, old @candidates)
   claim @due == old @due
-    or ((old @due is none or not are_all_covered(@prompt, @ignored)) and @due == now)
+    or ((old @due is none or not are_all_covered(@prompt(), @ignored)) and @due == now)
     or (@waiting.gain_a_source(old @ignored, @ignored) and @due == now)
 
-  is_urgent = @waiting.gain_a_source(@ignored, ignored) or is_any_uncovered(prompt, ignored)
+  gains_a_source = @waiting.gain_a_source(@ignored, ignored)
   @ignored = ignored
-  @prompt = prompt
+  is_urgent = gains_a_source or is_any_uncovered(@candidates.prompt_with(@ignored.marks), @ignored)
   if (@due is none and @waiting.need_build(@ignored)) or (@first_change is none and is_urgent) {
     (@due, @first_change) = (now, now)
   }
@@ -213,25 +218,25 @@ pub fn Schedule.begin_build(edit self) -> Changes {
   }
 
   (@due, @first_change) = (none, none)
-  @prompt = Set()
+  @candidates = Candidates.empty()
   @unfinished.add(replace(edit @waiting, Changes {}))
   @unfinished
 }
 
-// `prompt` has those of the changed paths that are prompt unless they're ignored.
+// The `candidates` are among the changes `during` the build.
 pub fn Schedule.end_build(
   edit self,
   during: Changes,
-  prompt: Set<Text>,
+  candidates: Candidates,
   has_finished: Bool,
   now: MonotonicTime,
 ) {
   claim @waiting.include(old @waiting) and @waiting.include(during)
   claim has_finished or identical(@unfinished, old @unfinished)
-  claim @ignored == old @ignored and identical(@prompt, prompt)
+  claim @ignored == old @ignored and identical(@candidates, candidates)
 
   // A prompt change waits for the settling time. With none, the changes wait as echoes.
-  claim if not are_all_covered(prompt, @ignored) {
+  claim if not are_all_covered(@prompt(), @ignored) {
     @due == now + @settle and @first_change == now
   } else if not during.are_all_ignored(@ignored) {
     @due is some(due) and due >= now + old @echo_delay and @first_change is none
@@ -244,8 +249,8 @@ pub fn Schedule.end_build(
 
   if has_finished { @unfinished = Changes {} }
   @waiting.add(during)
-  @prompt = prompt
-  if is_any_uncovered(prompt, @ignored) {
+  @candidates = candidates
+  if is_any_uncovered(@candidates.prompt_with(@ignored.marks), @ignored) {
     (@due, @first_change) = (now + @settle, now)
   } else if during.need_build(@ignored) {
     (@due, @first_change) = (now + max(@settle, @echo_delay), none)

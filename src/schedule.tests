@@ -4,7 +4,7 @@ fn changes_to(paths: [Text]) -> Changes { Changes { paths: Set.of(paths) } }
 fn idle(now: MonotonicTime) -> Schedule {
   var schedule = Schedule.new(200ms, now)
   expect schedule.due == now and schedule.begin_build().has_unseen
-  schedule.end_build(Changes {}, Set(), true, now)
+  schedule.end_build(Changes {}, Candidates.empty(), true, now)
   expect schedule.due is none
   schedule
 }
@@ -24,7 +24,7 @@ test "an interrupted build's changes pass to the next" {
   for (path, has_finished, expected) in [("a", false, "a"), ("b", true, "a b"), ("c", true, "c")] {
     schedule.note(changes_to([path]), now, Set())
     expect schedule.begin_build().paths.keys().join(" ") == expected
-    schedule.end_build(Changes {}, Set(), has_finished, now)
+    schedule.end_build(Changes {}, Candidates.empty(), has_finished, now)
     expect schedule.due is none
   }
 }
@@ -36,7 +36,7 @@ test "echoes slow down until something changes between builds" {
     schedule.note(changes_to(["a"]), now, Set())
     for delay in [200ms, 1s, 4s, 16s, 64s, 256s, 1024s, 1h, 1h] {
       _ = schedule.begin_build()
-      schedule.end_build(changes_to(["build.log"]), Set(), true, now)
+      schedule.end_build(changes_to(["build.log"]), Candidates.empty(), true, now)
       expect schedule.due == now + delay
     }
   }
@@ -45,16 +45,16 @@ test "echoes slow down until something changes between builds" {
 test "an ignored change starts no build, but is part of the next" {
   now = Clock.monotonic()
   var schedule = idle(now)
-  schedule.ignore(Ignored { patterns: [:suffix(".log")] }, Set(), now)
+  schedule.ignore(Ignored { patterns: [:suffix(".log")] }, now)
   schedule.note(changes_to(["a.log"]), now, Set())
   expect schedule.due is none
 
   schedule.note(changes_to(["a.c"]), now, Set())
   expect schedule.begin_build() == changes_to(["a.log", "a.c"])
-  schedule.end_build(changes_to(["b.log"]), Set(), true, now)
+  schedule.end_build(changes_to(["b.log"]), Candidates.empty(), true, now)
   expect schedule.due is none
 
-  schedule.ignore(Ignored {}, Set(), now)
+  schedule.ignore(Ignored {}, now)
   expect schedule.due == now
 }
 

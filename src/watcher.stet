@@ -9,7 +9,7 @@ import ./journal { Journal }
 import ./logs { Logs }
 import ./marks { Mark }
 import ./project { Watch, has_all_seen }
-import ./prompt { may_be_prompt, prompt_among }
+import ./prompt { Candidates, may_be_prompt }
 import ./reports
 import ./results
 import ./schedule { Changes, Ignored, Schedule }
@@ -38,9 +38,6 @@ type Watcher {
   schedule: Schedule,
   logs: Logs,
   has_built: Bool = false,
-  // What changed during the last build and still waits, apart from files that hold hush's report.
-  // A mark may yet make it prompt.
-  waiting_since_build: Set<Text> = Set(),
   // The project's files, as of the last time that changes went unseen. Any that has appeared since
   // is waiting for a build, or is in the history.
   on_disk: List<Text> = [],
@@ -253,7 +250,6 @@ fn Watcher.build(edit self) -> Progress {
   }
 
   changes = @schedule.begin_build()
-  @waiting_since_build = Set()
   started = Clock.now()
   run = builder.run(@recipe, edit @watch) catch builder.CannotRun(e) {
     // At first that's a mistake in the command. Later, a checkout may be replacing the script.
@@ -318,13 +314,16 @@ fn Watcher.end_build(edit self, take run: builder.Run) {
       and @schedule.waiting.include(old run.while_read)
   }
 
-  // The prompt changes are just those that the count allows, apart from hush's own logs.
+  // Whatever is marked, now or while they wait, the prompt changes are just those that the count
+  // allows, apart from hush's own logs.
   claim if succeeds {
-    last Logs.after_build returned own_logs and every path: Text {
-      @schedule.prompt.has(path)
-        == ((old run.during.paths).has(path)
-          and may_be_prompt(@journal.builds, @schedule.ignored.marks, @at_start, path)
-          and not own_logs.has(path))
+    last Logs.after_build returned own_logs and every marks: List<Mark> {
+      every path: Text {
+        @schedule.candidates.prompt_with(marks).has(path)
+          == ((old run.during.paths).has(path)
+            and may_be_prompt(@journal.builds, marks, @at_start, path)
+            and not own_logs.has(path))
+      }
     }
   }
 
@@ -333,27 +332,25 @@ fn Watcher.end_build(edit self, take run: builder.Run) {
   var late = take run.while_read
   @watch.collect_briefly(edit late)
   now = Clock.monotonic()
-  allowed = prompt_among(run.during.paths, @journal.builds, @schedule.ignored.marks, @at_start)
+  candidates = Candidates.among(run.during.paths, @journal.builds, @at_start)
+  allowed = candidates.prompt_with(@schedule.ignored.marks)
   own_logs = @logs.after_build(late.paths, allowed, @schedule.ignored, @journal.builds.size)
-  @waiting_since_build = run.during.paths.difference(own_logs)
-  prompt = allowed.difference(own_logs)
   if late.are_just_to(own_logs, @schedule.ignored) {
     run.during.add(replace(edit late, Changes {}))
   }
 
-  @schedule.end_build(run.during, prompt, run.outcome is not :interrupted, now)
+  @schedule.end_build(
+    run.during,
+    candidates.without(own_logs),
+    run.outcome is not :interrupted,
+    now,
+  )
   @schedule.note(late, now, own_logs)
 }
 
 // Puts into effect the marks, and just those patterns that have passed their trials.
 fn Watcher.review_choices(edit self) {
-  claim if succeeds {
-    every path: Text {
-      @schedule.prompt.has(path)
-        == (@waiting_since_build.has(path)
-          and may_be_prompt(@journal.builds, @schedule.ignored.marks, @at_start, path))
-    }
-  }
+  claim identical(@schedule.candidates, old @schedule.candidates)
 
   refuse_linked_folder()
   choices = Choices.load()
@@ -367,6 +364,5 @@ fn Watcher.review_choices(edit self) {
     if not passed.has(pattern) { io.print_error("hush: no longer ignoring {pattern}") }
   }
 
-  prompt = prompt_among(@waiting_since_build, @journal.builds, choices.marks, @at_start)
-  @schedule.ignore(Ignored.of(passed, choices.marks, @on_disk), prompt, Clock.monotonic())
+  @schedule.ignore(Ignored.of(passed, choices.marks, @on_disk), Clock.monotonic())
 }
