@@ -1,4 +1,15 @@
 // Decides when to build, and which changes each build answers for.
+//
+// Watch.next turns an event into a change. The watcher hands that to Schedule.note if no build was
+// running, and otherwise to Schedule.end_build. It's then in `waiting` until a build begins, and
+// the first of these that fits says when that's due:
+//
+// - An ignored change starts no build.
+// - A change to hush's own log (logs.stet) waits as an echo, longer for each build in a row.
+// - So does one that was made while the build's command ran, unless it's prompt (prompt.stet).
+// - Any other waits for the folder to settle.
+//
+// If the user's choices change meanwhile, Schedule.ignore may bring the build forward.
 import ./marks { Mark, is_source }
 import ./patterns { Pattern, any_covers }
 import ./prompt { Candidates }
@@ -74,7 +85,7 @@ fn Changes.need_build(self, ignored: Ignored) -> Bool {
 }
 
 // Each of these that isn't ignored is to one of the files.
-pub fn Changes.are_just_to(self, files: Set<Text>, ignored: Ignored) -> Bool {
+fn Changes.are_just_to(self, files: Set<Text>, ignored: Ignored) -> Bool {
   claim result == every path in @paths { files.has(path) or ignored.covers(path) }
 
   @paths.all(path => files.has(path) or ignored.covers(path))
@@ -223,36 +234,56 @@ pub fn Schedule.begin_build(edit self) -> Changes {
   @unfinished
 }
 
-// The `candidates` are among the changes `during` the build.
-pub fn Schedule.end_build(
-  edit self,
+// What the watcher knows of a build once it has reported it.
+pub data EndedBuild {
+  has_finished: Bool,  // It wasn't interrupted.
+  // What changed while its command ran, and the paths among that which may be prompt.
   during: Changes,
   candidates: Candidates,
-  has_finished: Bool,
-  now: MonotonicTime,
-) {
-  claim @waiting.include(old @waiting) and @waiting.include(during)
-  claim has_finished or identical(@unfinished, old @unfinished)
-  claim @ignored == old @ignored and identical(@candidates, candidates)
+  // What changed from then until just after the report, and the files that count as hush's own log.
+  late: Changes,
+  logs: Set<Text>,
+}
 
-  // A prompt change waits for the settling time. With none, the changes wait as echoes.
-  claim if not are_all_covered(@prompt(), @ignored) {
+spec fn EndedBuild.is_all_ignored(self, ignored: Ignored) -> Bool {
+  @during.are_all_ignored(ignored) and @late.are_all_ignored(ignored)
+}
+
+// A person may have made a change: one is prompt, or came after the command and isn't to a log.
+spec fn Schedule.has_likely_save(self, ended: EndedBuild) -> Bool {
+  not are_all_covered(@prompt(), @ignored) or not ended.late.are_just_to(ended.logs, @ignored)
+}
+
+pub fn Schedule.end_build(edit self, ended: EndedBuild, now: MonotonicTime) {
+  claim @waiting.include(old @waiting)
+    and @waiting.include(ended.during)
+    and @waiting.include(ended.late)
+  claim ended.has_finished or identical(@unfinished, old @unfinished)
+  claim @ignored == old @ignored and identical(@candidates, ended.candidates.without(ended.logs))
+
+  // A likely save waits for the settling time. With none, the changes wait as echoes.
+  claim if @has_likely_save(ended) {
     @due == now + @settle and @first_change == now
-  } else if not during.are_all_ignored(@ignored) {
+  } else if not ended.is_all_ignored(@ignored) {
     @due is some(due) and due >= now + old @echo_delay and @first_change is none
   }
 
   // Even among echoes, a change that's made during a build waits for at most an hour.
-  claim if not during.are_all_ignored(@ignored) {
+  claim if not ended.is_all_ignored(@ignored) {
     @due is some(due) and due <= now + max(@settle, 1h)
   }
 
-  if has_finished { @unfinished = Changes {} }
-  @waiting.add(during)
-  @candidates = candidates
-  if is_any_uncovered(@candidates.prompt_with(@ignored.marks), @ignored) {
+  if ended.has_finished { @unfinished = Changes {} }
+  @waiting.add(ended.during)
+  @waiting.add(ended.late)
+
+  // The history shows each report as a save of the log between builds, so the count can't tell that
+  // a log isn't prompt.
+  @candidates = ended.candidates.without(ended.logs)
+  has_prompt = is_any_uncovered(@candidates.prompt_with(@ignored.marks), @ignored)
+  if has_prompt or not ended.late.are_just_to(ended.logs, @ignored) {
     (@due, @first_change) = (now + @settle, now)
-  } else if during.need_build(@ignored) {
+  } else if ended.during.need_build(@ignored) or ended.late.need_build(@ignored) {
     (@due, @first_change) = (now + max(@settle, @echo_delay), none)
   }
 }

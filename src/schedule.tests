@@ -1,10 +1,15 @@
 fn changes_to(paths: [Text]) -> Changes { Changes { paths: Set.of(paths) } }
 
+// A build during which these changes came, none of them prompt, and after which none did.
+fn ended(during: Changes, has_finished: Bool = true) -> EndedBuild {
+  EndedBuild { has_finished, during, candidates: Candidates.empty(), late: Changes {}, logs: Set() }
+}
+
 // Returns a schedule whose first build is over.
 fn idle(now: MonotonicTime) -> Schedule {
   var schedule = Schedule.new(200ms, now)
   expect schedule.due == now and schedule.begin_build().has_unseen
-  schedule.end_build(Changes {}, Candidates.empty(), true, now)
+  schedule.end_build(ended(Changes {}), now)
   expect schedule.due is none
   schedule
 }
@@ -24,7 +29,7 @@ test "an interrupted build's changes pass to the next" {
   for (path, has_finished, expected) in [("a", false, "a"), ("b", true, "a b"), ("c", true, "c")] {
     schedule.note(changes_to([path]), now, Set())
     expect schedule.begin_build().paths.keys().join(" ") == expected
-    schedule.end_build(Changes {}, Candidates.empty(), has_finished, now)
+    schedule.end_build(ended(Changes {}, has_finished), now)
     expect schedule.due is none
   }
 }
@@ -36,10 +41,24 @@ test "echoes slow down until something changes between builds" {
     schedule.note(changes_to(["a"]), now, Set())
     for delay in [200ms, 1s, 4s, 16s, 64s, 256s, 1024s, 1h, 1h] {
       _ = schedule.begin_build()
-      schedule.end_build(changes_to(["build.log"]), Candidates.empty(), true, now)
+      schedule.end_build(ended(changes_to(["build.log"])), now)
       expect schedule.due == now + delay
     }
   }
+}
+
+test "what changes after a build's command waits as an echo only if it's all to logs" {
+  now = Clock.monotonic()
+  var schedule = idle(now)
+  schedule.ignore(Ignored { patterns: [:suffix(".tmp")] }, now)
+  _ = schedule.begin_build()
+  (late, delay) = each(("a.log", 1s), ("a.log a.tmp", 1s), ("a.c", 200ms), ("a.log a.c", 200ms))
+  changes = changes_to(late.words().map(path => Text(path)))
+  schedule.end_build(
+    EndedBuild { ..ended(Changes {}), late: changes, logs: Set.of(["a.log"]) },
+    now,
+  )
+  expect schedule.due == now + delay and schedule.waiting == changes
 }
 
 test "an ignored change starts no build, but is part of the next" {
@@ -51,7 +70,7 @@ test "an ignored change starts no build, but is part of the next" {
 
   schedule.note(changes_to(["a.c"]), now, Set())
   expect schedule.begin_build() == changes_to(["a.log", "a.c"])
-  schedule.end_build(changes_to(["b.log"]), Candidates.empty(), true, now)
+  schedule.end_build(ended(changes_to(["b.log"])), now)
   expect schedule.due is none
 
   schedule.ignore(Ignored {}, now)

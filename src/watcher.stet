@@ -12,7 +12,7 @@ import ./project { Watch, has_all_seen }
 import ./prompt { Candidates, may_be_prompt }
 import ./reports
 import ./results
-import ./schedule { Changes, Ignored, Schedule }
+import ./schedule { Changes, EndedBuild, Ignored, Schedule }
 import ./setup { Setup }
 import ./strikes
 import ./trials { Trial, may_be_ignored }
@@ -303,10 +303,8 @@ fn record_of(started: Moment, changes: Changes, run: builder.Run) -> Build {
   }
 }
 
-// If hush's output is kept in the project, its report of a build is a change too. That's one of the
-// build's echoes. As a change between builds, it would keep them going at full speed. It's
-// never prompt either, since the history shows each report as a change between builds. Ignored
-// changes that come along with it make no difference.
+// Hands the schedule all that has changed since the build began, with what it needs to choose a
+// wait.
 fn Watcher.end_build(edit self, take run: builder.Run) {
   claim if succeeds {
     has_all_seen(@schedule.waiting)
@@ -327,25 +325,24 @@ fn Watcher.end_build(edit self, take run: builder.Run) {
     }
   }
 
-  // What changed as the results were read is recorded with the build, since they may show it. But
-  // the command had ended, so it waits only as a change between builds does.
+  // If hush's output is kept in the project, the report that it has just printed is a change too.
   var late = take run.while_read
   @watch.collect_briefly(edit late)
   now = Clock.monotonic()
-  candidates = Candidates.among(run.during.paths, @journal.builds, @at_start)
-  allowed = candidates.prompt_with(@schedule.ignored.marks)
-  own_logs = @logs.after_build(late.paths, allowed, @schedule.ignored, @journal.builds.size)
-  if late.are_just_to(own_logs, @schedule.ignored) {
-    run.during.add(replace(edit late, Changes {}))
-  }
 
+  ignored = @schedule.ignored
+  candidates = Candidates.among(run.during.paths, @journal.builds, @at_start)
+  own_logs = @logs.after_build(
+    late.paths,
+    candidates.prompt_with(ignored.marks),
+    ignored,
+    @journal.builds.size,
+  )
+  has_finished = run.outcome is not :interrupted
   @schedule.end_build(
-    run.during,
-    candidates.without(own_logs),
-    run.outcome is not :interrupted,
+    EndedBuild { has_finished, during: take run.during, candidates, late, logs: own_logs },
     now,
   )
-  @schedule.note(late, now, own_logs)
 }
 
 // Puts into effect the marks, and just those patterns that have passed their trials.
