@@ -2,16 +2,15 @@
 import io
 import json
 import ./history { Build }
-
-pub const folder_name = ".hush"
+import ./own_files
 
 pub type JournalError = damaged(line: Int) | replaced
 
 pub JournalError is Shown {
   fn text(self) -> LogLine {
     match self {
-      :damaged(line) => "line {line} of .hush/history.jsonl is damaged"
-      :replaced => "something else has changed .hush/history.jsonl"
+      :damaged(line) => "line {line} of {own_files.shown(own_files.history)} is damaged"
+      :replaced => "something else has changed {own_files.shown(own_files.history)}"
     }
   }
 }
@@ -25,7 +24,7 @@ pub type Journal {
 // A crash can tear the last line, and a watcher may be writing it now, so that one is left out if
 // it's incomplete. Passing over any other could lose the evidence that a path matters.
 pub fn Journal.load() -> Journal {
-  contents = io.read(".hush/history.jsonl") catch io.Error { reason: :missing, .. } { [] }
+  contents = io.read(own_files.history) catch io.Error { reason: :missing, .. } { [] }
   var journal = Journal { file_size: contents.size }
   while contents[journal.end..].cut('\n') is (line, some(rest)) {
     build = json.decode_saved<Build>(line) catch _ {
@@ -57,7 +56,7 @@ pub fn Journal.add(edit self, take build: Build) {
   claim if succeeds { last io.Appender.sync(file) returned _ and @end == file.size }
   claim @builds == if succeeds { old @builds + [old build] } else { old @builds }
 
-  var file = io.open_appender(".hush/history.jsonl")
+  var file = io.open_appender(own_files.history)
   if file.size != @file_size { fail JournalError.replaced }
   file.cut_to(@end)
   file.add("{json.encode(build)}\n")

@@ -5,6 +5,7 @@ import sockets
 import ./builder { Recipe }
 import ./commands { BuildCount, BuildNumber, judged_builds }
 import ./marks { Role }
+import ./own_files
 import ./patterns { Pattern }
 import ./reports
 import ./trials
@@ -71,7 +72,7 @@ data WrongFolder {}
 
 WrongFolder is Shown {
   fn text(self) -> LogLine {
-    "there's no .hush here. Run this in the folder where `hush watch` runs"
+    "there's no {own_files.shown(own_files.folder)} here. Run this in the folder where `hush watch` runs"
   }
 }
 
@@ -101,7 +102,9 @@ fn perform(action: Action) -> Text {
 
   // A mistake in a pattern is the same mistake in any folder, so it's reported first.
   named = action.parse_patterns()
-  if action is not :watch(_, _, _) and io.stat(".hush")?.kind != :folder { fail WrongFolder {} }
+  if action is not :watch(_, _, _) and io.stat(own_files.folder)?.kind != :folder {
+    fail WrongFolder {}
+  }
 
   match action {
     :watch(program, arguments, options) => {

@@ -42,22 +42,20 @@ pub fn is_source(marks: [Mark], path: Str) -> Bool {
   role_of(marks, path) == :source
 }
 
-pub const file_name = "marks.json"
-
 pub fn load() -> List<Mark> {
   claim if succeeds {
     every mark in result { mark.pattern.is_well_formed() }
   }
 
-  marks = stored.load<Mark>(file_name)
-  for mark in marks { stored.check_pattern(file_name, mark.pattern) }
+  marks = stored.load<Mark>(:marks)
+  for mark in marks { stored.check_pattern(:marks, mark.pattern) }
   marks
 }
 
 // Changes the saved marks, while other runs wait. If `change` fails, they stay as they were.
 pub fn update<E>(change: readonly fn(edit List<Mark>) fails E) {
-  stored.update<Mark>(file_name, marks => {
-    for mark in marks { stored.check_pattern(file_name, mark.pattern) }
+  stored.update<Mark>(:marks, marks => {
+    for mark in marks { stored.check_pattern(:marks, mark.pattern) }
     change(edit marks)
   })
 }

@@ -4,17 +4,8 @@ import io
 import system
 import tasks
 import unix
-import ./journal
-import ./marks
+import ./own_files { ChoiceFile }
 import ./schedule { Changes }
-import ./strikes
-import ./trials
-
-// The files in .hush that hold the user's choices.
-const choice_files = [trials.file_name, marks.file_name, strikes.file_name]
-
-// The watcher touches this file to find its place in the kernel's queue of events.
-const ping_file = ".hush/ping"
 
 pub type Watch { tree: TreeWatch, have_choices_changed: Bool = false, has_seen_ping: Bool = false }
 
@@ -24,7 +15,8 @@ pub fn Watch.start(results: [Text]) -> Watch {
   Watch { tree: file_watch.watch_tree(".", left_out.map(path => path[..])) }
 }
 
-// The changes have the path that the event names, unless it's one of hush's own files.
+// The changes have the path that the event names, unless it's one of hush's own files. The folder
+// is spelled out, so that the claim doesn't take it from the code.
 spec fn tells_of(changes: Changes, event: unix.Change) -> Bool {
   path = system.escaped_name(event.name)
   (if event.kind is :events_lost { changes.has_unseen })
@@ -56,13 +48,13 @@ pub fn Watch.next(edit self) -> Changes? {
     if event.kind is :events_lost { changes.has_unseen = true }
     if event.name.is_empty() { continue }
     path = system.decode_file_name(event.name)
-    if path.cut('/').0 == journal.folder_name {
-      is_replaced = path == journal.folder_name and not event.is_folder
-      if is_replaced or choice_files.any(name => path.ends_with("/{name}")) {
+    if path.cut('/').0 == own_files.folder_name {
+      is_replaced = path == own_files.folder_name and not event.is_folder
+      if is_replaced or ChoiceFile.all.any(file => path.ends_with("/{file.file_name}")) {
         @have_choices_changed = true
       }
 
-      if path == ping_file { @has_seen_ping = true }
+      if path == own_files.ping.display() { @has_seen_ping = true }
     } else {
       listed = if event.is_folder { "{path}/" } else { path }
       is_first = changes.paths.add(listed)
@@ -115,7 +107,7 @@ pub fn Watch.catch_up(edit self, edit changes: Changes) {
 
   @has_seen_ping = false
   tasks.limit_waits(10s, () => {
-    io.open_to_write(ping_file, durable: false).write_at(0, "\n")
+    io.open_to_write(own_files.ping, durable: false).write_at(0, "\n")
     while not @has_seen_ping and not changes.has_unseen and @next() is some(more) {
       changes.add(more)
     }
@@ -132,7 +124,7 @@ pub fn Watch.take_choices_change(edit self) -> Bool { replace(edit @have_choices
 // Returns the path of each file, apart from the results and hush's own. A folder that can't be read
 // stands for whatever is in it.
 pub fn files(results: [Text]) -> List<Text> {
-  left_out = Set.of(results + [Text(journal.folder_name)])
+  left_out = Set.of(results + [own_files.folder_name])
   var found = List<Text>()
   entries = io.walk(
     ".",

@@ -1,6 +1,7 @@
 // The build that the history is about. A path that's harmless to one build may matter to another.
 import io
 import json { Json }
+import ./own_files
 
 pub data Setup {
   command: List<Text>,
@@ -16,19 +17,19 @@ pub type SetupError = damaged | other_build
 pub SetupError is Shown {
   fn text(self) -> LogLine {
     match self {
-      :damaged => ".hush/setup.json is damaged. Pass --same-build to hush watch to write it again"
-      :other_build => "the history is of another command or other results (see .hush/setup.json). Pass --same-build if it still applies, or remove .hush to start over"
+      :damaged => "{own_files.shown(own_files.setup)} is damaged. Pass --same-build to hush watch to write it again"
+      :other_build => "the history is of another command or other results (see {own_files.shown(own_files.setup)}). Pass --same-build if it still applies, or remove {own_files.shown(own_files.folder)} to start over"
     }
   }
 }
 
 pub fn load() -> Setup? {
-  saved = io.read(".hush/setup.json") catch io.Error { reason: :missing, .. } { return none }
+  saved = io.read(own_files.setup) catch io.Error { reason: :missing, .. } { return none }
   json.decode_saved<Setup>(saved) catch _ { fail SetupError.damaged }
 }
 
 // Records the setup. If `must_match`, it fails rather than replace a different one.
 pub fn record(setup: Setup, must_match: Bool) {
   if must_match and load() is some(earlier) and earlier != setup { fail SetupError.other_build }
-  io.save(".hush/setup.json", "{json.encode(setup)}\n")
+  io.save(own_files.setup, "{json.encode(setup)}\n")
 }

@@ -89,14 +89,12 @@ fn answer_for(edit build: Build, earlier: Build) {
   build.has_unseen_changes = build.has_unseen_changes or earlier.has_unseen_changes
 }
 
-pub const file_name = "strikes.json"
-
 // Returns the positions of the struck builds.
-pub fn load() -> Set<Size> { positions_of(stored.load<Strike>(file_name)) }
+pub fn load() -> Set<Size> { positions_of(stored.load<Strike>(:strikes)) }
 
 // Strikes or restores the builds at these positions.
 pub fn set_struck(positions: Set<Size>, is_struck: Bool) {
-  stored.update<Strike>(file_name, saved => {
+  stored.update<Strike>(:strikes, saved => {
     before = positions_of(saved)
     after = if is_struck { before.union(positions) } else { before.difference(positions) }
     saved = after.keys().sorted().map(at => Strike { at })

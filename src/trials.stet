@@ -166,22 +166,20 @@ pub fn in_use(trials: [Trial], builds: [Build], marks: [Mark]) -> List<Pattern> 
   alive
 }
 
-pub const file_name = "trials.json"
-
 pub fn load() -> List<Trial> {
   claim if succeeds {
     every trial in result { trial.pattern.is_well_formed() }
   }
 
-  trials = stored.load<Trial>(file_name)
-  for trial in trials { stored.check_pattern(file_name, trial.pattern) }
+  trials = stored.load<Trial>(:trials)
+  for trial in trials { stored.check_pattern(:trials, trial.pattern) }
   trials
 }
 
 // Changes the saved trials, while other runs wait. If `change` fails, they stay as they were.
 pub fn update<E>(change: readonly fn(edit List<Trial>) fails E) {
-  stored.update<Trial>(file_name, trials => {
-    for trial in trials { stored.check_pattern(file_name, trial.pattern) }
+  stored.update<Trial>(:trials, trials => {
+    for trial in trials { stored.check_pattern(:trials, trial.pattern) }
     change(edit trials)
   })
 }

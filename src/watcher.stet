@@ -8,6 +8,8 @@ import ./history { Build }
 import ./journal { Journal }
 import ./logs { Logs }
 import ./marks { Mark }
+import ./own_files
+import ./patterns { Pattern }
 import ./project { Watch, has_all_seen }
 import ./prompt { Candidates, may_be_prompt }
 import ./reports
@@ -16,7 +18,6 @@ import ./schedule { Changes, EndedBuild, Ignored, Schedule }
 import ./setup { Setup }
 import ./strikes
 import ./trials { Trial, may_be_ignored }
-import ./patterns { Pattern }
 
 pub type StartError = already_watching | result_holds_project | linked_folder
 
@@ -25,7 +26,7 @@ pub StartError is Shown {
     match self {
       :already_watching => "another hush is watching this folder"
       :result_holds_project => "a result can't be this folder, or one above it"
-      :linked_folder => ".hush is a link, and can't be watched. Put a real folder in its place"
+      :linked_folder => "{own_files.shown(own_files.folder)} is a link, and can't be watched. Put a real folder in its place"
     }
   }
 }
@@ -96,12 +97,12 @@ spec fn ran_during(build: Build, changes: Changes) -> Bool {
 pub fn run(recipe: Recipe, settle: Duration, is_same_build: Bool) {
   refuse_linked_folder()
   wanted = setup_for(recipe)
-  io.make_folders(".hush")
-  _lock = io.lock(".hush/lock", 0s) catch io.Error { reason: :busy, .. } {
+  io.make_folders(own_files.folder)
+  _lock = io.lock(own_files.lock, 0s) catch io.Error { reason: :busy, .. } {
     fail StartError.already_watching
   }
 
-  io.save(".hush/.gitignore", "*\n")
+  io.save(own_files.gitignore, "*\n")
   journal = Journal.load()
 
   // Until a build has succeeded, the user may just be correcting the command.
@@ -123,7 +124,9 @@ pub fn run(recipe: Recipe, settle: Duration, is_same_build: Bool) {
 // The watch follows no links. It would miss the user's choices behind one, or else take hush's own
 // files for changes to the project.
 fn refuse_linked_folder() {
-  if file_details.metadata(".hush", follow: false)?.kind == :link { fail StartError.linked_folder }
+  if file_details.metadata(own_files.folder, follow: false)?.kind == :link {
+    fail StartError.linked_folder
+  }
 }
 
 fn setup_for(recipe: Recipe) -> Setup {
