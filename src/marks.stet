@@ -2,12 +2,16 @@
 // changes. A list of them has the oldest first.
 import json { Json }
 import ./patterns { Pattern }
-import ./stored
+import ./stored { AboutPattern }
 
 pub type Role = source | generated
 pub data Mark { pattern: Pattern, role: Role }
 
 pub Mark is Json { is_saved = true }
+
+pub Mark is AboutPattern {
+  fn subject(self) -> Pattern { @pattern }
+}
 
 // The mark at this place is the latest that covers the path.
 spec fn decides(marks: [Mark], at: Int, path: Str) -> Bool {
@@ -47,15 +51,10 @@ pub fn load() -> List<Mark> {
     every mark in result { mark.pattern.is_well_formed() }
   }
 
-  marks = stored.load<Mark>(:marks)
-  for mark in marks { stored.check_pattern(:marks, mark.pattern) }
-  marks
+  stored.load_checked<Mark>(:marks)
 }
 
 // Changes the saved marks, while other runs wait. If `change` fails, they stay as they were.
 pub fn update<E>(change: readonly fn(edit List<Mark>) fails E) {
-  stored.update<Mark>(:marks, marks => {
-    for mark in marks { stored.check_pattern(:marks, mark.pattern) }
-    change(edit marks)
-  })
+  stored.update_checked<Mark>(:marks, change)
 }

@@ -28,9 +28,34 @@ fn decode<T: Json + Owned>(file: ChoiceFile, saved: [u8]) -> List<T> {
   json.decode_saved<List<T>>(saved) catch e { fail Damaged { file, reason: "{e}" } }
 }
 
-// A saved pattern that couldn't have been typed is damage.
-pub fn check_pattern(file: ChoiceFile, pattern: Pattern) {
-  claim if succeeds { pattern.is_well_formed() }
+// An item that says something of one pattern, as a mark or a trial does.
+pub trait AboutPattern { subject(self) -> Pattern }
 
-  if not pattern.can_be_written() { fail Damaged { file, reason: "{pattern} isn't a pattern" } }
+// Does what `load` does, and also takes a pattern that couldn't have been typed for damage.
+pub fn load_checked<T: Json + Owned + AboutPattern>(file: ChoiceFile) -> List<T> {
+  items = load<T>(file)
+  check_patterns(file, items)
+  items
+}
+
+// The same for `update`.
+pub fn update_checked<T: Json + Owned + AboutPattern, E>(
+  file: ChoiceFile,
+  change: readonly fn(edit List<T>) fails E,
+) {
+  update<T>(file, items => {
+    check_patterns(file, items)
+    change(edit items)
+  })
+}
+
+fn check_patterns<T: AboutPattern>(file: ChoiceFile, items: [T]) {
+  claim if succeeds {
+    every item in items { item.subject().is_well_formed() }
+  }
+
+  for item in items {
+    pattern = item.subject()
+    if not pattern.can_be_written() { fail Damaged { file, reason: "{pattern} isn't a pattern" } }
+  }
 }

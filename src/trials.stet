@@ -9,7 +9,7 @@ import ./facts { is_known_to_matter }
 import ./history { Build, effect_of, was_useless }
 import ./marks { Mark }
 import ./patterns { Pattern }
-import ./stored
+import ./stored { AboutPattern }
 
 pub type Length = Int where it >= 1, "has to be at least 1"
 
@@ -22,6 +22,10 @@ pub data Trial {
 }
 
 pub Trial is Json { is_saved = true }
+
+pub Trial is AboutPattern {
+  fn subject(self) -> Pattern { @pattern }
+}
 
 pub type Standing = on_trial(seen: Int) | passed | refuted(Objection)
 
@@ -171,15 +175,10 @@ pub fn load() -> List<Trial> {
     every trial in result { trial.pattern.is_well_formed() }
   }
 
-  trials = stored.load<Trial>(:trials)
-  for trial in trials { stored.check_pattern(:trials, trial.pattern) }
-  trials
+  stored.load_checked<Trial>(:trials)
 }
 
 // Changes the saved trials, while other runs wait. If `change` fails, they stay as they were.
 pub fn update<E>(change: readonly fn(edit List<Trial>) fails E) {
-  stored.update<Trial>(:trials, trials => {
-    for trial in trials { stored.check_pattern(:trials, trial.pattern) }
-    change(edit trials)
-  })
+  stored.update_checked<Trial>(:trials, change)
 }
