@@ -2,15 +2,15 @@
 import io
 import json
 import ./history { Build }
-import ./own_files
+import ./own_files { unquoted }
 
 pub type JournalError = damaged(line: Int) | replaced
 
 pub JournalError is Shown {
   fn text(self) -> LogLine {
     match self {
-      :damaged(line) => "line {line} of {own_files.shown(own_files.history)} is damaged"
-      :replaced => "something else has changed {own_files.shown(own_files.history)}"
+      :damaged(line) => "line {line} of {unquoted(own_files.history)} is damaged"
+      :replaced => "something else has changed {unquoted(own_files.history)}"
     }
   }
 }

@@ -5,7 +5,7 @@ import sockets
 import ./builder { Recipe }
 import ./commands { BuildCount, BuildNumber, judged_builds }
 import ./marks { Role }
-import ./own_files
+import ./own_files { unquoted }
 import ./patterns { Pattern }
 import ./reports
 import ./trials
@@ -72,7 +72,7 @@ data WrongFolder {}
 
 WrongFolder is Shown {
   fn text(self) -> LogLine {
-    "there's no {own_files.shown(own_files.folder)} here. Run this in the folder where `hush watch` runs"
+    "there's no {unquoted(own_files.folder)} here. Run this in the folder where `hush watch` runs"
   }
 }
 

@@ -21,4 +21,4 @@ pub table ChoiceFile | file_name: Str {
 pub fn ChoiceFile.path(self) -> Path { "{folder}/{@file_name}" }
 
 // Names one of these in a message, which would put a plain path in quotes.
-pub fn shown(path: Path) -> LogLine { system.unquoted_line(path.display()) }
+pub fn unquoted(path: Path) -> LogLine { system.unquoted_line(path.display()) }

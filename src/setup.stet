@@ -1,7 +1,7 @@
 // The build that the history is about. A path that's harmless to one build may matter to another.
 import io
 import json { Json }
-import ./own_files
+import ./own_files { unquoted }
 
 pub data Setup {
   command: List<Text>,
@@ -17,8 +17,9 @@ pub type SetupError = damaged | other_build
 pub SetupError is Shown {
   fn text(self) -> LogLine {
     match self {
-      :damaged => "{own_files.shown(own_files.setup)} is damaged. Pass --same-build to hush watch to write it again"
-      :other_build => "the history is of another command or other results (see {own_files.shown(own_files.setup)}). Pass --same-build if it still applies, or remove {own_files.shown(own_files.folder)} to start over"
+      :damaged =>
+        "{unquoted(own_files.setup)} is damaged. Pass --same-build to hush watch to write it again"
+      :other_build => "the history is of another command or other results (see {unquoted(own_files.setup)}). Pass --same-build if it still applies, or remove {unquoted(own_files.folder)} to start over"
     }
   }
 }

@@ -1,13 +1,13 @@
 // The lists that commands keep in .hush, each as a JSON file.
 import io
 import json { Json }
-import ./own_files { ChoiceFile }
+import ./own_files { ChoiceFile, unquoted }
 import ./patterns { Pattern }
 
 pub data Damaged { file: ChoiceFile, reason: Text }
 
 pub Damaged is Shown {
-  fn text(self) -> LogLine { "{own_files.shown(@file.path())} is damaged: {@reason}" }
+  fn text(self) -> LogLine { "{unquoted(@file.path())} is damaged: {@reason}" }
 }
 
 pub fn load<T: Json + Owned>(file: ChoiceFile) -> List<T> {

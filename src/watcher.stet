@@ -8,7 +8,7 @@ import ./history { Build }
 import ./journal { Journal }
 import ./logs { Logs }
 import ./marks { Mark }
-import ./own_files
+import ./own_files { unquoted }
 import ./patterns { Pattern }
 import ./project { Watch, has_all_seen }
 import ./prompt { Candidates, may_be_prompt }
@@ -26,7 +26,7 @@ pub StartError is Shown {
     match self {
       :already_watching => "another hush is watching this folder"
       :result_holds_project => "a result can't be this folder, or one above it"
-      :linked_folder => "{own_files.shown(own_files.folder)} is a link, and can't be watched. Put a real folder in its place"
+      :linked_folder => "{unquoted(own_files.folder)} is a link, and can't be watched. Put a real folder in its place"
     }
   }
 }
