@@ -7,7 +7,7 @@ import unix
 import ./own_files { ChoiceFile }
 import ./schedule { Changes }
 
-pub type Watch { tree: TreeWatch, have_choices_changed: Bool = false, has_seen_ping: Bool = false }
+pub type Watch { tree: TreeWatch, lookout: Lookout = Lookout {} }
 
 // Watches everything but the results.
 pub fn Watch.start(results: [Text]) -> Watch {
@@ -40,34 +40,51 @@ pub fn Watch.next(edit self) -> Changes? {
   }
 
   events = try @tree.next()
+  if events.any(event => event.kind is :watch_ended) { fail io.error(".", :missing) }
+  for event in events { @lookout.notice(event) }
+  changes_in(events)
+}
+
+// Returns what the events did to the project, apart from hush's own files.
+fn changes_in(events: [unix.Change]) -> Changes {
+  claim every event in events { tells_of(result, event) }
+
   var changes = Changes {}
   for done, event in events {
     invariant every earlier in events[..done] { tells_of(changes, earlier) }
 
-    if event.kind is :watch_ended { fail io.error(".", :missing) }
     if event.kind is :events_lost { changes.has_unseen = true }
     if event.name.is_empty() { continue }
     path = system.decode_file_name(event.name)
-    if path.cut('/').0 == own_files.folder_name {
-      is_replaced = path == own_files.folder_name and not event.is_folder
-      if is_replaced or ChoiceFile.all.any(file => path.ends_with("/{file.file_name}")) {
-        @have_choices_changed = true
-      }
+    if path.cut('/').0 == own_files.folder_name { continue }
 
-      if path == own_files.ping.display() { @has_seen_ping = true }
+    listed = if event.is_folder { "{path}/" } else { path }
+    is_first = changes.paths.add(listed)
+    if is_first and event.kind is :created | :moved_here { changes.appeared.add(listed) }
+    if event.kind is :removed | :moved_away {
+      changes.gone.add(listed)
     } else {
-      listed = if event.is_folder { "{path}/" } else { path }
-      is_first = changes.paths.add(listed)
-      if is_first and event.kind is :created | :moved_here { changes.appeared.add(listed) }
-      if event.kind is :removed | :moved_away {
-        changes.gone.add(listed)
-      } else {
-        changes.gone.swap_remove(listed)
-      }
+      changes.gone.swap_remove(listed)
     }
   }
 
   changes
+}
+
+// What the events have shown of hush's own files.
+type Lookout { have_choices_changed: Bool = false, has_seen_ping: Bool = false }
+
+fn Lookout.notice(edit self, event: unix.Change) {
+  (top, below) = event.name.cut('/')
+  if top != own_files.folder_name.bytes { return }
+
+  // If a link has taken the folder's place, the watcher finds that out as it reads the choices.
+  is_replaced = below is none and not event.is_folder
+  if is_replaced or ChoiceFile.all.any(file => event.name.ends_with("/{file.file_name}")) {
+    @have_choices_changed = true
+  }
+
+  if event.name == own_files.ping.display().bytes { @has_seen_ping = true }
 }
 
 // The changes include all that the watch has returned so far.
@@ -102,24 +119,26 @@ pub fn Watch.catch_up(edit self, edit changes: Changes) {
   claim changes.include(old changes)
   claim has_all_seen(changes)
   claim if succeeds {
-    changes.has_unseen or (io.open_to_write returned _ and @has_seen_ping)
+    changes.has_unseen or (io.open_to_write returned _ and @lookout.has_seen_ping)
   }
 
-  @has_seen_ping = false
+  @lookout.has_seen_ping = false
   tasks.limit_waits(10s, () => {
     io.open_to_write(own_files.ping, durable: false).write_at(0, "\n")
-    while not @has_seen_ping and not changes.has_unseen and @next() is some(more) {
+    while not @lookout.has_seen_ping and not changes.has_unseen and @next() is some(more) {
       changes.add(more)
     }
   }) catch e {
     if e.reason is not :busy | :canceled { fail e }
   }
 
-  if not @has_seen_ping { changes.has_unseen = true }
+  if not @lookout.has_seen_ping { changes.has_unseen = true }
 }
 
 // Whether the user's choices have changed since the last time that this was asked.
-pub fn Watch.take_choices_change(edit self) -> Bool { replace(edit @have_choices_changed, false) }
+pub fn Watch.take_choices_change(edit self) -> Bool {
+  replace(edit @lookout.have_choices_changed, false)
+}
 
 // Returns the path of each file, apart from the results and hush's own. A folder that can't be read
 // stands for whatever is in it.
