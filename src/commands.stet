@@ -4,6 +4,7 @@ import ./evidence { Evidence, Objection }
 import ./facts
 import ./history { Build }
 import ./journal { Journal }
+import ./knowledge { JudgedHistory, Knowledge }
 import ./marks { Mark, Role }
 import ./patterns { Pattern }
 import ./project
@@ -43,15 +44,6 @@ pub Refusal is Shown {
   }
 }
 
-// Returns the history that verdicts, savings and trials go by.
-pub fn judged_builds() -> List<Build> { builds_and_strikes().0 }
-
-fn builds_and_strikes() -> (List<Build>, Set<Size>) {
-  recorded = Journal.load().builds
-  struck = strikes.load()
-  (strikes.apply(recorded, struck), struck)
-}
-
 // Returns the position at which the latest `last` builds begin. It's 0 if that's all of them. The
 // history is never cut there, since a build is judged by those before it.
 fn first_of_last(builds: [Build], last: BuildCount?) -> Size {
@@ -67,29 +59,31 @@ fn first_of_last(builds: [Build], last: BuildCount?) -> Size {
 }
 
 pub fn history(last: BuildCount?) -> Text {
-  (builds, struck) = builds_and_strikes()
-  reports.history_report(builds, struck, first_of_last(builds, last))
+  judged = JudgedHistory.load()
+  reports.history_report(judged, first_of_last(judged.builds, last))
 }
 
+pub fn paths() -> Text { reports.paths_report(Knowledge.load()) }
+
 pub fn replay(patterns: [Pattern], last: BuildCount?) -> Text {
-  (builds, struck) = builds_and_strikes()
-  reports.replay_report(builds, struck, marks.load(), patterns, first_of_last(builds, last))
+  knowledge = Knowledge.load()
+  reports.replay_report(knowledge, patterns, first_of_last(knowledge.history.builds, last))
 }
 
 pub fn suggest(last: BuildCount?) -> Text {
-  builds = judged_builds()
+  knowledge = Knowledge.load()
+  builds = knowledge.history.builds
   first = first_of_last(builds, last)
-  marked = marks.load()
-  in_use = trials.in_use(trials.load(), builds, marked)
-  advice = proposals.advise(builds, marked, files_on_disk(), in_use, first)
+  in_use = trials.in_use(trials.load(), builds, knowledge.marks)
+  advice = proposals.advise(builds, knowledge.marks, files_on_disk(), in_use, first)
   reports.advice_report(builds, advice, in_use, first)
 }
 
 // Starts a trial of every pattern, or of none. With no `length`, each gets what a proposal would.
 pub fn start_trials(patterns: [Pattern], length: Length?) -> Text {
-  builds = judged_builds()
-  marked = marks.load()
-  evidence = Evidence.of(builds, marked)
+  knowledge = Knowledge.load()
+  builds = knowledge.history.builds
+  evidence = Evidence.of(builds, knowledge.marks)
   on_disk = files_on_disk()
   known = known_paths(builds, on_disk)
   wanted = patterns.map(pattern => Trial {
@@ -99,7 +93,7 @@ pub fn start_trials(patterns: [Pattern], length: Length?) -> Text {
   })
 
   trials.update(saved => {
-    var in_use = trials.in_use(saved, builds, marked)
+    var in_use = trials.in_use(saved, builds, knowledge.marks)
     for trial in wanted {
       pattern = trial.pattern
       if saved.any(each => each.pattern == pattern) { fail Refusal.already_tried(pattern) }
@@ -118,6 +112,15 @@ pub fn start_trials(patterns: [Pattern], length: Length?) -> Text {
       reports.new_trial_text(trial, guesses.filter(path => not evidence.may_cover(path)))
     })
     .join("")
+}
+
+pub fn status() -> Text { reports.status_report(trials.load(), Knowledge.load()) }
+
+pub fn ignored() -> Text {
+  tried = trials.load()
+  knowledge = Knowledge.load()
+  passed = trials.in_effect(tried, knowledge.history.builds, knowledge.marks)
+  passed.map(pattern => "{pattern}\n").join("")
 }
 
 pub fn drop_trials(patterns: [Pattern]) -> Text {
@@ -152,6 +155,8 @@ pub fn mark(role: Role, patterns: [Pattern]) -> Text {
     .map(new => reports.new_mark_text(new, written.filter(path => new.pattern.covers(path))))
     .join("")
 }
+
+pub fn list_marks() -> Text { reports.marks_report(marks.load()) }
 
 pub fn unmark(patterns: [Pattern]) -> Text {
   marks.update(

@@ -3,11 +3,10 @@ import cli
 import io
 import sockets
 import ./builder { Recipe }
-import ./commands { BuildCount, BuildNumber, judged_builds }
+import ./commands { BuildCount, BuildNumber }
 import ./marks { Role }
 import ./own_files { unquoted }
 import ./patterns { Pattern }
-import ./reports
 import ./trials
 import ./watcher
 
@@ -115,16 +114,14 @@ fn perform(action: Action) -> Text {
     :suggest(options) => commands.suggest(options.last)
     :start_trials(_, options) => commands.start_trials(named, options.builds)
     :drop(_) => commands.drop_trials(named)
-    :status => reports.status_report(trials.load(), judged_builds(), marks.load())
-    :ignored => trials.in_effect(trials.load(), judged_builds(), marks.load())
-      .map(pattern => "{pattern}\n")
-      .join("")
+    :status => commands.status()
+    :ignored => commands.ignored()
     :history(options) => commands.history(options.last)
-    :paths => reports.paths_report(judged_builds(), marks.load())
+    :paths => commands.paths()
     :replay(_, options) => commands.replay(named, options.last)
     :mark(role, _) => commands.mark(role, named)
     :unmark(_) => commands.unmark(named)
-    :marks => reports.marks_report(marks.load())
+    :marks => commands.list_marks()
     :strike(numbers) => commands.set_struck(numbers, true)
     :unstrike(numbers) => commands.set_struck(numbers, false)
   }

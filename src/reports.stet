@@ -3,6 +3,7 @@ import printf
 import system
 import ./evidence { Evidence, Objection, Verdict, recorded_paths }
 import ./history { Build, effect_of }
+import ./knowledge { JudgedHistory, Knowledge }
 import ./marks { Mark }
 import ./patterns { Pattern }
 import ./proposals { Advice, Proposal, trial_length }
@@ -12,18 +13,17 @@ import ./trials { Standing, Trial, standings }
 
 const items_shown = 6
 
-pub fn history_report(builds: [Build], struck: Set<Size>, first: Size) -> Text {
-  if builds.is_empty() { return "No builds are recorded yet.\n" }
+pub fn history_report(history: JudgedHistory, first: Size) -> Text {
+  if history.builds.is_empty() { return "No builds are recorded yet.\n" }
   var text = ""
-  for at in first..builds.size { text.add("{build_line(builds, struck, at)}\n") }
+  for at in first..history.builds.size { text.add("{build_line(history, at)}\n") }
   text
 }
 
-// The strikes have already been applied to the builds.
-pub fn build_line(builds: [Build], struck: Set<Size>, at: Size) -> Text {
-  build = builds[at]
-  ending = match (effect_of(builds, at), build.outcome) {
-    (_, :interrupted) => if struck.has(at) { "was struck" } else { "was interrupted" }
+pub fn build_line(history: JudgedHistory, at: Size) -> Text {
+  build = history.builds[at]
+  ending = match (effect_of(history.builds, at), build.outcome) {
+    (_, :interrupted) => if history.struck.has(at) { "was struck" } else { "was interrupted" }
     (_, :failed) => "failed"
     (:useless, _) => "was useless"
     (:changed, _) => "changed the result"
@@ -45,8 +45,9 @@ pub fn blind_links_line(links: [Text]) -> Text? {
 }
 
 // Lists every recorded path, from those that surely matter to the harmless ones.
-pub fn paths_report(builds: [Build], marks: [Mark]) -> Text {
-  evidence = Evidence.of(builds, marks)
+pub fn paths_report(knowledge: Knowledge) -> Text {
+  builds = knowledge.history.builds
+  evidence = Evidence.of(builds, knowledge.marks)
   var rows = recorded_paths(builds).map(path => {
     (rank, word, reason) = describe(evidence.verdict_on(path))
     (rank, "{word.pad_end(9)}  {printf.replace_control_chars(path)} ({reason})\n")
@@ -69,20 +70,15 @@ fn describe(verdict: Verdict) -> (Int, Text, Text) {
   }
 }
 
-pub fn replay_report(
-  builds: [Build],
-  struck: Set<Size>,
-  marks: [Mark],
-  ignored: [Pattern],
-  first: Size,
-) -> Text {
-  outcome = replay(builds, marks, ignored, first)
+pub fn replay_report(knowledge: Knowledge, ignored: [Pattern], first: Size) -> Text {
+  builds = knowledge.history.builds
+  outcome = replay(builds, knowledge.marks, ignored, first)
   var text =
     "Would have saved {savings_text(builds, outcome.saved)} of {span_text(builds, first)}.\n"
-  for at in outcome.saved { text.add("  {build_line(builds, struck, at)}\n") }
+  for at in outcome.saved { text.add("  {build_line(knowledge.history, at)}\n") }
   if not outcome.unproven.is_empty() {
     text.add(unproven_text(outcome.unproven))
-    for at in outcome.unproven { text.add("  {build_line(builds, struck, at)}\n") }
+    for at in outcome.unproven { text.add("  {build_line(knowledge.history, at)}\n") }
   }
 
   text
@@ -132,10 +128,10 @@ fn proposal_text(builds: [Build], proposal: Proposal) -> Text {
   text + "  trial: {trial_length(proposal.guesses)} more useless builds\n"
 }
 
-pub fn status_report(trials: [Trial], builds: [Build], marks: [Mark]) -> Text {
+pub fn status_report(trials: [Trial], knowledge: Knowledge) -> Text {
   if trials.is_empty() { return "No patterns are being tried.\n" }
   var text = ""
-  for i, standing in standings(trials, builds, marks) {
+  for i, standing in standings(trials, knowledge.history.builds, knowledge.marks) {
     text.add("{trial_line(trials[i], standing)}\n")
   }
 

@@ -6,6 +6,7 @@ import ./builder { Recipe }
 import ./evidence { covers_no_source, loses_no_change }
 import ./history { Build }
 import ./journal { Journal }
+import ./knowledge { JudgedHistory }
 import ./logs { Logs }
 import ./marks { Mark }
 import ./own_files { unquoted }
@@ -278,9 +279,8 @@ fn Watcher.build(edit self) -> Progress {
 
 fn Watcher.report_build(self) {
   // A build that a signal has interrupted is reported too.
-  struck = as_cleanup(() => strikes.load())
-  builds = strikes.apply(@journal.builds, struck)
-  io.print_error("hush: {reports.build_line(builds, struck, builds.size - 1)}")
+  judged = JudgedHistory.of(@journal.builds, as_cleanup(() => strikes.load()))
+  io.print_error("hush: {reports.build_line(judged, judged.builds.size - 1)}")
 }
 
 fn Watcher.report_blind_links(edit self, links: [Text]) {
