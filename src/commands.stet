@@ -11,14 +11,13 @@ import ./project
 import ./proposals { guesses_of, known_paths, trial_length }
 import ./reports
 import ./setup
+import ./stored { AboutPattern }
 import ./strikes
 import ./trials { Length, Trial }
 
-// It's kept as it was typed, since one that's too large for an Int is a whole number all the same.
-pub type BuildNumber = Text where is_positive_number(it), "has to be a positive whole number"
-
-// A count of builds is written in the same way.
-pub type BuildCount = BuildNumber
+// A build's number, or a count of builds. It's kept as it was typed, since one that's too large for
+// an Int is a whole number all the same.
+pub type TypedNumber = Text where is_positive_number(it), "has to be a positive whole number"
 
 fn is_positive_number(text: Str) -> Bool {
   text.bytes.all(byte => byte.is_digit()) and text.bytes.any(byte => byte != '0')
@@ -29,7 +28,7 @@ pub type Refusal =
   | already_tried(Pattern)
   | not_tried(Pattern)
   | not_marked(Pattern)
-  | not_recorded(BuildNumber)
+  | not_recorded(TypedNumber)
 
 pub Refusal is Shown {
   fn text(self) -> LogLine {
@@ -46,7 +45,7 @@ pub Refusal is Shown {
 
 // Returns the position at which the latest `last` builds begin. It's 0 if that's all of them. The
 // history is never cut there, since a build is judged by those before it.
-fn first_of_last(builds: [Build], last: BuildCount?) -> Size {
+fn first_of_last(builds: [Build], last: TypedNumber?) -> Size {
   claim if last is none { result == 0 }
   claim if last is some(typed) and typed.parse_digits(10) is some(count) {
     builds.size - result == min(count, builds.size)
@@ -58,19 +57,19 @@ fn first_of_last(builds: [Build], last: BuildCount?) -> Size {
   }
 }
 
-pub fn history(last: BuildCount?) -> Text {
+pub fn history(last: TypedNumber?) -> Text {
   judged = JudgedHistory.load()
   reports.history_report(judged, first_of_last(judged.builds, last))
 }
 
 pub fn paths() -> Text { reports.paths_report(Knowledge.load()) }
 
-pub fn replay(patterns: [Pattern], last: BuildCount?) -> Text {
+pub fn replay(patterns: [Pattern], last: TypedNumber?) -> Text {
   knowledge = Knowledge.load()
   reports.replay_report(knowledge, patterns, first_of_last(knowledge.history.builds, last))
 }
 
-pub fn suggest(last: BuildCount?) -> Text {
+pub fn suggest(last: TypedNumber?) -> Text {
   knowledge = Knowledge.load()
   builds = knowledge.history.builds
   first = first_of_last(builds, last)
@@ -124,15 +123,20 @@ pub fn ignored() -> Text {
 }
 
 pub fn drop_trials(patterns: [Pattern]) -> Text {
-  trials.update(
-    saved => for pattern in patterns {
-      _ = saved.remove(
-        saved.find_where(trial => trial.pattern == pattern) else fail Refusal.not_tried(pattern)
-      )
-    }
-  )
-
+  trials.update(saved => remove_each(edit saved, patterns, pattern => :not_tried(pattern)))
   patterns.map(pattern => "{pattern} is dropped\n").join("")
+}
+
+// Removes each pattern's item, and fails at the first pattern that has none.
+fn remove_each<T: AboutPattern>(
+  edit saved: List<T>,
+  patterns: [Pattern],
+  refusal: fn(Pattern) -> Refusal,
+) {
+  for pattern in patterns {
+    at = saved.find_where(item => item.subject() == pattern) else fail refusal(pattern)
+    _ = saved.remove(at)
+  }
 }
 
 pub fn mark(role: Role, patterns: [Pattern]) -> Text {
@@ -159,19 +163,12 @@ pub fn mark(role: Role, patterns: [Pattern]) -> Text {
 pub fn list_marks() -> Text { reports.marks_report(marks.load()) }
 
 pub fn unmark(patterns: [Pattern]) -> Text {
-  marks.update(
-    saved => for pattern in patterns {
-      _ = saved.remove(
-        saved.find_where(each => each.pattern == pattern) else fail Refusal.not_marked(pattern)
-      )
-    }
-  )
-
+  marks.update(saved => remove_each(edit saved, patterns, pattern => :not_marked(pattern)))
   patterns.map(pattern => "{pattern} is unmarked\n").join("")
 }
 
 // Strikes or restores every build, or none.
-pub fn set_struck(numbers: [BuildNumber], is_struck: Bool) -> Text {
+pub fn set_struck(numbers: [TypedNumber], is_struck: Bool) -> Text {
   count = Journal.load().builds.size
   positions = numbers.map(typed => match typed.parse_digits(10) {
     some(number) if number <= count => Size(number - 1)

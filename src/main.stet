@@ -3,7 +3,7 @@ import cli
 import io
 import sockets
 import ./builder { Recipe }
-import ./commands { BuildCount, BuildNumber }
+import ./commands { TypedNumber }
 import ./marks { Role }
 import ./own_files { unquoted }
 import ./patterns { Pattern }
@@ -50,14 +50,14 @@ data TrialOptions {
 TrialOptions is cli.Cli { builds as "--builds N" }
 
 data LastOption {
-  last: BuildCount?,  // just the latest N recorded builds
+  last: TypedNumber?,  // just the latest N recorded builds
 }
 
 LastOption is cli.Cli { last as "--last N" }
 
 type Settle = Duration where it >= 0s, "can't be negative"
 type Patterns = List<Text> where it.size > 0
-type BuildNumbers = List<BuildNumber> where it.size > 0
+type BuildNumbers = List<TypedNumber> where it.size > 0
 
 data NotAPattern { text: Text }
 

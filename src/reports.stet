@@ -73,8 +73,7 @@ fn describe(verdict: Verdict) -> (Int, Text, Text) {
 pub fn replay_report(knowledge: Knowledge, ignored: [Pattern], first: Size) -> Text {
   builds = knowledge.history.builds
   outcome = replay(builds, knowledge.marks, ignored, first)
-  var text =
-    "Would have saved {savings_text(builds, outcome.saved)} of {span_text(builds, first)}.\n"
+  var text = "Would have saved {savings_text(builds, outcome.saved)} of {span_text(builds, first, :short)}.\n"
   for at in outcome.saved { text.add("  {build_line(knowledge.history, at)}\n") }
   if not outcome.unproven.is_empty() {
     text.add(unproven_text(outcome.unproven))
@@ -86,16 +85,15 @@ pub fn replay_report(knowledge: Knowledge, ignored: [Pattern], first: Size) -> T
 
 pub fn advice_report(builds: [Build], advice: Advice, in_use: [Pattern], first: Size) -> Text {
   if advice.proposals.is_empty() {
-    count = (builds.size - first).with_noun("build", "builds")
-    span = if first == 0 { "{count} recorded" } else { "last {count}" }
-    return "Nothing to propose: no safe pattern would have saved {search.min_builds} more of the {span}.\n"
+    span = span_text(builds, first, :full)
+    return "Nothing to propose: no safe pattern would have saved {search.min_builds} more of {span}.\n"
   }
 
   var text = advice.proposals.map(proposal => proposal_text(builds, proposal)).join("")
   text.add("\nTogether")
   if not in_use.is_empty() { text.add(" with {quoted(in_use)},") }
   text.add(
-    " they would have saved {savings_text(builds, advice.total.saved)} of {span_text(builds, first)}.\n"
+    " they would have saved {savings_text(builds, advice.total.saved)} of {span_text(builds, first, :short)}.\n"
   )
   if not advice.total.unproven.is_empty() { text.add(unproven_text(advice.total.unproven)) }
   listed = advice.proposals.map(proposal => proposal.pattern)
@@ -193,10 +191,19 @@ fn savings_text(builds: [Build], saved: [Size]) -> Text {
   "{count_of(saved)} ({duration_text(time_of(builds, saved))})"
 }
 
-// Says how many builds were replayed.
-fn span_text(builds: [Build], first: Size) -> Text {
-  count = (builds.size - first).with_commas()
-  if first == 0 { "{count} recorded" } else { "the last {count}" }
+type Wording =
+  | short  // "12 recorded" or "the last 5"
+  | full   // "the 12 builds recorded" or "the last 5 builds"
+
+// Says how many builds were asked about.
+fn span_text(builds: [Build], first: Size, wording: Wording) -> Text {
+  count = builds.size - first
+  (article, amount) = match wording {
+    :short => ("", count.with_commas())
+    :full => ("the ", count.with_noun("build", "builds"))
+  }
+
+  if first == 0 { "{article}{amount} recorded" } else { "the last {amount}" }
 }
 
 fn count_of(positions: [Size]) -> Text { positions.size.with_noun("build", "builds") }
