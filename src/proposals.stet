@@ -37,7 +37,7 @@ pub fn advise(
   marks: [Mark],
   on_disk: [Text],
   in_use: [Pattern],
-  first: Size = 0,
+  first: Size,
 ) -> Advice {
   // So below, `covers` means what it does in a .gitignore file.
   claim every proposal in result.proposals { proposal.pattern.is_well_formed() }

@@ -50,7 +50,7 @@ fn model_savings_from(
 }
 
 fn check_advice(builds: [Build], marks: [Mark] = []) -> Advice {
-  advice = advise(builds, marks, [], [])
+  advice = advise(builds, marks, [], [], 0)
   listed = advice.proposals.map(proposal => proposal.pattern)
   expect advice.total.saved == model_savings(builds, marks, listed)
   for proposal in advice.proposals {
@@ -64,7 +64,7 @@ fn check_advice(builds: [Build], marks: [Mark] = []) -> Advice {
   }
 
   // The vetting is a last line of defense, which a sound search never needs.
-  expect listed == search.find(builds, Evidence.of(builds, marks), recorded_paths(builds), [])
+  expect listed == search.find(builds, Evidence.of(builds, marks), recorded_paths(builds), [], 0)
   advice
 }
 
@@ -92,7 +92,7 @@ test "whatever is tried, the patterns in use and those proposed lose no changed 
   _ = model_savings(builds, marks, trials.in_effect(tried, builds, marks))
 
   in_use = trials.in_use(tried[..each(3, tried.size)], builds, marks)
-  advice = advise(builds, marks, [], in_use)
+  advice = advise(builds, marks, [], in_use, 0)
   listed = in_use + advice.proposals.map(proposal => proposal.pattern)
   expect advice.total.saved == model_savings(builds, marks, listed)
 }
@@ -121,7 +121,7 @@ test "advice on the latest builds counts just those, and loses no changed result
 
 test "a proposal says what it saves alone, what it helps to save and what it guesses" {
   builds = builds_of(["t/1 = v1", "t/2 a.log = v1", "t/3 a.log = v1", "a.log = v1", "a.c = v2"])
-  expect advise(builds, [], ["a.c", "t/old"], []).proposals == [
+  expect advise(builds, [], ["a.c", "t/old"], [], 0).proposals == [
     Proposal { pattern: :suffix(".log"), saved: [4], helped: [2, 3], guesses: [] },
     Proposal { pattern: :folder("t/"), saved: [1], helped: [2, 3], guesses: ["t/old"] },
   ]
@@ -130,7 +130,7 @@ test "a proposal says what it saves alone, what it helps to save and what it gue
 test "failed and interrupted builds lead to no proposal" {
   ending = each("fails", "stops")
   builds = builds_of(["a.c = fails"] + List.filled_by(20, n => "cache/{n} = {ending}"))
-  expect advise(builds, [], [], []).proposals.is_empty()
+  expect advise(builds, [], [], [], 0).proposals.is_empty()
 }
 
 test "the vetting drops a pattern that covers an important path, or the last suspect" {
@@ -174,7 +174,8 @@ test "the noise is found in a busy project, and the sources are spared" {
 test "the noise of old tools doesn't crowd out that of the new" {
   old_noise = "ghijklmnopq".char_list().flat_map(tool => List.filled(5, "{tool}/log = v1"))
   builds = builds_of(old_noise + List.filled(3, "today/log = v1"))
-  expect advise(builds, [], [], []).proposals.all(proposal => proposal.pattern != :folder("today/"))
+  expect advise(builds, [], [], [], 0).proposals
+    .all(proposal => proposal.pattern != :folder("today/"))
   expect advise(builds, [], [], [], builds.size - 5).proposals
     == [Proposal { pattern: :folder("today/"), saved: [56, 57, 58], helped: [], guesses: [] }]
 }
@@ -233,6 +234,12 @@ test "nothing is proposed only if no safe pattern saves three more builds" (seed
 test "a pattern is found though all that it covers only looks harmless" {
   noise = [1, 2, 3].map(n => "c/{n}/f = v1")
   raced = [2, 3, 4].flat_map(n => List<Text>() + ["a.c + c/9/f = v{n}", "c/9/f = v{n}"])
-  expect advise(builds_of(["a.c = v0", "a.c = v1"] + noise + raced), [], ["c/keep"], []).proposals
+  expect advise(
+    builds_of(["a.c = v0", "a.c = v1"] + noise + raced),
+    [],
+    ["c/keep"],
+    [],
+    0,
+  ).proposals
     == [Proposal { pattern: :folder("c/9/"), saved: [7, 9, 11], helped: [], guesses: ["c/9/f"] }]
 }

@@ -37,7 +37,7 @@ pub spec fn are_the_savings(
 }
 
 // Replays the builds from the position `first` on.
-pub fn replay(builds: [Build], marks: [Mark], ignored: [Pattern], first: Size = 0) -> Replay {
+pub fn replay(builds: [Build], marks: [Mark], ignored: [Pattern], first: Size) -> Replay {
   claim are_the_savings(result.saved, builds, marks, ignored, first)
   claim every at in result.saved { at < builds.size and builds[at].outcome is :succeeded(_) }
 

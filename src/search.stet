@@ -17,7 +17,7 @@ pub fn find(
   evidence: Evidence,
   known: Set<Text>,
   in_use: [Pattern],
-  first: Size = 0,
+  first: Size,
 ) -> List<Pattern> {
   (safe, suggested) = candidates_for(evidence, known)
   likely = safe.filter(pattern => suggested.has(pattern))

@@ -4,7 +4,7 @@ import ./samples { builds_of }
 fn found(lines: [Text], on_disk: [Text] = [], in_use: [Pattern] = []) -> Text {
   builds = builds_of(lines)
   known = recorded_paths(builds).union(Set.of(on_disk))
-  find(builds, Evidence.of(builds, []), known, in_use).map(pattern => pattern.text()).join(" ")
+  find(builds, Evidence.of(builds, []), known, in_use, 0).map(pattern => pattern.text()).join(" ")
 }
 
 // Three useless builds, with a different number in place of each N.
