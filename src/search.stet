@@ -9,6 +9,21 @@ pub const max_patterns = 10
 // A pattern is only worth listing if this many builds couldn't be saved without it.
 pub const min_builds = 3
 
+const credit_per_goal = 1_000_000_000
+
+// The searches, which are tried in this order until one finds something. Each picks candidates that
+// have `least_credit`, up to `most_chosen` of them, and then prunes those.
+table Search     | most_chosen: Int | least_credit: Int {
+  // This tries the candidates that cover a harmless path. One that meets part of a goal gets that
+  // part of the credit, so that paths that only ever change together are found too. But those can
+  // crowd out a candidate that meets whole goals, and then all be pruned.
+  by_parts       | 4 * max_patterns | 0
+
+  // This tries every candidate, and only gives credit for the goals that it would finish. Pruning
+  // can't drop all that it picks, since each one that's dropped loses fewer than `min_builds`.
+  by_whole_goals | max_patterns     | min_builds * credit_per_goal
+}
+
 // `known` has every path that's in the history or on the disk. The builds that `in_use` would have
 // saved are left out of account, and so are those before the position `first`. It only
 // finds nothing if no safe pattern would have saved `min_builds` more by itself.
@@ -19,25 +34,35 @@ pub fn find(
   in_use: [Pattern],
   first: Size,
 ) -> List<Pattern> {
-  (safe, suggested) = candidates_for(evidence, known)
-  likely = safe.filter(pattern => suggested.has(pattern))
-  goals = goals_for(builds, likely, in_use, first)
-  found = prune(goals, choose(goals, likely.size))
-  if not found.is_empty() { return found.map(id => likely[id]) }
+  candidates = safe_candidates(evidence, known)
+  for search in Search.all {
+    tried = candidates.filter(each => search.tries(each)).map(each => each.pattern)
+    goals = goals_for(builds, tried, in_use, first)
+    found = prune(goals, choose(search, goals, tried.size))
+    if not found.is_empty() { return found.map(id => tried[id]) }
+  }
 
-  // Patterns that only met parts of goals may have crowded out one that meets whole ones.
-  all_goals = goals_for(builds, safe, in_use, first)
-  prune(all_goals, choose_outright(all_goals, safe.size)).map(id => safe[id])
+  []
+}
+
+// A pattern that may be proposed: each known path that it covers is harmless, or looks it.
+data Candidate { pattern: Pattern, covers_harmless: Bool }
+
+fn Search.tries(self, candidate: Candidate) -> Bool {
+  match self {
+    :by_parts => candidate.covers_harmless
+    :by_whole_goals => true
+  }
 }
 
 // Returns the patterns that some known path suggests and none rules out, best first for when two
-// would save the same builds. Also returns all that a harmless path suggests.
-fn candidates_for(evidence: Evidence, known: Set<Text>) -> (List<Pattern>, Set<Pattern>) {
-  var suggested = Set<Pattern>(), ruled_out = Set<Pattern>(), guesses = Map<Pattern, Int>()
+// would save the same builds.
+fn safe_candidates(evidence: Evidence, known: Set<Text>) -> List<Candidate> {
+  var of_harmless = Set<Pattern>(), ruled_out = Set<Pattern>(), guesses = Map<Pattern, Int>()
   for path in known {
     covering = generalize(path)
     if evidence.verdict_on(path) is :harmless(_) {
-      suggested.extend(covering)
+      of_harmless.extend(covering)
     } else if evidence.may_cover(path) {
       for pattern in covering { guesses.increment(pattern) }
     } else {
@@ -45,11 +70,11 @@ fn candidates_for(evidence: Evidence, known: Set<Text>) -> (List<Pattern>, Set<P
     }
   }
 
-  safe = suggested.union(Set.of(guesses.keys()))
+  of_harmless.union(Set.of(guesses.keys()))
     .keys()
     .filter(pattern => not ruled_out.has(pattern) and pattern.can_be_written())
     .sorted_by(pattern => (guesses.get(pattern) else 0, preference(pattern), pattern.text()))
-  (safe, suggested)
+    .map(pattern => Candidate { pattern, covers_harmless: of_harmless.has(pattern) })
 }
 
 // Prefers a folder to a suffix, and then the deeper folder.
@@ -87,52 +112,35 @@ fn goals_for(builds: [Build], candidates: [Pattern], in_use: [Pattern], first: S
   goals
 }
 
-// Picks more candidates than will be kept. One that meets part of a goal gets that part of the
-// credit, so that paths that only ever change together are found too.
-fn choose(goals: [Goal], candidate_count: Size) -> List<Size> {
+// Keeps picking the candidate with the most credit for the needs that are left.
+fn choose(search: Search, goals: [Goal], candidate_count: Size) -> List<Size> {
   var chosen = List<Size>(), open = copy goals
-  while not open.is_empty() and chosen.size < 4 * max_patterns {
+  while not open.is_empty() and chosen.size < search.most_chosen {
     var credit = List.filled(candidate_count, 0)
-    for goal in open {
-      share = 1_000_000_000 / goal.needs.size
+    for goal in open { search.give_credit(edit credit, goal) }
+
+    best = credit.find_min_by(amount => -amount) else panic("every need has a candidate")
+    if credit[best] < search.least_credit { break }
+    chosen.push(best)
+    for edit goal in open { goal.needs.retain(need => not need.has(best)) }
+    open.retain(goal => not goal.needs.is_empty())
+  }
+
+  chosen
+}
+
+fn Search.give_credit(self, edit credit: [Int], goal: Goal) {
+  match self {
+    :by_parts => {
+      share = credit_per_goal / goal.needs.size
       for need in goal.needs {
         for id in need { credit[id] += share }
       }
     }
-
-    best = credit.find_min_by(amount => -amount) else panic("every need has a candidate")
-    chosen.push(best)
-    meet_needs(edit open, best)
-  }
-
-  chosen
-}
-
-// Picks candidates that each finish `min_builds` more goals. Pruning can't drop them all, since
-// each one that it drops loses fewer than that.
-fn choose_outright(goals: [Goal], candidate_count: Size) -> List<Size> {
-  var chosen = List<Size>(), open = copy goals
-  while not open.is_empty() and chosen.size < max_patterns {
-    var finished = List.filled(candidate_count, 0)
-    for goal in open {
-      for id in goal.needs[0] {
-        if goal.needs.all(need => need.has(id)) { finished[id] += 1 }
-      }
+    :by_whole_goals => for id in goal.needs[0] {
+      if goal.needs.all(need => need.has(id)) { credit[id] += credit_per_goal }
     }
-
-    best = finished.find_min_by(count => -count) else panic("every need has a candidate")
-    if finished[best] < min_builds { break }
-    chosen.push(best)
-    meet_needs(edit open, best)
   }
-
-  chosen
-}
-
-// Takes out the needs that the candidate meets, and the goals that are left with none.
-fn meet_needs(edit open: List<Goal>, id: Size) {
-  for edit goal in open { goal.needs.retain(need => not need.has(id)) }
-  open.retain(goal => not goal.needs.is_empty())
 }
 
 // Drops the candidate that would be missed least, until the list is short and each earns its place.
