@@ -9,13 +9,13 @@ None.
 3. The savings that I'm told are exactly those of a replay of the recorded history.
 4. A path that only ever changed alongside important ones is never called harmless.
 5. No build is skipped for a pattern until it has passed its trial.
-6. Every change that I haven't chosen to ignore gets built, even one that I make in the middle of a build.
+6. Every change to a watched path that I haven't chosen to ignore gets built, even one that I make in the middle of a build.
 7. A crash or a power cut loses no build that was reported as recorded.
 8. The patterns that are proposed or in effect would never have skipped a build that changed a result, unless they leave uncovered a hand-edited path that changed while it ran.
 9. A prompt change never waits as an echo.
-10. Left alone, a build that writes in the project while it runs always slows down in the end, whatever I've marked.
+10. Left alone, a build that writes in the project while it runs always slows down in the end, whatever I've marked, unless another watcher keeps setting it off.
 11. Only `hush watch` ever creates .hush.
-12. A change to a source always gets built, and no pattern that's proposed or in effect covers a source in the history.
+12. A change to a watched source always gets built, and no pattern that's proposed or in effect covers a source in the history.
 13. A struck build is never evidence or a saving, yet its changes are still answered for. Rules 1 to 4 and 8 take it as interrupted.
 14. Marks and strikes never alter the record: if I take them back, each verdict is as if I'd never made them.
 15. The savings that `suggest --last N` tells me are exactly those of `replay --last N`.
