@@ -113,6 +113,7 @@ pub fn assign(
 
   var blames = List<Blame>()
   for at, build in builds {
+    // Each changed result so far has its Blames, and adding more keeps it traced a stage back.
     invariant every done in 0..at {
       if changed_result(builds, done) {
         is_blamed(blames, builds, marks, done) and blames_a_lasting_path(blames, builds, done)

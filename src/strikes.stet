@@ -49,7 +49,6 @@ pub fn apply(take builds: List<Build>, struck: Set<Size>) -> List<Build> {
 
   var owed: Build? = none
   for at, edit build in builds {
-    invariant builds.size == (old builds).size
     invariant every later in at..builds.size { builds[later] == (old builds)[later] }
     invariant every done in 0..at { counts_as(builds[done], old builds, struck, done) }
     invariant owes_unseen(old builds, struck, at)
